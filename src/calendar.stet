@@ -1,0 +1,42 @@
+// Counts days of age so that 365 of them always make a year.
+//
+// A spirit's age is a sum of separate stays, so it has no one anniversary. Leaving out 29 February
+// lets the stays be added up, and still has one unbroken stay come of age on its anniversary.
+import time { Date }
+
+pub const days_per_year = 365
+
+// The days of age from one date to another, which are none if `until` isn't later.
+pub fn days_of_age(since: Date, until: Date) -> Int {
+  claim result >= 0
+
+  // Spirit that's filled on 29 February starts to age on 1 March, and spirit that's drawn on that
+  // day stopped on 28 February.
+  end = if is_leap_day(until) { day_number(until) - 1 } else { day_number(until) }
+  max(end - day_number(since), 0)
+}
+
+pub fn whole_years(days: Int) -> Int { days / days_per_year }
+
+// A year of age is never reached before the anniversary. It's always reached on that day, unless
+// the stay began on 29 February.
+pub proof fn years_end_on_anniversaries(since: Date, until: Date, years: Int) {
+  require years >= 1
+
+  spec is_reached = days_of_age(since, until) >= 365 * years
+  spec is_due = until.year > since.year + years
+    or (until.year == since.year + years
+      and (until.month > since.month or (until.month == since.month and until.day >= since.day)))
+
+  claim if is_reached { is_due }
+  claim if is_due and not (since.month == 2 and since.day == 29) { is_reached }
+}
+
+fn is_leap_day(date: Date) -> Bool { date.month == 2 and date.day == 29 }
+
+const days_before_month = [0, 31, 59, 90, 120, 151, 181, 212, 243, 273, 304, 334]
+
+// 29 February and 1 March have the same number.
+fn day_number(date: Date) -> Int {
+  days_per_year * date.year + days_before_month[date.month - 1] + date.day
+}
