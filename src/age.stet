@@ -1,0 +1,65 @@
+// Finds the age of the youngest spirit in a bottling.
+part proofs/age
+
+import ./calendar
+import ./trail { Lot, Trail }
+
+// The age in whole years that a label may state, which is none if the trail has a gap.
+pub fn stated_age(trail: Trail) -> Int? {
+  claim (result is none) == any lot in trail.lots { lot.gap is not none }
+  claim every route: [Int] {
+    if result is some(years) and trail.reaches_bottle(route) {
+      365 * years <= trail.days_in_casks(route)
+    }
+  }
+
+  claim if result is some(years) {
+    any route: [Int] {
+      trail.reaches_bottle(route) and trail.days_in_casks(route) < 365 * (years + 1)
+    }
+  }
+
+  if trail.has_gap() { return none }
+  calendar.whole_years(youngest_days(trail))
+}
+
+// The days of age of the youngest spirit in the bottle. Amounts play no part in it.
+pub fn youngest_days(trail: Trail) -> Int {
+  claim result >= 0
+  claim every route: [Int] {
+    if trail.reaches_bottle(route) { result <= trail.days_in_casks(route) }
+  }
+
+  claim any route: [Int] {
+    trail.reaches_bottle(route) and result == trail.days_in_casks(route)
+  }
+
+  var ages = List<Int>()
+  for at in 0..trail.lots.size {
+    invariant ages.size == at and every done in 0..at { is_youngest(trail, ages, done) }
+
+    ages.push(youngest_on_entry(trail, ages, at))
+  }
+
+  prove every route: [Int] {
+    if trail.reaches_bottle(route) { ages[trail.bottle()] <= trail.days_in_casks(route) }
+  } by {
+    no_route_is_younger(trail, ages, route)
+  }
+
+  spec youngest = youngest_route(trail, ages, trail.bottle())
+  proof route_is_as_young(trail, ages, trail.bottle())
+  prove trail.reaches_bottle(youngest) and ages[trail.bottle()] == trail.days_in_casks(youngest)
+  ages[trail.bottle()]
+}
+
+// The age of the youngest spirit in a lot on its first day, given that of each earlier lot.
+fn youngest_on_entry(trail: Trail, ages: [Int], at: Size) -> Int {
+  require at < trail.lots.size and ages.size == at
+
+  lot = trail.lots[at]
+  if lot.new_make is not none or lot.gap is not none { return 0 }
+  arriving =
+    lot.sources.map(source => ages[source.lot] + trail.lots[source.lot].days_added(lot.since))
+  arriving.min() else panic("a lot that has no new make and no gap has a source")
+}

@@ -1,0 +1,33 @@
+import ./fixtures { date }
+import ./trail { NewMake, Origin, Source, Vessel }
+
+fn filled(since: Str, vessel: Vessel = :cask("barrel")) -> Lot {
+  origin = Origin { distillery: "Ardle", region: "Speyside", country: "Scotland", spirit: :malt }
+  new_make = NewMake { origin, litres: 100 }
+  Lot { container: "", vessel, filling: 0, since: date(since), new_make }
+}
+
+fn mixed(since: Str, from: [Size], vessel: Vessel = :tank) -> Lot {
+  sources = from.map(lot => Source { lot, litres: 0.01 })
+  Lot { container: "", vessel, filling: 0, since: date(since), sources }
+}
+
+test "the youngest spirit sets the age" {
+  lots = [filled("1990-01-01"), filled("2012-01-02"), mixed("2020-01-01", [0, 1])]
+  expect stated_age(Trail { lots }) == 7
+}
+
+test "stays in casks add up, and a stay in a tank adds nothing" {
+  lots = [
+    filled("2000-01-01"),
+    mixed("2005-01-01", [0]),
+    mixed("2015-01-01", [1], :cask("butt")),
+    mixed("2017-01-11", [2]),
+  ]
+  expect youngest_days(Trail { lots }) == 7 * 365 + 10
+}
+
+test "a gap leaves no age to state" {
+  lots = [Lot { ..filled("2000-01-01"), gap: :no_origin }, mixed("2020-01-01", [0])]
+  expect stated_age(Trail { lots }) is none
+}
