@@ -1,4 +1,57 @@
 // Helpers that several modules' tests share.
 import time { Date }
+import ./records { Amount, Blend, Bottling, Draw, Fill, Movement, Records, Transfer }
 
 pub fn date(text: Str) -> Date { Date.parse(text) else panic("a test's date is valid") }
+
+// B1 to B3 are bourbon barrels, S1 to S3 are sherry butts, T1 and T2 are tanks, and X has no type.
+const lists = """
+  \{
+    "container_types": \{
+      "bourbon": \{"qualifies": true}, "sherry": \{"qualifies": true}, "steel": \{"qualifies": false}
+    },
+    "containers": \{
+      "B1": "bourbon", "B2": "bourbon", "B3": "bourbon",
+      "S1": "sherry", "S2": "sherry", "S3": "sherry",
+      "T1": "steel", "T2": "steel", "X": null
+    },
+    "distilleries": \{
+      "Ardle": \{"region": "Speyside", "country": "Scotland"},
+      "Brack": \{"region": "Islay", "country": "Scotland"},
+      "Corrib": \{"region": "Connacht", "country": "Ireland"}
+    },
+    "movements": []
+  }
+  """
+
+pub fn warehouse(movements: [Movement]) -> Records {
+  empty = records.parse(lists) catch _ { panic("the tests' lists are valid") }
+  Records { ..empty, movements: copy movements }
+}
+
+pub fn fill(on: Str, into: Str, litres: Amount = 100, distillery: Str = "Ardle") -> Movement {
+  :fill(Fill { date: date(on), into, litres, distillery, spirit: :malt })
+}
+
+// A draw that empties its container.
+pub fn all_of(from: Str, litres: Amount = 100) -> Draw { Draw { from, litres, empties: true } }
+
+pub fn part_of(from: Str, litres: Amount) -> Draw { Draw { from, litres } }
+
+pub fn transfer(on: Str, draw: Draw, into: Str) -> Movement {
+  :transfer(Transfer {
+    date: date(on),
+    from: draw.from,
+    into,
+    litres: draw.litres,
+    empties: draw.empties,
+  })
+}
+
+pub fn blend(on: Str, draws: [Draw], into: Str) -> Movement {
+  :blend(Blend { date: date(on), draws: copy draws, into })
+}
+
+pub fn bottle(on: Str, draws: [Draw], name: Str = "batch") -> Movement {
+  :bottling(Bottling { date: date(on), name, draws: copy draws })
+}

@@ -2,6 +2,7 @@
 //
 // One drop's way from its fill to the bottle is a route. A solera has too many routes to list, so
 // the code makes passes over the lots, and only claims speak of routes.
+import json { Json }
 import time { Date }
 import ./calendar
 
@@ -9,6 +10,9 @@ import ./calendar
 pub type Litres = Decimal(2)
 
 pub type Spirit = malt | grain
+
+pub Spirit is Json
+
 pub data Origin { distillery: Text, region: Text, country: Text, spirit: Spirit }
 pub data NewMake { origin: Origin, litres: Litres }
 

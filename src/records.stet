@@ -1,0 +1,117 @@
+// What the clerk supplies, and how it's written in JSON.
+import json { Json }
+import time { Date }
+import ./trail { Litres, Spirit }
+
+pub data Records {
+  container_types: Map<Text, ContainerType>,
+  containers: Map<Text, Text?>,  // each one's type, or none if that isn't known
+  distilleries: Map<Text, Distillery>,
+  movements: List<Movement>,
+}
+
+pub data ContainerType { qualifies: Bool }  // whether time in it counts as age
+pub data Distillery { region: Text, country: Text }
+
+pub type Movement = fill(Fill) | transfer(Transfer) | blend(Blend) | bottling(Bottling)
+
+pub type Amount = Litres where it > 0, "must be more than 0"
+pub type Draws = List<Draw> where it.size > 0, "needs at least one draw"
+
+// Unless a draw `empties` its container, what the books show as left stays there.
+pub data Draw { from: Text, litres: Amount, empties: Bool = false }
+
+pub data Fill { date: Date, into: Text, litres: Amount, distillery: Text?, spirit: Spirit? }
+pub data Transfer { date: Date, from: Text, into: Text, litres: Amount, empties: Bool = false }
+pub data Blend { date: Date, draws: Draws, into: Text }
+pub data Bottling { date: Date, name: Text, draws: Draws }
+
+pub Records is Json
+pub Movement is Json { tag = :member("type") }
+
+pub fn Movement.date(self) -> Date {
+  match self {
+    :fill(fill) => fill.date
+    :transfer(transfer) => transfer.date
+    :blend(blend) => blend.date
+    :bottling(bottling) => bottling.date
+  }
+}
+
+// An unknown field is refused, since a misspelled one could change what the records say.
+pub fn parse(source: [u8]) -> Records { json.decode_strict<Records>(source) }
+
+// Something in the records that can't be meant. Unlike a gap, it stops the whole check: a top-up
+// that's booked to a misspelled cask would otherwise leave the real cask looking untouched.
+pub data Mistake { place: Place, problem: Problem }
+
+pub type Place = container(Text) | movement(Size)
+
+pub type Problem =
+  | unlisted_type(Text)
+  | unlisted_container(Text)
+  | unlisted_distillery(Text)
+  | into_itself(Text)
+  | repeated_bottling(Text)
+
+pub Mistake is Shown {
+  fn text(self) -> Text {
+    place = match @place {
+      :container(name) => "container {json.quote(name)}"
+      :movement(at) => "movements[{at}]"
+    }
+
+    problem = match @problem {
+      :unlisted_type(name) => "{json.quote(name)} isn't in container_types"
+      :unlisted_container(name) => "{json.quote(name)} isn't in containers"
+      :unlisted_distillery(name) => "{json.quote(name)} isn't in distilleries"
+      :into_itself(name) => "{json.quote(name)} is drawn into itself"
+      :repeated_bottling(name) => "another bottling is named {json.quote(name)}"
+    }
+
+    "{place}: {problem}"
+  }
+}
+
+// Fails with the first mistake, if there is one.
+pub fn Records.validate(self) {
+  for name, container_type in @containers {
+    if container_type is some(named) and not @container_types.has(named) {
+      fail Mistake { place: :container(name), problem: :unlisted_type(named) }
+    }
+  }
+
+  var bottlings = Set<Text>()
+  for at, movement in @movements {
+    if @problem_in(movement) is some(problem) { fail Mistake { place: :movement(at), problem } }
+    if movement is :bottling(bottling) {
+      if bottlings.has(bottling.name) {
+        fail Mistake { place: :movement(at), problem: :repeated_bottling(bottling.name) }
+      }
+
+      bottlings.add(bottling.name)
+    }
+  }
+}
+
+fn Records.problem_in(self, movement: Movement) -> Problem? {
+  match movement {
+    :fill(fill) => @container_problem(fill.into) else @distillery_problem(try fill.distillery)
+    :transfer(transfer) => @move_problem(transfer.from, transfer.into)
+    :blend(blend) => blend.draws.filter_map(draw => @move_problem(draw.from, blend.into)).first()
+    :bottling(bottling) => bottling.draws.filter_map(draw => @container_problem(draw.from)).first()
+  }
+}
+
+fn Records.move_problem(self, from: Str, into: Str) -> Problem? {
+  if from == into { return :into_itself(from) }
+  @container_problem(from) else @container_problem(into)
+}
+
+fn Records.container_problem(self, name: Str) -> Problem? {
+  if @containers.has(name) { none } else { :unlisted_container(name) }
+}
+
+fn Records.distillery_problem(self, name: Str) -> Problem? {
+  if @distilleries.has(name) { none } else { :unlisted_distillery(name) }
+}

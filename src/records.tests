@@ -1,0 +1,65 @@
+import ./fixtures { all_of, blend, bottle, date, fill, transfer, warehouse }
+
+fn parse_movement(movement: Str) -> Movement {
+  start = `{"container_types": {}, "containers": {}, "distilleries": {}, "movements": [`
+  parse(start + movement + "]}").movements[0]
+}
+
+fn mistake(supplied: Records) -> Text {
+  supplied.validate() catch e { return "{e}" }
+  "none"
+}
+
+test "a movement is read by its type" {
+  expect parse_movement(
+    `{"type": "transfer", "date": "2020-01-01", "from": "B1", "into": "T1", "litres": 99.5}`
+  ) == :transfer(Transfer { date: date("2020-01-01"), from: "B1", into: "T1", litres: 99.5 })
+}
+
+test "a movement that can't be meant isn't read" {
+  movement = each(
+    `{"type": "fill", "into": "B1", "litres": 1}`,
+    `{"type": "fill", "date": "2021-02-29", "into": "B1", "litres": 1}`,
+    `{"type": "fill", "date": "2020-01-01", "into": "B1", "litres": 0}`,
+    `{"type": "fill", "date": "2020-01-01", "into": "B1", "litres": -1}`,
+    `{"type": "fill", "date": "2020-01-01", "into": "B1", "litres": 1.001}`,
+    `{"type": "fill", "date": "2020-01-01", "into": "B1", "litres": 1, "sprit": "malt"}`,
+    `{"type": "blend", "date": "2020-01-01", "into": "B1", "draws": []}`,
+    `{"type": "leak", "date": "2020-01-01"}`,
+  )
+  expect parse_movement(movement) fails json.Error { .. }
+}
+
+test "a container can't be listed twice" {
+  lists = `"container_types": {}, "distilleries": {}, "movements": []`
+  expect parse(`{"containers": {"B1": null}, ` + lists + "}").containers.size == 1
+  expect parse(`{"containers": {"B1": null, "B1": null}, ` + lists + "}") fails json.Error { .. }
+}
+
+test "every container has to be listed" {
+  on = "2020-01-01"
+  movement = each(
+    fill(on, "Z"),
+    transfer(on, all_of("Z"), "B1"),
+    transfer(on, all_of("B1"), "Z"),
+    blend(on, [all_of("B1"), all_of("Z")], "T1"),
+    blend(on, [all_of("B1")], "Z"),
+    bottle(on, [all_of("B1"), all_of("Z")]),
+  )
+  expect mistake(warehouse([fill(on, "B1"), movement])) == `movements[1]: "Z" isn't in containers`
+}
+
+test "the other mistakes" {
+  on = "2020-01-01"
+  batch = bottle(on, [all_of("B1")])
+  expect mistake(warehouse([batch])) == "none"
+  expect mistake(warehouse([batch, batch])) == `movements[1]: another bottling is named "batch"`
+  expect mistake(warehouse([fill(on, "B1", distillery: "Z")]))
+    == `movements[0]: "Z" isn't in distilleries`
+  expect mistake(warehouse([transfer(on, all_of("B1"), "B1")]))
+    == `movements[0]: "B1" is drawn into itself`
+
+  var mistyped = warehouse([])
+  mistyped.containers["B1"] = "Z"
+  expect mistake(mistyped) == `container "B1": "Z" isn't in container_types`
+}
