@@ -1,6 +1,8 @@
 // Helpers that several modules' tests share.
 import time { Date }
+import ./ledger
 import ./records { Amount, Blend, Bottling, Draw, Fill, Movement, Records, Transfer }
+import ./trail { Trail }
 
 pub fn date(text: Str) -> Date { Date.parse(text) else panic("a test's date is valid") }
 
@@ -54,4 +56,9 @@ pub fn blend(on: Str, draws: [Draw], into: Str) -> Movement {
 
 pub fn bottle(on: Str, draws: [Draw], name: Str = "batch") -> Movement {
   :bottling(Bottling { date: date(on), name, draws: copy draws })
+}
+
+// The trail of the bottling that's named "batch".
+pub fn trail_of(movements: [Movement]) -> Trail {
+  ledger.replay(warehouse(movements)).trace("batch") else panic("a test has a batch")
 }

@@ -53,6 +53,7 @@ pub type Problem =
   | unlisted_distillery(Text)
   | into_itself(Text)
   | repeated_bottling(Text)
+  | too_much(Text)
 
 pub Mistake is Shown {
   fn text(self) -> Text {
@@ -67,6 +68,7 @@ pub Mistake is Shown {
       :unlisted_distillery(name) => "{json.quote(name)} isn't in distilleries"
       :into_itself(name) => "{json.quote(name)} is drawn into itself"
       :repeated_bottling(name) => "another bottling is named {json.quote(name)}"
+      :too_much(name) => "{json.quote(name)} would hold too many litres to count"
     }
 
     "{place}: {problem}"

@@ -56,6 +56,21 @@ pub data Trail { lots: List<Lot> }
     every source in lot.sources { source.lot < at }
   }
 
+// Makes a trail of the lots at these rising positions, without what they drew from any others.
+pub fn of_lots(all: [Lot], positions: [Size]) -> Trail {
+  var renumbered = Map<Size, Size>(), lots = List<Lot>()
+  for at in positions {
+    sources = all[at].sources.filter_map(source => {
+      Source { ..source, lot: try renumbered.get(source.lot) }
+    })
+
+    renumbered[at] = lots.size
+    lots.push(Lot { ..all[at], sources })
+  }
+
+  Trail { lots }
+}
+
 pub fn Trail.bottle(self) -> Size { @lots.size - 1 }
 
 pub fn Trail.has_gap(self) -> Bool { @lots.any(lot => lot.gap is not none) }

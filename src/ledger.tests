@@ -1,0 +1,89 @@
+import ./age
+import ./fixtures { all_of, blend, bottle, date, fill, part_of, trail_of, transfer, warehouse }
+
+fn years(movements: [Movement]) -> Int? { age.stated_age(trail_of(movements)) }
+
+fn gaps(movements: [Movement]) -> List<(Text, Gap)> {
+  trail_of(movements).lots.filter_map(lot => (lot.container, try lot.gap))
+}
+
+test "a trail has what went into the bottle, and nothing else" {
+  traced = trail_of([
+    fill("2000-01-01", "B1"),
+    fill("2001-01-01", "B2"),
+    fill("2002-01-01", "B3"),
+    blend("2010-01-01", [part_of("B1", 50), all_of("B3")], "T1"),
+    fill("2011-01-01", "B1"),
+    bottle("2012-01-01", [all_of("T1")]),
+  ])
+  expect traced.lots.map(lot => lot.container) == ["B1", "B3", "T1", "batch"]
+}
+
+test "what's left in a cask stays until the cask is emptied" {
+  empties = each(true, false)
+  expect years([
+    fill("2000-01-01", "B1"),
+    fill("2010-01-01", "B2"),
+    transfer("2011-01-01", Draw { from: "B2", litres: 99.99, empties }, "T1"),
+    transfer("2011-01-01", all_of("B1"), "B2"),
+    bottle("2020-01-01", [all_of("B2")]),
+  ]) == if empties { 20 } else { 10 }
+}
+
+test "drawing all that the books show leaves nothing" {
+  expect years([
+    fill("2000-01-01", "B1"),
+    fill("2010-01-01", "T1"),
+    transfer("2010-01-01", part_of("T1", 100), "B2"),
+    transfer("2020-01-01", all_of("B1"), "T1"),
+    bottle("2020-01-01", [all_of("T1")]),
+  ]) == 20
+}
+
+test "movements happen in order of date, and then as they're listed" {
+  first = fill("2000-01-01", "B1")
+  top_up = fill("2020-01-01", "B1", 0.01)
+  batch = bottle("2020-01-01", [part_of("B1", 50)])
+  expect years([batch, top_up, first]) == 20
+  expect years([top_up, batch, first]) == 0
+}
+
+test "spirit from a container that was never filled, or was emptied, is a gap" {
+  batch = bottle("2020-01-01", [all_of("B1", 1)])
+  emptied = transfer("2010-01-01", all_of("B1", 80), "T1")
+  expect gaps([batch]) == [("B1", :no_fill)]
+  expect gaps([fill("2000-01-01", "B1"), emptied, batch]) == [("B1", :no_fill)]
+}
+
+test "a fill with no origin, or a container with no type, is a gap" {
+  (distillery, spirit) = each<(Text?, trail.Spirit?)>((none, :malt), ("Ardle", none))
+  unknown = Fill { date: date("2000-01-01"), into: "B1", litres: 100, distillery, spirit }
+  expect gaps([:fill(unknown), bottle("2020-01-01", [all_of("B1")])]) == [("B1", :no_origin)]
+  expect gaps([fill("2000-01-01", "X"), bottle("2020-01-01", [all_of("X")])]) == [("X", :no_type)]
+}
+
+test "a later overdraw puts a gap in what was drawn from the same filling" {
+  expect gaps([
+    fill("2000-01-01", "B1"),
+    bottle("2015-01-01", [part_of("B1", each<records.Amount>(60, 100))]),
+    transfer("2020-01-01", all_of("B1", 40.01), "T1"),
+  ]) == [("B1", :overdrawn(date("2020-01-01")))]
+}
+
+test "a gap stays in a container until it's emptied" {
+  empties = each(true, false)
+  expect years([
+    fill("2000-01-01", "B1"),
+    transfer("2005-01-01", Draw { from: "B1", litres: 101, empties }, "T1"),
+    fill("2005-01-01", "B1"),
+    bottle("2020-01-01", [all_of("B1")]),
+  ]) == if empties { 15 } else { none }
+}
+
+test "more litres than can be counted are a mistake" {
+  huge = fill("2000-01-01", "B1", Litres.units(Int.max_value()))
+  expect replay(warehouse([huge, huge])) fails Mistake {
+    place: :movement(1),
+    problem: :too_much(_),
+  }
+}
