@@ -42,6 +42,13 @@ pub data Lot {
 
 pub fn Lot.is_cask(self) -> Bool { @vessel is :cask(_) }
 
+pub fn Lot.is_tank_or_one_of(self, cask_types: [Text]) -> Bool {
+  if @vessel is :cask(cask_type) { cask_types.has(cask_type) } else { true }
+}
+
+// Where this lot's new make was distilled, if it has any.
+pub fn Lot.distillery(self) -> Str? { @new_make?.origin.distillery }
+
 // The age that this lot adds to spirit that stays in it until a date.
 pub fn Lot.days_added(self, until: Date) -> Int {
   claim result >= 0
