@@ -1,7 +1,7 @@
 // Helpers that several modules' tests share.
 import time { Date }
 import ./ledger
-import ./records { Amount, Blend, Bottling, Draw, Fill, Movement, Records, Transfer }
+import ./records { Amount, Blend, Bottling, Draw, Fill, Label, Movement, Records, Transfer }
 import ./trail { Trail }
 
 pub fn date(text: Str) -> Date { Date.parse(text) else panic("a test's date is valid") }
@@ -21,6 +21,13 @@ const lists = """
       "Ardle": \{"region": "Speyside", "country": "Scotland"},
       "Brack": \{"region": "Islay", "country": "Scotland"},
       "Corrib": \{"region": "Connacht", "country": "Ireland"}
+    },
+    "definitions": \{
+      "Speyside": [\{"origin": \{"region": ["Speyside"]}}],
+      "single malt": [\{"origin": \{"spirit": "malt"}}, "one_distillery", \{"aged": 3}],
+      "single cask": ["one_cask"],
+      "sherry matured": [\{"matured_in": ["sherry"]}],
+      "sherry finished": [\{"finished_in": \{"types": ["sherry"], "days": 180}}]
     },
     "movements": []
   }
@@ -54,8 +61,8 @@ pub fn blend(on: Str, draws: [Draw], into: Str) -> Movement {
   :blend(Blend { date: date(on), draws: copy draws, into })
 }
 
-pub fn bottle(on: Str, draws: [Draw], name: Str = "batch") -> Movement {
-  :bottling(Bottling { date: date(on), name, draws: copy draws })
+pub fn bottle(on: Str, draws: [Draw], name: Str = "batch", label: Label = Label {}) -> Movement {
+  :bottling(Bottling { date: date(on), name, draws: copy draws, label })
 }
 
 // The trail of the bottling that's named "batch".

@@ -1,17 +1,23 @@
 // What the clerk supplies, and how it's written in JSON.
 import json { Json }
 import time { Date }
+import ./conditions { Condition, Years }
 import ./trail { Litres, Spirit }
 
 pub data Records {
   container_types: Map<Text, ContainerType>,
   containers: Map<Text, Text?>,  // each one's type, or none if that isn't known
   distilleries: Map<Text, Distillery>,
+  definitions: Definitions = Map(),
   movements: List<Movement>,
 }
 
 pub data ContainerType { qualifies: Bool }  // whether time in it counts as age
 pub data Distillery { region: Text, country: Text }
+
+// What each claim means, by its wording on a label.
+pub type Definitions = Map<Text, Definition>
+pub type Definition = List<Condition> where it.size > 0, "needs at least one condition"
 
 pub type Movement = fill(Fill) | transfer(Transfer) | blend(Blend) | bottling(Bottling)
 
@@ -24,7 +30,8 @@ pub data Draw { from: Text, litres: Amount, empties: Bool = false }
 pub data Fill { date: Date, into: Text, litres: Amount, distillery: Text?, spirit: Spirit? }
 pub data Transfer { date: Date, from: Text, into: Text, litres: Amount, empties: Bool = false }
 pub data Blend { date: Date, draws: Draws, into: Text }
-pub data Bottling { date: Date, name: Text, draws: Draws }
+pub data Bottling { date: Date, name: Text, draws: Draws, label: Label = Label {} }
+pub data Label { age: Years? = none, claims: List<Text> = [] }
 
 pub Records is Json
 pub Movement is Json { tag = :member("type") }
@@ -51,6 +58,7 @@ pub type Problem =
   | unlisted_type(Text)
   | unlisted_container(Text)
   | unlisted_distillery(Text)
+  | undefined_claim(Text)
   | into_itself(Text)
   | repeated_bottling(Text)
   | too_much(Text)
@@ -66,6 +74,7 @@ pub Mistake is Shown {
       :unlisted_type(name) => "{json.quote(name)} isn't in container_types"
       :unlisted_container(name) => "{json.quote(name)} isn't in containers"
       :unlisted_distillery(name) => "{json.quote(name)} isn't in distilleries"
+      :undefined_claim(name) => "{json.quote(name)} isn't in definitions"
       :into_itself(name) => "{json.quote(name)} is drawn into itself"
       :repeated_bottling(name) => "another bottling is named {json.quote(name)}"
       :too_much(name) => "{json.quote(name)} would hold too many litres to count"
@@ -102,6 +111,7 @@ fn Records.problem_in(self, movement: Movement) -> Problem? {
     :transfer(transfer) => @move_problem(transfer.from, transfer.into)
     :blend(blend) => blend.draws.filter_map(draw => @move_problem(draw.from, blend.into)).first()
     :bottling(bottling) => bottling.draws.filter_map(draw => @container_problem(draw.from)).first()
+      else bottling.label.claims.filter_map(name => @claim_problem(name)).first()
   }
 }
 
@@ -116,4 +126,8 @@ fn Records.container_problem(self, name: Str) -> Problem? {
 
 fn Records.distillery_problem(self, name: Str) -> Problem? {
   if @distilleries.has(name) { none } else { :unlisted_distillery(name) }
+}
+
+fn Records.claim_problem(self, name: Str) -> Problem? {
+  if @definitions.has(name) { none } else { :undefined_claim(name) }
 }

@@ -58,8 +58,17 @@ test "the other mistakes" {
     == `movements[0]: "Z" isn't in distilleries`
   expect mistake(warehouse([transfer(on, all_of("B1"), "B1")]))
     == `movements[0]: "B1" is drawn into itself`
+  expect mistake(warehouse([bottle(on, [all_of("B1")], label: Label { claims: ["Z"] })]))
+    == `movements[0]: "Z" isn't in definitions`
 
   var mistyped = warehouse([])
   mistyped.containers["B1"] = "Z"
   expect mistake(mistyped) == `container "B1": "Z" isn't in container_types`
+}
+
+test "a definition needs a condition that asks for something" {
+  start = `{"container_types": {}, "containers": {}, "distilleries": {}, "movements": [], `
+  definition = each("[]", `[{"aged": 0}]`, `[{"matured_in": []}]`, `["one_tank"]`)
+  expect parse(start + `"definitions": {"a": ["one_cask"]}}`).definitions.size == 1
+  expect parse(start + `"definitions": {"a": ` + definition + "}}") fails json.Error { .. }
 }
