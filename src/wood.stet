@@ -1,6 +1,6 @@
 // Works out how the spirit on a trail ended its time in casks.
 import time { Date }
-import ./trail { Lot, Trail }
+import ./trail { Litres, Lot, Trail }
 
 // For each lot, whether it's outside any cask and some of it gets to the bottle without entering
 // one.
@@ -18,7 +18,7 @@ pub fn past_casks(trail: Trail) -> List<Bool> {
 }
 
 // A draw that took some of the bottle's spirit out of the last cask that it was in.
-pub data LastDraw { lot: Size, date: Date }
+pub data LastDraw { lot: Size, into: Size, litres: Litres }
 
 pub fn last_draws(trail: Trail) -> List<LastDraw> {
   var draws = List<LastDraw>()
@@ -26,7 +26,7 @@ pub fn last_draws(trail: Trail) -> List<LastDraw> {
     if not is_past { continue }
     for source in trail.lots[at].sources {
       if trail.lots[source.lot].is_cask() {
-        draws.push(LastDraw { lot: source.lot, date: trail.lots[at].since })
+        draws.push(LastDraw { lot: source.lot, into: at, litres: source.litres })
       }
     }
   }

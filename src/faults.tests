@@ -1,0 +1,57 @@
+import ./fixtures { all_of, blend, bottle, date, fill, part_of, trail_of, transfer }
+import ./records { Movement }
+
+fn found(condition: Condition, movements: [Movement]) -> List<(Text, Reason)> {
+  traced = trail_of(movements)
+  against(traced, condition).map(fault => (traced.lots[fault.lot].container, fault.reason))
+}
+
+test "young spirit is laid to its first cask, and not to the receiver or the marrying cask" {
+  expect found(:aged(12), [
+    fill("2000-01-01", "B1"),
+    fill("2015-01-01", "T1"),
+    transfer("2015-01-01", all_of("T1"), "B2"),
+    blend("2019-01-01", [all_of("B1"), all_of("B2")], "S1"),
+    bottle("2020-01-01", [all_of("S1", 200)]),
+  ]) == [("B2", :too_young(5 * 365))]
+}
+
+test "new make that was never in a cask is laid to its tank" {
+  expect found(:aged(1), [
+    fill("2000-01-01", "B1"),
+    fill("2000-01-01", "T1"),
+    bottle("2020-01-01", [all_of("B1"), all_of("T1")]),
+  ]) == [("T1", :too_young(0))]
+}
+
+test "a finish is laid to the last cask, with what it lacks" {
+  expect found(:finished_in(FinishRule { types: ["sherry"], days: 180 }), [
+    fill("2000-01-01", "B1"),
+    fill("2000-01-01", "S1"),
+    transfer("2010-01-01", part_of("B1", 10), "S2"),
+    transfer("2019-12-01", part_of("B1", 10), "S3"),
+    bottle("2020-01-01", ["B1", "S1", "S2", "S3"].map(cask => all_of(cask, 10))),
+  ]) == [("B1", :wrong_wood("bourbon")), ("S1", :no_first_wood), ("S3", :short_finish(31))]
+}
+
+test "the distillery or cask that gave the most is kept" {
+  movements = [
+    fill("2000-01-01", "B1", 500),
+    fill("2001-01-01", "B2", 100, "Brack"),
+    bottle("2020-01-01", [part_of("B1", 40), part_of("B2", 60)]),
+  ]
+  expect found(:one_distillery, movements) == [("B1", :other_distillery("Ardle", "Brack"))]
+  expect found(each(:one_cask, :one_last_cask), movements)
+    == [("B1", :other_cask("B2", date("2001-01-01")))]
+}
+
+test "for a single cask, one that could stand alone is kept before a larger one" {
+  movements = [
+    fill("2000-01-01", "B1"),
+    fill("2000-01-01", "B2"),
+    transfer("2010-01-01", all_of("B1"), "S1"),
+    bottle("2020-01-01", [all_of("S1"), all_of("B2", 1)]),
+  ]
+  expect found(:one_cask, movements).map(fault => fault.0) == ["B1", "S1"]
+  expect found(:one_last_cask, movements).map(fault => fault.0) == ["B2"]
+}
