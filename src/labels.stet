@@ -4,6 +4,7 @@ import ./age
 import ./conditions { Condition, Years }
 import ./ledger { Ledger }
 import ./records { Bottling, Definitions, Records }
+import ./refusal { Culprit }
 import ./trail { Trail }
 
 // Records that have been replayed, and are ready for questions.
@@ -27,9 +28,15 @@ pub data Review { bottling: Text, date: Date, verdicts: List<Verdict>, supported
 pub fn Review.is_accepted(self) -> Bool { @verdicts.all(verdict => verdict.is_accepted()) }
 
 pub type Claim = age(Years) | defined(Text)
-pub data Verdict { about: Claim, is_supported: Bool }
+pub data Verdict { about: Claim, refusal: Refusal? }
 
-pub fn Verdict.is_accepted(self) -> Bool { @is_supported }
+pub fn Verdict.is_accepted(self) -> Bool { @refusal is none }
+
+pub data Refusal {
+  culprits: List<Culprit>,
+  went_into: List<Text>,  // the other containers that their spirit reached on its way
+  without_them: Offer?,   // none if no spirit would be left
+}
 
 // All that a label could say.
 pub data Offer { age: Int?, claims: List<Text> }
@@ -67,7 +74,17 @@ fn judge(traced: Trail, about: Claim, definitions: Definitions) -> Verdict {
     :defined(wording) => definitions.get(wording) else panic("`validate` found every claim")
   }
 
-  Verdict { about, is_supported: conditions.supports(traced, required) }
+  if conditions.supports(traced, required) { return Verdict { about, refusal: none } }
+  Verdict { about, refusal: refuse(traced, required, definitions) }
+}
+
+fn refuse(traced: Trail, required: [Condition], definitions: Definitions) -> Refusal {
+  explanation = refusal.explain(traced, required)
+  Refusal {
+    culprits: explanation.culprits,
+    went_into: explanation.went_into.keys(),
+    without_them: explanation.rest.map(rest => offer(rest, definitions)),
+  }
 }
 
 fn offer(traced: Trail, definitions: Definitions) -> Offer {

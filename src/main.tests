@@ -15,8 +15,14 @@ fn failure(message: Str) -> CommandResult {
 const batch_7 = """
   Batch 7, bottled 2027-01-11
     REFUSED: 12 years old
+      B103 (since 2017-09-20) gives spirit aged only 9 years and 43 days
+      Spirit from it went into VAT1
+      Without it: 13 years old; single malt Scotch; Speyside; sherry finished
     accepted: single malt Scotch
     REFUSED: sherry finished
+      B103 (since 2017-09-20) is the wrong type of cask: bourbon barrel
+      Spirit from it went into VAT1
+      Without it: 13 years old; single malt Scotch; Speyside; sherry finished
     The records support: 9 years old; single malt Scotch; Speyside
 
   """
@@ -51,6 +57,17 @@ test "a check that can't be made prints no verdicts" with scenarios {
 
     write_file("in", `{"container_types":{},"containers":{},"distilleries":{},"movements":[]}`)
     expect run_command("in") == failure("the records have no bottlings")
+  })
+}
+
+test "a gap is named in the report" with scenarios {
+  with_tool(() => {
+    write_file("in", demo.replace(`"litres": 220`, `"litres": 320`))
+    expect run_command("in 'Cask 202'").stdout.lines()[1..4] == [
+      "  REFUSED: 18 years old",
+      "    S202 (since 2008-06-02) has a gap in its records: by 2027-01-12, more was drawn than was put in",
+      "    Without it: no spirit is left",
+    ]
   })
 }
 

@@ -82,6 +82,30 @@ pub fn Trail.bottle(self) -> Size { @lots.size - 1 }
 
 pub fn Trail.has_gap(self) -> Bool { @lots.any(lot => lot.gap is not none) }
 
+// The trail of the spirit that went through none of the lots that are left out, if there is any.
+pub fn Trail.without(self, is_left_out: [Bool]) -> Trail? {
+  require is_left_out.size == @lots.size
+
+  var has_spirit = List<Bool>()
+  for at, lot in @lots {
+    is_start = lot.new_make is not none or lot.gap is not none
+    is_fed = is_start or lot.sources.any(source => has_spirit[source.lot])
+    has_spirit.push(is_fed and not is_left_out[at])
+  }
+
+  if not has_spirit[@bottle()] { return none }
+
+  var is_needed = List.filled(@lots.size, false), kept = List<Size>()
+  is_needed[@bottle()] = true
+  for at, lot in reverse @lots {
+    if not (is_needed[at] and has_spirit[at]) { continue }
+    kept.push(at)
+    for source in lot.sources { is_needed[source.lot] = true }
+  }
+
+  of_lots(@lots, kept.reversed())
+}
+
 // Whether some spirit entered the records at the first of these lots, and went through each in
 // turn.
 pub spec fn Trail.is_route(self, route: [Int]) -> Bool {

@@ -1,0 +1,56 @@
+import ./age
+import ./fixtures { all_of, blend, bottle, date, fill, part_of, trail_of, transfer }
+
+fn Explanation.names(self) -> List<Text> { @culprits.map(culprit => culprit.container) }
+
+fn Explanation.age_left(self) -> Int? { age.stated_age(try @rest) }
+
+test "a gap and a young cask are both left out, even from a blend that was made" {
+  explanation = explain(
+    trail_of([
+      fill("2000-01-01", "B1"),
+      fill("2015-01-01", "B2"),
+      blend("2019-01-01", [all_of("B1"), all_of("B2"), all_of("B3")], "S1"),
+      bottle("2020-01-01", [all_of("S1", 300)]),
+    ]),
+    [:aged(12)],
+  )
+  expect explanation.names() == ["B3", "B2"]
+  expect explanation.went_into.keys() == ["S1"] and explanation.age_left() == 20
+}
+
+test "a cask is left out with what was added later, but not with what was drawn earlier" {
+  explanation = explain(
+    trail_of([
+      fill("2000-01-01", "B1"),
+      fill("1990-01-01", "B2"),
+      transfer("2013-01-01", part_of("B1", 50), "T1"),
+      fill("2014-01-01", "B1", 1),
+      transfer("2015-01-01", all_of("B2"), "B1"),
+      bottle("2020-01-01", [all_of("B1"), all_of("T1", 50)]),
+    ]),
+    [:aged(12)],
+  )
+  expect explanation.culprits
+    == [Culprit { container: "B1", since: date("2014-01-01"), reason: :too_young(6 * 365) }]
+  expect explanation.age_left() == 13
+  expect explanation.rest?.lots.map(lot => lot.container) == ["B1", "T1", "batch"]
+}
+
+test "nothing is left when the only cask is responsible" {
+  traced = trail_of([fill("2015-01-01", "B1"), bottle("2020-01-01", [all_of("B1")])])
+  explanation = explain(traced, [:aged(12), :one_cask])
+  expect explanation.names() == ["B1"] and explanation.rest is none
+}
+
+test "the single cask that's kept is one that meets the other conditions" {
+  explanation = explain(
+    trail_of([
+      fill("2000-01-01", "B1"),
+      fill("2015-01-01", "B2"),
+      bottle("2020-01-01", [all_of("B1", 1), all_of("B2")]),
+    ]),
+    [:one_cask, :aged(12)],
+  )
+  expect explanation.names() == ["B2"] and explanation.age_left() == 20
+}
