@@ -1,0 +1,61 @@
+#!/bin/sh
+# Runs the built program on a large warehouse, and on a solera with far too many routes to list.
+set -eu
+
+# Prints the records. The awk program in $1 lists the movements, among $2 casks named C0, C1 and so on.
+records() {
+  awk -v casks="$2" '
+    function move(type, year, rest) {
+      printf "%s{\"type\":\"%s\",\"date\":\"%d-01-01\",%s}\n", comma, type, year, rest
+      comma = ","
+    }
+    function fill(year, cask, litres) {
+      move("fill", year, "\"into\":\"C" cask "\",\"litres\":" litres ",\"distillery\":\"A\",\"spirit\":\"malt\"")
+    }
+    function draw(cask, litres) { return "{\"from\":\"C" cask "\",\"litres\":" litres "}" }
+    function blend(year, draws, cask) { move("blend", year, "\"into\":\"C" cask "\",\"draws\":[" draws "]") }
+    function bottle(year, name, draws) {
+      move("bottling", year, "\"name\":\"" name "\",\"draws\":[" draws "],\"label\":{\"age\":12,\"claims\":[\"single cask\"]}")
+    }
+    BEGIN {
+      print "{\"container_types\":{\"oak\":{\"qualifies\":true}},\"definitions\":{\"single cask\":[\"one_cask\"]},"
+      print "\"distilleries\":{\"A\":{\"region\":\"Islay\",\"country\":\"Scotland\"}},\"containers\":{"
+      for (c = 0; c < casks; c++) printf "%s\"C%d\":\"oak\"\n", (c ? "," : ""), c
+      print "},\"movements\":["
+      '"$1"'
+      print "]}"
+    }'
+}
+
+expect_refusals() {
+  code=0
+  "$PROGRAM" "$1" > out || code=$?
+  [ "$code" = 1 ] || { echo "$1: expected exit code 1, but got $code"; exit 1; }
+}
+
+expect_count() {
+  found=$(grep -cF -- "$2" out || true)
+  [ "$found" = "$1" ] || { echo "expected '$2' $1 times, but got $found"; exit 1; }
+}
+
+# 200,000 casks go into 2,000 bottlings, each of which has one young cask.
+records '
+  for (c = 0; c < casks; c++) fill(c % 100 == 99 ? 2015 : 2000, c, 120)
+  for (c = 0; c < casks; c += 100) {
+    draws = draw(c, 90)
+    for (i = 1; i < 100; i++) draws = draws "," draw(c + i, 90)
+    bottle(2020, "batch " c, draws)
+  }' 200000 > warehouse.json
+expect_refusals warehouse.json
+expect_count 2000 'gives spirit aged only 5 years and 0 days'
+expect_count 2000 'Without it: 20 years old'
+
+# Two casks trade spirit 200,000 times, and both are married with a drop from a young one.
+records '
+  fill(2000, 0, 100); fill(2000, 1, 100); fill(2009, 2, 100)
+  for (i = 0; i < 200000; i++) blend(2010, draw(i % 2, 10), 1 - i % 2)
+  blend(2019, draw(0, 50) "," draw(1, 50) "," draw(2, 0.01), 3)
+  bottle(2020, "solera", draw(3, 100))' 4 > solera.json
+expect_refusals solera.json
+expect_count 1 'C2 (since 2009-01-01) gives spirit aged only 11 years and 0 days'
+expect_count 1 'Without it: 20 years old'
