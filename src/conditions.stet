@@ -16,8 +16,8 @@ pub type Condition =
   | matured_in(Names)        // it has aged, and only in these types of cask
   | finished_in(FinishRule)  // it aged in some other type, and ended with a time in these
   | one_distillery
-  | one_cask       // it has aged, and only in one filling of one cask
-  | one_last_cask  // it has aged, and its last cask was one filling of one cask
+  | one_cask       // as the next, and it was in no other cask or filling
+  | one_last_cask  // it has aged, and left one last cask with no refill between draws
 
 pub type OriginRule = distillery(Names) | region(Names) | country(Names) | spirit(Spirit)
 pub data FinishRule { types: Names, days: Days }
@@ -57,6 +57,12 @@ pub fn supports(trail: Trail, conditions: [Condition]) -> Bool {
     every condition in conditions { is_true_of(trail, condition) }
   }
 
+  claim if not result and not trail.has_gap() {
+    any condition in conditions {
+      not (is_true_of(trail, condition) and is_proved_exact(condition))
+    }
+  }
+
   not trail.has_gap() and conditions.all(condition => meets(trail, condition))
 }
 
@@ -86,6 +92,11 @@ pub spec fn is_true_of(trail: Trail, condition: Condition) -> Bool {
   }
 }
 
+// Whether `is_true_of` says all that the condition asks for.
+pub spec fn is_proved_exact(condition: Condition) -> Bool {
+  condition is :aged(_) | :origin(_) | :matured_in(_) | :one_distillery
+}
+
 pub spec fn has_all_aged(trail: Trail, days: Int) -> Bool {
   every route: [Int] {
     if trail.reaches_bottle(route) { trail.days_in_casks(route) >= days }
@@ -93,9 +104,8 @@ pub spec fn has_all_aged(trail: Trail, days: Int) -> Bool {
 }
 
 fn meets(trail: Trail, condition: Condition) -> Bool {
-  claim if condition is not :finished_in(_) | :one_last_cask {
-    result == is_true_of(trail, condition)
-  }
+  claim if result { is_true_of(trail, condition) }
+  claim if is_true_of(trail, condition) and is_proved_exact(condition) { result }
 
   match condition {
     :aged(years) => calendar.whole_years(age.youngest_days(trail)) >= years
@@ -105,11 +115,8 @@ fn meets(trail: Trail, condition: Condition) -> Bool {
     :matured_in(types) => has_aged(trail) and trail.lots.all(lot => lot.is_tank_or_one_of(types))
     :finished_in(rule) => wood.finishes(trail, rule.types)[trail.bottle()].lasted(rule.days)
     :one_distillery => is_one_distillery(trail)
-    :one_cask => has_aged(trail) and is_one_filling(trail)
-    :one_last_cask => {
-      fillings = wood.last_draws(trail).map(draw => trail.lots[draw.lot].filling)
-      has_aged(trail) and Set.of(fillings).size == 1
-    }
+    :one_cask => has_aged(trail) and is_one_filling(trail) and is_one_last_lot(trail)
+    :one_last_cask => has_aged(trail) and is_one_last_lot(trail)
   }
 }
 
@@ -125,4 +132,9 @@ fn is_one_distillery(trail: Trail) -> Bool {
 fn is_one_filling(trail: Trail) -> Bool {
   first = trail.lots.first_where(lot => lot.is_cask()) else return true
   trail.lots.all(lot => not lot.is_cask() or lot.filling == first.filling)
+}
+
+// Draws from before and after a refill differ, even if nobody recorded that the cask was emptied.
+fn is_one_last_lot(trail: Trail) -> Bool {
+  Set.of(wood.last_draws(trail).map(draw => draw.lot)).size == 1
 }

@@ -68,13 +68,13 @@ test "spirit that was moved to a second cask has one last cask, but not one cask
   expect holds(:one_cask, kept) and holds(:matured_in(["sherry"]), kept)
 }
 
-test "two fillings of one cask aren't a single cask" {
+test "two fillings of one cask aren't a single cask, even if its emptying wasn't recorded" {
   expect not holds(each(:one_cask, :one_last_cask), [
     fill("2000-01-01", "B1"),
-    transfer("2010-01-01", all_of("B1"), "T1"),
+    transfer("2010-01-01", each(all_of("B1", 80), part_of("B1", 80)), "T1"),
     fill("2010-01-01", "B1"),
-    blend("2020-01-01", [all_of("B1"), all_of("T1")], "T2"),
-    bottle("2020-01-01", [all_of("T2", 200)]),
+    blend("2020-01-01", [all_of("B1"), all_of("T1", 80)], "T2"),
+    bottle("2020-01-01", [all_of("T2", 180)]),
   ])
 }
 

@@ -17,6 +17,7 @@ pub type Reason =
   | short_finish(days: Int)
   | other_distillery(found: Text, kept: Text)
   | other_cask(kept: Text, since: Date)
+  | refilled
 
 pub fn gaps(trail: Trail) -> List<Fault> {
   var faults = List<Fault>()
@@ -130,11 +131,13 @@ fn other_distilleries(trail: Trail) -> List<Fault> {
   })
 }
 
-// Keeps the last cask that gave the most, from among the preferred fillings if there are any.
+// Keeps the last cask that gave the most, from among the preferred fillings if there are any. If
+// that was refilled between draws, only the draws from before can be kept.
 fn other_casks(trail: Trail, suspects: [Size], preferred: Set<Size>) -> List<Fault> {
   per_litre = shares_per_litre(trail)
+  draws = wood.last_draws(trail)
   var shares = Map<Size, F64>()
-  for draw in wood.last_draws(trail) {
+  for draw in draws {
     share = per_litre[draw.into] * as_float(draw.litres)
     shares.get_or_insert(trail.lots[draw.lot].filling, 0.0) += share
   }
@@ -142,9 +145,16 @@ fn other_casks(trail: Trail, suspects: [Size], preferred: Set<Size>) -> List<Fau
   filling = shares.entry_list().max_by(entry => (preferred.has(entry.key), entry.value))?.key
     else panic("spirit that aged has a last cask")
   kept = trail.lots.first_where(lot => lot.filling == filling) else panic("it came from a lot")
-  suspects
-    .filter(at => trail.lots[at].filling != filling)
-    .map(at => Fault { lot: at, reason: :other_cask(kept.container, kept.since) })
+  first_drawn = draws.map(draw => draw.lot).filter(at => trail.lots[at].filling == filling).min()
+    else panic("the filling came from a draw")
+
+  suspects.filter_map(at => {
+    if trail.lots[at].filling != filling {
+      return Fault { lot: at, reason: :other_cask(kept.container, kept.since) }
+    }
+
+    if at > first_drawn { Fault { lot: at, reason: :refilled } } else { none }
+  })
 }
 
 fn cask_lots(trail: Trail) -> List<Size> {

@@ -55,3 +55,12 @@ test "for a single cask, one that could stand alone is kept before a larger one"
   expect found(:one_cask, movements).map(fault => fault.0) == ["B1", "S1"]
   expect found(:one_last_cask, movements).map(fault => fault.0) == ["B2"]
 }
+
+test "a refill between two draws is at fault for a single cask" {
+  expect found(each(:one_cask, :one_last_cask), [
+    fill("2000-01-01", "B1"),
+    transfer("2010-01-01", part_of("B1", 80), "T1"),
+    fill("2010-01-01", "B1"),
+    bottle("2020-01-01", [all_of("B1"), all_of("T1", 80)]),
+  ]) == [("B1", :refilled)]
+}

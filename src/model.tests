@@ -139,14 +139,25 @@ fn Model.is_true(self, about: Claim, drops: [Drop]) -> Bool {
     :defined("single malt") => {
       youngest >= 3 * 365 and drops.all(drop => drop.distillery == drops[0].distillery)
     }
-    :defined("single cask") => youngest > 0 and stays.all(stay => stay.filling == stays[0].filling)
+    :defined("single cask") => {
+      youngest > 0 and stays.all(stay => stay.filling == stays[0].filling) and @left_together(drops)
+    }
     :defined("sherry matured") =>
       youngest > 0 and stays.all(stay => stay.container.wood == "sherry")
     :defined("sherry finished") => drops.all(drop => drop.is_sherry_finished())
-    :defined(_) => {
-      youngest > 0 and Set.of(drops.filter_map(drop => drop.in_wood().last()?.filling)).size == 1
-    }
+    :defined(_) => youngest > 0 and @left_together(drops)
   }
+}
+
+// Whether the drops all left one last cask, and nothing went into it between the first and the
+// last.
+fn Model.left_together(self, drops: [Drop]) -> Bool {
+  stays = drops.filter_map(drop => drop.in_wood().last()).sorted_by(stay => stay.left_at_step)
+  first = stays[0]
+  last = stays[stays.size - 1]
+  stays.all(stay => stay.filling == first.filling) and not @arrivals.any(arrival => {
+    arrival.filling == first.filling and first.left_at_step < arrival.step < last.left_at_step
+  })
 }
 
 fn Model.offer(self, drops: [Drop]) -> Offer? {

@@ -59,6 +59,7 @@ fn reason_text(reason: Reason) -> Text {
     :short_finish(days) => "gives spirit finished for only {days.with_noun("day")}"
     :other_distillery(found, kept) => "gives spirit from {found}, and not from {kept}"
     :other_cask(kept, since) => "is another cask than {kept} (since {since})"
+    :refilled => "was refilled after some of this bottling was drawn from it"
   }
 }
 
