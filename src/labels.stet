@@ -90,6 +90,10 @@ fn refuse(traced: Trail, required: [Condition], definitions: Definitions) -> Ref
 fn offer(traced: Trail, definitions: Definitions) -> Offer {
   claim if result.age is some(years) { conditions.has_all_aged(traced, 365 * years) }
   claim if traced.has_gap() { result.age is none and result.claims.is_empty() }
+  claim every wording in result.claims {
+    definitions.get(wording) is some(definition)
+      and every condition in definition { conditions.is_true_of(traced, condition) }
+  }
 
   var claims = List<Text>()
   for wording, definition in definitions {
