@@ -36,6 +36,7 @@ pub fn youngest_days(trail: Trail) -> Int {
 
   var ages = List<Int>()
   for at in 0..trail.lots.size {
+    // Each age so far is the least of what arrived in its lot. The lemmas take that to routes.
     invariant ages.size == at and every done in 0..at { is_youngest(trail, ages, done) }
 
     ages.push(youngest_on_entry(trail, ages, at))

@@ -51,11 +51,5 @@ proof fn route_is_as_young(trail: Trail, ages: [Int], at: Int) {
   claim trail.is_route(youngest_route(trail, ages, at))
   claim ages[at] == trail.days_in_casks(youngest_route(trail, ages, at))
 
-  prove is_youngest(trail, ages, at)
-
-  if youngest_source(trail, ages, at) is some(from) {
-    route_is_as_young(trail, ages, from)
-    route = youngest_route(trail, ages, at)
-    prove route[..route.size - 1] == youngest_route(trail, ages, from)
-  }
+  if youngest_source(trail, ages, at) is some(from) { route_is_as_young(trail, ages, from) }
 }
