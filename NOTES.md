@@ -9,6 +9,8 @@
   doesn't know the law on oak, size or place.
 - **Which cask is responsible once spirit has been mixed?** Here it's the cask where the fault
   began, even if its spirit can no longer be taken back out. The report says where that spirit went.
+- **Can a container change its type,** as when a first-fill cask becomes a refill? Here it can't, so
+  the clerk lists it again under a new name.
 
 ## Rules that must always hold
 1. The stated age never exceeds that of the youngest spirit in the bottle, however small its share.
@@ -17,3 +19,24 @@
 4. A claim about origin or wood is accepted only if it's true of every spirit in the bottle.
 5. Every spirit that could have reached the bottle is followed, and no other.
 6. A refusal names the casks responsible, and what it offers without them is true of what's left.
+
+## Other rules
+- A year is 365 days of age, and 29 February isn't one. Spirit that's filled, moved or topped up on
+  that day comes of age a day late.
+- Movements happen in order of date, and those on one day in the order that they're listed.
+- A bottling may be dated in the future. It's aged to that date, and takes its spirit from the books
+  like any other, so two alternative plans can't draw the same litres.
+- A container counts as emptied when the books show exactly nothing left and something new goes in.
+- An overdraw puts a gap in the container's whole filling, including what was drawn earlier, and it
+  stays until a draw `empties` the container.
+- Time in a tank doesn't break a finish, and a tank's material plays no part in a claim about wood.
+- A cask that was topped up can still be a single cask, if all the draws came afterward.
+- An unlisted container, type, distillery or claim, an unknown field, a repeated name and a draw from
+  a container into itself are mistakes, and stop the whole check. A name in a definition needn't be
+  listed. Names are compared exactly.
+- A fault of age or origin is laid to the spirit's first cask, or to its tank if it had no cask. A fault
+  in a finish is laid to its last cask.
+- Where only one cask or distillery is allowed, the one that gave roughly the most is kept, and the
+  others are named. For `one_cask`, a cask that took new make is kept before any that didn't.
+- A cask is named once for each claim, for its first fault. It's left out from the date that's shown
+  until it was next emptied.
