@@ -77,5 +77,5 @@ trail from the records, which includes finding the gaps, is only tested.
 ## What's only tested
 Tracing, `finished_in`, `one_last_cask`, the rule on refills, which casks are named, and what's left
 without them are compared with a slow model that follows every drop through random histories. Reading
-the file and its labels, and the report's wording, have example tests. A script runs 200,000 casks, and a solera of
-200,000 movements, which take about a second each.
+the file and its labels, and the report's wording, have example tests. A script runs 200,000 casks,
+and a solera of 200,000 movements, which take about a second each.

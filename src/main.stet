@@ -40,15 +40,21 @@ fn run(options: Options) -> Bool {
   // With nothing to check, an exit code of 0 would read as an approval.
   if names.is_empty() { fail Failure.bad_input("the records have no bottlings") }
 
-  var reports = List<Text>(), is_accepted = true
-  for name in names {
-    review =
-      books.review(name) else fail Failure.bad_input("no bottling is named {json.quote(name)}")
-    reports.push(report.text(review))
-    is_accepted = is_accepted and review.is_accepted()
+  known = Set.of(books.bottling_names())
+  if names.first_where(name => not known.has(name)) is some(name) {
+    fail Failure.bad_input("no bottling is named {json.quote(name)}")
   }
 
-  io.with_stdout(add => add(reports.join("\n"))) catch e {
+  // Reports are printed one at a time, since a vat that's never emptied makes each of them long.
+  var is_accepted = true
+  io.with_stdout(
+    add => for at, name in names {
+      review = books.review(name) else panic("every name was found above")
+      if at > 0 { add("\n") }
+      add(report.text(review))
+      is_accepted = is_accepted and review.is_accepted()
+    }
+  ) catch e {
     fail Failure.write_failed("the output is incomplete: {e.text()}")
   }
 
