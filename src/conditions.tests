@@ -37,12 +37,34 @@ test "a teaspoon of another spirit changes the age and the origin" {
   expect not holds(:origin(:spirit(:grain)), teaspooned)
 }
 
+test "a teaspoon of grain isn't malt, and a teaspoon from Ireland isn't Scotch" {
+  teaspooned = [
+    fill("2000-01-01", "B1"),
+    fill("2000-01-01", "B1", 0.01, "Corrib", :grain),
+    bottle("2020-01-01", [all_of("B1")]),
+  ]
+  expect not holds(:origin(:spirit(each(:malt, :grain))), teaspooned)
+  expect not holds(:origin(:country([each("Scotland", "Ireland")])), teaspooned)
+  expect holds(:origin(:country(["Scotland", "Ireland"])), teaspooned)
+
+  irish_grain = [teaspooned[1], bottle("2020-01-01", [all_of("B1", 0.01)])]
+  expect holds(:origin(:spirit(:grain)), irish_grain)
+  expect holds(:origin(:country(["Ireland"])), irish_grain)
+}
+
 test "a finish comes last, after another wood, and lasts long enough" {
   expect is_finished([("2000-01-01", "B1"), ("2019-01-01", "S1")])
   expect not is_finished([("2000-01-01", "B1"), ("2019-01-02", "S1")])
   expect not is_finished([("2000-01-01", "S1")])
   expect not is_finished([("2000-01-01", "B1"), ("2000-01-01", "S1")])
   expect not is_finished([("2000-01-01", "B1"), ("2010-01-01", "S1"), ("2020-01-01", "B2")])
+}
+
+test "a finish in sherry or port counts the time in each, and neither is the first wood" {
+  either: Condition = :finished_in(FinishRule { types: ["sherry", "port"], days: 365 })
+  expect holds(either, racked([("2000-01-01", "B1"), ("2019-01-01", each("S1", "P1"))]))
+  expect holds(either, racked([("2000-01-01", "B1"), ("2019-01-01", "S1"), ("2019-07-01", "P1")]))
+  expect not holds(either, racked([("2000-01-01", "P1"), ("2010-01-01", "S1")]))
 }
 
 test "a tank doesn't add to a finish, or break it" {

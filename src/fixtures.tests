@@ -2,19 +2,21 @@
 import time { Date }
 import ./ledger
 import ./records { Amount, Blend, Bottling, Draw, Fill, Label, Movement, Records, Transfer }
-import ./trail { Trail }
+import ./trail { Spirit, Trail }
 
 pub fn date(text: Str) -> Date { Date.parse(text) else panic("a test's date is valid") }
 
-// B1 to B3 are bourbon barrels, S1 to S3 are sherry butts, T1 and T2 are tanks, and X has no type.
+// B1 to B3 are bourbon barrels, S1 to S3 are sherry butts, P1 is a port pipe, T1 and T2 are tanks,
+// and X has no type.
 const lists = """
   \{
     "container_types": \{
-      "bourbon": \{"qualifies": true}, "sherry": \{"qualifies": true}, "steel": \{"qualifies": false}
+      "bourbon": \{"qualifies": true}, "sherry": \{"qualifies": true}, "port": \{"qualifies": true},
+      "steel": \{"qualifies": false}
     },
     "containers": \{
       "B1": "bourbon", "B2": "bourbon", "B3": "bourbon",
-      "S1": "sherry", "S2": "sherry", "S3": "sherry",
+      "S1": "sherry", "S2": "sherry", "S3": "sherry", "P1": "port",
       "T1": "steel", "T2": "steel", "X": null
     },
     "distilleries": \{
@@ -38,8 +40,14 @@ pub fn warehouse(movements: [Movement]) -> Records {
   Records { ..empty, movements: copy movements }
 }
 
-pub fn fill(on: Str, into: Str, litres: Amount = 100, distillery: Str = "Ardle") -> Movement {
-  :fill(Fill { date: date(on), into, litres, distillery, spirit: :malt })
+pub fn fill(
+  on: Str,
+  into: Str,
+  litres: Amount = 100,
+  distillery: Str = "Ardle",
+  spirit: Spirit = :malt,
+) -> Movement {
+  :fill(Fill { date: date(on), into, litres, distillery, spirit })
 }
 
 // A draw that empties its container.
