@@ -1,63 +1,75 @@
 // Compares the library with a slow model that follows each drop by itself, and shares no code with
 // it.
 import random
-import ./fixtures { blend, bottle, fill, warehouse }
+import time { Date }
+import ./conditions { Condition, FinishRule, OriginRule }
+import ./fixtures { blend, bottle, transfer, warehouse }
 import ./labels { Books, Claim, Offer, Review }
-import ./records { Draw, Label, Movement }
+import ./records { Amount, Definitions, Draw, Fill, Label, Movement }
 import ./refusal { Culprit }
+import ./trail { Origin, Spirit }
 
 table Container | label: Str | wood: Str {
   b1            | "B1"       | "bourbon"
   b2            | "B2"       | "bourbon"
   s1            | "S1"       | "sherry"
   s2            | "S2"       | "sherry"
+  p1            | "P1"       | "port"
   t1            | "T1"       | "steel"
   t2            | "T2"       | "steel"
   x             | "X"        | "unknown"
 }
 
-// Time is counted in months since January 2000, and steps count the movements.
-data Stay { container: Container, filling: Int, from: Int, to: Int = 0, left_at_step: Int = 0 }
-data Drop { distillery: Text, stays: List<Stay> }
-data Held { filling: Int, litres: Int = 0, drops: List<Drop> = [] }
-data Arrival { container: Container, filling: Int, month: Int, step: Int }
+table Site | label: Str | region: Str | country: Str {
+  ardle    | "Ardle"    | "Speyside"  | "Scotland"
+  brack    | "Brack"    | "Islay"     | "Scotland"
+  corrib   | "Corrib"   | "Connacht"  | "Ireland"
+}
+
+// Steps count the draws and arrivals, and amounts are in hundredths of a litre.
+data Arrival { container: Container, filling: Int, on: Date, step: Int }
+data Stay { arrival: Arrival, days: Int = 0, left_at_step: Int = 0 }
+data Drop { origin: Origin?, stays: List<Stay> = [] }
+data Held { filling: Int, amount: Int = 0, drops: List<Drop> = [] }
 
 data Model {
-  month: Int = 0,
+  definitions: Definitions,
+  today: Date = fixtures.date("2000-01-01"),
   step: Int = 0,
   held: Map<Container, Held> = Map(),
-  overdrawn: Set<Int> = Set(),
+  overdrawn: Map<Int, Date> = Map(),  // each such filling's first overdraw
   arrivals: List<Arrival> = [],
   bottled: List<List<Drop>> = [],
   movements: List<Movement> = [],
 }
 
-fn date_of(month: Int) -> Text { "{2000 + month / 12}-{(month % 12 + 1).zero_pad(2)}-01" }
-
-fn Model.pour(edit self, container: Container, drops: [Drop], litres: Int) {
+fn Model.pour(edit self, container: Container, drops: [Drop], amount: Int) {
   @step += 1
   edit held = @held.get_or_insert(container, Held { filling: @step })
-  if held.litres == 0 and not @overdrawn.has(held.filling) { held = Held { filling: @step } }
-  held.litres += litres
-  stay = Stay { container, filling: held.filling, from: @month }
-  for drop in drops {
-    held.drops.push_unique(Drop { ..drop, stays: drop.stays + [stay] })
+  if held.amount == 0 {
+    held = Held { filling: if @overdrawn.has(held.filling) { held.filling } else { @step } }
   }
 
-  @arrivals.push(Arrival { container, filling: held.filling, month: @month, step: @step })
+  held.amount += amount
+  arrival = Arrival { container, filling: held.filling, on: @today, step: @step }
+  for drop in drops {
+    held.drops.push_unique(Drop { ..drop, stays: drop.stays + [Stay { arrival }] })
+  }
+
+  @arrivals.push(arrival)
 }
 
-fn Model.draw(edit self, container: Container, litres: Int, empties: Bool) -> List<Drop> {
-  if not @held.has(container) { @pour(container, [Drop { distillery: "?", stays: [] }], 0) }
+fn Model.draw(edit self, container: Container, amount: Int, empties: Bool) -> List<Drop> {
+  if not @held.has(container) { @pour(container, [Drop { origin: none }], 0) }
   @step += 1
   edit held = @held.get(container) else panic("it was just added")
-  if litres > held.litres { @overdrawn.add(held.filling) }
-  held.litres = max(held.litres - litres, 0)
+  if amount > held.amount and not @overdrawn.has(held.filling) { @overdrawn[held.filling] = @today }
+  held.amount = max(held.amount - amount, 0)
 
   var drops = copy held.drops
   for edit drop in drops {
     edit stay = drop.stays[drop.stays.size - 1]
-    stay.to = @month
+    stay.days = @days_since(stay.arrival)
     stay.left_at_step = @step
   }
 
@@ -65,87 +77,147 @@ fn Model.draw(edit self, container: Container, litres: Int, empties: Bool) -> Li
   drops
 }
 
-// Makes one random movement. Most draws are ones that the books allow, or every run would be a gap.
-fn Model.move(edit self, edit rng: random.Rng, is_last: Bool) {
-  @month += [0, 1, 5, 6, 14, 40][rng.below(6)]
-  into = Container.all[if rng.below(40) == 0 { 6 } else { rng.below(6) }]
-  stocked = Container.all.filter(it => it != into and (@held.get(it)?.litres else 0) > 0)
-  if stocked.is_empty() or (not is_last and rng.below(3) == 0) {
-    distillery = if rng.below(5) == 0 { "Brack" } else { "Ardle" }
-    @movements.push(fill(date_of(@month), into.label, 8, distillery))
-    return @pour(into, [Drop { distillery, stays: [] }], 8)
+// 29 February isn't a day of age, and a top-up on that day costs another.
+fn Model.days_since(self, arrival: Arrival) -> Int {
+  var days = time.days_between(arrival.on, @today)
+  for year in arrival.on.year..=@today.year {
+    leap_day = Date.of(year, 2, 29) else continue
+    if arrival.on <= leap_day <= @today { days -= 1 }
+    is_topped_up = @arrivals.any(it => it.filling == arrival.filling and it.on == leap_day)
+    if is_topped_up and arrival.on < leap_day < @today { days -= 1 }
   }
 
+  max(days, 0)
+}
+
+// The waits are near the limits that the definitions set, and some end on a leap day.
+fn Model.wait(edit self, edit rng: random.Rng) {
+  days = [0, 0, 1, 30, 179, 180, 364, 365, 366, 1095, rng.below(1500)][rng.below(11)]
+  later = if rng.below(12) == 0 { Date.of((@today.year / 4 + 1) * 4, 2, 29) } else { none }
+  @today = later else @today.plus_days(days) else panic("a history is short")
+}
+
+fn Model.fill(edit self, edit rng: random.Rng, into: Container) {
+  site = Site.all[if rng.below(4) == 0 { 1 + rng.below(2) } else { 0 }]
+  spirit: Spirit = if rng.below(8) == 0 { :grain } else { :malt }
+  amount = [1, 800, 800, 801][rng.below(4)]
+  var fill = Fill {
+    date: @today,
+    into: into.label,
+    litres: Amount.units(amount),
+    distillery: site.label,
+    spirit,
+  }
+
+  var origin: Origin? = Origin {
+    distillery: site.label,
+    region: site.region,
+    country: site.country,
+    spirit,
+  }
+
+  if rng.below(30) == 0 {
+    if rng.below(2) == 0 { fill.distillery = none } else { fill.spirit = none }
+    origin = none
+  }
+
+  @movements.push(:fill(fill))
+  @pour(into, [Drop { origin }], amount)
+}
+
+// Makes one random movement. Most draws are ones that the books allow, or every run would be a gap.
+fn Model.move(edit self, edit rng: random.Rng, is_last: Bool) {
+  @wait(edit rng)
+  into = Container.all[if rng.below(40) == 0 { 7 } else { rng.below(7) }]
+  stocked = Container.all.filter(it => it != into and (@held.get(it)?.amount else 0) > 0)
+  if stocked.is_empty() or (not is_last and rng.below(3) == 0) { return @fill(edit rng, into) }
+
   var draws = List<Draw>(), drops = List<Drop>(), total = 0
-  for _ in 0..1 + rng.below(2) {
+  for _ in 0..[1, 1, 2, 2, 3][rng.below(5)] {
     is_careless = rng.below(30) == 0
     choices = if is_careless { Container.all.filter(it => it != into) } else { stocked }
     from = choices[rng.below(choices.size)]
-    in_books = @held.get(from)?.litres else 0
+    in_books = @held.get(from)?.amount else 0
     if in_books == 0 and not is_careless { continue }
 
-    litres = 1 + rng.below(if is_careless { 20 } else { in_books })
+    // Some draws take exactly what the books show, and some just miss that.
+    most = if is_careless { in_books + 1 + 1000 * rng.below(2) } else { in_books }
+    amount = if rng.below(3) == 0 { max(most - rng.below(2), 1) } else { 1 + rng.below(most) }
     empties = rng.below(2) == 0
-    draws.push(Draw { from: from.label, litres: records.Amount.units(litres * 100), empties })
-    drops.append(@draw(from, litres, empties))
-    total += litres
+    draws.push(Draw { from: from.label, litres: Amount.units(amount), empties })
+    drops.append(@draw(from, amount, empties))
+    total += amount
   }
 
+  on = "{@today}"
   if is_last or rng.below(4) == 0 {
-    label = Label { age: 1 + rng.below(6), claims: copy wordings }
-    @movements.push(bottle(date_of(@month), draws, "{@bottled.size}", label))
+    label = Label { age: 1 + rng.below(6), claims: @definitions.keys() }
+    @movements.push(bottle(on, draws, "{@bottled.size}", label))
     @bottled.push(drops)
   } else {
-    @movements.push(blend(date_of(@month), draws, into.label))
+    is_transfer = draws.size == 1 and rng.below(2) == 0
+    @movements.push(
+      if is_transfer { transfer(on, draws[0], into.label) } else { blend(on, draws, into.label) }
+    )
     @pour(into, drops, total)
   }
 }
 
-fn Stay.days(self) -> Int {
-  var days = 0
-  for month in @from..@to {
-    days += [31, 28, 31, 30, 31, 30, 31, 31, 30, 31, 30, 31][month % 12]
-  }
-
-  days
+// Lists the movements in any order that keeps each day's own in theirs.
+fn Model.shuffled_movements(self, edit rng: random.Rng) -> List<Movement> {
+  var dates = @movements.map(movement => movement.date()), unlisted = copy @movements
+  rng.shuffle(edit dates)
+  dates.map(date => {
+    unlisted.remove(unlisted.find_where(it => it.date() == date) else panic("each has a date"))
+  })
 }
 
-fn Drop.in_wood(self) -> List<Stay> { @stays.filter(stay => stay.container.wood != "steel") }
+fn Stay.wood(self) -> Str { @arrival.container.wood }
 
-fn Drop.days(self) -> Int { @in_wood().sum(stay => stay.days()) }
+fn Drop.in_wood(self) -> List<Stay> { @stays.filter(stay => stay.wood() != "steel") }
 
-fn Drop.is_sherry_finished(self) -> Bool {
+fn Drop.days(self) -> Int { @in_wood().sum(stay => stay.days) }
+
+fn Drop.has_first_wood(self, types: [Text]) -> Bool {
+  @in_wood().any(stay => not types.has(stay.wood()) and stay.days > 0)
+}
+
+fn Drop.days_of_finish(self, types: [Text]) -> Int {
   stays = @in_wood()
-  last_other = stays.find_last_where(stay => stay.container.wood != "sherry") else return false
-  stays[last_other + 1..].sum(stay => stay.days()) >= 180
-    and stays.any(stay => stay.container.wood != "sherry" and stay.days() > 0)
+  last_other = stays.find_last_where(stay => not types.has(stay.wood())) else -1
+  stays[last_other + 1..].sum(stay => stay.days)
+}
+
+fn Drop.is_from(self, rule: OriginRule) -> Bool {
+  origin = @origin else return false
+  match rule {
+    :distillery(names) => names.has(origin.distillery)
+    :region(names) => names.has(origin.region)
+    :country(names) => names.has(origin.country)
+    :spirit(spirit) => origin.spirit == spirit
+  }
 }
 
 fn Model.has_gap(self, drop: Drop) -> Bool {
-  drop.stays.any(stay => stay.container == :x or @overdrawn.has(stay.filling))
+  drop.origin is none
+    or drop.stays.any(stay => stay.arrival.container == :x or @overdrawn.has(stay.arrival.filling))
 }
 
-const wordings: List<Text> = [
-  "Speyside", "single malt", "single cask", "sherry matured", "sherry finished", "one last cask",
-]
-
-fn Model.is_true(self, about: Claim, drops: [Drop]) -> Bool {
-  if drops.any(drop => @has_gap(drop)) { return false }
-  youngest = drops.map(drop => drop.days()).min() else panic("a bottle isn't empty")
+fn Model.meets(self, condition: Condition, drops: [Drop]) -> Bool {
+  have_aged = drops.all(drop => drop.days() > 0)
   stays = drops.flat_map(drop => drop.in_wood())
-  match about {
-    :age(years) => youngest >= years * 365
-    :defined("Speyside") => drops.all(drop => drop.distillery == "Ardle")
-    :defined("single malt") => {
-      youngest >= 3 * 365 and drops.all(drop => drop.distillery == drops[0].distillery)
-    }
-    :defined("single cask") => {
-      youngest > 0 and stays.all(stay => stay.filling == stays[0].filling) and @left_together(drops)
-    }
-    :defined("sherry matured") =>
-      youngest > 0 and stays.all(stay => stay.container.wood == "sherry")
-    :defined("sherry finished") => drops.all(drop => drop.is_sherry_finished())
-    :defined(_) => youngest > 0 and @left_together(drops)
+  match condition {
+    :aged(years) => drops.all(drop => drop.days() >= years * 365)
+    :origin(rule) => drops.all(drop => drop.is_from(rule))
+    :matured_in(types) => have_aged and stays.all(stay => types.has(stay.wood()))
+    :finished_in(rule) => drops.all(drop => {
+      drop.has_first_wood(rule.types) and drop.days_of_finish(rule.types) >= rule.days
+    })
+    :one_distillery => drops.all(drop => drop.origin?.distillery == drops[0].origin?.distillery)
+    :one_cask => have_aged
+      and stays.all(stay => stay.arrival.filling == stays[0].arrival.filling)
+      and @left_together(drops)
+    :one_last_cask => have_aged and @left_together(drops)
   }
 }
 
@@ -155,30 +227,43 @@ fn Model.left_together(self, drops: [Drop]) -> Bool {
   stays = drops.filter_map(drop => drop.in_wood().last()).sorted_by(stay => stay.left_at_step)
   first = stays[0]
   last = stays[stays.size - 1]
-  stays.all(stay => stay.filling == first.filling) and not @arrivals.any(arrival => {
-    arrival.filling == first.filling and first.left_at_step < arrival.step < last.left_at_step
+  stays.all(stay => stay.arrival.filling == first.arrival.filling) and not @arrivals.any(it => {
+    it.filling == first.arrival.filling and first.left_at_step < it.step < last.left_at_step
   })
+}
+
+fn Model.conditions_of(self, about: Claim) -> List<Condition> {
+  match about {
+    :age(years) => [:aged(years)]
+    :defined(wording) => @definitions[wording]
+  }
+}
+
+fn Model.is_true(self, about: Claim, drops: [Drop]) -> Bool {
+  not drops.any(drop => @has_gap(drop))
+    and @conditions_of(about).all(condition => @meets(condition, drops))
 }
 
 fn Model.offer(self, drops: [Drop]) -> Offer? {
   youngest = try drops.map(drop => drop.days()).min()
   age = if drops.any(drop => @has_gap(drop)) { none } else { youngest / 365 }
-  Offer { age, claims: wordings.filter(wording => @is_true(:defined(wording), drops)) }
+  Offer { age, claims: @definitions.keys().filter(wording => @is_true(:defined(wording), drops)) }
 }
 
 // This is none if the container was filled twice that day, so that the name doesn't say which is
 // meant.
 fn Model.arrival_of(self, culprit: Culprit) -> Arrival? {
-  found = @arrivals.filter(arrival => {
-    arrival.container.label == culprit.container and date_of(arrival.month) == "{culprit.since}"
-  })
-
+  found = @arrivals.filter(it => it.container.label == culprit.container and it.on == culprit.since)
   expect not found.is_empty()
   if found.size == 1 { found[0] } else { none }
 }
 
 fn Drop.went_through(self, arrival: Arrival) -> Bool {
-  @stays.any(stay => stay.filling == arrival.filling and stay.left_at_step > arrival.step)
+  @stays.any(stay => stay.arrival.filling == arrival.filling and stay.left_at_step > arrival.step)
+}
+
+fn is_about_each_drop(condition: Condition) -> Bool {
+  condition is not :one_distillery | :one_cask | :one_last_cask
 }
 
 fn Model.compare(self, review: Review, drops: [Drop]) {
@@ -203,19 +288,36 @@ fn Model.compare(self, review: Review, drops: [Drop]) {
     }
 
     // Where one drop can break a claim by itself, no cask is named without such a drop.
-    if verdict.about is :defined("single malt" | "single cask" | "one last cask") { continue }
+    if not @conditions_of(verdict.about).all(is_about_each_drop) { continue }
     for arrival in arrivals {
       expect drops.any(drop => drop.went_through(arrival) and not @is_true(verdict.about, [drop]))
     }
   }
 }
 
+// The fixtures' definitions, some others, and one that's put together from any of those.
+fn random_definitions(edit rng: random.Rng) -> Definitions {
+  var definitions = warehouse([]).definitions
+  definitions["one last cask"] = [:one_last_cask]
+  definitions["Scotch"] = [:origin(:country(["Scotland"]))]
+  definitions["grain"] = [:origin(:spirit(:grain))]
+  definitions["Ardle or Corrib"] = [:origin(:distillery(["Ardle", "Corrib"]))]
+  definitions["wine matured"] = [:matured_in(["sherry", "port"])]
+  definitions["wine finished"] = [:finished_in(FinishRule { types: ["sherry", "port"], days: 365 })]
+
+  conditions = definitions.values().flat_map(definition => definition)
+  definitions["house style"] =
+    List.filled_by(2 + rng.below(2), _ => conditions[rng.below(conditions.size)])
+  definitions
+}
+
 fn compare_history(seed: u64, length: Int) -> List<Review> {
-  var rng = random.new(seed), model = Model {}
+  var rng = random.new(seed)
+  var model = Model { definitions: random_definitions(edit rng) }
   for at in 0..length { model.move(edit rng, at == length - 1) }
 
-  var supplied = warehouse(model.movements)
-  supplied.definitions["one last cask"] = [:one_last_cask]
+  var supplied = warehouse(model.shuffled_movements(edit rng))
+  supplied.definitions = model.definitions
   books = Books(supplied)
   var reviews = List<Review>()
   for at, drops in model.bottled {
@@ -234,6 +336,7 @@ test "any history is judged as the model judges it" (seed: u64, length: Length) 
 }
 
 test "the histories reach both verdicts on every claim" {
+  set_time_limit(120s)
   var seen = Map<(Text, Bool), Int>()
   for seed in 0..2000 {
     for review in compare_history(u64(seed), 2 + seed % 20) {
@@ -244,5 +347,6 @@ test "the histories reach both verdicts on every claim" {
     }
   }
 
-  expect seen.size == 2 * (wordings.size + 1) and seen.all((_, count) => count >= 20)
+  // There are twelve definitions, and the age.
+  expect seen.size == 2 * 13 and seen.all((_, count) => count >= 20)
 }
