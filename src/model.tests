@@ -3,11 +3,12 @@
 import random
 import time { Date }
 import ./conditions { Condition, FinishRule, OriginRule }
+import ./faults { Reason }
 import ./fixtures { blend, bottle, transfer, warehouse }
 import ./labels { Books, Claim, Offer, Review }
 import ./records { Amount, Definitions, Draw, Fill, Label, Movement }
 import ./refusal { Culprit }
-import ./trail { Origin, Spirit }
+import ./trail { Gap, Origin, Spirit }
 
 table Container | label: Str | wood: Str {
   b1            | "B1"       | "bourbon"
@@ -27,7 +28,7 @@ table Site | label: Str | region: Str | country: Str {
 }
 
 // Steps count the draws and arrivals, and amounts are in hundredths of a litre.
-data Arrival { container: Container, filling: Int, on: Date, step: Int }
+data Arrival { container: Container, filling: Int, on: Date, step: Int, gap: Gap? }
 data Stay { arrival: Arrival, days: Int = 0, left_at_step: Int = 0 }
 data Drop { origin: Origin?, stays: List<Stay> = [] }
 data Held { filling: Int, amount: Int = 0, drops: List<Drop> = [] }
@@ -43,7 +44,7 @@ data Model {
   movements: List<Movement> = [],
 }
 
-fn Model.pour(edit self, container: Container, drops: [Drop], amount: Int) {
+fn Model.pour(edit self, container: Container, drops: [Drop], amount: Int, gap: Gap? = none) {
   @step += 1
   edit held = @held.get_or_insert(container, Held { filling: @step })
   if held.amount == 0 {
@@ -51,7 +52,7 @@ fn Model.pour(edit self, container: Container, drops: [Drop], amount: Int) {
   }
 
   held.amount += amount
-  arrival = Arrival { container, filling: held.filling, on: @today, step: @step }
+  arrival = Arrival { container, filling: held.filling, on: @today, step: @step, gap }
   for drop in drops {
     held.drops.push_unique(Drop { ..drop, stays: drop.stays + [Stay { arrival }] })
   }
@@ -60,7 +61,7 @@ fn Model.pour(edit self, container: Container, drops: [Drop], amount: Int) {
 }
 
 fn Model.draw(edit self, container: Container, amount: Int, empties: Bool) -> List<Drop> {
-  if not @held.has(container) { @pour(container, [Drop { origin: none }], 0) }
+  if not @held.has(container) { @pour(container, [Drop { origin: none }], 0, :no_fill) }
   @step += 1
   edit held = @held.get(container) else panic("it was just added")
   if amount > held.amount and not @overdrawn.has(held.filling) { @overdrawn[held.filling] = @today }
@@ -122,7 +123,7 @@ fn Model.fill(edit self, edit rng: random.Rng, into: Container) {
   }
 
   @movements.push(:fill(fill))
-  @pour(into, [Drop { origin }], amount)
+  @pour(into, [Drop { origin }], amount, if origin is none { :no_origin } else { none })
 }
 
 // Makes one random movement. Most draws are ones that the books allow, or every run would be a gap.
@@ -258,8 +259,74 @@ fn Model.arrival_of(self, culprit: Culprit) -> Arrival? {
   if found.size == 1 { found[0] } else { none }
 }
 
-fn Drop.went_through(self, arrival: Arrival) -> Bool {
-  @stays.any(stay => stay.arrival.filling == arrival.filling and stay.left_at_step > arrival.step)
+// Whether this stay was in the arrival's filling, and lasted until after it.
+fn Stay.is_past(self, arrival: Arrival) -> Bool {
+  @arrival.filling == arrival.filling and @left_at_step > arrival.step
+}
+
+fn Drop.went_through(self, arrival: Arrival) -> Bool { @stays.any(stay => stay.is_past(arrival)) }
+
+// Where a fault of age or origin is laid: its first cask, or its first tank if it had no cask.
+fn Drop.entry(self) -> Arrival { (@in_wood().first() else @stays[0]).arrival }
+
+fn Model.has_gap_at(self, arrival: Arrival, gap: Gap) -> Bool {
+  match gap {
+    :no_type => arrival.container == :x
+    :no_origin => arrival.gap == gap
+    :no_fill => @arrivals.any(it => it.filling == arrival.filling and it.gap == gap)
+    :overdrawn(on) => @overdrawn.get(arrival.filling) == on
+  }
+}
+
+// Whether a reason is true of the cask that it's given for, and is one that the claim cares about.
+// `rest` is the drops that avoid every cask that's named.
+fn Model.is_fair(
+  self,
+  reason: Reason,
+  named: Arrival,
+  required: [Condition],
+  drops: [Drop],
+  rest: [Drop],
+) -> Bool {
+  entered = drops.filter(drop => drop.entry() == named)
+  left_last = drops.filter(drop => drop.in_wood().last() is some(stay) and stay.is_past(named))
+  finishes = required.filter_map(it => if it is :finished_in(rule) { rule } else { none })
+  asks_for_one_cask = required.has(:one_cask) or required.has(:one_last_cask)
+  match reason {
+    :gap(gap) => @has_gap_at(named, gap)
+    :too_young(days) => entered.any(drop => {
+      drop.days() == days
+        and required.any(it => not @meets(it, [drop]) and (days == 0 or it is :aged(_)))
+    })
+    :wrong_origin(origin) => entered.any(drop => {
+      drop.origin == origin and required.any(it => it is :origin(rule) and not drop.is_from(rule))
+    })
+    :wrong_wood(wood) => wood == named.container.wood
+      and (required.any(it => it is :matured_in(types) and not types.has(wood))
+        or (not left_last.is_empty() and finishes.any(rule => not rule.types.has(wood))))
+    :no_first_wood =>
+      finishes.any(rule => left_last.any(drop => not drop.has_first_wood(rule.types)))
+    :short_finish(days) => finishes.any(rule => {
+      days < rule.days and left_last.any(drop => drop.days_of_finish(rule.types) == days)
+    })
+    :other_distillery(found, kept) => required.has(:one_distillery)
+      and found != kept
+      and entered.any(drop => drop.origin?.distillery == found)
+      and drops.any(drop => drop.origin?.distillery == kept)
+      and rest.all(drop => drop.origin?.distillery == kept)
+    :other_cask(kept, since) => asks_for_one_cask and @arrivals.any(it => {
+      it.container.label == kept
+        and it.on == since
+        and it.filling != named.filling
+        and drops.any(drop => drop.went_through(it))
+        and rest.all(drop => drop.in_wood().last()?.arrival.filling == it.filling)
+    })
+    :refilled => asks_for_one_cask and drops.any(drop => {
+      drop.in_wood().last() is some(stay)
+        and stay.arrival.filling == named.filling
+        and not stay.is_past(named)
+    })
+  }
 }
 
 fn is_about_each_drop(condition: Condition) -> Bool {
@@ -285,6 +352,9 @@ fn Model.compare(self, review: Review, drops: [Drop]) {
     if arrivals.size == refused.culprits.size {
       rest = drops.filter(drop => not arrivals.any(arrival => drop.went_through(arrival)))
       expect refused.without_them == @offer(rest)
+      for at, culprit in refused.culprits {
+        expect @is_fair(culprit.reason, arrivals[at], @conditions_of(verdict.about), drops, rest)
+      }
     }
 
     // Where one drop can break a claim by itself, no cask is named without such a drop.
