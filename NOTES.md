@@ -38,5 +38,6 @@
   in a finish is laid to its last cask.
 - Where only one cask or distillery is allowed, the one that gave roughly the most is kept, and the
   others are named. For `one_cask`, a cask that took new make is kept before any that didn't.
-- A cask is named once for each claim, for its first fault. It's left out from the date that's shown
-  until it was next emptied.
+- Each filling of a cask is named once for each claim, for its earliest fault. It's left out from the
+  date that's shown until it was next emptied. The containers that its spirit went into don't include
+  what's left out.

@@ -4,12 +4,12 @@ import ./trail { NewMake, Origin, Source, Vessel }
 fn filled(since: Str, vessel: Vessel = :cask("barrel")) -> Lot {
   origin = Origin { distillery: "Ardle", region: "Speyside", country: "Scotland", spirit: :malt }
   new_make = NewMake { origin, litres: 100 }
-  Lot { container: "", vessel, filling: 0, since: date(since), new_make }
+  Lot { container: "", vessel, step: 0, filling: 0, since: date(since), new_make }
 }
 
 fn mixed(since: Str, from: [Size], vessel: Vessel = :tank) -> Lot {
   sources = from.map(lot => Source { lot, litres: 0.01 })
-  Lot { container: "", vessel, filling: 0, since: date(since), sources }
+  Lot { container: "", vessel, step: 0, filling: 0, since: date(since), sources }
 }
 
 test "the youngest spirit sets the age" {

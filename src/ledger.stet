@@ -5,6 +5,7 @@ import ./records { Draw, Fill, Mistake, Movement, Records }
 import ./trail { Gap, Litres, Lot, NewMake, Origin, Source, Trail, Vessel }
 
 pub type Ledger {
+  step: Size = 0,  // how many draws and arrivals have been replayed
   lots: List<Lot> = [],
   stocks: Map<Text, Stock> = Map(),    // for each container that hasn't been emptied
   bottlings: Map<Text, Size> = Map(),  // each one's position in `lots`
@@ -12,6 +13,7 @@ pub type Ledger {
 
 // A container's current filling.
 data Stock {
+  filling: Size,
   lots: List<Size> = [],
   litres: Litres = 0,  // by the books, which don't know of evaporation
   shortfall: Gap? = none,
@@ -47,15 +49,17 @@ fn Ledger.apply(edit self, supplied: Records, movement: Movement) {
     }
     :bottling(bottling) => {
       sources = @draw_all(supplied, bottling.draws, bottling.date)
-      at = @lots.size
-      @bottlings[bottling.name] = at
+      @bottlings[bottling.name] = @lots.size
       @lots.push(Lot {
         container: bottling.name,
         vessel: :tank,
-        filling: at,
+        step: @step,
+        filling: @step,
         since: bottling.date,
         sources,
       })
+
+      @step += 1
     }
   }
 }
@@ -64,8 +68,8 @@ type Inflow = fill(Fill) | drawn(List<Source>)
 
 // Starts a new lot from what goes in and whatever the container still holds.
 fn Ledger.put_in(edit self, supplied: Records, container: Str, date: Date, inflow: Inflow) {
-  edit stock = @stocks.get_or_insert(container, Stock {})
-  if stock.litres == 0 and stock.shortfall is none { stock.lots.clear() }
+  edit stock = @stocks.get_or_insert(container, Stock { filling: @step })
+  if stock.litres == 0 and stock.shortfall is none { stock = Stock { filling: @step } }
 
   var sources = List<Source>(), new_make: NewMake? = none, gap = stock.shortfall
   if stock.litres > 0 {
@@ -88,7 +92,18 @@ fn Ledger.put_in(edit self, supplied: Records, container: Str, date: Date, inflo
   if known_vessel is none { gap = gap else :no_type }
   vessel = known_vessel else :tank
   stock.lots.push(@lots.size)
-  @lots.push(Lot { container, vessel, filling: stock.lots[0], since: date, new_make, sources, gap })
+  @lots.push(Lot {
+    container,
+    vessel,
+    step: @step,
+    filling: stock.filling,
+    since: date,
+    new_make,
+    sources,
+    gap,
+  })
+
+  @step += 1
 }
 
 fn Stock.add(edit self, container: Str, litres: Litres) {
@@ -102,12 +117,18 @@ fn Ledger.draw_all(edit self, supplied: Records, draws: [Draw], date: Date) -> L
 }
 
 fn Ledger.draw(edit self, supplied: Records, draw: Draw, date: Date) -> Source {
-  edit stock = @stocks.get_or_insert(draw.from, Stock {})
+  edit stock = @stocks.get_or_insert(draw.from, Stock { filling: @step })
   if stock.lots.is_empty() {
-    at = @lots.size
     vessel = vessel_of(supplied, draw.from) else :tank
-    stock = Stock { lots: [at], shortfall: :no_fill }
-    @lots.push(Lot { container: draw.from, vessel, filling: at, since: date, gap: :no_fill })
+    stock = Stock { filling: @step, lots: [@lots.size], shortfall: :no_fill }
+    @lots.push(Lot {
+      container: draw.from,
+      vessel,
+      step: @step,
+      filling: @step,
+      since: date,
+      gap: :no_fill,
+    })
   }
 
   if draw.litres > stock.litres and stock.shortfall is none {
@@ -119,6 +140,7 @@ fn Ledger.draw(edit self, supplied: Records, draw: Draw, date: Date) -> Source {
   stock.litres = if draw.litres > stock.litres { 0 } else { stock.litres - draw.litres }
   source = Source { lot: stock.lots[stock.lots.size - 1], litres: draw.litres }
   if draw.empties { _ = @stocks.swap_remove(draw.from) }
+  @step += 1
   source
 }
 

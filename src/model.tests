@@ -329,6 +329,21 @@ fn Model.is_fair(
   }
 }
 
+// The containers that drops went into after a named cask, apart from those that are named.
+fn reached_from(named: [Arrival], drops: [Drop]) -> Set<Text> {
+  var reached = Set<Text>()
+  for drop in drops {
+    first = drop.stays.find_where(stay => named.any(it => stay.is_past(it))) else continue
+    for stay in drop.stays[first + 1..] {
+      if not named.any(it => it.filling == stay.arrival.filling and it.step <= stay.arrival.step) {
+        reached.add(stay.arrival.container.label)
+      }
+    }
+  }
+
+  reached
+}
+
 fn is_about_each_drop(condition: Condition) -> Bool {
   condition is not :one_distillery | :one_cask | :one_last_cask
 }
@@ -352,6 +367,8 @@ fn Model.compare(self, review: Review, drops: [Drop]) {
     if arrivals.size == refused.culprits.size {
       rest = drops.filter(drop => not arrivals.any(arrival => drop.went_through(arrival)))
       expect refused.without_them == @offer(rest)
+      expect refused.went_into.sorted() == reached_from(arrivals, drops).keys().sorted()
+      expect Set.of(arrivals.map(arrival => arrival.filling)).size == arrivals.size
       for at, culprit in refused.culprits {
         expect @is_fair(culprit.reason, arrivals[at], @conditions_of(verdict.about), drops, rest)
       }

@@ -5,26 +5,32 @@ import ./faults { Fault, Reason }
 import ./trail { Lot, Trail }
 
 // A container's contents from a date until it was next emptied.
-pub data Culprit { container: Text, since: Date, reason: Reason }
+pub data Culprit {
+  container: Text,
+  since: Date,
+  reason: Reason,
+  step: Size,  // its first lot's, since a container may be filled twice in a day
+}
 
 pub data Explanation {
-  culprits: List<Culprit> = [],
-  went_into: Set<Text> = Set(),  // the other containers that their spirit reached on its way
-  rest: Trail?,                  // the bottling without them, or none if nothing is left
+  culprits: List<Culprit>,
+  went_into: Set<Text>,  // the other containers that their spirit reached on its way
+  rest: Trail?,          // the bottling without them, or none if nothing is left
 }
 
 // Leaves out what breaks each condition in turn, so a cask is named only for its first fault.
 pub fn explain(traced: Trail, required: [Condition]) -> Explanation {
-  var explanation = Explanation { rest: traced }
-  explanation.leave_out(rest => faults.gaps(rest))
-  if required.any(needs_a_cask) { explanation.leave_out(rest => faults.never_aged(rest)) }
+  var search = Search { rest: traced }
+  search.leave_out(rest => faults.gaps(rest))
+  if required.any(needs_a_cask) { search.leave_out(rest => faults.never_aged(rest)) }
 
   // What to keep is chosen last, so that it isn't something that another condition rules out.
   for condition in required.sorted_by(turn) {
-    explanation.leave_out(rest => faults.against(rest, condition))
+    search.leave_out(rest => faults.against(rest, condition))
   }
 
-  explanation
+  went_into = containers_reached(traced, search.named)
+  Explanation { culprits: search.named.values(), went_into, rest: search.rest }
 }
 
 table needs_a_cask(condition: Condition) -> Bool {
@@ -39,26 +45,43 @@ table turn(condition: Condition) -> Int {
   :one_last_cask  => 3
 }
 
-fn Explanation.leave_out(edit self, find: fn(Trail) -> List<Fault>) {
+// The casks that have been named so far, by their filling, and what's left without them.
+data Search { named: Map<Size, Culprit> = Map(), rest: Trail? }
+
+fn Search.leave_out(edit self, find: fn(Trail) -> List<Fault>) {
   rest = @rest.take() else return
 
-  // A cask can't be left out in part, so its later top-ups go with the first lot that's at fault.
-  var first_faults = Map<Size, Size>()
+  // If a cask was named already, it was for a later lot, so this fault takes that one's place.
   for fault in find(rest).sorted_by(fault => fault.lot) {
     lot = rest.lots[fault.lot]
-    if first_faults.has(lot.filling) { continue }
-    first_faults[lot.filling] = fault.lot
-    @culprits.push(Culprit { container: lot.container, since: lot.since, reason: fault.reason })
-  }
-
-  var is_left_out = List<Bool>(), is_reached = List<Bool>()
-  for at, lot in rest.lots {
-    is_left_out.push(first_faults.get(lot.filling) is some(first) and at >= first)
-    is_reached.push(is_left_out[at] or lot.sources.any(source => is_reached[source.lot]))
-    if is_reached[at] and not is_left_out[at] and at != rest.bottle() {
-      @went_into.add(lot.container)
+    if is_named(@named, lot) { continue }
+    @named[lot.filling] = Culprit {
+      container: lot.container,
+      since: lot.since,
+      reason: fault.reason,
+      step: lot.step,
     }
   }
 
-  @rest = rest.without(is_left_out)
+  @rest = rest.without(rest.lots.map(lot => is_named(@named, lot)))
+}
+
+// A cask can't be left out in part, so its later top-ups go with the first lot that's at fault.
+fn is_named(named: Map<Size, Culprit>, lot: Lot) -> Bool {
+  named.get(lot.filling) is some(culprit) and culprit.step <= lot.step
+}
+
+// This looks at the whole trail, since a container that one fault took out of what's left may have
+// had spirit from another.
+fn containers_reached(traced: Trail, named: Map<Size, Culprit>) -> Set<Text> {
+  var is_reached = List<Bool>(), containers = Set<Text>()
+  for at, lot in traced.lots {
+    is_left_out = is_named(named, lot)
+    is_reached.push(is_left_out or lot.sources.any(source => is_reached[source.lot]))
+    if is_reached[at] and not is_left_out and at != traced.bottle() {
+      containers.add(lot.container)
+    }
+  }
+
+  containers
 }

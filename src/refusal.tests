@@ -31,8 +31,8 @@ test "a cask is left out with what was added later, but not with what was drawn 
     ]),
     [:aged(12)],
   )
-  expect explanation.culprits
-    == [Culprit { container: "B1", since: date("2014-01-01"), reason: :too_young(6 * 365) }]
+  expect explanation.culprits.map(culprit => (culprit.container, culprit.since, culprit.reason))
+    == [("B1", date("2014-01-01"), :too_young(6 * 365))]
   expect explanation.age_left() == 13
   expect explanation.rest?.lots.map(lot => lot.container) == ["B1", "T1", "batch"]
 }
@@ -53,4 +53,43 @@ test "the single cask that's kept is one that meets the other conditions" {
     [:one_cask, :aged(12)],
   )
   expect explanation.names() == ["B2"] and explanation.age_left() == 20
+}
+
+test "a cask with two faults is named once, for the earlier" {
+  explanation = explain(
+    trail_of([
+      fill("2000-01-01", "B1", 100, "Brack"),
+      transfer("2005-01-01", part_of("B1", 50), "T1"),
+      fill("2015-01-01", "B1"),
+      bottle("2020-01-01", [all_of("B1"), all_of("T1", 50)]),
+    ]),
+    [:aged(3), :origin(:region(["Islay"])), :matured_in(["sherry"])],
+  )
+  expect explanation.culprits.map(culprit => (culprit.container, culprit.since, culprit.reason))
+    == [("B1", date("2000-01-01"), :wrong_wood("bourbon"))]
+}
+
+test "a cask that's named isn't also listed as where the spirit went" {
+  explanation = explain(
+    trail_of([
+      fill("2000-01-01", "B2"),
+      blend("2010-01-01", [all_of("B1"), all_of("B2")], "S1"),
+      bottle("2020-01-01", [all_of("S1", 200)]),
+    ]),
+    [:finished_in(conditions.FinishRule { types: ["port"], days: 1 })],
+  )
+  expect explanation.names() == ["B1", "S1"] and explanation.went_into.is_empty()
+}
+
+test "spirit is followed into a tank that an earlier fault already took out" {
+  explanation = explain(
+    trail_of([
+      fill("2015-01-01", "B1"),
+      transfer("2016-01-01", part_of("B1", 50), "T1"),
+      transfer("2017-01-01", all_of("T1", 50), "X"),
+      bottle("2020-01-01", [all_of("B1", 50), all_of("X", 50)]),
+    ]),
+    [:aged(12)],
+  )
+  expect explanation.names() == ["X", "B1"] and explanation.went_into.keys() == ["T1"]
 }

@@ -33,7 +33,8 @@ pub data Source { lot: Size, litres: Litres }
 pub data Lot {
   container: Text,
   vessel: Vessel,
-  filling: Size,  // the same for a container's lots until it's emptied, and different for any other
+  step: Size,     // how many draws and arrivals came before it, which identifies it on any trail
+  filling: Size,  // the step of the container's first lot since it was last emptied
   since: Date,
   new_make: NewMake? = none,
   sources: List<Source> = [],
