@@ -1,14 +1,29 @@
 // Replays the movements in order of date, and traces a bottling back through the lots that they
 // made.
+part proofs/ledger
+
 import time { Date }
-import ./records { Draw, Fill, Mistake, Movement, Records }
+import ./drops
+import ./history { History }
+import ./records { Bottling, Draw, Fill, Mistake, Movement, Records }
 import ./trail { Gap, Litres, Lot, NewMake, Origin, Source, Trail, Vessel }
 
 pub type Ledger {
-  step: Size = 0,  // how many draws and arrivals have been replayed
+  lots: List<Lot>,
+  bottlings: Map<Text, Size>,  // each one's position in `lots`
+  pub readonly history: ProofOnly<History>,
+}
+  // Each lot has the vessel, date, origin, gap and sources that the records give it.
+  claim agrees(@history, @lots, @history.steps.size)
+  claim finds_bottlings(@history, @lots, @bottlings, @history.steps.size)
+
+// A ledger that has been written up to some step of its history.
+data Replay {
+  history: ProofOnly<History>,
+  step: Size = 0,
   lots: List<Lot> = [],
-  stocks: Map<Text, Stock> = Map(),    // for each container that hasn't been emptied
-  bottlings: Map<Text, Size> = Map(),  // each one's position in `lots`
+  stocks: Map<Text, Stock> = Map(),  // for each container that hasn't been emptied
+  bottlings: Map<Text, Size> = Map(),
 }
 
 // A container's current filling.
@@ -19,23 +34,42 @@ data Stock {
   shortfall: Gap? = none,
 }
 
-// Movements on the same day happen in the order that they're listed.
 pub fn replay(supplied: Records) -> Ledger {
-  supplied.validate()
-  var order = List.filled_by(supplied.movements.size, at => at)
-  order.sort_by_int(at => supplied.movements[at].date().day_number())
+  claim if succeeds { result.history.is_of(supplied) }
 
-  var ledger = Ledger {}
-  for at in order {
-    ledger.apply(supplied, supplied.movements[at]) catch problem {
+  supplied.validate()
+  order = in_order(supplied.movements)
+  spec steps = history.steps_in_order(supplied, order)
+  var state = Replay { history: proof_only(History { steps }) }
+  for done, at in order {
+    invariant state.is_sound() and state.history.steps == steps
+    invariant state.step == history.steps_in_order(supplied, order[..done]).size
+
+    proof steps_of_next(supplied, order, done)
+    state.apply(supplied, supplied.movements[at]) catch problem {
       fail Mistake { place: :movement(at), problem }
     }
   }
 
-  ledger
+  Ledger { lots: state.lots, bottlings: state.bottlings, history: state.history }
 }
 
-fn Ledger.apply(edit self, supplied: Records, movement: Movement) {
+// The movements' positions. Those on the same day happen in the order that they're listed.
+fn in_order(movements: [Movement]) -> List<Int> {
+  claim history.is_in_order(movements, result)
+
+  var order = List.filled_by(movements.size, at => at)
+  order.sort_by_int(at => movements[at].date().day_number())
+  order
+}
+
+fn Replay.apply(edit self, supplied: Records, movement: Movement) {
+  spec steps = history.steps_of(supplied, movement)
+  proved require @is_sound() and are_next(@history, @step, steps)
+  claim if succeeds { @is_sound() and @step == old @step + steps.size }
+  claim identical(@history, old @history)
+
+  proof parts_are_next(@history, @step, supplied, movement)
   match movement {
     :fill(fill) => @put_in(supplied, fill.into, fill.date, :fill(fill))
     :transfer(transfer) => {
@@ -49,25 +83,40 @@ fn Ledger.apply(edit self, supplied: Records, movement: Movement) {
     }
     :bottling(bottling) => {
       sources = @draw_all(supplied, bottling.draws, bottling.date)
-      @bottlings[bottling.name] = @lots.size
-      @lots.push(Lot {
-        container: bottling.name,
-        vessel: :tank,
-        step: @step,
-        filling: @step,
-        since: bottling.date,
-        sources,
-      })
-
-      @step += 1
+      @bottle(bottling.name, bottling.date, sources)
     }
   }
+}
+
+fn Replay.bottle(edit self, name: Str, date: Date, take sources: List<Source>) {
+  proved require @is_sound() and @were_just_drawn(sources)
+  proved require @history.steps.get(@step)
+    == history.Step { container: name, vessel: :tank, date, action: :bottle(sources.size) }
+  claim @is_sound() and @step == old @step + 1 and identical(@history, old @history)
+
+  @bottlings[name] = @lots.size
+  @lots.push(Lot {
+    container: name,
+    vessel: :tank,
+    step: @step,
+    filling: @step,
+    since: date,
+    sources,
+  })
+
+  @step += 1
 }
 
 type Inflow = fill(Fill) | drawn(List<Source>)
 
 // Starts a new lot from what goes in and whatever the container still holds.
-fn Ledger.put_in(edit self, supplied: Records, container: Str, date: Date, inflow: Inflow) {
+fn Replay.put_in(edit self, supplied: Records, container: Str, date: Date, inflow: Inflow) {
+  proved require @is_sound() and if inflow is :drawn(drawn) { @were_just_drawn(drawn) }
+  proved require @history.steps.get(@step)
+    == history.step_in(supplied, container, date, inflow.action(supplied))
+  claim if succeeds { @is_sound() and @step == old @step + 1 }
+  claim identical(@history, old @history)
+
   edit stock = @stocks.get_or_insert(container, Stock { filling: @step })
   if stock.litres == 0 and stock.shortfall is none { stock = Stock { filling: @step } }
 
@@ -82,9 +131,9 @@ fn Ledger.put_in(edit self, supplied: Records, container: Str, date: Date, inflo
       if new_make is none { gap = gap else :no_origin }
       stock.add(container, fill.litres)
     }
-    :drawn(drawn) => for source in drawn {
-      sources.push(source)
-      stock.add(container, source.litres)
+    :drawn(drawn) => {
+      sources.extend(drawn)
+      stock.add_all(container, drawn)
     }
   }
 
@@ -104,19 +153,55 @@ fn Ledger.put_in(edit self, supplied: Records, container: Str, date: Date, inflo
   })
 
   @step += 1
+  prove has_stays(@history, @lots, @step)
+  prove has_sources(@history, @lots)
+  prove is_stock(@history, @lots, @stocks.get(container), @history.holding(container, @step), @step)
+  prove has_stocks(@history, @lots, @stocks, @step)
 }
 
 fn Stock.add(edit self, container: Str, litres: Litres) {
   @litres = @litres.checked_add(litres) else fail records.Problem.too_much(container)
 }
 
-fn Ledger.draw_all(edit self, supplied: Records, draws: [Draw], date: Date) -> List<Source> {
+fn Stock.add_all(edit self, container: Str, sources: [Source]) {
+  claim identical(self, Stock { ..old self, litres: @litres })
+  claim if succeeds {
+    @litres.units == old @litres.units + sources.sum(source => source.litres.units)
+  }
+
+  for source in sources { @add(container, source.litres) }
+}
+
+fn Replay.draw_all(edit self, supplied: Records, draws: [Draw], date: Date) -> List<Source> {
+  proved require @is_sound()
+  proved require every at, draw in draws {
+    @history.steps.get(@step + at) == history.draw_step(supplied, draw, date)
+  }
+
+  claim @is_sound() and @step == old @step + draws.size and identical(@history, old @history)
+  claim result.size == draws.size and @were_just_drawn(result)
+  claim result.sum(source => source.litres.units) == draws.sum(draw => draw.litres.units)
+
   var sources = List<Source>()
-  for draw in draws { sources.push(@draw(supplied, draw, date)) }
+  for done, draw in draws {
+    invariant @is_sound() and @step == old @step + done and identical(@history, old @history)
+    invariant sources.size == done and @were_just_drawn(sources)
+    invariant sources.sum(source => source.litres.units) == draws[..done].sum(it => it.litres.units)
+
+    sources.push(@draw(supplied, draw, date))
+  }
+
   sources
 }
 
-fn Ledger.draw(edit self, supplied: Records, draw: Draw, date: Date) -> Source {
+fn Replay.draw(edit self, supplied: Records, draw: Draw, date: Date) -> Source {
+  proved require @is_sound()
+  proved require @history.steps.get(@step) == history.draw_step(supplied, draw, date)
+  claim @is_sound() and @step == old @step + 1 and identical(@history, old @history)
+  claim keeps_steps(@lots, old @lots)
+  claim @lots.get(result.lot)?.step == @history.found(old @step).latest
+  claim result.litres == draw.litres
+
   edit stock = @stocks.get_or_insert(draw.from, Stock { filling: @step })
   if stock.lots.is_empty() {
     vessel = vessel_of(supplied, draw.from) else :tank
@@ -134,7 +219,7 @@ fn Ledger.draw(edit self, supplied: Records, draw: Draw, date: Date) -> Source {
   if draw.litres > stock.litres and stock.shortfall is none {
     // The extra spirit could have gone in at any time, so earlier draws may have had some too.
     stock.shortfall = :overdrawn(date)
-    for at in stock.lots { @lots[at].gap = @lots[at].gap else :overdrawn(date) }
+    mark_gaps(edit @lots, stock.lots, :overdrawn(date))
   }
 
   stock.litres = if draw.litres > stock.litres { 0 } else { stock.litres - draw.litres }
@@ -144,7 +229,23 @@ fn Ledger.draw(edit self, supplied: Records, draw: Draw, date: Date) -> Source {
   source
 }
 
+fn mark_gaps(edit lots: List<Lot>, positions: [Size], gap: Gap) {
+  claim lots.size == old lots.size
+  claim every at, lot in lots { is_marked(lot, (old lots)[at], positions.has(at)) }
+
+  for done, at in positions {
+    invariant lots.size == old lots.size
+    invariant every other, lot in lots {
+      is_marked(lot, (old lots)[other], positions[..done].has(other))
+    }
+
+    lots[at].gap = lots[at].gap else gap
+  }
+}
+
 fn new_make_of(supplied: Records, fill: Fill) -> NewMake? {
+  claim result?.origin == history.origin_of(supplied, fill)
+
   name = try fill.distillery
   site = supplied.distilleries.get(name) else panic("`validate` found every distillery")
   spirit = try fill.spirit
@@ -154,6 +255,8 @@ fn new_make_of(supplied: Records, fill: Fill) -> NewMake? {
 
 // This is none if the container's type isn't recorded.
 fn vessel_of(supplied: Records, container: Str) -> Vessel? {
+  claim result == history.vessel_of(supplied, container)
+
   listed = supplied.containers.get(container) else panic("`validate` found every container")
   name = try listed
   container_type = supplied.container_types.get(name) else panic("`validate` found every type")

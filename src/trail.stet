@@ -5,6 +5,7 @@
 import json { Json }
 import time { Date }
 import ./calendar
+import ./drops { Stay }
 
 // Litres of pure alcohol, which adding water doesn't change.
 pub type Litres = Decimal(2)
@@ -40,6 +41,24 @@ pub data Lot {
   sources: List<Source> = [],
   gap: Gap? = none,
 } where new_make is not none or gap is not none or sources.size > 0
+
+pub spec fn Lot.stay(self) -> Stay {
+  Stay {
+    container: @container,
+    vessel: @vessel,
+    step: @step,
+    filling: @filling,
+    since: @since,
+    new_make: @new_make?.origin,
+    has_gap: @gap is not none,
+  }
+}
+
+pub spec fn are_in_order(lots: [Lot]) -> Bool {
+  every later in 0..lots.size {
+    every earlier in 0..later { lots[earlier].step < lots[later].step }
+  }
+}
 
 pub fn Lot.is_cask(self) -> Bool { @vessel is :cask(_) }
 

@@ -1,0 +1,222 @@
+// What the records say happened, with no lots or trails. Only claims use these terms.
+//
+// It's written from NOTES.md, and shares no code with the ledger, which is proved to follow it.
+import time { Date }
+import ./drops { Stay }
+import ./records { Draw, Fill, Movement, Records }
+import ./trail { Origin, Vessel }
+
+// A movement is a step for each of its draws, and then one for their arrival.
+pub spec data History { steps: List<Step> }
+
+// For a bottling, `container` is its name. `vessel` is none if the container has no type.
+pub spec data Step { container: Text, vessel: Vessel?, date: Date, action: Action }
+
+// Amounts are in hundredths of a litre.
+pub spec type Action =
+  | draw(amount: Int, empties: Bool)
+  | fill(amount: Int, origin: Origin?)
+  | pour(amount: Int, draw_count: Int)
+  | bottle(draw_count: Int)
+
+pub spec fn History.is_of(self, supplied: Records) -> Bool {
+  any order: [Int] {
+    is_in_order(supplied.movements, order) and @steps == steps_in_order(supplied, order)
+  }
+}
+
+// Every movement happens once, in order of date, and those on one day as they're listed.
+pub spec fn is_in_order(movements: [Movement], order: [Int]) -> Bool {
+  order.size == movements.size
+    and every at in order { 0 <= at < movements.size }
+    and every later in 0..order.size {
+      every earlier in 0..later { comes_before(movements, order[earlier], order[later]) }
+    }
+}
+
+spec fn comes_before(movements: [Movement], a: Int, b: Int) -> Bool {
+  first = movements.get(a) else return false
+  second = movements.get(b) else return false
+  days_apart = date_of(second).day_number() - date_of(first).day_number()
+  days_apart > 0 or (days_apart == 0 and a < b)
+}
+
+pub spec fn date_of(movement: Movement) -> Date {
+  match movement {
+    :fill(fill) => fill.date
+    :transfer(transfer) => transfer.date
+    :blend(blend) => blend.date
+    :bottling(bottling) => bottling.date
+  }
+}
+
+pub spec fn steps_in_order(supplied: Records, order: [Int]) -> [Step] {
+  at = order.last() else return []
+  movement = supplied.movements.get(at) else return []
+  steps_in_order(supplied, order[..order.size - 1]) + steps_of(supplied, movement)
+}
+
+pub spec fn steps_of(supplied: Records, movement: Movement) -> [Step] {
+  draws = draws_of(movement)
+  draws.map(draw => draw_step(supplied, draw, date_of(movement))) + [arrival_of(supplied, movement)]
+}
+
+pub spec fn draws_of(movement: Movement) -> [Draw] {
+  match movement {
+    :fill(_) => []
+    :transfer(it) => [Draw { from: it.from, litres: it.litres, empties: it.empties }]
+    :blend(blend) => blend.draws
+    :bottling(bottling) => bottling.draws
+  }
+}
+
+pub spec fn draw_step(supplied: Records, draw: Draw, date: Date) -> Step {
+  step_in(supplied, draw.from, date, :draw(draw.litres.units, draw.empties))
+}
+
+pub spec fn arrival_of(supplied: Records, movement: Movement) -> Step {
+  draws = draws_of(movement)
+  pour: Action = :pour(draws.sum(draw => draw.litres.units), draws.size)
+  match movement {
+    :fill(it) =>
+      step_in(supplied, it.into, it.date, :fill(it.litres.units, origin_of(supplied, it)))
+    :transfer(it) => step_in(supplied, it.into, it.date, pour)
+    :blend(it) => step_in(supplied, it.into, it.date, pour)
+    :bottling(it) => Step {
+      container: it.name,
+      vessel: :tank,
+      date: it.date,
+      action: :bottle(draws.size),
+    }
+  }
+}
+
+pub spec fn step_in(supplied: Records, container: Text, date: Date, action: Action) -> Step {
+  Step { container, vessel: vessel_of(supplied, container), date, action }
+}
+
+pub spec fn vessel_of(supplied: Records, container: Str) -> Vessel? {
+  listed = try supplied.containers.get(container)
+  name = try listed
+  container_type = try supplied.container_types.get(name)
+  if container_type.qualifies { :cask(name) } else { :tank }
+}
+
+pub spec fn origin_of(supplied: Records, fill: Fill) -> Origin? {
+  distillery = try fill.distillery
+  site = try supplied.distilleries.get(distillery)
+  Origin { distillery, region: site.region, country: site.country, spirit: try fill.spirit }
+}
+
+// What the books show in one container. `filling` and `latest` are the steps that began its first
+// and its latest stay since it was emptied.
+pub spec data Holding { filling: Int, latest: Int, amount: Int = 0, is_overdrawn: Bool = false }
+
+// What a container holds before a step, which is none if it's unused or was recorded as emptied.
+pub spec fn History.holding(self, container: Str, before: Int) -> Holding? {
+  decreases before
+  claim if result is some(held) {
+    0 <= held.filling <= held.latest < before <= @steps.size
+      and @steps[held.filling].container == container
+      and @steps[held.filling].action is not :bottle(_)
+  }
+
+  at = before - 1
+  step = try @steps.get(at)
+  was = @holding(container, at)
+  if step.container != container { return was }
+
+  held = step.finds(was, at)
+  match step.action {
+    :draw(amount, empties) => if empties {
+      none
+    } else {
+      Holding {
+        ..held,
+        amount: max(held.amount - amount, 0),
+        is_overdrawn: held.is_overdrawn or amount > held.amount,
+      }
+    }
+    :fill(amount, _) | :pour(amount, _) => Holding {
+      ..held,
+      latest: at,
+      amount: held.amount + amount,
+    }
+    :bottle(_) => was
+  }
+}
+
+// A step begins a new filling if its container is empty. One that the books show as exactly
+// drained counts as empty when something new goes in.
+pub spec fn Step.finds(self, was: Holding?, at: Int) -> Holding {
+  fresh = Holding { filling: at, latest: at }
+  held = was else return fresh
+  match @action {
+    :draw(_, _) => held
+    :fill(_, _) | :pour(_, _) => if held.amount == 0 and not held.is_overdrawn {
+      fresh
+    } else {
+      held
+    }
+    :bottle(_) => fresh
+  }
+}
+
+// What a step finds in its own container.
+pub spec fn History.found(self, at: Int) -> Holding {
+  step = @steps.get(at) else return Holding { filling: at, latest: at }
+  step.finds(@holding(step.container, at), at)
+}
+
+// Whether a step takes more than the books show, which includes any draw from an empty container.
+pub spec fn History.overdraws(self, at: Int) -> Bool {
+  @steps.get(at) is some(step) and step.action is :draw(amount, _) and amount > @found(at).amount
+}
+
+pub spec fn History.is_overdrawn(self, filling: Int, before: Int) -> Bool {
+  any at in 0..before { @overdraws(at) and @found(at).filling == filling }
+}
+
+// Whether the spirit of the stay that one step began goes on to the stay that another begins,
+// because some was drawn for it, or was still in the container. No amount is too small.
+pub spec fn History.feeds(self, from: Int, into: Int) -> Bool {
+  step = @steps.get(into) else return false
+  is_left = @found(into).amount > 0 and @found(into).latest == from
+  match step.action {
+    :draw(_, _) => false
+    :fill(_, _) => is_left
+    :pour(_, count) | :bottle(count) => is_left
+      or any at in into - count..into { @found(at).latest == from }
+  }
+}
+
+// The stay that a step begins, as the records up to some later step show it. An overdraw puts a gap
+// in the whole filling.
+pub spec fn History.stay(self, at: Int, before: Int) -> Stay? {
+  step = try @steps.get(at)
+  filling = @found(at).filling
+  Stay {
+    container: step.container,
+    vessel: step.vessel else :tank,
+    step: at,
+    filling,
+    since: step.date,
+    new_make: if step.action is :fill(_, origin) { origin } else { none },
+    has_gap: step.vessel is none or step.action is :fill(_, none) or @is_overdrawn(filling, before),
+  }
+}
+
+// The step that bottles under a name, of those before some step. Records can't repeat a name.
+pub spec fn History.bottling(self, name: Str, before: Int) -> Int? {
+  decreases before
+  claim if result is some(at) {
+    0 <= at < before <= @steps.size and @steps[at].action is :bottle(_)
+  }
+
+  step = try @steps.get(before - 1)
+  if step.action is :bottle(_) and step.container == name {
+    before - 1
+  } else {
+    @bottling(name, before - 1)
+  }
+}

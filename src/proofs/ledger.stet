@@ -1,0 +1,139 @@
+// Shows that a replay keeps to its history, one step at a time.
+part of ledger
+
+spec fn Replay.is_sound(self) -> Bool {
+  @step <= @history.steps.size
+    and agrees(@history, @lots, @step)
+    and finds_bottlings(@history, @lots, @bottlings, @step)
+    and has_stocks(@history, @lots, @stocks, @step)
+}
+
+spec fn agrees(past: History, lots: [Lot], before: Int) -> Bool {
+  trail.are_in_order(lots) and has_stays(past, lots, before) and has_sources(past, lots)
+}
+
+spec fn has_stays(past: History, lots: [Lot], before: Int) -> Bool {
+  opaque
+  every lot in lots {
+    lot.step < before and past.stay(lot.step, before) == lot.stay()
+  }
+}
+
+spec fn has_sources(past: History, lots: [Lot]) -> Bool {
+  opaque
+  every at, lot in lots { are_sources(past, lots, at, lot.sources, lot.step) }
+}
+
+// Whether these are all the lots that feed a step, and no others.
+spec fn are_sources(past: History, lots: [Lot], at: Int, sources: [Source], step: Int) -> Bool {
+  at <= lots.size
+    and every source in sources { source.lot < at and past.feeds(lots[source.lot].step, step) }
+    and every from in 0..step {
+      if past.feeds(from, step) {
+        any source in sources { lots[source.lot].step == from }
+      }
+    }
+}
+
+spec fn finds_bottlings(
+  past: History,
+  lots: [Lot],
+  bottlings: Map<Text, Size>,
+  before: Int,
+) -> Bool {
+  opaque
+  every name: Text {
+    match bottlings.get(name) {
+      some(at) => at < lots.size and past.bottling(name, before) == lots[at].step
+      none => past.bottling(name, before) is none
+    }
+  }
+}
+
+spec fn has_stocks(past: History, lots: [Lot], stocks: Map<Text, Stock>, before: Int) -> Bool {
+  opaque
+  every container: Text {
+    is_stock(past, lots, stocks.get(container), past.holding(container, before), before)
+  }
+}
+
+spec fn is_stock(
+  past: History,
+  lots: [Lot],
+  kept: Stock?,
+  shown: history.Holding?,
+  before: Int,
+) -> Bool {
+  held = shown else return kept is none
+  stock = kept else return false
+  stock.is_like(held, lots)
+    and held.is_overdrawn == past.is_overdrawn(held.filling, before)
+    and stock.lots.size > 0
+}
+
+spec fn Stock.is_like(self, held: history.Holding, lots: [Lot]) -> Bool {
+  @filling == held.filling
+    and @litres.units == held.amount
+    and (@shortfall is not none) == held.is_overdrawn
+    and every at in @lots { at < lots.size and lots[at].filling == @filling }
+    and every at, lot in lots {
+      if lot.filling == @filling { @lots.has(at) }
+    }
+    and if @lots.last() is some(latest) {
+      lots[latest].step == held.latest
+    } else {
+      held.amount == 0
+    }
+}
+
+spec fn Replay.were_just_drawn(self, sources: [Source]) -> Bool {
+  sources.size <= @step and every at, source in sources {
+    source.lot < @lots.size
+      and @lots[source.lot].step == @history.found(@step - sources.size + at).latest
+  }
+}
+
+spec fn Inflow.action(self, supplied: Records) -> history.Action {
+  match self {
+    :fill(fill) => :fill(fill.litres.units, history.origin_of(supplied, fill))
+    :drawn(sources) => :pour(sources.sum(source => source.litres.units), sources.size)
+  }
+}
+
+spec fn keeps_steps(lots: [Lot], was: [Lot]) -> Bool {
+  was.size <= lots.size and every at, lot in was { lots[at].step == lot.step }
+}
+
+spec fn is_marked(lot: Lot, was: Lot, is_chosen: Bool) -> Bool {
+  lot.sources == was.sources
+    and lot.stay() == drops.Stay { ..was.stay(), has_gap: was.gap is not none or is_chosen }
+}
+
+spec fn are_next(past: History, first: Int, steps: [history.Step]) -> Bool {
+  0 <= first
+    and first + steps.size <= past.steps.size
+    and every at, step in steps { past.steps[first + at] == step }
+}
+
+proof fn steps_of_next(supplied: Records, order: [Int], done: Int) {
+  require 0 <= done < order.size and every at in order { 0 <= at < supplied.movements.size }
+
+  spec before = history.steps_in_order(supplied, order[..done])
+  spec next = history.steps_of(supplied, supplied.movements[order[done]])
+  claim history.steps_in_order(supplied, order[..done + 1]).size == before.size + next.size
+  claim are_next(History { steps: history.steps_in_order(supplied, order) }, before.size, next)
+
+  if done < order.size - 1 { steps_of_next(supplied, order[..order.size - 1], done) }
+}
+
+proof fn parts_are_next(past: History, first: Int, supplied: Records, movement: Movement) {
+  require are_next(past, first, history.steps_of(supplied, movement))
+
+  spec draws = history.draws_of(movement)
+  claim history.steps_of(supplied, movement).size == draws.size + 1
+  claim every at, draw in draws {
+    past.steps.get(first + at) == history.draw_step(supplied, draw, history.date_of(movement))
+  }
+
+  claim past.steps.get(first + draws.size) == history.arrival_of(supplied, movement)
+}
