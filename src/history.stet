@@ -220,3 +220,15 @@ pub spec fn History.bottling(self, name: Str, before: Int) -> Int? {
     @bottling(name, before - 1)
   }
 }
+
+// Whether some spirit could have made these stays, one after another.
+pub spec fn History.is_drop(self, drop: [Stay]) -> Bool {
+  stay = drop.last() else return false
+  if @stay(stay.step, @steps.size) != stay { return false }
+  if drop.size == 1 { return stay.is_start() }
+  @feeds(drop[drop.size - 2].step, stay.step) and @is_drop(drop[..drop.size - 1])
+}
+
+pub spec fn History.is_bottled(self, name: Str, drop: [Stay]) -> Bool {
+  @is_drop(drop) and drop.last()?.step == @bottling(name, @steps.size)
+}

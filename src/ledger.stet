@@ -3,7 +3,7 @@
 part proofs/ledger
 
 import time { Date }
-import ./drops
+import ./drops { Stay }
 import ./history { History }
 import ./records { Bottling, Draw, Fill, Mistake, Movement, Records }
 import ./trail { Gap, Litres, Lot, NewMake, Origin, Source, Trail, Vessel }
@@ -265,10 +265,53 @@ fn vessel_of(supplied: Records, container: Str) -> Vessel? {
 
 // Every lot that contributed to a bottling, or none if no bottling has this name.
 pub fn Ledger.trace(self, bottling: Str) -> Trail? {
+  claim (result is none) == (@history.bottling(bottling, @history.steps.size) is none)
+
+  // Every spirit that could have reached the bottle is followed, and no other.
+  claim if result is some(traced) {
+    every drop: [Stay] { traced.has(drop) == @history.is_bottled(bottling, drop) }
+  }
+
   last = try @bottlings.get(bottling)
+  positions = upstream(@lots, last)
+  traced = trail.of_lots(@lots, positions)
+  proof cut_agrees(@history, traced.lots, @lots, positions)
+  prove every drop: [Stay] { traced.has(drop) == @history.is_bottled(bottling, drop) } by {
+    has_the_same_drops(@history, traced.lots, traced.lots.size - 1, drop)
+  }
+
+  traced
+}
+
+// The positions of a lot, its sources, their sources and so on.
+fn upstream(lots: [Lot], last: Size) -> List<Size> {
+  proved require last < lots.size and lots[last].vessel is :tank
+  proved require every at, lot in lots {
+    every source in lot.sources { source.lot < at }
+  }
+
+  claim trail.lead_to_a_bottle(lots, result) and result.last() == last
+  claim every at in result {
+    every source in lots[at].sources { result.has(source.lot) }
+  }
+
   var found = Set.of([last]), waiting: List<Size> = [last]
   while waiting.pop() is some(at) {
-    for source in @lots[at].sources {
+    invariant found.has(last) and are_upstream(lots, last, found)
+    invariant every at in waiting { found.has(at) }
+    invariant every at in found {
+      waiting.has(at) or every source in lots[at].sources { found.has(source.lot) }
+    }
+
+    for done, source in lots[at].sources {
+      invariant found.has(last) and found.has(at) and are_upstream(lots, last, found)
+      invariant every other in waiting { found.has(other) }
+      invariant every other in found {
+        other == at or waiting.has(other) or every its in lots[other].sources { found.has(its.lot) }
+      }
+
+      invariant every earlier in 0..done { found.has(lots[at].sources[earlier].lot) }
+
       if not found.has(source.lot) {
         found.add(source.lot)
         waiting.push(source.lot)
@@ -276,5 +319,13 @@ pub fn Ledger.trace(self, bottling: Str) -> Trail? {
     }
   }
 
-  trail.of_lots(@lots, found.keys().sorted())
+  sorted_keys(found)
+}
+
+fn sorted_keys(found: Set<Size>) -> List<Size> {
+  claim trail.are_rising(result)
+  claim every at in result { found.has(at) }
+  claim every at in found { result.has(at) }
+
+  found.keys().sorted()
 }

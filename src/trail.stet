@@ -2,6 +2,8 @@
 //
 // One drop's way from its fill to the bottle is a route. A solera has too many routes to list, so
 // the code makes passes over the lots, and only claims speak of routes.
+part proofs/trail
+
 import json { Json }
 import time { Date }
 import ./calendar
@@ -54,6 +56,10 @@ pub spec fn Lot.stay(self) -> Stay {
   }
 }
 
+pub spec fn Lot.draws_on(self, at: Int) -> Bool {
+  any source in @sources { source.lot == at }
+}
+
 pub spec fn are_in_order(lots: [Lot]) -> Bool {
   every later in 0..lots.size {
     every earlier in 0..later { lots[earlier].step < lots[later].step }
@@ -78,24 +84,44 @@ pub fn Lot.days_added(self, until: Date) -> Int {
 }
 
 // Each lot comes after its sources, and the last is the bottling itself.
-pub data Trail { lots: List<Lot> }
+pub type Trail { pub readonly lots: List<Lot> }
   where lots.size > 0 and every at, lot in lots {
     every source in lot.sources { source.lot < at }
   }
+  claim are_in_order(@lots) and @lots[@lots.size - 1].vessel is :tank
+  claim every at in 0..@lots.size - 1 { is_drawn_on(@lots, at) }
 
 // Makes a trail of the lots at these rising positions, without what they drew from any others.
 pub fn of_lots(all: [Lot], positions: [Size]) -> Trail {
-  var renumbered = Map<Size, Size>(), lots = List<Lot>()
-  for at in positions {
-    sources = all[at].sources.filter_map(source => {
-      Source { ..source, lot: try renumbered.get(source.lot) }
-    })
+  proved require are_in_order(all) and lead_to_a_bottle(all, positions)
+  claim is_cut_from(result.lots, all, positions)
 
+  var renumbered = Map<Size, Size>(), lots = List<Lot>()
+  for done, at in positions {
+    invariant is_cut_from(lots, all, positions[..done])
+    invariant every earlier in 0..done { renumbered.get(positions[earlier]) == earlier }
+    invariant every from, into in renumbered { into < done and positions[into] == from }
+
+    sources = renumber(all[at].sources, renumbered)
     renumbered[at] = lots.size
     lots.push(Lot { ..all[at], sources })
   }
 
   Trail { lots }
+}
+
+fn renumber(sources: [Source], renumbered: Map<Size, Size>) -> List<Source> {
+  claim every kept in result {
+    any source in sources { renumbered.get(source.lot) == kept.lot }
+  }
+
+  claim every source in sources {
+    if renumbered.get(source.lot) is some(at) {
+      any kept in result { kept.lot == at }
+    }
+  }
+
+  sources.filter_map(source => Source { ..source, lot: try renumbered.get(source.lot) })
 }
 
 pub fn Trail.bottle(self) -> Size { @lots.size - 1 }
@@ -106,24 +132,86 @@ pub fn Trail.has_gap(self) -> Bool { @lots.any(lot => lot.gap is not none) }
 pub fn Trail.without(self, is_left_out: [Bool]) -> Trail? {
   require is_left_out.size == @lots.size
 
+  has_spirit = @spirit_left(is_left_out)
+  if not has_spirit[@bottle()] { return none }
+  of_lots(@lots, @needed(has_spirit))
+}
+
+// For each lot, whether any spirit gets to it without going through one that's left out.
+fn Trail.spirit_left(self, is_left_out: [Bool]) -> List<Bool> {
+  require is_left_out.size == @lots.size
+  claim result.size == @lots.size and is_spirit_left(@lots, is_left_out, result)
+
   var has_spirit = List<Bool>()
   for at, lot in @lots {
+    invariant has_spirit.size == at and is_spirit_left(@lots, is_left_out, has_spirit)
+
     is_start = lot.new_make is not none or lot.gap is not none
     is_fed = is_start or lot.sources.any(source => has_spirit[source.lot])
     has_spirit.push(is_fed and not is_left_out[at])
   }
 
-  if not has_spirit[@bottle()] { return none }
+  has_spirit
+}
 
-  var is_needed = List.filled(@lots.size, false), kept = List<Size>()
-  is_needed[@bottle()] = true
+// The positions of the lots whose spirit gets to the bottle through lots that have some.
+fn Trail.needed(self, has_spirit: [Bool]) -> List<Size> {
+  require has_spirit.size == @lots.size and has_spirit[@lots.size - 1]
+  claim lead_to_a_bottle(@lots, result) and are_needed(@lots, has_spirit, result)
+
+  is_needed = @ways_to_bottle(has_spirit)
+  positions_of(is_needed)
+}
+
+// For each lot, whether there's a way from it to the bottle that only has lots which are open.
+pub fn Trail.ways_to_bottle(self, is_open: [Bool]) -> List<Bool> {
+  require is_open.size == @lots.size
+  claim are_ways_to_bottle(@lots, is_open, result)
+
+  var has_way = List.filled(@lots.size, false)
+  has_way[@bottle()] = true
   for at, lot in reverse @lots {
-    if not (is_needed[at] and has_spirit[at]) { continue }
-    kept.push(at)
-    for source in lot.sources { is_needed[source.lot] = true }
+    invariant has_way.size == @lots.size and has_way[@lots.size - 1]
+    invariant every from in 0..@lots.size - 1 {
+      has_way[from] == (is_open[from] and is_drawn_on_a_way(@lots, has_way, from, at))
+    }
+
+    if has_way[at] { open_ways(edit has_way, lot.sources, is_open) }
   }
 
-  of_lots(@lots, kept.reversed())
+  has_way
+}
+
+fn open_ways(edit has_way: List<Bool>, sources: [Source], is_open: [Bool]) {
+  require is_open.size == has_way.size
+  claim has_way.size == old has_way.size
+  claim every at in 0..has_way.size {
+    has_way[at]
+      == ((old has_way)[at] or (is_open[at] and any source in sources { source.lot == at }))
+  }
+
+  for source in sources {
+    if is_open[source.lot] { has_way[source.lot] = true }
+  }
+}
+
+fn positions_of(is_chosen: [Bool]) -> List<Size> {
+  claim are_rising(result) and every at in result { at < is_chosen.size and is_chosen[at] }
+  claim every at in 0..is_chosen.size {
+    if is_chosen[at] { result.has(at) }
+  }
+
+  var positions = List<Size>()
+  for at, is_this_one in is_chosen {
+    invariant are_rising(positions) and every done in positions { done < at and is_chosen[done] }
+    invariant every done in 0..at {
+      if is_chosen[done] { positions.has(done) }
+    }
+
+    if is_this_one { positions.push(at) }
+  }
+
+  positions
 }
 
 // Whether some spirit entered the records at the first of these lots, and went through each in
@@ -150,4 +238,34 @@ pub spec fn Trail.days_in_casks(self, route: [Int]) -> Int {
   into = @lots.get(route[route.size - 1]) else return 0
   stay = if from.vessel is :cask(_) { calendar.days_of_age(from.since, into.since) } else { 0 }
   @days_in_casks(route[..route.size - 1]) + stay
+}
+
+// Whether this drop is in the bottle.
+pub spec fn Trail.has(self, drop: [Stay]) -> Bool { holds(@lots, @lots.size - 1, drop) }
+
+// Whether this drop is in a lot, having begun in one where spirit starts, and gone from each lot to
+// one that draws on it.
+pub spec fn holds(lots: [Lot], at: Int, drop: [Stay]) -> Bool {
+  decreases drop.size
+
+  lot = lots.get(at) else return false
+  if drop.last() != lot.stay() { return false }
+  if drop.size == 1 { return lot.stay().is_start() }
+  came_from(lots, at, drop) is some(from) and holds(lots, from, drop[..drop.size - 1])
+}
+
+// The source of a lot in which a drop made its last stay but one.
+pub spec fn came_from(lots: [Lot], at: Int, drop: [Stay]) -> Int? {
+  claim if result is some(from) {
+    0 <= from < at < lots.size
+      and drop.size > 1
+      and lots[at].draws_on(from)
+      and lots[from].step == drop[drop.size - 2].step
+  }
+
+  lot = try lots.get(at)
+  stay = try drop.get(drop.size - 2)
+  found =
+    try lot.sources.find_where(source => source.lot < at and lots[source.lot].step == stay.step)
+  lot.sources[found].lot
 }

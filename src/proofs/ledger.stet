@@ -44,7 +44,8 @@ spec fn finds_bottlings(
   opaque
   every name: Text {
     match bottlings.get(name) {
-      some(at) => at < lots.size and past.bottling(name, before) == lots[at].step
+      some(at) =>
+        at < lots.size and lots[at].vessel is :tank and past.bottling(name, before) == lots[at].step
       none => past.bottling(name, before) is none
     }
   }
@@ -106,7 +107,7 @@ spec fn keeps_steps(lots: [Lot], was: [Lot]) -> Bool {
 
 spec fn is_marked(lot: Lot, was: Lot, is_chosen: Bool) -> Bool {
   lot.sources == was.sources
-    and lot.stay() == drops.Stay { ..was.stay(), has_gap: was.gap is not none or is_chosen }
+    and lot.stay() == Stay { ..was.stay(), has_gap: was.gap is not none or is_chosen }
 }
 
 spec fn are_next(past: History, first: Int, steps: [history.Step]) -> Bool {
@@ -136,4 +137,32 @@ proof fn parts_are_next(past: History, first: Int, supplied: Records, movement: 
   }
 
   claim past.steps.get(first + draws.size) == history.arrival_of(supplied, movement)
+}
+
+spec fn are_upstream(lots: [Lot], last: Int, found: Set<Size>) -> Bool {
+  last < lots.size and every at in found {
+    at == last
+      or (at < last and any into in at + 1..=last { found.has(into) and lots[into].draws_on(at) })
+  }
+}
+
+// Lots that are cut out along with all of their sources still agree with the history.
+proof fn cut_agrees(past: History, lots: [Lot], all: [Lot], positions: [Size]) {
+  require agrees(past, all, past.steps.size)
+  require trail.are_rising(positions) and trail.is_cut_from(lots, all, positions)
+  require every at in positions {
+    every source in all[at].sources { positions.has(source.lot) }
+  }
+
+  claim agrees(past, lots, past.steps.size)
+}
+
+proof fn has_the_same_drops(past: History, lots: [Lot], at: Int, drop: [Stay]) {
+  require agrees(past, lots, past.steps.size) and 0 <= at < lots.size
+  decreases at
+  claim trail.holds(lots, at, drop) == (past.is_drop(drop) and drop.last()?.step == lots[at].step)
+
+  if trail.came_from(lots, at, drop) is some(from) {
+    has_the_same_drops(past, lots, from, drop[..drop.size - 1])
+  }
 }
