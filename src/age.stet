@@ -2,21 +2,18 @@
 part proofs/age
 
 import ./calendar
-import ./trail { Lot, Trail }
+import ./drops { Stay, days_in_casks }
+import ./trail { Lot, Trail, came_from, holds }
 
 // The age in whole years that a label may state, which is none if the trail has a gap.
 pub fn stated_age(trail: Trail) -> Int? {
   claim (result is none) == any lot in trail.lots { lot.gap is not none }
-  claim every route: [Int] {
-    if result is some(years) and trail.reaches_bottle(route) {
-      365 * years <= trail.days_in_casks(route)
-    }
+  claim every drop: [Stay] {
+    if result is some(years) and trail.has(drop) { 365 * years <= days_in_casks(drop) }
   }
 
   claim if result is some(years) {
-    any route: [Int] {
-      trail.reaches_bottle(route) and trail.days_in_casks(route) < 365 * (years + 1)
-    }
+    any drop: [Stay] { trail.has(drop) and days_in_casks(drop) < 365 * (years + 1) }
   }
 
   if trail.has_gap() { return none }
@@ -26,31 +23,27 @@ pub fn stated_age(trail: Trail) -> Int? {
 // The days of age of the youngest spirit in the bottle. Amounts play no part in it.
 pub fn youngest_days(trail: Trail) -> Int {
   claim result >= 0
-  claim every route: [Int] {
-    if trail.reaches_bottle(route) { result <= trail.days_in_casks(route) }
+  claim every drop: [Stay] {
+    if trail.has(drop) { result <= days_in_casks(drop) }
   }
 
-  claim any route: [Int] {
-    trail.reaches_bottle(route) and result == trail.days_in_casks(route)
-  }
+  claim any drop: [Stay] { trail.has(drop) and result == days_in_casks(drop) }
 
   var ages = List<Int>()
   for at in 0..trail.lots.size {
-    // Each age so far is the least of what arrived in its lot. The lemmas take that to routes.
+    // Each age so far is the least of what arrived in its lot. The lemmas take that to drops.
     invariant ages.size == at and every done in 0..at { is_youngest(trail, ages, done) }
 
     ages.push(youngest_on_entry(trail, ages, at))
   }
 
-  prove every route: [Int] {
-    if trail.reaches_bottle(route) { ages[trail.bottle()] <= trail.days_in_casks(route) }
+  prove every drop: [Stay] {
+    if trail.has(drop) { ages[trail.bottle()] <= days_in_casks(drop) }
   } by {
-    no_route_is_younger(trail, ages, route)
+    no_drop_is_younger(trail, ages, trail.bottle(), drop)
   }
 
-  spec youngest = youngest_route(trail, ages, trail.bottle())
-  proof route_is_as_young(trail, ages, trail.bottle())
-  prove trail.reaches_bottle(youngest) and ages[trail.bottle()] == trail.days_in_casks(youngest)
+  proof some_drop_is_as_young(trail, ages, trail.bottle())
   ages[trail.bottle()]
 }
 

@@ -2,6 +2,7 @@
 import json { Json }
 import ./age
 import ./calendar
+import ./drops { Stay }
 import ./trail { Origin, Spirit, Trail }
 import ./wood
 
@@ -98,8 +99,8 @@ pub spec fn is_proved_exact(condition: Condition) -> Bool {
 }
 
 pub spec fn has_all_aged(trail: Trail, days: Int) -> Bool {
-  every route: [Int] {
-    if trail.reaches_bottle(route) { trail.days_in_casks(route) >= days }
+  every drop: [Stay] {
+    if trail.has(drop) { drops.days_in_casks(drop) >= days }
   }
 }
 

@@ -3,6 +3,7 @@
 // A drop is the list of stays that some spirit made, from where it entered the records. A solera
 // has too many to list, so the code makes passes over lots, and is proved to agree with this.
 import time { Date }
+import ./calendar
 import ./trail { Origin, Vessel }
 
 // A stay lasts until the drop's next one begins. A top-up begins a new one in the same container.
@@ -18,3 +19,15 @@ pub spec data Stay {
 
 // Spirit enters the records by a fill, and anything could have entered at a gap.
 pub spec fn Stay.is_start(self) -> Bool { @new_make is not none or @has_gap }
+
+pub spec fn Stay.days_until(self, next: Stay) -> Int {
+  if @vessel is :cask(_) { calendar.days_of_age(@since, next.since) } else { 0 }
+}
+
+// A drop's age as its last stay begins.
+pub spec fn days_in_casks(drop: [Stay]) -> Int {
+  claim result >= 0
+
+  [.., stay, next] = drop else return 0
+  days_in_casks(drop[..drop.size - 1]) + stay.days_until(next)
+}

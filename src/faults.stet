@@ -1,4 +1,4 @@
-// Finds the lots where a trail goes wrong. Every route that breaks a condition passes through one
+// Finds the lots where a trail goes wrong. Every drop that breaks a condition passes through one
 // of that condition's faults, so the spirit that avoids them all meets it.
 import time { Date }
 import ./calendar

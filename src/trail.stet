@@ -1,7 +1,4 @@
 // A trail is the history of one bottling: every lot that went into it, and how they mixed.
-//
-// One drop's way from its fill to the bottle is a route. A solera has too many routes to list, so
-// the code makes passes over the lots, and only claims speak of routes.
 part proofs/trail
 
 import json { Json }
@@ -214,32 +211,6 @@ fn positions_of(is_chosen: [Bool]) -> List<Size> {
   positions
 }
 
-// Whether some spirit entered the records at the first of these lots, and went through each in
-// turn.
-pub spec fn Trail.is_route(self, route: [Int]) -> Bool {
-  at = route.last() else return false
-  if not 0 <= at < @lots.size { return false }
-  if route.size == 1 {
-    return @lots[at].new_make is not none or @lots[at].gap is not none
-  }
-
-  @is_route(route[..route.size - 1])
-    and any source in @lots[at].sources { source.lot == route[route.size - 2] }
-}
-
-pub spec fn Trail.reaches_bottle(self, route: [Int]) -> Bool {
-  @is_route(route) and route[route.size - 1] == @lots.size - 1
-}
-
-// The days that spirit spent in casks on a route, before it entered the last lot.
-pub spec fn Trail.days_in_casks(self, route: [Int]) -> Int {
-  if route.size < 2 { return 0 }
-  from = @lots.get(route[route.size - 2]) else return 0
-  into = @lots.get(route[route.size - 1]) else return 0
-  stay = if from.vessel is :cask(_) { calendar.days_of_age(from.since, into.since) } else { 0 }
-  @days_in_casks(route[..route.size - 1]) + stay
-}
-
 // Whether this drop is in the bottle.
 pub spec fn Trail.has(self, drop: [Stay]) -> Bool { holds(@lots, @lots.size - 1, drop) }
 
@@ -247,6 +218,9 @@ pub spec fn Trail.has(self, drop: [Stay]) -> Bool { holds(@lots, @lots.size - 1,
 // one that draws on it.
 pub spec fn holds(lots: [Lot], at: Int, drop: [Stay]) -> Bool {
   decreases drop.size
+  claim if result {
+    0 < drop.size <= at + 1 <= lots.size and drop[drop.size - 1] == lots[at].stay()
+  }
 
   lot = lots.get(at) else return false
   if drop.last() != lot.stay() { return false }

@@ -1,4 +1,4 @@
-// Shows that the least age at each lot is the least over all the routes to it.
+// Shows that the least age at each lot is the least over all the drops in it.
 part of age
 
 spec fn is_youngest(trail: Trail, ages: [Int], at: Int) -> Bool {
@@ -16,40 +16,39 @@ spec fn on_arrival(trail: Trail, ages: [Int], from: Int, into: Lot) -> Int {
   (ages.get(from) else 0) + lot.days_added(into.since)
 }
 
-proof fn no_route_is_younger(trail: Trail, ages: [Int], route: [Int]) {
-  require ages.size == trail.lots.size and every at in 0..ages.size { is_youngest(trail, ages, at) }
+proof fn no_drop_is_younger(trail: Trail, ages: [Int], at: Int, drop: [Stay]) {
+  require ages.size == trail.lots.size and every i in 0..ages.size { is_youngest(trail, ages, i) }
+  decreases drop.size
 
-  claim if trail.is_route(route) { ages[route[route.size - 1]] <= trail.days_in_casks(route) }
+  claim if holds(trail.lots, at, drop) { ages[at] <= days_in_casks(drop) }
 
-  if route.size > 1 { no_route_is_younger(trail, ages, route[..route.size - 1]) }
-}
-
-spec fn youngest_source(trail: Trail, ages: [Int], at: Int) -> Int? {
-  lot = try trail.lots.get(at)
-  if lot.new_make is not none or lot.gap is not none { return none }
-  age = try ages.get(at)
-  found = try lot.sources.find_where(source => age == on_arrival(trail, ages, source.lot, lot))
-  lot.sources[found].lot
-}
-
-spec fn youngest_route(trail: Trail, ages: [Int], at: Int) -> [Int] {
-  decreases at
-  claim 0 < result.size <= max(at, 0) + 1 and result[result.size - 1] == at
-
-  if youngest_source(trail, ages, at) is some(from) and 0 <= from < at {
-    youngest_route(trail, ages, from) + [at]
-  } else {
-    [at]
+  if came_from(trail.lots, at, drop) is some(from) {
+    no_drop_is_younger(trail, ages, from, drop[..drop.size - 1])
   }
 }
 
-proof fn route_is_as_young(trail: Trail, ages: [Int], at: Int) {
+proof fn some_drop_is_as_young(trail: Trail, ages: [Int], at: Int) {
   require ages.size == trail.lots.size and every i in 0..ages.size { is_youngest(trail, ages, i) }
   require 0 <= at < ages.size
   decreases at
 
-  claim trail.is_route(youngest_route(trail, ages, at))
-  claim ages[at] == trail.days_in_casks(youngest_route(trail, ages, at))
+  claim any drop: [Stay] {
+    holds(trail.lots, at, drop) and ages[at] == days_in_casks(drop)
+  }
 
-  if youngest_source(trail, ages, at) is some(from) { route_is_as_young(trail, ages, from) }
+  lot = trail.lots[at]
+  if lot.stay().is_start() {
+    prove holds(trail.lots, at, [lot.stay()]) and days_in_casks([lot.stay()]) == 0
+  } else if lot.sources.first_where(it => ages[at] == on_arrival(trail, ages, it.lot, lot))
+      is some(source) {
+    some_drop_is_as_young(trail, ages, source.lot)
+    prove every drop: [Stay] {
+      if holds(trail.lots, source.lot, drop) and ages[source.lot] == days_in_casks(drop) {
+        holds(trail.lots, at, drop + [lot.stay()])
+          and ages[at] == days_in_casks(drop + [lot.stay()])
+      }
+    } by {
+      trail.drop_goes_on(source.lot, at, drop)
+    }
+  }
 }
