@@ -50,52 +50,28 @@ pub fn OriginRule.allows(self, origin: Origin) -> Bool {
 
 // Whether the records support a claim that has these conditions.
 pub fn supports(trail: Trail, conditions: [Condition]) -> Bool {
+  claim result == is_supported(trail, conditions)
   claim if result {
     every lot in trail.lots { lot.gap is none }
-  }
-
-  claim if result {
-    every condition in conditions { is_true_of(trail, condition) }
-  }
-
-  claim if not result and not trail.has_gap() {
-    any condition in conditions {
-      not (is_true_of(trail, condition) and is_proved_exact(condition))
-    }
   }
 
   not trail.has_gap() and conditions.all(condition => meets(trail, condition))
 }
 
-// What an accepted condition is proved to mean. A finish and a last cask are left to the tests.
-pub spec fn is_true_of(trail: Trail, condition: Condition) -> Bool {
-  match condition {
-    :aged(years) => has_all_aged(trail, 365 * years)
-    :origin(rule) => every lot in trail.lots {
-      if lot.new_make is some(made) { rule.allows(made.origin) }
+pub spec fn is_supported(trail: Trail, conditions: [Condition]) -> Bool {
+  every drop: [Stay] {
+    every other: [Stay] {
+      if trail.has(drop) and trail.has(other) { drops.support(drop, other, conditions) }
     }
-    :matured_in(types) => has_all_aged(trail, 1) and every lot in trail.lots {
-      if lot.vessel is :cask(cask_type) { types.has(cask_type) }
-    }
-    :one_distillery => every a in trail.lots {
-      every b in trail.lots {
-        if a.new_make is some(one) and b.new_make is some(other) {
-          one.origin.distillery == other.origin.distillery
-        }
-      }
-    }
-    :one_cask => has_all_aged(trail, 1) and every a in trail.lots {
-      every b in trail.lots {
-        if a.vessel is :cask(_) and b.vessel is :cask(_) { a.filling == b.filling }
-      }
-    }
-    :finished_in(_) | :one_last_cask => true
   }
 }
 
-// Whether `is_true_of` says all that the condition asks for.
-pub spec fn is_proved_exact(condition: Condition) -> Bool {
-  condition is :aged(_) | :origin(_) | :matured_in(_) | :one_distillery
+spec fn is_true_of(trail: Trail, condition: Condition) -> Bool {
+  every drop: [Stay] {
+    every other: [Stay] {
+      if trail.has(drop) and trail.has(other) { drops.meet(drop, other, condition) }
+    }
+  }
 }
 
 pub spec fn has_all_aged(trail: Trail, days: Int) -> Bool {
@@ -105,16 +81,13 @@ pub spec fn has_all_aged(trail: Trail, days: Int) -> Bool {
 }
 
 fn meets(trail: Trail, condition: Condition) -> Bool {
-  claim if result { is_true_of(trail, condition) }
-  claim if is_true_of(trail, condition) and is_proved_exact(condition) { result }
+  claim if not trail.has_gap() { result == is_true_of(trail, condition) }
 
   match condition {
     :aged(years) => calendar.whole_years(age.youngest_days(trail)) >= years
-    :origin(rule) => trail.lots.all(lot => {
-      if lot.new_make is some(made) { rule.allows(made.origin) } else { true }
-    })
-    :matured_in(types) => has_aged(trail) and trail.lots.all(lot => lot.is_tank_or_one_of(types))
-    :finished_in(rule) => wood.finishes(trail, rule.types)[trail.bottle()].lasted(rule.days)
+    :origin(rule) => is_all_from(trail, rule)
+    :matured_in(types) => has_aged(trail) and is_all_in(trail, types)
+    :finished_in(rule) => has_finish(trail, rule)
     :one_distillery => is_one_distillery(trail)
     :one_cask => has_aged(trail) and is_one_filling(trail) and is_one_last_lot(trail)
     :one_last_cask => has_aged(trail) and is_one_last_lot(trail)
@@ -123,19 +96,64 @@ fn meets(trail: Trail, condition: Condition) -> Bool {
 
 // Spirit that was never in a cask was never in a wrong one either, so a claim about wood needs
 // this.
-fn has_aged(trail: Trail) -> Bool { age.youngest_days(trail) > 0 }
+fn has_aged(trail: Trail) -> Bool {
+  claim result == has_all_aged(trail, 1)
+
+  age.youngest_days(trail) > 0
+}
+
+fn is_all_from(trail: Trail, rule: OriginRule) -> Bool {
+  claim if not trail.has_gap() { result == is_true_of(trail, :origin(rule)) }
+
+  proof trail.has_only_its_lots()
+  proof trail.has_all_its_lots()
+  trail.lots.all(lot => if lot.new_make is some(made) { rule.allows(made.origin) } else { true })
+}
+
+fn is_all_in(trail: Trail, types: [Text]) -> Bool {
+  claim result == every drop: [Stay] {
+    if trail.has(drop) {
+      every stay in drop { not stay.is_other_wood(types) }
+    }
+  }
+
+  proof trail.has_only_its_lots()
+  proof trail.has_all_its_lots()
+  trail.lots.all(lot => lot.is_tank_or_one_of(types))
+}
+
+fn has_finish(trail: Trail, rule: FinishRule) -> Bool {
+  claim result == is_true_of(trail, :finished_in(rule))
+
+  wood.finishes(trail, rule.types)[trail.bottle()].lasted(rule.days)
+}
 
 fn is_one_distillery(trail: Trail) -> Bool {
+  claim if not trail.has_gap() { result == is_true_of(trail, :one_distillery) }
+
+  proof trail.has_only_its_lots()
+  proof trail.has_all_its_lots()
   first = trail.lots.first_where(lot => lot.new_make is not none) else return true
   trail.lots.all(lot => lot.new_make is none or lot.distillery() == first.distillery())
 }
 
 fn is_one_filling(trail: Trail) -> Bool {
+  claim result == every drop: [Stay] {
+    every other: [Stay] {
+      if trail.has(drop) and trail.has(other) { drops.share_a_filling(drop, other) }
+    }
+  }
+
+  proof trail.has_only_its_lots()
+  proof trail.has_all_its_lots()
   first = trail.lots.first_where(lot => lot.is_cask()) else return true
   trail.lots.all(lot => not lot.is_cask() or lot.filling == first.filling)
 }
 
 // Draws from before and after a refill differ, even if nobody recorded that the cask was emptied.
 fn is_one_last_lot(trail: Trail) -> Bool {
-  Set.of(wood.last_draws(trail).map(draw => draw.lot)).size == 1
+  claim if has_all_aged(trail, 1) { result == is_true_of(trail, :one_last_cask) }
+
+  draws = wood.last_draws(trail)
+  draws.all(draw => draw.lot == draws[0].lot)
 }

@@ -64,9 +64,9 @@ fn judge(traced: Trail, about: Claim, definitions: Definitions) -> Verdict {
     result.is_accepted() == (not traced.has_gap() and conditions.has_all_aged(traced, 365 * years))
   }
 
-  claim if about is :defined(wording) and result.is_accepted() {
+  claim if about is :defined(wording) {
     definitions.get(wording) is some(definition)
-      and every condition in definition { conditions.is_true_of(traced, condition) }
+      and result.is_accepted() == conditions.is_supported(traced, definition)
   }
 
   required: List<Condition> = match about {
@@ -91,8 +91,7 @@ fn offer(traced: Trail, definitions: Definitions) -> Offer {
   claim if result.age is some(years) { conditions.has_all_aged(traced, 365 * years) }
   claim if traced.has_gap() { result.age is none and result.claims.is_empty() }
   claim every wording in result.claims {
-    definitions.get(wording) is some(definition)
-      and every condition in definition { conditions.is_true_of(traced, condition) }
+    definitions.get(wording) is some(definition) and conditions.is_supported(traced, definition)
   }
 
   var claims = List<Text>()

@@ -123,7 +123,14 @@ fn renumber(sources: [Source], renumbered: Map<Size, Size>) -> List<Source> {
 
 pub fn Trail.bottle(self) -> Size { @lots.size - 1 }
 
-pub fn Trail.has_gap(self) -> Bool { @lots.any(lot => lot.gap is not none) }
+pub fn Trail.has_gap(self) -> Bool {
+  claim result == any lot in @lots { lot.gap is not none }
+  claim result == any drop: [Stay] { @has(drop) and drops.has_gap(drop) }
+
+  proof @has_only_its_lots()
+  proof @has_all_its_lots()
+  @lots.any(lot => lot.gap is not none)
+}
 
 // The trail of the spirit that went through none of the lots that are left out, if there is any.
 pub fn Trail.without(self, is_left_out: [Bool]) -> Trail? {

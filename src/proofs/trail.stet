@@ -75,3 +75,84 @@ pub proof fn Trail.drop_goes_on(self, from: Int, into: Int, drop: [Stay]) {
   claim holds(@lots, into, longer) and came_from(@lots, into, longer) == from
   claim longer[..longer.size - 1] == drop
 }
+
+pub proof fn Trail.has_only_its_lots(self) {
+  claim every drop: [Stay] {
+    if @has(drop) { is_made_of(drop, @lots) }
+  } by {
+    stays_are_lots(@lots, @lots.size - 1, drop)
+  }
+}
+
+pub spec fn is_made_of(drop: [Stay], lots: [Lot]) -> Bool {
+  drop.size > 0 and drop[0].is_start() and every stay in drop {
+    any lot in lots { lot.stay() == stay }
+  }
+}
+
+proof fn stays_are_lots(lots: [Lot], at: Int, drop: [Stay]) {
+  decreases drop.size
+  claim if holds(lots, at, drop) { is_made_of(drop, lots) }
+
+  if came_from(lots, at, drop) is some(from) { stays_are_lots(lots, from, drop[..drop.size - 1]) }
+}
+
+pub proof fn Trail.has_all_its_lots(self) {
+  claim every at in 0..@lots.size { @has_some_of(@lots[at].stay()) } by { @bottles_some_of(at) }
+}
+
+// Whether a drop in the bottle made this stay, and began with it if spirit starts there.
+pub spec fn Trail.has_some_of(self, stay: Stay) -> Bool {
+  any drop: [Stay] {
+    @has(drop) and drop.has(stay) and if stay.is_start() { drop.first() == stay }
+  }
+}
+
+proof fn Trail.bottles_some_of(self, at: Int) {
+  require 0 <= at < @lots.size
+  claim @has_some_of(@lots[at].stay())
+
+  spec drop = @a_drop_in(at)
+  @has_a_drop_in(at)
+  @drop_is_bottled(at, drop)
+  prove every longer: [Stay] {
+    if drop.is_prefix_of(longer) {
+      longer[drop.size - 1] == @lots[at].stay() and longer[0] == drop[0]
+    }
+  }
+}
+
+pub spec fn Trail.a_drop_in(self, at: Int) -> [Stay] {
+  decreases at
+
+  lot = @lots.get(at) else return []
+  if lot.stay().is_start() { [lot.stay()] } else { @a_drop_in(lot.sources[0].lot) + [lot.stay()] }
+}
+
+pub proof fn Trail.has_a_drop_in(self, at: Int) {
+  require 0 <= at < @lots.size
+  decreases at
+  claim holds(@lots, at, @a_drop_in(at))
+
+  lot = @lots[at]
+  if not lot.stay().is_start() {
+    @has_a_drop_in(lot.sources[0].lot)
+    @drop_goes_on(lot.sources[0].lot, at, @a_drop_in(lot.sources[0].lot))
+  }
+}
+
+proof fn Trail.drop_is_bottled(self, at: Int, drop: [Stay]) {
+  require holds(@lots, at, drop)
+  decreases @lots.size - at
+  claim any longer: [Stay] { @has(longer) and drop.is_prefix_of(longer) }
+
+  if at == @lots.size - 1 {
+    prove @has(drop) and drop.is_prefix_of(drop)
+  } else {
+    prove is_drawn_on(@lots, at)
+    if @lots.find_last_where(lot => lot.draws_on(at)) is some(into) {
+      @drop_goes_on(at, into, drop)
+      @drop_is_bottled(into, drop + [@lots[into].stay()])
+    }
+  }
+}
