@@ -37,6 +37,10 @@ pub spec fn has_gap(drop: [Stay]) -> Bool {
   any stay in drop { stay.has_gap }
 }
 
+pub spec fn passes(drop: [Stay], step: Int) -> Bool {
+  any stay in drop { stay.step == step }
+}
+
 pub spec fn origin_of(drop: [Stay]) -> Origin? { drop.first()?.new_make }
 
 pub spec fn Stay.is_other_wood(self, types: [Text]) -> Bool {
@@ -61,7 +65,7 @@ pub spec fn days_of_finish(drop: [Stay], types: [Text]) -> Int {
 
 // The step that began the last stay in a cask that it has left. A refill begins another.
 pub spec fn last_cask(drop: [Stay]) -> Int? {
-  claim if result is none { days_in_casks(drop) == 0 }
+  claim if result is some(step) { passes(drop, step) } else { days_in_casks(drop) == 0 }
 
   [.., stay, _] = drop else return none
   if stay.vessel is :cask(_) { stay.step } else { last_cask(drop[..drop.size - 1]) }

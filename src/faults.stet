@@ -1,10 +1,13 @@
 // Finds the lots where a trail goes wrong. Every drop that breaks a condition passes through one
 // of that condition's faults, so the spirit that avoids them all meets it.
+part proofs/faults
+
 import time { Date }
 import ./calendar
-import ./conditions { Condition, FinishRule }
-import ./trail { Gap, Litres, Lot, Origin, Trail }
-import ./wood
+import ./conditions { Condition, FinishRule, OriginRule }
+import ./drops { Stay }
+import ./trail { Gap, Litres, Lot, Origin, Trail, came_from, holds }
+import ./wood { Finish, LastDraw }
 
 pub data Fault { lot: Size, reason: Reason }
 
@@ -19,9 +22,39 @@ pub type Reason =
   | other_cask(kept: Text, since: Date)
   | refilled
 
+// Whether a drop is in the bottle, and goes through none of these faults.
+pub spec fn avoids(trail: Trail, drop: [Stay], faults: [Fault]) -> Bool {
+  trail.has(drop) and every fault in faults { not is_on_its_way(trail, drop, fault.lot) }
+}
+
+pub spec fn is_on_its_way(trail: Trail, drop: [Stay], at: Int) -> Bool {
+  trail.lots.get(at) is some(lot) and drops.passes(drop, lot.step)
+}
+
+pub spec fn is_mended(trail: Trail, faults: [Fault], condition: Condition) -> Bool {
+  every drop: [Stay] {
+    every other: [Stay] {
+      if avoids(trail, drop, faults) and avoids(trail, other, faults) {
+        drops.meet(drop, other, condition)
+      }
+    }
+  }
+}
+
 pub fn gaps(trail: Trail) -> List<Fault> {
+  claim every drop: [Stay] {
+    if avoids(trail, drop, result) { not drops.has_gap(drop) }
+  }
+
+  proof trail.has_only_its_lots()
   var faults = List<Fault>()
   for at, lot in trail.lots {
+    invariant every done in 0..at {
+      if trail.lots[done].gap is not none {
+        any fault in faults { fault.lot == done }
+      }
+    }
+
     if lot.gap is some(gap) { faults.push(Fault { lot: at, reason: :gap(gap) }) }
   }
 
@@ -30,10 +63,11 @@ pub fn gaps(trail: Trail) -> List<Fault> {
 
 // The trail has to be free of gaps, and for a condition on wood, of spirit that never aged.
 pub fn against(trail: Trail, condition: Condition) -> List<Fault> {
+  claim if is_ready_for(trail, condition) { is_mended(trail, result, condition) }
+
   match condition {
     :aged(years) => too_young(trail, days => calendar.whole_years(days) < years)
-    :origin(rule) => entries(trail, origin => not rule.allows(origin))
-      .map(entry => Fault { lot: entry.lot, reason: :wrong_origin(entry.origin) })
+    :origin(rule) => wrong_origins(trail, rule)
     :matured_in(types) => wrong_wood(trail, types)
     :finished_in(rule) => unfinished(trail, rule)
     :one_distillery => other_distilleries(trail)
@@ -42,19 +76,46 @@ pub fn against(trail: Trail, condition: Condition) -> List<Fault> {
   }
 }
 
-pub fn never_aged(trail: Trail) -> List<Fault> { too_young(trail, days => days == 0) }
+pub spec fn is_ready_for(trail: Trail, condition: Condition) -> Bool {
+  has_no_gap(trail)
+    and (condition is :aged(_) | :origin(_) | :one_distillery or conditions.has_all_aged(trail, 1))
+}
+
+pub spec fn has_no_gap(trail: Trail) -> Bool {
+  every drop: [Stay] {
+    if trail.has(drop) { not drops.has_gap(drop) }
+  }
+}
+
+pub fn never_aged(trail: Trail) -> List<Fault> {
+  claim every drop: [Stay] {
+    if has_no_gap(trail) and avoids(trail, drop, result) { drops.days_in_casks(drop) > 0 }
+  }
+
+  too_young(trail, days => days == 0)
+}
 
 data Entry { lot: Size, origin: Origin }
 
 // The first cask that each chosen new make went into, since a clerk leaves out casks and not the
 // receiver that filled them. For new make that was never in a cask, it's the tank that it went
 // into.
-fn entries(trail: Trail, is_chosen: fn(Origin) -> Bool) -> List<Entry> {
+fn entries(trail: Trail, is_chosen: pure fn(Origin) -> Bool) -> List<Entry> {
+  claim every drop: [Stay] {
+    if trail.has(drop) and drops.origin_of(drop) is some(origin) and is_chosen(origin) {
+      has_entered(trail, drop, result)
+    }
+  }
+
   is_past = wood.past_casks(trail)
+  starts = trail.lots.map(lot => lot.new_make is some(made) and is_chosen(made.origin))
   var uncasked = List<Origin?>(), found = List<Entry>()
   for at, lot in trail.lots {
+    invariant uncasked.size == at
+      and every done in 0..at { is_entered(trail, starts, is_past, uncasked, found, done) }
+
     var chosen = lot.sources.filter_map(source => uncasked[source.lot]).first()
-    if lot.new_make is some(made) and is_chosen(made.origin) {
+    if starts[at] and lot.new_make is some(made) {
       chosen = made.origin
       if is_past[at] { found.push(Entry { lot: at, origin: made.origin }) }
     }
@@ -63,10 +124,36 @@ fn entries(trail: Trail, is_chosen: fn(Origin) -> Bool) -> List<Entry> {
     uncasked.push(if lot.is_cask() { none } else { chosen })
   }
 
+  proof trail.has_only_its_lots()
+  prove every drop: [Stay] {
+    if trail.has(drop) and drops.origin_of(drop) is some(origin) and is_chosen(origin) {
+      has_entered(trail, drop, found)
+    }
+  } by {
+    drop_has_entered(trail, starts, is_past, uncasked, found, trail.lots.size - 1, drop)
+  }
+
   found
 }
 
-fn too_young(trail: Trail, is_too_few: fn(Int) -> Bool) -> List<Fault> {
+fn wrong_origins(trail: Trail, rule: OriginRule) -> List<Fault> {
+  claim if has_no_gap(trail) { is_mended(trail, result, :origin(rule)) }
+
+  proof trail.has_only_its_lots()
+  entries(trail, origin => not rule.allows(origin))
+    .map(entry => Fault { lot: entry.lot, reason: :wrong_origin(entry.origin) })
+}
+
+fn too_young(trail: Trail, is_too_few: pure fn(Int) -> Bool) -> List<Fault> {
+  claim every drop: [Stay] {
+    if has_no_gap(trail) and avoids(trail, drop, result) {
+      any days: Int {
+        0 <= days <= drops.days_in_casks(drop) and not is_too_few(days)
+      }
+    }
+  }
+
+  proof trail.has_only_its_lots()
   ahead = least_days_ahead(trail)
   entries(trail, _ => true)
     .filter(entry => is_too_few(ahead[entry.lot]))
@@ -75,21 +162,60 @@ fn too_young(trail: Trail, is_too_few: fn(Int) -> Bool) -> List<Fault> {
 
 // The least age that any spirit gains between each lot's first day and the bottle.
 fn least_days_ahead(trail: Trail) -> List<Int> {
+  claim result.size == trail.lots.size and every days in result { days >= 0 }
+  claim every drop: [Stay] {
+    every at in 0..result.size {
+      if trail.has(drop) and is_on_its_way(trail, drop, at) {
+        result[at] <= drops.days_in_casks(drop)
+      }
+    }
+  }
+
   var ahead = List.filled(trail.lots.size, Int.max_value())
   ahead[trail.bottle()] = 0
   for at, lot in reverse trail.lots {
-    for source in lot.sources {
+    invariant are_days_ahead(trail, ahead, at)
+
+    for done, source in lot.sources {
+      invariant are_days_ahead(trail, ahead, at + 1)
+      invariant every earlier in 0..done {
+        is_no_more_than_via(trail, ahead, lot.sources[earlier].lot, at)
+      }
+
       days = trail.lots[source.lot].days_added(lot.since) + ahead[at]
       ahead[source.lot] = min(ahead[source.lot], days)
     }
+  }
+
+  prove every drop: [Stay] {
+    every at in 0..ahead.size {
+      if trail.has(drop) and is_on_its_way(trail, drop, at) {
+        ahead[at] <= drops.days_in_casks(drop)
+      }
+    }
+  } by {
+    if trail.has(drop) { drop_gains_no_less(trail, ahead, trail.lots.size - 1, drop) }
   }
 
   ahead
 }
 
 fn wrong_wood(trail: Trail, types: [Text]) -> List<Fault> {
+  claim every drop: [Stay] {
+    if avoids(trail, drop, result) {
+      every stay in drop { not stay.is_other_wood(types) }
+    }
+  }
+
+  proof trail.has_only_its_lots()
   var faults = List<Fault>()
   for at, lot in trail.lots {
+    invariant every done in 0..at {
+      if trail.lots[done].stay().is_other_wood(types) {
+        any fault in faults { fault.lot == done }
+      }
+    }
+
     if lot.vessel is :cask(cask_type) and not types.has(cask_type) {
       faults.push(Fault { lot: at, reason: :wrong_wood(cask_type) })
     }
@@ -99,23 +225,58 @@ fn wrong_wood(trail: Trail, types: [Text]) -> List<Fault> {
 }
 
 fn unfinished(trail: Trail, rule: FinishRule) -> List<Fault> {
-  finishes = wood.finishes(trail, rule.types)
-  wood.last_draws(trail).filter_map(draw => {
-    lot = trail.lots[draw.lot]
-    finish = finishes[draw.lot].after(lot, trail.lots[draw.into].since, rule.types)
-    if finish.lasted(rule.days) { return none }
+  claim if conditions.has_all_aged(trail, 1) { is_mended(trail, result, :finished_in(rule)) }
 
-    reason: Reason = match lot.vessel {
-      :cask(cask_type) if not rule.types.has(cask_type) => :wrong_wood(cask_type)
-      else => if finish.is_second_wood { :short_finish(finish.days) } else { :no_first_wood }
+  finishes = wood.finishes(trail, rule.types)
+  var faults = List<Fault>()
+  draws = wood.last_draws(trail)
+  for done, draw in draws {
+    invariant every earlier in 0..done {
+      gives_a_finish(trail, draws[earlier], rule)
+        or any fault in faults { fault.lot == draws[earlier].lot }
     }
 
-    Fault { lot: draw.lot, reason }
+    if finish_fault(trail, draw, rule, finishes[draw.lot]) is some(reason) {
+      faults.push(Fault { lot: draw.lot, reason })
+    }
+  }
+
+  faults
+}
+
+// What's lacking in the spirit of a last draw, given the least finish in its lot.
+fn finish_fault(trail: Trail, draw: LastDraw, rule: FinishRule, least: Finish) -> Reason? {
+  proved require wood.is_least_of_drops(trail, rule.types, draw.lot, least)
+  claim if result is none { gives_a_finish(trail, draw, rule) }
+
+  lot = trail.lots[draw.lot]
+  finish = least.after(lot, trail.lots[draw.into].since, rule.types)
+  prove every drop: [Stay] {
+    if wood.left_by(trail, drop, draw) { wood.has_had(drop, rule.types, finish) }
+  } by {
+    wood.tanks_add_no_finish(drop, rule.types)
+  }
+
+  if finish.lasted(rule.days) { return none }
+  match lot.vessel {
+    :cask(cask_type) if not rule.types.has(cask_type) => :wrong_wood(cask_type)
+    else => if finish.is_second_wood { :short_finish(finish.days) } else { :no_first_wood }
+  }
+}
+
+fn other_distilleries(trail: Trail) -> List<Fault> {
+  claim if has_no_gap(trail) { is_mended(trail, result, :one_distillery) }
+
+  proof trail.has_only_its_lots()
+  kept = main_distillery(trail)
+  entries(trail, origin => origin.distillery != kept).map(entry => Fault {
+    lot: entry.lot,
+    reason: :other_distillery(entry.origin.distillery, kept),
   })
 }
 
-// Keeps the distillery that gave the most.
-fn other_distilleries(trail: Trail) -> List<Fault> {
+// The distillery that gave the most.
+fn main_distillery(trail: Trail) -> Text {
   per_litre = shares_per_litre(trail)
   var shares = Map<Text, F64>()
   for at, lot in trail.lots {
@@ -123,41 +284,77 @@ fn other_distilleries(trail: Trail) -> List<Fault> {
     shares.get_or_insert(made.origin.distillery, 0.0) += per_litre[at] * as_float(made.litres)
   }
 
-  kept = shares.entry_list().max_by(entry => entry.value)?.key
+  shares.entry_list().max_by(entry => entry.value)?.key
     else panic("a trail with no gap has new make")
-  entries(trail, origin => origin.distillery != kept).map(entry => Fault {
-    lot: entry.lot,
-    reason: :other_distillery(entry.origin.distillery, kept),
-  })
 }
 
-// Keeps the last cask that gave the most, from among the preferred fillings if there are any. If
-// that was refilled between draws, only the draws from before can be kept.
+// Keeps one last cask. If that was refilled between draws, only the draws from before can be kept.
 fn other_casks(trail: Trail, suspects: [Size], preferred: Set<Size>) -> List<Fault> {
-  per_litre = shares_per_litre(trail)
-  draws = wood.last_draws(trail)
-  var shares = Map<Size, F64>()
-  for draw in draws {
-    share = per_litre[draw.into] * as_float(draw.litres)
-    shares.get_or_insert(trail.lots[draw.lot].filling, 0.0) += share
+  claim if conditions.has_all_aged(trail, 1) and has_last_casks(trail, suspects) {
+    is_mended(trail, result, :one_last_cask)
   }
 
-  filling = shares.entry_list().max_by(entry => (preferred.has(entry.key), entry.value))?.key
-    else panic("spirit that aged has a last cask")
+  claim if conditions.has_all_aged(trail, 1) and has_casks(trail, suspects) {
+    is_mended(trail, result, :one_cask)
+  }
+
+  draws = wood.last_draws(trail)
+  filling = main_filling(trail, draws, preferred)
   kept = trail.lots.first_where(lot => lot.filling == filling) else panic("it came from a lot")
   first_drawn = draws.map(draw => draw.lot).filter(at => trail.lots[at].filling == filling).min()
     else panic("the filling came from a draw")
 
-  suspects.filter_map(at => {
+  faults = suspects.filter_map(at => {
     if trail.lots[at].filling != filling {
       return Fault { lot: at, reason: :other_cask(kept.container, kept.since) }
     }
 
     if at > first_drawn { Fault { lot: at, reason: :refilled } } else { none }
   })
+
+  proof trail.has_only_its_lots()
+  prove every at in suspects {
+    (trail.lots[at].filling == filling and at <= first_drawn)
+      or any fault in faults { fault.lot == at }
+  }
+
+  prove every draw in draws {
+    if trail.lots[draw.lot].filling == filling { first_drawn <= draw.lot }
+  }
+
+  prove every drop: [Stay] {
+    if has_last_casks(trail, suspects)
+        and avoids(trail, drop, faults)
+        and drops.last_cask(drop) is some(step) {
+      step == trail.lots[first_drawn].step
+    }
+  }
+
+  prove every drop: [Stay] {
+    if has_casks(trail, suspects) and avoids(trail, drop, faults) {
+      every stay in drop { stay.vessel is :tank or stay.filling == filling }
+    }
+  }
+
+  faults
+}
+
+// The last cask that gave the most, from among the preferred fillings if there are any.
+fn main_filling(trail: Trail, draws: [LastDraw], preferred: Set<Size>) -> Size {
+  per_litre = shares_per_litre(trail)
+  var shares = Map<Size, F64>()
+  for draw in draws {
+    share = per_litre[draw.into] * as_float(draw.litres)
+    shares.get_or_insert(trail.lots[draw.lot].filling, 0.0) += share
+  }
+
+  shares.entry_list().max_by(entry => (preferred.has(entry.key), entry.value))?.key
+    else panic("spirit that aged has a last cask")
 }
 
 fn cask_lots(trail: Trail) -> List<Size> {
+  claim has_casks(trail, result)
+
   List.filled_by(trail.lots.size, at => Size(at)).filter(at => trail.lots[at].is_cask())
 }
 

@@ -196,3 +196,11 @@ proof fn some_drop_has_no_first_wood(trail: Trail, types: [Text], least: [Finish
     }
   }
 }
+
+pub proof fn tanks_add_no_finish(drop: [Stay], types: [Text]) {
+  decreases drop.size
+  claim drops.days_of_finish(drop, types) == drops.days_of_finish(until_last_draw(drop), types)
+  claim drops.has_first_wood(drop, types) == drops.has_first_wood(until_last_draw(drop), types)
+
+  if drop.size > 1 { tanks_add_no_finish(drop[..drop.size - 1], types) }
+}
