@@ -1,6 +1,9 @@
 // Explains a refusal: which casks are responsible, and what would be left without them.
+part proofs/refusal
+
 import time { Date }
 import ./conditions { Condition }
+import ./drops { Stay }
 import ./faults { Fault, Reason }
 import ./trail { Lot, Trail }
 
@@ -10,6 +13,23 @@ pub data Culprit {
   since: Date,
   reason: Reason,
   step: Size,  // its first lot's, since a container may be filled twice in a day
+  filling: Size,
+}
+
+pub spec fn Culprit.begins(self, stay: Stay) -> Bool {
+  stay.container == @container
+    and stay.since == @since
+    and stay.step == @step
+    and stay.filling == @filling
+}
+
+// Whether a drop was in none of these casks at any time that they're named for.
+pub spec fn avoids(drop: [Stay], culprits: [Culprit]) -> Bool {
+  every culprit in culprits {
+    every stay in drop {
+      not (stay.filling == culprit.filling and stay.step >= culprit.step)
+    }
+  }
 }
 
 pub data Explanation {
@@ -20,17 +40,54 @@ pub data Explanation {
 
 // Leaves out what breaks each condition in turn, so a cask is named only for its first fault.
 pub fn explain(traced: Trail, required: [Condition]) -> Explanation {
-  var search = Search { rest: traced }
-  search.leave_out(rest => faults.gaps(rest))
-  if required.any(needs_a_cask) { search.leave_out(rest => faults.never_aged(rest)) }
-
-  // What to keep is chosen last, so that it isn't something that another condition rules out.
-  for condition in required.sorted_by(turn) {
-    search.leave_out(rest => faults.against(rest, condition))
+  // A refusal names a cask, and each that's named gave the bottle some spirit, and is named once.
+  claim conditions.is_supported(traced, required) or result.culprits.size > 0
+  claim every culprit in result.culprits { is_on(traced, culprit) }
+  claim every later in 0..result.culprits.size {
+    every earlier in 0..later {
+      result.culprits[earlier].filling != result.culprits[later].filling
+    }
   }
 
-  went_into = containers_reached(traced, search.named)
-  Explanation { culprits: search.named.values(), went_into, rest: search.rest }
+  // What's left is just the spirit that avoids them, and it supports the claim.
+  claim every drop: [Stay] {
+    (result.rest is some(rest) and rest.has(drop))
+      == (traced.has(drop) and avoids(drop, result.culprits))
+  }
+
+  claim if result.rest is some(rest) { conditions.is_supported(rest, required) }
+
+  var search = Search { rest: traced }
+  if search.rest is some(rest) { search.leave_out(proof_only(traced), faults.gaps(rest)) }
+  prove search.is_ready_for([])
+  if required.any(needs_a_cask) and search.rest is some(rest) {
+    search.leave_out(proof_only(traced), faults.never_aged(rest))
+  }
+
+  prove search.is_ready_for(required)
+
+  // What to keep is chosen last, so that it isn't something that another condition rules out.
+  turns = required.sorted_by(turn)
+  prove every condition in turns { required.has(condition) }
+  prove every condition in required { turns.has(condition) }
+  for done, condition in turns {
+    invariant search.is_sound(traced) and search.is_ready_for(required)
+    invariant every earlier in 0..done { search.meets(turns[earlier]) }
+
+    if search.rest is some(rest) {
+      search.leave_out(proof_only(traced), faults.against(rest, condition))
+    }
+  }
+
+  culprits = search.named.values()
+  prove every drop: [Stay] { avoids(drop, culprits) == avoids_named(drop, search.named) }
+  Explanation { culprits, went_into: containers_reached(traced, search.named), rest: search.rest }
+}
+
+pub spec fn is_on(traced: Trail, culprit: Culprit) -> Bool {
+  any drop: [Stay] {
+    traced.has(drop) and any stay in drop { culprit.begins(stay) }
+  }
 }
 
 table needs_a_cask(condition: Condition) -> Bool {
@@ -48,22 +105,62 @@ table turn(condition: Condition) -> Int {
 // The casks that have been named so far, by their filling, and what's left without them.
 data Search { named: Map<Size, Culprit> = Map(), rest: Trail? }
 
-fn Search.leave_out(edit self, find: fn(Trail) -> List<Fault>) {
-  rest = @rest.take() else return
+fn Search.leave_out(edit self, traced: ProofOnly<Trail>, take found: List<Fault>) {
+  proved require @is_sound(traced)
+  claim @is_sound(traced)
+  claim every drop: [Stay] {
+    if @has(drop) {
+      old @rest is some(rest) and faults.avoids(rest, drop, old found)
+    }
+  }
 
-  // If a cask was named already, it was for a later lot, so this fault takes that one's place.
-  for fault in find(rest).sorted_by(fault => fault.lot) {
+  rest = @rest.take() else return
+  found.sort_by(fault => fault.lot)
+  spec was_named = @named
+  name_casks(edit @named, rest, found)
+  is_left_out = rest.lots.map(lot => is_named(@named, lot))
+  @rest = rest.without(is_left_out)
+
+  proof rest.has_only_its_lots()
+  proof rest.has_all_its_lots()
+  prove every drop: [Stay] {
+    @has(drop) == (rest.has(drop) and avoids_named(drop, @named))
+  }
+
+  prove every drop: [Stay] {
+    if avoids_named(drop, @named) { avoids_named(drop, was_named) }
+  }
+
+  prove every fault in found {
+    fault.lot < rest.lots.size and covers(@named, rest.lots[fault.lot].stay())
+  }
+
+  prove every _, culprit in @named { is_on(traced, culprit) }
+}
+
+// If a cask was named already, it was for a later lot, so this fault takes that one's place.
+fn name_casks(edit named: Map<Size, Culprit>, rest: Trail, found: [Fault]) {
+  claim adds_lots_of(named, old named, rest)
+  claim every fault in found {
+    fault.lot < rest.lots.size and covers(named, rest.lots[fault.lot].stay())
+  }
+
+  for done, fault in found {
+    invariant adds_lots_of(named, old named, rest)
+    invariant every earlier in found[..done] {
+      earlier.lot < rest.lots.size and covers(named, rest.lots[earlier.lot].stay())
+    }
+
     lot = rest.lots[fault.lot]
-    if is_named(@named, lot) { continue }
-    @named[lot.filling] = Culprit {
+    if is_named(named, lot) { continue }
+    named[lot.filling] = Culprit {
       container: lot.container,
       since: lot.since,
       reason: fault.reason,
       step: lot.step,
+      filling: lot.filling,
     }
   }
-
-  @rest = rest.without(rest.lots.map(lot => is_named(@named, lot)))
 }
 
 // A cask can't be left out in part, so its later top-ups go with the first lot that's at fault.

@@ -135,10 +135,34 @@ pub fn Trail.has_gap(self) -> Bool {
 // The trail of the spirit that went through none of the lots that are left out, if there is any.
 pub fn Trail.without(self, is_left_out: [Bool]) -> Trail? {
   require is_left_out.size == @lots.size
+  claim every drop: [Stay] {
+    (result is some(rest) and rest.has(drop)) == (@has(drop) and avoids(drop, @lots, is_left_out))
+  }
 
   has_spirit = @spirit_left(is_left_out)
+  prove every drop: [Stay] {
+    if @has(drop) and avoids(drop, @lots, is_left_out) { has_spirit[@lots.size - 1] }
+  } by {
+    drop_is_left(@lots, is_left_out, has_spirit, @lots.size - 1, drop)
+  }
+
   if not has_spirit[@bottle()] { return none }
-  of_lots(@lots, @needed(has_spirit))
+
+  positions = @needed(has_spirit)
+  rest = of_lots(@lots, positions)
+  prove every drop: [Stay] {
+    rest.has(drop) == (@has(drop) and avoids(drop, @lots, is_left_out))
+  } by {
+    cut_keeps_drops(rest.lots, @lots, is_left_out, has_spirit, positions, positions.size - 1, drop)
+  }
+
+  rest
+}
+
+pub spec fn avoids(drop: [Stay], lots: [Lot], is_left_out: [Bool]) -> Bool {
+  every at, lot in lots {
+    if is_left_out.get(at) == true { not drops.passes(drop, lot.step) }
+  }
 }
 
 // For each lot, whether any spirit gets to it without going through one that's left out.

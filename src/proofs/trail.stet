@@ -156,3 +156,41 @@ proof fn Trail.drop_is_bottled(self, at: Int, drop: [Stay]) {
     }
   }
 }
+
+proof fn drop_is_left(lots: [Lot], is_left_out: [Bool], has_spirit: [Bool], at: Int, drop: [Stay]) {
+  require has_spirit.size == lots.size and is_spirit_left(lots, is_left_out, has_spirit)
+  decreases drop.size
+  claim if holds(lots, at, drop) and avoids(drop, lots, is_left_out) { has_spirit[at] }
+
+  if came_from(lots, at, drop) is some(from) {
+    drop_is_left(lots, is_left_out, has_spirit, from, drop[..drop.size - 1])
+  }
+}
+
+proof fn cut_keeps_drops(
+  cut: [Lot],
+  all: [Lot],
+  is_left_out: [Bool],
+  has_spirit: [Bool],
+  positions: [Size],
+  at: Int,
+  drop: [Stay],
+) {
+  require are_in_order(all) and are_rising(positions) and is_cut_from(cut, all, positions)
+  require is_spirit_left(all, is_left_out, has_spirit) and are_needed(all, has_spirit, positions)
+  require 0 <= at < cut.size
+  decreases at
+  claim holds(cut, at, drop) == (holds(all, positions[at], drop) and avoids(drop, all, is_left_out))
+
+  if drop.size > 1 and drop.last() == cut[at].stay() {
+    earlier = drop[..drop.size - 1]
+    prove avoids(drop, all, is_left_out) == avoids(earlier, all, is_left_out)
+    if came_from(cut, at, drop) is some(from) {
+      cut_keeps_drops(cut, all, is_left_out, has_spirit, positions, from, earlier)
+      prove came_from(all, positions[at], drop) == positions[from]
+    } else if came_from(all, positions[at], drop) is some(from) {
+      drop_is_left(all, is_left_out, has_spirit, from, earlier)
+      prove not has_spirit[from]
+    }
+  }
+}
