@@ -2,22 +2,56 @@
 import time { Date }
 import ./age
 import ./conditions { Condition, Years }
+import ./drops { Stay }
 import ./ledger { Ledger }
-import ./records { Bottling, Definitions, Records }
+import ./promises { Bottle }
+import ./records { Bottling, Definitions, Movement, Records }
 import ./refusal { Culprit }
 import ./trail { Trail }
 
 // Records that have been replayed, and are ready for questions.
-pub type Books { ledger: Ledger, definitions: Definitions, bottlings: Map<Text, Bottling> }
+pub type Books {
+  ledger: Ledger,
+  definitions: Definitions,
+  bottlings: Map<Text, Bottling>,
+  pub readonly supplied: ProofOnly<Records>,
+}
+  claim @ledger.history.is_of(@supplied) and identical(@definitions, @supplied.definitions)
+  claim are_bottlings_of(@bottlings, @supplied.movements)
 
 // Fails with a records.Mistake if the records can't be meant.
 pub fn Books.new(supplied: Records) -> Books {
+  claim if succeeds { identical(result.supplied, supplied) }
+
+  replayed = ledger.replay(supplied)
+  Books {
+    ledger: replayed,
+    definitions: supplied.definitions,
+    bottlings: bottlings_of(supplied.movements),
+    supplied: proof_only(supplied),
+  }
+}
+
+fn bottlings_of(movements: [Movement]) -> Map<Text, Bottling> {
+  claim if records.has_no_repeats(movements) { are_bottlings_of(result, movements) }
+
   var bottlings = Map<Text, Bottling>()
-  for movement in supplied.movements {
+  for at, movement in movements {
+    invariant if records.has_no_repeats(movements) { are_bottlings_of(bottlings, movements[..at]) }
+
     if movement is :bottling(bottling) { bottlings[bottling.name] = bottling }
   }
 
-  Books { ledger: ledger.replay(supplied), definitions: supplied.definitions, bottlings }
+  bottlings
+}
+
+spec fn are_bottlings_of(bottlings: Map<Text, Bottling>, movements: [Movement]) -> Bool {
+  every movement in movements {
+    if movement is :bottling(bottling) { bottlings.get(bottling.name) == bottling }
+  }
+    and every name, bottling in bottlings {
+      name == bottling.name and movements.has(:bottling(bottling))
+    }
 }
 
 // In the order that the records list them.
@@ -25,7 +59,11 @@ pub fn Books.bottling_names(self) -> List<Text> { @bottlings.keys() }
 
 pub data Review { bottling: Text, date: Date, verdicts: List<Verdict>, supported: Offer }
 
-pub fn Review.is_accepted(self) -> Bool { @verdicts.all(verdict => verdict.is_accepted()) }
+pub fn Review.is_accepted(self) -> Bool {
+  claim result == every verdict in @verdicts { verdict.refusal is none }
+
+  @verdicts.all(verdict => verdict.is_accepted())
+}
 
 pub type Claim = age(Years) | defined(Text)
 pub data Verdict { about: Claim, refusal: Refusal? }
@@ -43,59 +81,92 @@ pub data Offer { age: Int?, claims: List<Text> }
 
 // This is none if no bottling has that name.
 pub fn Books.review(self, name: Str) -> Review? {
+  spec past = @ledger.history
+  claim (result is not none) == any movement in @supplied.movements {
+    movement is :bottling(bottling) and bottling.name == name
+  }
+
+  claim every movement in @supplied.movements {
+    if movement is :bottling(bottling) and bottling.name == name {
+      result is some(review)
+        and promises.is_right_review(review, past, bottling, @supplied.definitions)
+    }
+  }
+
   bottling = try @bottlings.get(name)
   traced = @ledger.trace(name) else panic("the ledger has every bottling")
+  bottle: ProofOnly<Bottle> = proof_only(Bottle { past, name })
+  verdicts = claims_on(bottling).map(about => judge(traced, bottle, about, @definitions))
+  Review {
+    bottling: name,
+    date: bottling.date,
+    verdicts,
+    supported: offer(traced, bottle, @definitions),
+  }
+}
+
+fn claims_on(bottling: Bottling) -> List<Claim> {
+  claim result == promises.claims_on(bottling)
 
   var claims = List<Claim>()
   if bottling.label.age is some(years) { claims.push(:age(years)) }
-  for wording in bottling.label.claims { claims.push(:defined(wording)) }
-
-  verdicts = claims.map(about => judge(traced, about, @definitions))
-  Review { bottling: name, date: bottling.date, verdicts, supported: offer(traced, @definitions) }
+  claims.append(bottling.label.claims.map(wording => Claim.defined(wording)))
+  claims
 }
 
-fn judge(traced: Trail, about: Claim, definitions: Definitions) -> Verdict {
-  claim result.about == about
-  claim if result.is_accepted() {
-    every lot in traced.lots { lot.gap is none }
-  }
+spec fn is_trail_of(traced: Trail, bottle: Bottle) -> Bool {
+  every drop: [Stay] { traced.has(drop) == bottle.has(drop) }
+}
 
-  claim if about is :age(years) {
-    result.is_accepted() == (not traced.has_gap() and conditions.has_all_aged(traced, 365 * years))
-  }
-
-  claim if about is :defined(wording) {
-    definitions.get(wording) is some(definition)
-      and result.is_accepted() == conditions.is_supported(traced, definition)
-  }
+fn judge(
+  traced: Trail,
+  bottle: ProofOnly<Bottle>,
+  about: Claim,
+  definitions: Definitions,
+) -> Verdict {
+  proved require is_trail_of(traced, bottle) and bottle.left_out.is_empty()
+  claim result.about == about and promises.is_right_verdict(result, bottle, definitions)
 
   required: List<Condition> = match about {
     :age(years) => [:aged(years)]
     :defined(wording) => definitions.get(wording) else panic("`validate` found every claim")
   }
 
+  prove conditions.is_supported(traced, required) == bottle.supports(required)
   if conditions.supports(traced, required) { return Verdict { about, refusal: none } }
-  Verdict { about, refusal: refuse(traced, required, definitions) }
+  Verdict { about, refusal: refuse(traced, bottle, required, definitions) }
 }
 
-fn refuse(traced: Trail, required: [Condition], definitions: Definitions) -> Refusal {
+fn refuse(
+  traced: Trail,
+  bottle: ProofOnly<Bottle>,
+  required: [Condition],
+  definitions: Definitions,
+) -> Refusal {
+  proved require is_trail_of(traced, bottle) and bottle.left_out.is_empty()
+  proved require not conditions.is_supported(traced, required)
+  claim promises.is_right_refusal(result, bottle, required, definitions)
+
   explanation = refusal.explain(traced, required)
-  Refusal {
-    culprits: explanation.culprits,
-    went_into: explanation.went_into.keys(),
-    without_them: explanation.rest.map(rest => offer(rest, definitions)),
-  }
+  left: ProofOnly<Bottle> = proof_only(Bottle { ..bottle, left_out: explanation.culprits })
+  prove if explanation.rest is some(rest) { is_trail_of(rest, left) }
+  prove left.supports(required)
+  without_them = if explanation.rest is some(rest) { offer(rest, left, definitions) } else { none }
+  Refusal { culprits: explanation.culprits, went_into: explanation.went_into.keys(), without_them }
 }
 
-fn offer(traced: Trail, definitions: Definitions) -> Offer {
-  claim if result.age is some(years) { conditions.has_all_aged(traced, 365 * years) }
-  claim if traced.has_gap() { result.age is none and result.claims.is_empty() }
-  claim every wording in result.claims {
-    definitions.get(wording) is some(definition) and conditions.is_supported(traced, definition)
-  }
+fn offer(traced: Trail, bottle: ProofOnly<Bottle>, definitions: Definitions) -> Offer {
+  proved require is_trail_of(traced, bottle)
+  claim promises.is_right_offer(result, bottle, definitions)
 
   var claims = List<Text>()
   for wording, definition in definitions {
+    invariant every offered in claims { definitions.has(offered) and not _rest.has(offered) }
+    invariant every done, its in definitions {
+      _rest.has(done) or claims.has(done) == bottle.supports(its)
+    }
+
+    prove conditions.is_supported(traced, definition) == bottle.supports(definition)
     if conditions.supports(traced, definition) { claims.push(wording) }
   }
 

@@ -35,7 +35,9 @@ data Stock {
 }
 
 pub fn replay(supplied: Records) -> Ledger {
-  claim if succeeds { result.history.is_of(supplied) }
+  claim if succeeds {
+    result.history.is_of(supplied) and records.has_no_repeats(supplied.movements)
+  }
 
   supplied.validate()
   order = in_order(supplied.movements)

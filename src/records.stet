@@ -86,6 +86,8 @@ pub Mistake is Shown {
 
 // Fails with the first mistake, if there is one.
 pub fn Records.validate(self) {
+  claim if succeeds { has_no_repeats(@movements) }
+
   for name, container_type in @containers {
     if container_type is some(named) and not @container_types.has(named) {
       fail Mistake { place: :container(name), problem: :unlisted_type(named) }
@@ -94,6 +96,11 @@ pub fn Records.validate(self) {
 
   var bottlings = Set<Text>()
   for at, movement in @movements {
+    invariant has_no_repeats(@movements[..at])
+    invariant every done in 0..at {
+      if @movements[done] is :bottling(it) { bottlings.has(it.name) }
+    }
+
     if @problem_in(movement) is some(problem) { fail Mistake { place: :movement(at), problem } }
     if movement is :bottling(bottling) {
       if bottlings.has(bottling.name) {
@@ -101,6 +108,17 @@ pub fn Records.validate(self) {
       }
 
       bottlings.add(bottling.name)
+    }
+  }
+}
+
+// Whether no two bottlings have the same name.
+pub spec fn has_no_repeats(movements: [Movement]) -> Bool {
+  every later in 0..movements.size {
+    every earlier in 0..later {
+      if movements[earlier] is :bottling(a) and movements[later] is :bottling(b) {
+        a.name != b.name
+      }
     }
   }
 }

@@ -1,0 +1,100 @@
+// What a review has to say, given the records. Books.review is proved to keep to this.
+import ./conditions { Condition }
+import ./drops { Stay }
+import ./history { History }
+import ./labels { Claim, Offer, Refusal, Review, Verdict }
+import ./records { Bottling, Definitions }
+import ./refusal { Culprit }
+
+// The spirit that the records put in a bottling, less any that was in some casks.
+pub spec data Bottle { past: History, name: Text, left_out: List<Culprit> = [] }
+
+pub spec fn Bottle.has(self, drop: [Stay]) -> Bool {
+  @past.is_bottled(@name, drop) and refusal.avoids(drop, @left_out)
+}
+
+pub spec fn Bottle.supports(self, required: [Condition]) -> Bool {
+  every drop: [Stay] {
+    every other: [Stay] {
+      if @has(drop) and @has(other) { drops.support(drop, other, required) }
+    }
+  }
+}
+
+// There's a verdict on the label's age and then on each of its claims, and they're all right.
+pub spec fn is_right_review(
+  review: Review,
+  past: History,
+  bottling: Bottling,
+  definitions: Definitions,
+) -> Bool {
+  bottle = Bottle { past, name: bottling.name }
+  review.bottling == bottling.name
+    and review.date == bottling.date
+    and review.verdicts.map(verdict => verdict.about) == claims_on(bottling)
+    and every verdict in review.verdicts { is_right_verdict(verdict, bottle, definitions) }
+    and is_right_offer(review.supported, bottle, definitions)
+}
+
+pub spec fn claims_on(bottling: Bottling) -> [Claim] {
+  defined = bottling.label.claims.map(wording => Claim.defined(wording))
+  if bottling.label.age is some(years) { [Claim.age(years)] + defined } else { defined }
+}
+
+// A claim is accepted if every drop in the bottle supports it, and is otherwise refused.
+pub spec fn is_right_verdict(verdict: Verdict, bottle: Bottle, definitions: Definitions) -> Bool {
+  required = conditions_of(verdict.about, definitions) else return false
+  refused = verdict.refusal else return bottle.supports(required)
+  not bottle.supports(required) and is_right_refusal(refused, bottle, required, definitions)
+}
+
+pub spec fn conditions_of(about: Claim, definitions: Definitions) -> List<Condition>? {
+  match about {
+    :age(years) => [Condition.aged(years)]
+    :defined(wording) => definitions.get(wording)
+  }
+}
+
+// It names at least one cask, and each gave the bottle some spirit. The spirit that was in none of
+// them supports the claim, and the offer is about just that spirit.
+pub spec fn is_right_refusal(
+  refused: Refusal,
+  bottle: Bottle,
+  required: [Condition],
+  definitions: Definitions,
+) -> Bool {
+  rest = Bottle { ..bottle, left_out: refused.culprits }
+  refused.culprits.size > 0
+    and every culprit in refused.culprits {
+      any drop: [Stay] {
+        bottle.has(drop) and any stay in drop { culprit.begins(stay) }
+      }
+    }
+    and rest.supports(required)
+    and match refused.without_them {
+      some(offer) => is_right_offer(offer, rest, definitions)
+      none => every drop: [Stay] { not rest.has(drop) }
+    }
+}
+
+// It has the age of the youngest drop, unless there's a gap, and just the claims that are
+// supported.
+pub spec fn is_right_offer(offer: Offer, bottle: Bottle, definitions: Definitions) -> Bool {
+  is_right_age(offer.age, bottle)
+    and every wording in offer.claims { definitions.has(wording) }
+    and every wording, definition in definitions {
+      offer.claims.has(wording) == bottle.supports(definition)
+    }
+}
+
+spec fn is_right_age(age: Int?, bottle: Bottle) -> Bool {
+  years = age else return any drop: [Stay] { bottle.has(drop) and drops.has_gap(drop) }
+  every drop: [Stay] {
+    if bottle.has(drop) {
+      not drops.has_gap(drop) and drops.days_in_casks(drop) >= 365 * years
+    }
+  }
+    and any drop: [Stay] {
+      bottle.has(drop) and drops.days_in_casks(drop) < 365 * (years + 1)
+    }
+}
