@@ -32,6 +32,15 @@ pub proof fn years_end_on_anniversaries(since: Date, until: Date, years: Int) {
   claim if is_due and not (since.month == 2 and since.day == 29) { is_reached }
 }
 
+pub proof fn splitting_adds_no_days(since: Date, middle: Date, until: Date) {
+  require since.day_number() <= middle.day_number() <= until.day_number()
+
+  claim days_of_age(since, middle) + days_of_age(middle, until) <= days_of_age(since, until)
+
+  time.epoch_day_is_monotonic(middle, since)
+  time.epoch_day_is_monotonic(until, middle)
+}
+
 fn is_leap_day(date: Date) -> Bool { date.month == 2 and date.day == 29 }
 
 const days_before_month = [0, 31, 59, 90, 120, 151, 181, 212, 243, 273, 304, 334]
