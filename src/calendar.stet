@@ -36,9 +36,6 @@ pub proof fn splitting_adds_no_days(since: Date, middle: Date, until: Date) {
   require since.day_number() <= middle.day_number() <= until.day_number()
 
   claim days_of_age(since, middle) + days_of_age(middle, until) <= days_of_age(since, until)
-
-  time.epoch_day_is_monotonic(middle, since)
-  time.epoch_day_is_monotonic(until, middle)
 }
 
 fn is_leap_day(date: Date) -> Bool { date.month == 2 and date.day == 29 }

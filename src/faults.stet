@@ -111,6 +111,7 @@ fn entries(trail: Trail, is_chosen: pure fn(Origin) -> Bool) -> List<Entry> {
   starts = trail.lots.map(lot => lot.new_make is some(made) and is_chosen(made.origin))
   var uncasked = List<Origin?>(), found = List<Entry>()
   for at, lot in trail.lots {
+    // Chosen spirit is passed on from tank to tank until it has an entry.
     invariant uncasked.size == at
       and every done in 0..at { is_entered(trail, starts, is_past, uncasked, found, done) }
 
@@ -124,7 +125,6 @@ fn entries(trail: Trail, is_chosen: pure fn(Origin) -> Bool) -> List<Entry> {
     uncasked.push(if lot.is_cask() { none } else { chosen })
   }
 
-  proof trail.has_only_its_lots()
   prove every drop: [Stay] {
     if trail.has(drop) and drops.origin_of(drop) is some(origin) and is_chosen(origin) {
       has_entered(trail, drop, found)
@@ -174,6 +174,7 @@ fn least_days_ahead(trail: Trail) -> List<Int> {
   var ahead = List.filled(trail.lots.size, Int.max_value())
   ahead[trail.bottle()] = 0
   for at, lot in reverse trail.lots {
+    // No draw by a later lot offers a quicker way to the bottle.
     invariant are_days_ahead(trail, ahead, at)
 
     for done, source in lot.sources {
@@ -316,10 +317,6 @@ fn other_casks(trail: Trail, suspects: [Size], preferred: Set<Size>) -> List<Fau
   prove every at in suspects {
     (trail.lots[at].filling == filling and at <= first_drawn)
       or any fault in faults { fault.lot == at }
-  }
-
-  prove every draw in draws {
-    if trail.lots[draw.lot].filling == filling { first_drawn <= draw.lot }
   }
 
   prove every drop: [Stay] {

@@ -38,7 +38,6 @@ pub proof fn no_age_is_accepted_early(
   is_no_older_than_its_fill(bottle.past, drop)
   if verdict.about is :age(years) and verdict.refusal is none {
     prove drops.support(drop, drop, [:aged(years)])
-    calendar.years_end_on_anniversaries(filled, bottled, years)
   }
 }
 

@@ -36,9 +36,7 @@ fn bottlings_of(movements: [Movement]) -> Map<Text, Bottling> {
   claim if records.has_no_repeats(movements) { are_bottlings_of(result, movements) }
 
   var bottlings = Map<Text, Bottling>()
-  for at, movement in movements {
-    invariant if records.has_no_repeats(movements) { are_bottlings_of(bottlings, movements[..at]) }
-
+  for movement in movements {
     if movement is :bottling(bottling) { bottlings[bottling.name] = bottling }
   }
 
@@ -132,7 +130,6 @@ fn judge(
     :defined(wording) => definitions.get(wording) else panic("`validate` found every claim")
   }
 
-  prove conditions.is_supported(traced, required) == bottle.supports(required)
   if conditions.supports(traced, required) { return Verdict { about, refusal: none } }
   Verdict { about, refusal: refuse(traced, bottle, required, definitions) }
 }
@@ -149,7 +146,6 @@ fn refuse(
 
   explanation = refusal.explain(traced, required)
   left: ProofOnly<Bottle> = proof_only(Bottle { ..bottle, left_out: explanation.culprits })
-  prove if explanation.rest is some(rest) { is_trail_of(rest, left) }
   prove left.supports(required)
   without_them = if explanation.rest is some(rest) { offer(rest, left, definitions) } else { none }
   Refusal { culprits: explanation.culprits, went_into: explanation.went_into.keys(), without_them }
@@ -166,7 +162,6 @@ fn offer(traced: Trail, bottle: ProofOnly<Bottle>, definitions: Definitions) -> 
       _rest.has(done) or claims.has(done) == bottle.supports(its)
     }
 
-    prove conditions.is_supported(traced, definition) == bottle.supports(definition)
     if conditions.supports(traced, definition) { claims.push(wording) }
   }
 

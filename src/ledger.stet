@@ -44,6 +44,7 @@ pub fn replay(supplied: Records) -> Ledger {
   spec steps = history.steps_in_order(supplied, order)
   var state = Replay { history: proof_only(History { steps }) }
   for done, at in order {
+    // The lots and stocks are what the history shows after the movements so far.
     invariant state.is_sound() and state.history.steps == steps
     invariant state.step == history.steps_in_order(supplied, order[..done]).size
 
@@ -71,7 +72,6 @@ fn Replay.apply(edit self, supplied: Records, movement: Movement) {
   claim if succeeds { @is_sound() and @step == old @step + steps.size }
   claim identical(@history, old @history)
 
-  proof parts_are_next(@history, @step, supplied, movement)
   match movement {
     :fill(fill) => @put_in(supplied, fill.into, fill.date, :fill(fill))
     :transfer(transfer) => {
@@ -186,9 +186,7 @@ fn Replay.draw_all(edit self, supplied: Records, draws: [Draw], date: Date) -> L
 
   var sources = List<Source>()
   for done, draw in draws {
-    invariant @is_sound() and @step == old @step + done and identical(@history, old @history)
     invariant sources.size == done and @were_just_drawn(sources)
-    invariant sources.sum(source => source.litres.units) == draws[..done].sum(it => it.litres.units)
 
     sources.push(@draw(supplied, draw, date))
   }
@@ -235,11 +233,8 @@ fn mark_gaps(edit lots: List<Lot>, positions: [Size], gap: Gap) {
   claim lots.size == old lots.size
   claim every at, lot in lots { is_marked(lot, (old lots)[at], positions.has(at)) }
 
-  for done, at in positions {
+  for at in positions {
     invariant lots.size == old lots.size
-    invariant every other, lot in lots {
-      is_marked(lot, (old lots)[other], positions[..done].has(other))
-    }
 
     lots[at].gap = lots[at].gap else gap
   }

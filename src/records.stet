@@ -96,7 +96,6 @@ pub fn Records.validate(self) {
 
   var bottlings = Set<Text>()
   for at, movement in @movements {
-    invariant has_no_repeats(@movements[..at])
     invariant every done in 0..at {
       if @movements[done] is :bottling(it) { bottlings.has(it.name) }
     }

@@ -116,7 +116,6 @@ fn Search.leave_out(edit self, traced: ProofOnly<Trail>, take found: List<Fault>
 
   rest = @rest.take() else return
   found.sort_by(fault => fault.lot)
-  spec was_named = @named
   name_casks(edit @named, rest, found)
   is_left_out = rest.lots.map(lot => is_named(@named, lot))
   @rest = rest.without(is_left_out)
@@ -126,16 +125,6 @@ fn Search.leave_out(edit self, traced: ProofOnly<Trail>, take found: List<Fault>
   prove every drop: [Stay] {
     @has(drop) == (rest.has(drop) and avoids_named(drop, @named))
   }
-
-  prove every drop: [Stay] {
-    if avoids_named(drop, @named) { avoids_named(drop, was_named) }
-  }
-
-  prove every fault in found {
-    fault.lot < rest.lots.size and covers(@named, rest.lots[fault.lot].stay())
-  }
-
-  prove every _, culprit in @named { is_on(traced, culprit) }
 }
 
 // If a cask was named already, it was for a later lot, so this fault takes that one's place.

@@ -172,8 +172,6 @@ fn Trail.spirit_left(self, is_left_out: [Bool]) -> List<Bool> {
 
   var has_spirit = List<Bool>()
   for at, lot in @lots {
-    invariant has_spirit.size == at and is_spirit_left(@lots, is_left_out, has_spirit)
-
     is_start = lot.new_make is not none or lot.gap is not none
     is_fed = is_start or lot.sources.any(source => has_spirit[source.lot])
     has_spirit.push(is_fed and not is_left_out[at])
@@ -199,7 +197,6 @@ pub fn Trail.ways_to_bottle(self, is_open: [Bool]) -> List<Bool> {
   var has_way = List.filled(@lots.size, false)
   has_way[@bottle()] = true
   for at, lot in reverse @lots {
-    invariant has_way.size == @lots.size and has_way[@lots.size - 1]
     invariant every from in 0..@lots.size - 1 {
       has_way[from] == (is_open[from] and is_drawn_on_a_way(@lots, has_way, from, at))
     }
@@ -231,11 +228,6 @@ fn positions_of(is_chosen: [Bool]) -> List<Size> {
 
   var positions = List<Size>()
   for at, is_this_one in is_chosen {
-    invariant are_rising(positions) and every done in positions { done < at and is_chosen[done] }
-    invariant every done in 0..at {
-      if is_chosen[done] { positions.has(done) }
-    }
-
     if is_this_one { positions.push(at) }
   }
 

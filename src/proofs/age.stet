@@ -47,8 +47,6 @@ proof fn some_drop_is_as_young(trail: Trail, ages: [Int], at: Int) {
         holds(trail.lots, at, drop + [lot.stay()])
           and ages[at] == days_in_casks(drop + [lot.stay()])
       }
-    } by {
-      trail.drop_goes_on(source.lot, at, drop)
     }
   }
 }

@@ -46,8 +46,6 @@ proof fn drop_has_entered(
   claim has_entered(trail, drop, found)
     or (trail.lots[at].vessel is :tank and uncasked.get(at) is some(some(_)) and not is_past[at])
 
-  prove is_entered(trail, starts, is_past, uncasked, found, at)
-
   if came_from(trail.lots, at, drop) is some(from) {
     drop_has_entered(trail, starts, is_past, uncasked, found, from, drop[..drop.size - 1])
   }
@@ -81,7 +79,6 @@ proof fn drop_gains_no_less(trail: Trail, ahead: [Int], at: Int, drop: [Stay]) {
 
   if came_from(trail.lots, at, drop) is some(from) {
     drop_gains_no_less(trail, ahead, from, drop[..drop.size - 1])
-    prove is_no_more_than_via(trail, ahead, from, at)
   }
 }
 

@@ -62,7 +62,6 @@ proof fn steps_add_some(supplied: Records, order: [Int]) {
 
   if order.last() is some(last) and supplied.movements.get(last) is some(movement) {
     steps_add_some(supplied, order[..order.size - 1])
-    prove all_add_some(history.steps_of(supplied, movement))
   }
 }
 
@@ -86,9 +85,5 @@ proof fn is_still_held(past: History, drop: [Stay], container: Text, until: Int)
     and held.latest == kept[kept.size - 1].step
 
   nothing_is_owed(past, container, until - 1)
-  if until - 1 > drop[drop.size - 1].step {
-    is_still_held(past, drop, container, until - 1)
-    spec earlier = topped_up(past, drop, container, until - 1)
-    prove kept == earlier or kept[..kept.size - 1] == earlier
-  }
+  if until - 1 > drop[drop.size - 1].step { is_still_held(past, drop, container, until - 1) }
 }

@@ -127,18 +127,6 @@ proof fn steps_of_next(supplied: Records, order: [Int], done: Int) {
   if done < order.size - 1 { steps_of_next(supplied, order[..order.size - 1], done) }
 }
 
-proof fn parts_are_next(past: History, first: Int, supplied: Records, movement: Movement) {
-  require are_next(past, first, history.steps_of(supplied, movement))
-
-  spec draws = history.draws_of(movement)
-  claim history.steps_of(supplied, movement).size == draws.size + 1
-  claim every at, draw in draws {
-    past.steps.get(first + at) == history.draw_step(supplied, draw, history.date_of(movement))
-  }
-
-  claim past.steps.get(first + draws.size) == history.arrival_of(supplied, movement)
-}
-
 spec fn are_upstream(lots: [Lot], last: Int, found: Set<Size>) -> Bool {
   last < lots.size and every at in found {
     at == last

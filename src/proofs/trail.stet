@@ -115,11 +115,6 @@ proof fn Trail.bottles_some_of(self, at: Int) {
   spec drop = @a_drop_in(at)
   @has_a_drop_in(at)
   @drop_is_bottled(at, drop)
-  prove every longer: [Stay] {
-    if drop.is_prefix_of(longer) {
-      longer[drop.size - 1] == @lots[at].stay() and longer[0] == drop[0]
-    }
-  }
 }
 
 pub spec fn Trail.a_drop_in(self, at: Int) -> [Stay] {
@@ -135,10 +130,7 @@ pub proof fn Trail.has_a_drop_in(self, at: Int) {
   claim holds(@lots, at, @a_drop_in(at))
 
   lot = @lots[at]
-  if not lot.stay().is_start() {
-    @has_a_drop_in(lot.sources[0].lot)
-    @drop_goes_on(lot.sources[0].lot, at, @a_drop_in(lot.sources[0].lot))
-  }
+  if not lot.stay().is_start() { @has_a_drop_in(lot.sources[0].lot) }
 }
 
 proof fn Trail.drop_is_bottled(self, at: Int, drop: [Stay]) {
@@ -146,14 +138,8 @@ proof fn Trail.drop_is_bottled(self, at: Int, drop: [Stay]) {
   decreases @lots.size - at
   claim any longer: [Stay] { @has(longer) and drop.is_prefix_of(longer) }
 
-  if at == @lots.size - 1 {
-    prove @has(drop) and drop.is_prefix_of(drop)
-  } else {
-    prove is_drawn_on(@lots, at)
-    if @lots.find_last_where(lot => lot.draws_on(at)) is some(into) {
-      @drop_goes_on(at, into, drop)
-      @drop_is_bottled(into, drop + [@lots[into].stay()])
-    }
+  if at < @lots.size - 1 and @lots.find_last_where(lot => lot.draws_on(at)) is some(into) {
+    @drop_is_bottled(into, drop + [@lots[into].stay()])
   }
 }
 
@@ -187,10 +173,8 @@ proof fn cut_keeps_drops(
     prove avoids(drop, all, is_left_out) == avoids(earlier, all, is_left_out)
     if came_from(cut, at, drop) is some(from) {
       cut_keeps_drops(cut, all, is_left_out, has_spirit, positions, from, earlier)
-      prove came_from(all, positions[at], drop) == positions[from]
     } else if came_from(all, positions[at], drop) is some(from) {
       drop_is_left(all, is_left_out, has_spirit, from, earlier)
-      prove not has_spirit[from]
     }
   }
 }

@@ -45,8 +45,6 @@ proof fn drop_left_by_a_draw(
   if came_from(trail.lots, at, drop) is some(from) {
     if trail.lots[from].vessel is :tank {
       drop_left_by_a_draw(trail, is_past, draws, from, drop[..drop.size - 1])
-    } else {
-      prove is_draw_from_cask(trail, from, at)
     }
   }
 }
@@ -56,7 +54,6 @@ proof fn some_drop_left(trail: Trail, is_past: [Bool], from: Int, into: Int) {
   claim is_last_cask(trail, from)
 
   trail.has_a_drop_in(from)
-  trail.drop_goes_on(from, into, trail.a_drop_in(from))
   keeps_its_last_cask(trail, is_past, into, trail.a_drop_in(from) + [trail.lots[into].stay()])
 }
 
@@ -67,12 +64,8 @@ proof fn keeps_its_last_cask(trail: Trail, is_past: [Bool], at: Int, drop: [Stay
     trail.has(longer) and drops.last_cask(longer) == drops.last_cask(drop)
   }
 
-  if at == trail.lots.size - 1 {
-    prove trail.has(drop)
-  } else if range_list(0, is_past.size)
-        .first_where(it => is_past[it] and trail.lots[it].draws_on(at))
-      is some(into) {
-    trail.drop_goes_on(at, into, drop)
+  next = range_list(0, is_past.size).first_where(it => is_past[it] and trail.lots[it].draws_on(at))
+  if at < trail.lots.size - 1 and next is some(into) {
     keeps_its_last_cask(trail, is_past, into, drop + [trail.lots[into].stay()])
   }
 }
@@ -137,8 +130,6 @@ proof fn no_drop_has_less(trail: Trail, types: [Text], least: [Finish], at: Int,
   decreases at
   claim has_had(drop, types, least[at])
 
-  prove is_least_of_sources(trail, types, least, at)
-
   if came_from(trail.lots, at, drop) is some(from) {
     no_drop_has_less(trail, types, least, from, drop[..drop.size - 1])
   }
@@ -152,7 +143,6 @@ proof fn some_drop_has_no_longer(trail: Trail, types: [Text], least: [Finish], a
   }
 
   lot = trail.lots[at]
-  prove is_least_of_sources(trail, types, least, at)
   if lot.stay().is_start() {
     prove holds(trail.lots, at, [lot.stay()]) and drops.days_of_finish([lot.stay()], types) == 0
   } else if lot.sources.first_where(
@@ -165,8 +155,6 @@ proof fn some_drop_has_no_longer(trail: Trail, types: [Text], least: [Finish], a
         holds(trail.lots, at, drop + [lot.stay()])
           and drops.days_of_finish(drop + [lot.stay()], types) == least[at].days
       }
-    } by {
-      trail.drop_goes_on(source.lot, at, drop)
     }
   }
 }
@@ -179,7 +167,6 @@ proof fn some_drop_has_no_first_wood(trail: Trail, types: [Text], least: [Finish
   }
 
   lot = trail.lots[at]
-  prove is_least_of_sources(trail, types, least, at)
   if lot.stay().is_start() {
     prove holds(trail.lots, at, [lot.stay()]) and not drops.has_first_wood([lot.stay()], types)
   } else if lot.sources.first_where(
@@ -191,8 +178,6 @@ proof fn some_drop_has_no_first_wood(trail: Trail, types: [Text], least: [Finish
         holds(trail.lots, at, drop + [lot.stay()])
           and not drops.has_first_wood(drop + [lot.stay()], types)
       }
-    } by {
-      trail.drop_goes_on(source.lot, at, drop)
     }
   }
 }
