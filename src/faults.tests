@@ -45,6 +45,18 @@ test "the distillery or cask that gave the most is kept" {
     == [("B1", :other_cask("B2", date("2001-01-01")))]
 }
 
+test "within one cask, the distillery that put in the most is kept" {
+  (ardle, brack, left_out) = each<(records.Amount, records.Amount, Reason)>(
+    (1, 99, :other_distillery("Ardle", "Brack")),
+    (99, 1, :other_distillery("Brack", "Ardle")),
+  )
+  expect found(:one_distillery, [
+    fill("2000-01-01", "B1", ardle),
+    fill("2001-01-01", "B1", brack, "Brack"),
+    bottle("2020-01-01", [all_of("B1")]),
+  ]) == [("B1", left_out)]
+}
+
 test "for a single cask, one that could stand alone is kept before a larger one" {
   movements = [
     fill("2000-01-01", "B1"),

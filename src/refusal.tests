@@ -55,6 +55,44 @@ test "the single cask that's kept is one that meets the other conditions" {
   expect explanation.names() == ["B2"] and explanation.age_left() == 20
 }
 
+test "the distillery or last cask that's kept is one that's old enough" {
+  explanation = explain(
+    trail_of([
+      fill("2000-01-01", "B1"),
+      fill("2015-01-01", "B2", 100, "Brack"),
+      bottle("2020-01-01", [all_of("B1", 1), all_of("B2")]),
+    ]),
+    [each(:one_distillery, :one_last_cask), :aged(12)],
+  )
+  expect explanation.names() == ["B2"] and explanation.age_left() == 20
+}
+
+test "the cask that's kept is from one distillery" {
+  explanation = explain(
+    trail_of([
+      fill("2000-01-01", "B1"),
+      fill("2000-01-01", "B2"),
+      fill("2001-01-01", "B2", 0.01, "Brack"),
+      bottle("2020-01-01", [all_of("B1", 1), all_of("B2")]),
+    ]),
+    [each(:one_cask, :one_last_cask), :one_distillery],
+  )
+  expect explanation.names() == ["B2"] and explanation.age_left() == 20
+}
+
+test "the last cask that's kept is one that could be a single cask, if both are asked for" {
+  explanation = explain(
+    trail_of([
+      fill("2000-01-01", "B1"),
+      fill("2000-01-01", "B2"),
+      transfer("2010-01-01", all_of("B1"), "S1"),
+      bottle("2020-01-01", [all_of("S1"), all_of("B2", 1)]),
+    ]),
+    [:one_last_cask, :one_cask],
+  )
+  expect explanation.names() == ["B1", "S1"] and explanation.age_left() == 20
+}
+
 test "a cask with two faults is named once, for the earlier" {
   explanation = explain(
     trail_of([
