@@ -62,20 +62,37 @@ These are gaps, which refuse every claim of a bottling that has any of the spiri
 type, a fill with no `distillery` or `spirit`, and a draw of more than the records show going in.
 
 ## What's proved
-The proofs are about a bottling's trail, which is the history that was traced for it. Building that
-trail from the records, which includes finding the gaps, is only tested.
+These hold for any records that `Books.new` takes, and every review that `Books.review` returns.
 
-- An age that's accepted or offered never exceeds that of the youngest spirit on the trail, however
-  small its share, and only days in casks count toward it. Unless there's a gap, every age up to that
-  one is accepted.
-- One unbroken stay in a cask never counts as a year of age before its anniversary.
-- If the trail has a gap, no claim is accepted or offered for it.
-- If a claim is accepted or offered, its `aged`, `origin`, `one_distillery` and `matured_in` conditions
-  are true of every spirit on the trail, and `one_cask` means that the trail has just one filling of a
-  cask.
+- Every spirit that the records put in the bottle is followed, however small its share, and no other.
+  Each has the origin, containers, dates and gaps that the records give it.
+- Each claim on the label gets a verdict. It's accepted if no spirit in the bottle has a gap and all of
+  it meets every condition in the table above, and is otherwise refused.
+- So a stated age never exceeds that of the youngest spirit, and only days in casks count toward it.
+  No age is accepted before that anniversary of the day that any of the spirit was filled.
+- Topping up a container, or drawing some off, never hides the spirit that was in it, until a draw
+  `empties` it or takes all that the books show.
+- A refusal names at least one cask or tank. Each gave the bottle some spirit, and no filling is named
+  twice. The spirit that avoids them all supports the refused claim, if any is left.
+- What's offered, for the whole bottle or without the named casks, is the age of the youngest of that
+  spirit and just the claims that it supports. With a gap, nothing is offered.
+
+The proofs compare the code with three files that only claims use. [src/history.stet](src/history.stet)
+says what the records mean, [src/drops.stet](src/drops.stet) what each condition asks, and
+[src/promises.stet](src/promises.stet) what a review owes. They restate the rules, so
+[src/harm.stet](src/harm.stet) also proves two things that a mistake in them could
+break: the anniversary and the top-up.
 
 ## What's only tested
-Tracing, `finished_in`, `one_last_cask`, the rule on refills, which casks are named, and what's left
-without them are compared with a slow model that follows every drop through random histories. Reading
-the file and its labels, and the report's wording, have example tests. A script runs 200,000 casks,
-and a solera of 200,000 movements, which take about a second each.
+The proofs start once the JSON has been read, and stop before the report is worded. They don't show
+that valid records are taken, or that a review never panics. Nor can they see what nobody recorded.
+
+- **That a named cask is to blame.** Naming more casks than needed would keep the proofs true. That,
+  the reason that's given for each, and the containers that their spirit went into are compared with a
+  slow model that follows every drop through random histories. So are all the verdicts and offers.
+- **The days in a stay,** which the code and the claims count with the same function. It's proved to
+  end a year on its anniversary, and the model counts the days its own way.
+- **Which cask or distillery is kept** where only one is allowed, reading the file and its labels,
+  refusing mistakes, the report's wording and the exit codes have example tests.
+- **Size.** A script runs 200,000 casks, and a solera of 200,000 movements, which take about a second
+  each.

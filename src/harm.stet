@@ -1,5 +1,5 @@
 // Two harms that can't happen. history.stet and drops.stet restate the rules, and could share a
-// mistake with the code, so these say what a buyer relies on without looking at either.
+// mistake with the code, so these say what a buyer relies on, and are proved from those rules.
 part proofs/harm
 
 import ./calendar

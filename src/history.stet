@@ -1,6 +1,6 @@
 // What the records say happened, with no lots or trails. Only claims use these terms.
 //
-// It's written from NOTES.md, and shares no code with the ledger, which is proved to follow it.
+// It shares no code with the ledger, which is proved to follow it. Keep the two apart.
 import time { Date }
 import ./drops { Stay }
 import ./records { Draw, Fill, Movement, Records }

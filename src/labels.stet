@@ -77,7 +77,8 @@ pub data Refusal {
 // All that a label could say.
 pub data Offer { age: Int?, claims: List<Text> }
 
-// This is none if no bottling has that name.
+// This is none if no bottling has that name. `past` is what the supplied records say happened, by
+// the claim on Books.
 pub fn Books.review(self, name: Str) -> Review? {
   spec past = @ledger.history
   claim (result is not none) == any movement in @supplied.movements {

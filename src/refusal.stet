@@ -12,8 +12,8 @@ pub data Culprit {
   container: Text,
   since: Date,
   reason: Reason,
-  step: Size,  // its first lot's, since a container may be filled twice in a day
-  filling: Size,
+  step: Size,     // its first lot's, since a container may be filled twice in a day
+  filling: Size,  // that lot's too
 }
 
 pub spec fn Culprit.begins(self, stay: Stay) -> Bool {
