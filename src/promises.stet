@@ -55,8 +55,8 @@ pub spec fn conditions_of(about: Claim, definitions: Definitions) -> List<Condit
   }
 }
 
-// It names at least one cask, and each gave the bottle some spirit. The spirit that was in none of
-// them supports the claim, and the offer is about just that spirit.
+// It names at least one cask and none twice, and each gave the bottle some spirit. The spirit that
+// was in none of them supports the claim, and the offer is about just that spirit.
 pub spec fn is_right_refusal(
   refused: Refusal,
   bottle: Bottle,
@@ -65,6 +65,7 @@ pub spec fn is_right_refusal(
 ) -> Bool {
   rest = Bottle { ..bottle, left_out: refused.culprits }
   refused.culprits.size > 0
+    and refusal.are_distinct(refused.culprits)
     and every culprit in refused.culprits {
       any drop: [Stay] {
         bottle.has(drop) and any stay in drop { culprit.begins(stay) }

@@ -32,6 +32,12 @@ pub spec fn avoids(drop: [Stay], culprits: [Culprit]) -> Bool {
   }
 }
 
+pub spec fn are_distinct(culprits: [Culprit]) -> Bool {
+  every later in 0..culprits.size {
+    every earlier in 0..later { culprits[earlier].filling != culprits[later].filling }
+  }
+}
+
 pub data Explanation {
   culprits: List<Culprit>,
   went_into: Set<Text>,  // the other containers that their spirit reached on its way
@@ -43,11 +49,7 @@ pub fn explain(traced: Trail, required: [Condition]) -> Explanation {
   // A refusal names a cask, and each that's named gave the bottle some spirit, and is named once.
   claim conditions.is_supported(traced, required) or result.culprits.size > 0
   claim every culprit in result.culprits { is_on(traced, culprit) }
-  claim every later in 0..result.culprits.size {
-    every earlier in 0..later {
-      result.culprits[earlier].filling != result.culprits[later].filling
-    }
-  }
+  claim are_distinct(result.culprits)
 
   // What's left is just the spirit that avoids them, and it supports the claim.
   claim every drop: [Stay] {
