@@ -27,7 +27,7 @@ table Site | label: Str | region: Str | country: Str {
   corrib   | "Corrib"   | "Connacht"  | "Ireland"
 }
 
-// Steps count the draws and arrivals, and amounts are in hundredths of a litre.
+// Steps count the draws and arrivals, as a Culprit's do. Amounts are in hundredths of a litre.
 data Arrival { container: Container, filling: Int, on: Date, step: Int, gap: Gap? }
 data Stay { arrival: Arrival, days: Int = 0, left_at_step: Int = 0 }
 data Drop { origin: Origin?, stays: List<Stay> = [] }
@@ -45,7 +45,6 @@ data Model {
 }
 
 fn Model.pour(edit self, container: Container, drops: [Drop], amount: Int, gap: Gap? = none) {
-  @step += 1
   edit held = @held.get_or_insert(container, Held { filling: @step })
   if held.amount == 0 {
     held = Held { filling: if @overdrawn.has(held.filling) { held.filling } else { @step } }
@@ -58,11 +57,13 @@ fn Model.pour(edit self, container: Container, drops: [Drop], amount: Int, gap: 
   }
 
   @arrivals.push(arrival)
+
+  // Spirit that was never filled arrives in the same step that draws it.
+  if gap != :no_fill { @step += 1 }
 }
 
 fn Model.draw(edit self, container: Container, amount: Int, empties: Bool) -> List<Drop> {
   if not @held.has(container) { @pour(container, [Drop { origin: none }], 0, :no_fill) }
-  @step += 1
   edit held = @held.get(container) else panic("it was just added")
   if amount > held.amount and not @overdrawn.has(held.filling) { @overdrawn[held.filling] = @today }
   held.amount = max(held.amount - amount, 0)
@@ -75,6 +76,7 @@ fn Model.draw(edit self, container: Container, amount: Int, empties: Bool) -> Li
   }
 
   if empties { _ = @held.swap_remove(container) }
+  @step += 1
   drops
 }
 
@@ -155,6 +157,7 @@ fn Model.move(edit self, edit rng: random.Rng, is_last: Bool) {
     label = Label { age: 1 + rng.below(6), claims: @definitions.keys() }
     @movements.push(bottle(on, draws, "{@bottled.size}", label))
     @bottled.push(drops)
+    @step += 1
   } else {
     is_transfer = draws.size == 1 and rng.below(2) == 0
     @movements.push(
@@ -251,17 +254,17 @@ fn Model.offer(self, drops: [Drop]) -> Offer? {
   Offer { age, claims: @definitions.keys().filter(wording => @is_true(:defined(wording), drops)) }
 }
 
-// This is none if the container was filled twice that day, so that the name doesn't say which is
-// meant.
-fn Model.arrival_of(self, culprit: Culprit) -> Arrival? {
-  found = @arrivals.filter(it => it.container.label == culprit.container and it.on == culprit.since)
-  expect not found.is_empty()
-  if found.size == 1 { found[0] } else { none }
+fn Model.arrival_of(self, culprit: Culprit) -> Arrival {
+  found =
+    @arrivals.first_where(it => it.step == culprit.step) else panic("a culprit had an arrival")
+  expect found.container.label == culprit.container and found.on == culprit.since
+  expect found.filling == culprit.filling
+  found
 }
 
-// Whether this stay was in the arrival's filling, and lasted until after it.
+// Whether this stay was in the arrival's filling, and hadn't ended before it.
 fn Stay.is_past(self, arrival: Arrival) -> Bool {
-  @arrival.filling == arrival.filling and @left_at_step > arrival.step
+  @arrival.filling == arrival.filling and @left_at_step >= arrival.step
 }
 
 fn Drop.went_through(self, arrival: Arrival) -> Bool { @stays.any(stay => stay.is_past(arrival)) }
@@ -363,15 +366,13 @@ fn Model.compare(self, review: Review, drops: [Drop]) {
       }
     }
 
-    arrivals = refused.culprits.filter_map(culprit => @arrival_of(culprit))
-    if arrivals.size == refused.culprits.size {
-      rest = drops.filter(drop => not arrivals.any(arrival => drop.went_through(arrival)))
-      expect refused.without_them == @offer(rest)
-      expect refused.went_into.sorted() == reached_from(arrivals, drops).keys().sorted()
-      expect Set.of(arrivals.map(arrival => arrival.filling)).size == arrivals.size
-      for at, culprit in refused.culprits {
-        expect @is_fair(culprit.reason, arrivals[at], @conditions_of(verdict.about), drops, rest)
-      }
+    arrivals = refused.culprits.map(culprit => @arrival_of(culprit))
+    rest = drops.filter(drop => not arrivals.any(arrival => drop.went_through(arrival)))
+    expect refused.without_them == @offer(rest)
+    expect refused.went_into.sorted() == reached_from(arrivals, drops).keys().sorted()
+    expect Set.of(arrivals.map(arrival => arrival.filling)).size == arrivals.size
+    for at, culprit in refused.culprits {
+      expect @is_fair(culprit.reason, arrivals[at], @conditions_of(verdict.about), drops, rest)
     }
 
     // Where one drop can break a claim by itself, no cask is named without such a drop.
