@@ -93,6 +93,35 @@ test "the last cask that's kept is one that could be a single cask, if both are 
   expect explanation.names() == ["B1", "S1"] and explanation.age_left() == 20
 }
 
+test "a teaspoon isn't credited with the litres of a cask that was left out of its blend" {
+  vat = each("T1", "S1")
+  explanation = explain(
+    trail_of([
+      fill("2000-01-01", "B1", 1, "Brack"),
+      fill("2000-01-01", "B2", 50),
+      fill("2015-01-01", "B3", 99),
+      blend("2019-01-01", [all_of("B1", 1), all_of("B3", 99)], vat),
+      bottle("2020-01-01", [all_of(vat), all_of("B2", 50)]),
+    ]),
+    [:aged(12), each(:one_distillery, :one_last_cask)],
+  )
+  expect explanation.rest?.lots.map(lot => lot.container) == ["B2", "batch"]
+}
+
+test "spirit that goes back into its cask isn't counted twice" {
+  explanation = explain(
+    trail_of([
+      fill("2000-01-01", "B1"),
+      fill("2000-01-01", "B2", 150),
+      transfer("2010-01-01", part_of("B1", 90), "T1"),
+      transfer("2010-01-01", part_of("T1", 89), "B1"),
+      bottle("2020-01-01", [all_of("B1", 99), all_of("T1", 1), all_of("B2", 150)]),
+    ]),
+    [each(:one_cask, :one_last_cask)],
+  )
+  expect explanation.names() == ["B1"]
+}
+
 test "a cask with two faults is named once, for the earlier" {
   explanation = explain(
     trail_of([
