@@ -30,7 +30,7 @@ table Site | label: Str | region: Str | country: Str {
 // Steps count the draws and arrivals, as a Culprit's do. Amounts are in hundredths of a litre.
 data Arrival { container: Container, filling: Int, on: Date, step: Int, gap: Gap? }
 data Stay { arrival: Arrival, days: Int = 0, left_at_step: Int = 0 }
-data Drop { origin: Origin?, stays: List<Stay> = [] }
+data Drop { origin: Origin?, amount: F64 = 0.0, stays: List<Stay> = [] }
 data Held { filling: Int, amount: Int = 0, drops: List<Drop> = [] }
 
 data Model {
@@ -66,10 +66,13 @@ fn Model.draw(edit self, container: Container, amount: Int, empties: Bool) -> Li
   if not @held.has(container) { @pour(container, [Drop { origin: none }], 0, :no_fill) }
   edit held = @held.get(container) else panic("it was just added")
   if amount > held.amount and not @overdrawn.has(held.filling) { @overdrawn[held.filling] = @today }
+  share = F64(amount) / F64(max(held.amount, amount))
   held.amount = max(held.amount - amount, 0)
 
   var drops = copy held.drops
+  for edit drop in held.drops { drop.amount *= 1.0 - share }
   for edit drop in drops {
+    drop.amount *= share
     edit stay = drop.stays[drop.stays.size - 1]
     stay.days = @days_since(stay.arrival)
     stay.left_at_step = @step
@@ -125,7 +128,12 @@ fn Model.fill(edit self, edit rng: random.Rng, into: Container) {
   }
 
   @movements.push(:fill(fill))
-  @pour(into, [Drop { origin }], amount, if origin is none { :no_origin } else { none })
+  @pour(
+    into,
+    [Drop { origin, amount: F64(amount) }],
+    amount,
+    if origin is none { :no_origin } else { none },
+  )
 }
 
 // Makes one random movement. Most draws are ones that the books allow, or every run would be a gap.
@@ -399,14 +407,19 @@ fn random_definitions(edit rng: random.Rng) -> Definitions {
   definitions
 }
 
+// Makes some random movements, and gives the library the records of them.
+fn Model.play(edit self, edit rng: random.Rng, length: Int) -> Books {
+  for at in 0..length { @move(edit rng, at == length - 1) }
+
+  var supplied = warehouse(@shuffled_movements(edit rng))
+  supplied.definitions = @definitions
+  Books(supplied)
+}
+
 fn compare_history(seed: u64, length: Int) -> List<Review> {
   var rng = random.new(seed)
   var model = Model { definitions: random_definitions(edit rng) }
-  for at in 0..length { model.move(edit rng, at == length - 1) }
-
-  var supplied = warehouse(model.shuffled_movements(edit rng))
-  supplied.definitions = model.definitions
-  books = Books(supplied)
+  books = model.play(edit rng, length)
   var reviews = List<Review>()
   for at, drops in model.bottled {
     review = books.review("{at}") else panic("it was bottled")
@@ -437,4 +450,77 @@ test "the histories reach both verdicts on every claim" {
 
   // There are twelve definitions, and the age.
   expect seen.size == 2 * 13 and seen.all((_, count) => count >= 20)
+}
+
+fn culprits_of(review: Review, wording: Str) -> List<Culprit> {
+  verdict = review.verdicts.first_where(it => it.about == :defined(wording))
+    else panic("a label has every claim")
+  verdict.refusal?.culprits else []
+}
+
+// Whether one is the largest, give or take rounding.
+fn is_most<K: Key>(amounts: Map<K, F64>, kept: K) -> Bool {
+  amounts.all((_, amount) => amount <= amounts[kept] * 1.000001)
+}
+
+fn expect_main_distillery(culprits: [Culprit], drops: [Drop]) {
+  var amounts = Map<Text, F64>()
+  for drop in drops {
+    origin = drop.origin else panic("gaps were left out")
+    amounts.get_or_insert(origin.distillery, 0.0) += drop.amount
+  }
+
+  for culprit in culprits {
+    if culprit.reason is :other_distillery(_, kept) { expect is_most(amounts, kept) }
+  }
+}
+
+fn expect_main_cask(culprits: [Culprit], drops: [Drop], prefers_first_casks: Bool) {
+  var amounts = Map<Int, F64>()
+  for drop in drops {
+    stay = drop.in_wood().last() else panic("spirit that never aged was left out")
+    amounts.get_or_insert(stay.arrival.filling, 0.0) += drop.amount
+  }
+
+  first_casks = drops.map(drop => drop.entry().filling)
+  if prefers_first_casks and first_casks.any(filling => amounts.has(filling)) {
+    amounts.retain((filling, _) => first_casks.has(filling))
+  }
+
+  kept = amounts.keys().filter(filling => {
+    not culprits.any(it => it.filling == filling and it.reason is :other_cask(_, _))
+  })
+
+  expect kept.size == 1 and is_most(amounts, kept[0])
+}
+
+// The other conditions always ask for some wood, so that they leave out spirit that never aged.
+fn compare_whats_kept(seed: u64, length: Int) {
+  var rng = random.new(seed)
+  conditions = random_definitions(edit rng).values().flat_map(it => it).filter(is_about_each_drop)
+  var others: List<Condition> = [:matured_in(["bourbon", "sherry", "port"])]
+  for _ in 0..rng.below(3) { others.push(conditions[rng.below(conditions.size)]) }
+
+  var model = Model { definitions: Map() }
+  model.definitions["others"] = others
+  model.definitions["one distillery"] = others + [:one_distillery]
+  model.definitions["one cask"] = others + [:one_cask]
+  model.definitions["one last cask"] = others + [:one_last_cask]
+  books = model.play(edit rng, length)
+  for at, drops in model.bottled {
+    review = books.review("{at}") else panic("it was bottled")
+    named = culprits_of(review, "others").map(culprit => model.arrival_of(culprit))
+    left = drops.filter(drop => not named.any(arrival => drop.went_through(arrival)))
+    if left.is_empty() { continue }
+
+    expect_main_distillery(culprits_of(review, "one distillery"), left)
+    expect_main_cask(culprits_of(review, "one cask"), left, prefers_first_casks: true)
+    expect_main_cask(culprits_of(review, "one last cask"), left, prefers_first_casks: false)
+  }
+}
+
+// Few histories have a close choice, so this tries more of them than a test's parameters would.
+test "what's kept gave the most of the spirit that a claim's other conditions leave" {
+  set_time_limit(120s)
+  for seed in 0..3000 { compare_whats_kept(u64(seed), 10 + seed % 20) }
 }
