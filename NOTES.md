@@ -36,8 +36,9 @@
   listed. Names are compared exactly.
 - A fault of age or origin is laid to the spirit's first cask, or to its tank if it had no cask. A fault
   in a finish is laid to its last cask.
-- Where only one cask or distillery is allowed, the one that gave roughly the most is kept, and the
-  others are named. For `one_cask`, a cask that took new make is kept before any that didn't.
+- Where only one cask or distillery is allowed, one is kept and the others are named. It's the one that
+  gave the most, by the books, of the spirit that the claim's other conditions leave. Spirit counts for
+  its last cask. For `one_cask`, a cask that took new make is kept before any that didn't.
 - Each filling of a cask is named once for each claim, for its earliest fault. It's left out from the
   date that's shown until it was next emptied. The containers that its spirit went into don't include
   what's left out.

@@ -88,11 +88,12 @@ The proofs start once the JSON has been read, and stop before the report is word
 that valid records are taken, or that a review never panics. Nor can they see what nobody recorded.
 
 - **That a named cask is to blame.** Naming more casks than needed would keep the proofs true. That,
-  the reason that's given for each, and the containers that their spirit went into are compared with a
-  slow model that follows every drop through random histories. So are all the verdicts and offers.
+  the reason that's given for each, the containers that their spirit went into, and which cask or
+  distillery is kept where only one is allowed are compared with a slow model that follows every drop
+  through random histories. So are all the verdicts and offers.
 - **The days in a stay,** which the code and the claims count with the same function. It's proved to
   end a year on its anniversary, and the model counts the days its own way.
-- **Which cask or distillery is kept** where only one is allowed, reading the file and its labels,
-  refusing mistakes, the report's wording and the exit codes have example tests.
+- **Reading the file** and its labels, refusing mistakes, the report's wording and the exit codes have
+  example tests.
 - **Size.** A script runs 200,000 casks, and a solera of 200,000 movements, which take about a second
   each.

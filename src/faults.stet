@@ -276,9 +276,9 @@ fn other_distilleries(trail: Trail) -> List<Fault> {
   })
 }
 
-// The distillery that gave the most.
+// The distillery that gave the most of what's on the trail.
 fn main_distillery(trail: Trail) -> Text {
-  per_litre = shares_per_litre(trail)
+  per_litre = bottled_per_litre(trail, _ => true)
   var shares = Map<Text, F64>()
   for at, lot in trail.lots {
     made = lot.new_make else continue
@@ -336,12 +336,14 @@ fn other_casks(trail: Trail, suspects: [Size], preferred: Set<Size>) -> List<Fau
   faults
 }
 
-// The last cask that gave the most, from among the preferred fillings if there are any.
+// The last cask that gave the most of what's on the trail, from among the preferred fillings if
+// there are any.
 fn main_filling(trail: Trail, draws: [LastDraw], preferred: Set<Size>) -> Size {
-  per_litre = shares_per_litre(trail)
+  per_litre = bottled_per_litre(trail, lot => not lot.is_cask())
+  left = left_per_litre(trail)
   var shares = Map<Size, F64>()
   for draw in draws {
-    share = per_litre[draw.into] * as_float(draw.litres)
+    share = left[draw.lot] * as_float(draw.litres) * per_litre[draw.into]
     shares.get_or_insert(trail.lots[draw.lot].filling, 0.0) += share
   }
 
@@ -360,25 +362,33 @@ fn first_fillings(trail: Trail) -> Set<Size> {
   Set.of(entries(trail, _ => true).map(entry => trail.lots[entry.lot].filling))
 }
 
-// Roughly how much of the bottle each litre that went into a lot makes up. This only chooses what
-// to keep after a refusal, and never decides a claim.
-fn shares_per_litre(trail: Trail) -> List<F64> {
-  var shares = List.filled(trail.lots.size, 0.0), per_litre = List.filled(trail.lots.size, 0.0)
-  shares[trail.bottle()] = 1.0
+// Roughly how much of each litre that went into a lot gets to the bottle through lots that are
+// open. This only chooses what to keep after a refusal, and never decides a claim.
+fn bottled_per_litre(trail: Trail, is_open: fn(Lot) -> Bool) -> List<F64> {
+  var per_litre = List.filled(trail.lots.size, 0.0)
+  per_litre[trail.bottle()] = 1.0
   for at, lot in reverse trail.lots {
-    per_litre[at] = shares[at] / litres_in(lot)
     for source in lot.sources {
-      shares[source.lot] += per_litre[at] * as_float(source.litres)
+      from = trail.lots[source.lot]
+      if is_open(from) {
+        per_litre[source.lot] += per_litre[at] * as_float(source.litres) / as_float(from.litres)
+      }
     }
   }
 
   per_litre
 }
 
-fn litres_in(lot: Lot) -> F64 {
-  var total = if lot.new_make is some(made) { as_float(made.litres) } else { 0.0 }
-  for source in lot.sources { total += as_float(source.litres) }
-  total
+// For each lot before the bottle, roughly how much of each litre in it hasn't been left out.
+fn left_per_litre(trail: Trail) -> List<F64> {
+  var left = List<F64>()
+  for lot in trail.lots[..trail.bottle()] {
+    var litres = if lot.new_make is some(made) { as_float(made.litres) } else { 0.0 }
+    for source in lot.sources { litres += left[source.lot] * as_float(source.litres) }
+    left.push(litres / as_float(lot.litres))
+  }
+
+  left
 }
 
 fn as_float(litres: Litres) -> F64 { F64(litres.units) / 100.0 }

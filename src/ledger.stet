@@ -149,6 +149,7 @@ fn Replay.put_in(edit self, supplied: Records, container: Str, date: Date, inflo
     step: @step,
     filling: stock.filling,
     since: date,
+    litres: stock.litres,
     new_make,
     sources,
     gap,

@@ -36,6 +36,7 @@ pub data Lot {
   step: Size,     // how many draws and arrivals came before it, which identifies it on any trail
   filling: Size,  // the step of the container's first lot since it was last emptied
   since: Date,
+  litres: Litres = 0,  // what the books show in the container at first, or 0 for a bottling
   new_make: NewMake? = none,
   sources: List<Source> = [],
   gap: Gap? = none,
