@@ -40,6 +40,8 @@ test "the exit code says whether every claim was accepted" with scenarios {
   with_tool(() => {
     expect run_command("in") == CommandResult { exit_code: 1, stdout: "{batch_7}\n{cask_202}" }
     expect run_command("in 'Cask 202'") == CommandResult { stdout: cask_202 }
+    expect run_command("in 'Cask 202' 'Batch 7'")
+      == CommandResult { exit_code: 1, stdout: "{cask_202}\n{batch_7}" }
     expect run_command("--help").stdout.contains("usage")
   })
 }

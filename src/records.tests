@@ -16,6 +16,22 @@ test "a movement is read by its type" {
   ) == :transfer(Transfer { date: date("2020-01-01"), from: "B1", into: "T1", litres: 99.5 })
 }
 
+test "a field that's left out never helps a claim" {
+  :transfer(moved) = parse_movement(
+    `{"type": "transfer", "date": "2020-01-01", "from": "B1", "into": "T1", "litres": 1}`
+  ) else panic("it's a transfer")
+  expect not moved.empties
+
+  :fill(filled) = parse_movement(
+    `{"type": "fill", "date": "2020-01-01", "into": "B1", "litres": 1}`
+  ) else panic("it's a fill")
+  expect filled.distillery is none and filled.spirit is none
+
+  lists = `"containers": {}, "distilleries": {}, "movements": []}`
+  expect parse(`{"container_types": {"vat": {"qualifies": false}}, ` + lists).movements.is_empty()
+  expect parse(`{"container_types": {"vat": {}}, ` + lists) fails json.Error { .. }
+}
+
 test "a movement that can't be meant isn't read" {
   movement = each(
     `{"type": "fill", "into": "B1", "litres": 1}`,
@@ -58,6 +74,8 @@ test "the other mistakes" {
     == `movements[0]: "Z" isn't in distilleries`
   expect mistake(warehouse([transfer(on, all_of("B1"), "B1")]))
     == `movements[0]: "B1" is drawn into itself`
+  expect mistake(warehouse([blend(on, [all_of("B2"), all_of("B1")], "B1")]))
+    == `movements[0]: "B1" is drawn into itself`
   expect mistake(warehouse([bottle(on, [all_of("B1")], label: Label { claims: ["Z"] })]))
     == `movements[0]: "Z" isn't in definitions`
 
@@ -68,7 +86,22 @@ test "the other mistakes" {
 
 test "a definition needs a condition that asks for something" {
   start = `{"container_types": {}, "containers": {}, "distilleries": {}, "movements": [], `
-  definition = each("[]", `[{"aged": 0}]`, `[{"matured_in": []}]`, `["one_tank"]`)
+  definition = each(
+    "[]",
+    `[{"aged": 0}]`,
+    `[{"matured_in": []}]`,
+    `[{"finished_in": {"types": ["sherry"], "days": 0}}]`,
+    `["one_tank"]`,
+  )
   expect parse(start + `"definitions": {"a": ["one_cask"]}}`).definitions.size == 1
   expect parse(start + `"definitions": {"a": ` + definition + "}}") fails json.Error { .. }
+}
+
+test "a second rule in one condition isn't dropped" {
+  start = `{"container_types": {}, "containers": {}, "distilleries": {}, "movements": [], `
+  condition = each(
+    `{"aged": 3, "matured_in": ["sherry"]}`,
+    `{"origin": {"country": ["Scotland"], "region": ["Islay"]}}`,
+  )
+  expect parse(start + `"definitions": {"a": [` + condition + "]}}") fails json.Error { .. }
 }

@@ -84,3 +84,8 @@ test "the report gives each kind of gap" {
     "Without them: no spirit is left",
   ]
 }
+
+test "an offer has an age from one year on, and says so if it has nothing" {
+  expect offer_text(Offer { age: 1, claims: [] }) == "1 year old"
+  expect offer_text(Offer { age: each<Int?>(0, none), claims: [] }) == "no claim"
+}

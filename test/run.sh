@@ -29,5 +29,9 @@ expect_text out 'accepted: 18 years old'
 expect_exit 2 "$PROGRAM" missing
 expect_text err 'no such file or folder'
 
+# An approval that nobody could read isn't one.
+expect_exit 3 sh -c '"$@" >&-' sh "$PROGRAM" "$demo" 'Cask 202'
+expect_text err 'the output is incomplete'
+
 expect_exit 0 "$PROGRAM" --help
 expect_text out usage
