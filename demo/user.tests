@@ -1,0 +1,48 @@
+// Uses the library as another project does. `import labels` sees only what the package shows.
+import json
+import labels { Books, Bottling, Draw, Fill, Label, Mistake, Offer, Records }
+import time { Date }
+
+const warehouse: Str = embed "warehouse.json"
+
+fn date(text: Str) -> Date { Date.parse(text) else panic("a test's date is valid") }
+
+test "a caller can read records, review a bottling and word the review" {
+  review = Books(labels.parse(warehouse)).review("Batch 7") else panic("the demo has it")
+  refusal = review.verdicts[0].refusal else panic("its age is refused")
+  expect refusal.culprits.map(culprit => (culprit.container, culprit.reason))
+    == [("B103", :too_young(9 * 365 + 43))]
+  expect labels.report_text(review).contains("REFUSED: 12 years old")
+  expect labels.parse("[]") fails json.Error { .. }
+}
+
+test "a caller can build records without JSON, and tell what's wrong with them" {
+  fill = Fill {
+    date: date("2000-01-01"),
+    into: "B1",
+    litres: 100,
+    distillery: "Ardle",
+    spirit: :malt,
+  }
+
+  bottling = Bottling {
+    date: date("2012-01-01"),
+    name: "batch",
+    draws: [Draw { from: "B1", litres: 80 }],
+    label: Label { age: 12 },
+  }
+
+  var supplied = Records {
+    container_types: Map.of_pairs([("oak", labels.ContainerType { qualifies: true })]),
+    containers: Map(),
+    distilleries: Map.of_pairs([("Ardle", labels.Distillery { region: "Islay", country: "UK" })]),
+    movements: [:fill(fill), :bottling(bottling)],
+  }
+
+  expect Books(supplied) fails Mistake { place: :movement(0), problem: :unlisted_container("B1") }
+
+  supplied.containers["B1"] = "oak"
+  supplied.definitions["single cask"] = [:one_cask]
+  review = Books(supplied).review("batch") else panic("it was bottled")
+  expect review.is_accepted() and review.supported == Offer { age: 12, claims: ["single cask"] }
+}
