@@ -23,7 +23,9 @@ be claimed without them.
 With no names, it checks every bottling. It exits with 0 if every claim is accepted, 1 if any is
 refused, 2 if the check couldn't be made, and 3 if output was lost.
 
-The library's entry point is `Books` in src/labels.stet, which [demo/ages.stet](demo/ages.stet) uses.
+To use the library in another Stet project, run `stet add DIR scope/labels` there, and import
+`scope/labels`. [labels.stet](labels.stet) lists what it offers. Start with `Books`, as
+[demo/ages.stet](demo/ages.stet) does.
 
 ## The records
 They're one JSON file, like [demo/warehouse.json](demo/warehouse.json).

@@ -1,11 +1,10 @@
 // Uses the library directly: prints the age that each bottling in the demo could state.
-import /src/labels
-import /src/records
+import labels
 
 const warehouse: Str = embed "warehouse.json"
 
 fn main() {
-  books = labels.Books(records.parse(warehouse))
+  books = labels.Books(labels.parse(warehouse))
   for name in books.bottling_names() {
     review = books.review(name) else panic("the books listed this bottling")
     if review.supported.age is some(years) { Console.print("{name}: {years} years") }

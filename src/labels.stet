@@ -1,4 +1,4 @@
-// The library's entry point: checks each bottling's label against the records.
+// Checks each bottling's label against the records.
 import time { Date }
 import ./age
 import ./conditions { Condition, Years }
@@ -20,7 +20,7 @@ pub type Books {
   claim are_bottlings_of(@bottlings, @supplied.movements)
 
 // Fails with a records.Mistake if the records can't be meant.
-pub fn Books.new(supplied: Records) -> Books {
+pub fn Books.new(supplied: Records) -> Books fails records.Mistake {
   claim if succeeds { identical(result.supplied, supplied) }
 
   replayed = ledger.replay(supplied)

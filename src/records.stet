@@ -85,7 +85,7 @@ pub Mistake is Shown {
 }
 
 // Fails with the first mistake, if there is one.
-pub fn Records.validate(self) {
+pub fn Records.validate(self) fails Mistake {
   claim if succeeds { has_no_repeats(@movements) }
 
   for name, container_type in @containers {

@@ -16,7 +16,7 @@ pub data Culprit {
   filling: Size,  // that lot's too
 }
 
-pub spec fn Culprit.begins(self, stay: Stay) -> Bool {
+internal spec fn Culprit.begins(self, stay: Stay) -> Bool {
   stay.container == @container
     and stay.since == @since
     and stay.step == @step
