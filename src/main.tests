@@ -62,6 +62,17 @@ test "a check that can't be made prints no verdicts" with scenarios {
   })
 }
 
+test "a mistake in a list names its entry, and gives one line" with scenarios {
+  with_tool(() => {
+    write_file("in", demo.replace(`"region": "Speyside", `, ""))
+    expect run_command("in") == failure(`line 16: "distilleries.Glen Ardle.region": is needed`)
+
+    write_file("in", demo.replace(`"days": 180`, `"days": 0`))
+    expect run_command("in")
+      == failure(`line 25: "definitions.sherry finished[0].finished_in.days": must be at least 1`)
+  })
+}
+
 test "a gap is named in the report" with scenarios {
   with_tool(() => {
     write_file("in", demo.replace(`"litres": 220`, `"litres": 320`))
