@@ -24,12 +24,17 @@ type Failure = bad_input(Text) | write_failed(Text)
 
 fn open_books(file: cli.File) -> Books {
   source = io.read_text(file.path()) catch e { fail Failure.bad_input("{e}") }
-  supplied = records.parse(source) catch e {
-    offset = e.offset else fail Failure.bad_input("{e}")
-    fail Failure.bad_input("line {scan.position(source, offset).line}: {e}")
-  }
-
+  supplied = records.parse(source) catch e { fail Failure.bad_input(error_text(e, source)) }
   Books(supplied) catch mistake { fail Failure.bad_input("{mistake}") }
+}
+
+// An error's own text is meant for a log, and hides the names that the clerk gave.
+fn error_text(e: json.Error, source: Str) -> Text {
+  var parts = List<Text>()
+  if e.offset is some(offset) { parts.push("line {scan.position(source, offset).line}") }
+  if not e.path.is_empty() { parts.push(json.quote(e.path)) }
+  parts.push("{e.reason}")
+  parts.join(": ")
 }
 
 // Returns whether every claim was accepted.

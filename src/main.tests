@@ -57,6 +57,9 @@ test "a check that can't be made prints no verdicts" with scenarios {
     write_file("in", demo.replace("126.5", "0"))
     expect run_command("in") == failure(`line 30: "movements[2].litres": must be more than 0`)
 
+    write_file("in", "[]")
+    expect run_command("in") == failure("line 1: must be an object")
+
     write_file("in", `{"container_types":{},"containers":{},"distilleries":{},"movements":[]}`)
     expect run_command("in") == failure("the records have no bottlings")
   })
