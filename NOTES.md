@@ -11,6 +11,21 @@
   began, even if its spirit can no longer be taken back out. The report says where that spirit went.
 - **Can a container change its type,** as when a first-fill cask becomes a refill? Here it can't, so
   the clerk lists it again under a new name.
+- **Is a large loss a gap?** Here it isn't: a draw of 1 litre that `empties` a vat of 100 writes off
+  the other 99, and they play no part in what goes in next. A limit on losses would catch that.
+- **Should a name in a definition have to be listed?** Here it needn't, so one set of definitions suits
+  any warehouse. But a misspelled type in `finished_in` makes the real type count as the first wood,
+  which can get a finish accepted.
+- **Should a bottling in the far future be refused?** Here it's aged to its date, so 2072 typed for
+  2027 adds 45 years. The library doesn't know today's date.
+- **Should a label with no claims pass?** Here it does, with exit code 0, and a gap behind it isn't
+  named. The alternative is to treat it as a check that couldn't be made.
+- **Should the cask that's kept be the one that would leave the most?** Here it's the one that gave the
+  most. If all of its spirit came through a cask that's named, the report says that none is left,
+  though another choice would have left some.
+- **Will thousands of bottlings from a vat that's never emptied be checked at once?** Here each is
+  traced through the vat's whole past, so that's slow (README.md has the times). Sharing the work
+  between bottlings would mean reworking the trail and its proofs.
 
 ## Rules that must always hold
 1. The stated age never exceeds that of the youngest spirit in the bottle, however small its share.
@@ -32,13 +47,14 @@
 - Time in a tank doesn't break a finish, and a tank's material plays no part in a claim about wood.
 - A cask that was topped up can still be a single cask, if all the draws came afterward.
 - An unlisted container, type, distillery or claim, an unknown field, a repeated name and a draw from
-  a container into itself are mistakes, and stop the whole check. A name in a definition needn't be
-  listed. Names are compared exactly.
+  a container into itself are mistakes, and stop the whole check. Names are compared exactly.
 - A fault of age or origin is laid to the spirit's first cask, or to its tank if it had no cask. A fault
-  in a finish is laid to its last cask.
+  in a finish or in `one_last_cask` is laid to its last cask, dated from the last top-up before the draw,
+  even if the spirit at fault went in earlier.
 - Where only one cask or distillery is allowed, one is kept and the others are named. It's the one that
   gave the most, by the books, of the spirit that the claim's other conditions leave. Spirit counts for
   its last cask. For `one_cask`, a cask that took new make is kept before any that didn't.
 - Each filling of a cask is named once for each claim, for its earliest fault. It's left out from the
   date that's shown until it was next emptied. The containers that its spirit went into don't include
-  what's left out.
+  what's left out. Two fillings of a container on one day look alike in the report, and only the
+  library's `Culprit` tells them apart.

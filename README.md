@@ -21,7 +21,8 @@ be claimed without them.
       The records support: 9 years old; single malt Scotch; Speyside
 
 With no names, it checks every bottling. It exits with 0 if every claim is accepted, 1 if any is
-refused, 2 if the check couldn't be made, and 3 if output was lost.
+refused, 2 if the check couldn't be made, and 3 if output was lost. A pipe whose reader has gone
+ends it with 141.
 
 To use the library in another Stet project, run `stet add DIR scope/labels` there, and import
 `scope/labels`. [labels.stet](labels.stet) lists what it offers. Start with `Books`, as
@@ -94,8 +95,11 @@ that valid records are taken, or that a review never panics. Nor can they see wh
   distillery is kept where only one is allowed are compared with a slow model that follows every drop
   through random histories. So are all the verdicts and offers.
 - **The days in a stay,** which the code and the claims count with the same function. It's proved to
-  end a year on its anniversary, and the model counts the days its own way.
+  end a year on its anniversary, and never earlier for a stay that began on 29 February. The model
+  counts the days its own way.
 - **Reading the file** and its labels, refusing mistakes, the report's wording and the exit codes have
   example tests.
 - **Size.** A script runs 200,000 casks, and a solera of 200,000 movements, which take about a second
-  each.
+  each. Each bottling is traced by itself, so checking all that came from a vat that's never emptied
+  takes time that grows with the square of their number. Measured by hand with 20 casks in each, 500
+  take 1 to 2 s and 2,000 take 30 to 45 s. Naming just one of those takes 0.2 s.
