@@ -1,6 +1,9 @@
 // These tests run the real main on a simulated machine.
 import tasks
 import server/scenarios { CommandResult, run_command, start_command, write_file }
+import ./conditions { Condition, FinishRule }
+import ./fixtures { all_of, bottle, fill, transfer }
+import ./records { ContainerType, Distillery, Label, Movement, Records }
 
 const demo: Str = embed "../demo/warehouse.json"
 
@@ -73,6 +76,79 @@ test "a mistake in a list names its entry, and gives one line" with scenarios {
     write_file("in", demo.replace(`"days": 180`, `"days": 0`))
     expect run_command("in")
       == failure(`line 25: "definitions.sherry finished[0].finished_in.days": must be at least 1`)
+  })
+}
+
+// Replaces the demo with these records. Each definition has one condition.
+fn write_records(
+  containers: [(Text, Text?)],
+  definitions: [(Text, Condition)],
+  movements: [Movement],
+) {
+  var supplied = Records {
+    container_types: Map.of(
+      ["bourbon barrel", "sherry butt", "sherry hogshead", "steel vat"],
+      name => (Text(name), ContainerType { qualifies: name != "steel vat" }),
+    ),
+    containers: Map.of_pairs(containers),
+    distilleries: Map.of_pairs([
+      ("Ardle", Distillery { region: "Speyside", country: "Scotland" }),
+      ("Bow", Distillery { region: "Islay", country: "Scotland" }),
+    ]),
+    movements: copy movements,
+  }
+
+  for (wording, condition) in definitions { supplied.definitions[wording] = [condition] }
+  write_file("in", json.encode(supplied))
+}
+
+test "a misspelled type can't get a finish accepted" with scenarios {
+  with_tool(() => {
+    rule = FinishRule { types: ["sherry butt", "sherry hogshed"], days: 180 }
+    write_records(
+      [("H", "sherry hogshead"), ("S", "sherry butt")],
+      [("sherry finished", :finished_in(rule))],
+      [
+        fill("2010-01-01", "H"),
+        transfer("2020-01-01", all_of("H", 80), "S"),
+        bottle("2022-01-01", [all_of("S", 78)], "X", Label { claims: ["sherry finished"] }),
+      ],
+    )
+    expect run_command("in")
+      == failure(`definition "sherry finished": "sherry hogshed" isn't in container_types`)
+  })
+}
+
+fn write_one_barrel(definitions: [(Text, Condition)]) {
+  write_records([("A", "bourbon barrel")], definitions, [
+    fill("2010-01-01", "A"),
+    bottle("2022-01-01", [all_of("A", 80)], "X", Label { age: 12 }),
+  ])
+}
+
+test "a misspelled type stops the check even if no label uses its definition" with scenarios {
+  with_tool(() => {
+    write_one_barrel([("sherry matured", :matured_in(["shery butt"]))])
+    expect run_command("in")
+      == failure(`definition "sherry matured": "shery butt" isn't in container_types`)
+  })
+}
+
+test "a definition may name a type with no container, or an unlisted origin" with scenarios {
+  with_tool(() => {
+    write_one_barrel([
+      ("sherry matured", :matured_in(["sherry butt"])),
+      ("Highland", :origin(:region(["Highland"]))),
+      ("Irish", :origin(:country(["Ireland"]))),
+      ("ours", :origin(:distillery(["Ardle", "Brack"]))),
+    ])
+    stdout = """
+      X, bottled 2022-01-01
+        accepted: 12 years old
+        The records support: 12 years old; ours
+
+      """
+    expect run_command("in") == CommandResult { stdout }
   })
 }
 
