@@ -18,6 +18,8 @@ pub type Books {
 }
   claim @ledger.history.is_of(@supplied) and identical(@definitions, @supplied.definitions)
   claim are_bottlings_of(@bottlings, @supplied.movements)
+  // No claim is judged by a definition that names an unlisted cask type.
+  claim @supplied.names_only_listed_types()
 
 // Fails with a records.Mistake if the records can't be meant.
 pub fn Books.new(supplied: Records) -> Books fails records.Mistake {

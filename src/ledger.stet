@@ -36,7 +36,9 @@ data Stock {
 
 pub fn replay(supplied: Records) -> Ledger {
   claim if succeeds {
-    result.history.is_of(supplied) and records.has_no_repeats(supplied.movements)
+    result.history.is_of(supplied)
+      and records.has_no_repeats(supplied.movements)
+      and supplied.names_only_listed_types()
   }
 
   supplied.validate()

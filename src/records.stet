@@ -86,7 +86,7 @@ pub Mistake is Shown {
 
 // Fails with the first mistake, if there is one.
 pub fn Records.validate(self) fails Mistake {
-  claim if succeeds { has_no_repeats(@movements) }
+  claim if succeeds { has_no_repeats(@movements) and @names_only_listed_types() }
 
   for name, container_type in @containers {
     if container_type is some(named) and not @container_types.has(named) {
@@ -119,6 +119,23 @@ pub spec fn has_no_repeats(movements: [Movement]) -> Bool {
         a.name != b.name
       }
     }
+  }
+}
+
+// Whether every type that a definition names is in `container_types`.
+pub spec fn Records.names_only_listed_types(self) -> Bool {
+  every _, definition in @definitions {
+    every condition in definition {
+      every name in types_named_by(condition) { @container_types.has(name) }
+    }
+  }
+}
+
+spec fn types_named_by(condition: Condition) -> [Text] {
+  match condition {
+    :matured_in(types) => types
+    :finished_in(rule) => rule.types
+    :aged(_) | :origin(_) | :one_distillery | :one_cask | :one_last_cask => []
   }
 }
 
