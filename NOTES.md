@@ -13,9 +13,6 @@
   the clerk lists it again under a new name.
 - **Is a large loss a gap?** Here it isn't: a draw of 1 litre that `empties` a vat of 100 writes off
   the other 99, and they play no part in what goes in next. A limit on losses would catch that.
-- **Should a name in a definition have to be listed?** Here it needn't, so one set of definitions suits
-  any warehouse. But a misspelled type in `finished_in` makes the real type count as the first wood,
-  which can get a finish accepted.
 - **Should a bottling in the far future be refused?** Here it's aged to its date, so 2072 typed for
   2027 adds 45 years. The library doesn't know today's date.
 - **Should a label with no claims pass?** Here it does, with exit code 0, and a gap behind it isn't
@@ -34,6 +31,7 @@
 4. A claim about origin or wood is accepted only if it's true of every spirit in the bottle.
 5. Every spirit that could have reached the bottle is followed, and no other.
 6. A refusal names the casks responsible, and what it offers without them is true of what's left.
+7. No claim is judged by a definition that names an unlisted cask type.
 
 ## Other rules
 - A year is 365 days of age, and 29 February isn't one. Spirit that's filled, moved or topped up on
@@ -48,6 +46,9 @@
 - A cask that was topped up can still be a single cask, if all the draws came afterward.
 - An unlisted container, type, distillery or claim, an unknown field, a repeated name and a draw from
   a container into itself are mistakes, and stop the whole check. Names are compared exactly.
+- So is an unlisted type in `finished_in` or `matured_in`, even if no label uses that definition. The
+  message names the definition and the type. A type may be listed with no container of it, and a
+  definition's distilleries, regions and countries needn't be listed.
 - A fault of age or origin is laid to the spirit's first cask, or to its tank if it had no cask. A fault
   in a finish or in `one_last_cask` is laid to its last cask, dated from the last top-up before the draw,
   even if the spirit at fault went in earlier.

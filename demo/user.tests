@@ -45,4 +45,10 @@ test "a caller can build records without JSON, and tell what's wrong with them" 
   supplied.definitions["single cask"] = [:one_cask]
   review = Books(supplied).review("batch") else panic("it was bottled")
   expect review.is_accepted() and review.supported == Offer { age: 12, claims: ["single cask"] }
+
+  supplied.definitions["oak matured"] = [:matured_in(["oka"])]
+  expect Books(supplied) fails Mistake {
+    place: :definition("oak matured"),
+    problem: :unlisted_type("oka"),
+  }
 }

@@ -1,7 +1,7 @@
 // What the clerk supplies, and how it's written in JSON.
 import json { Json }
 import time { Date }
-import ./conditions { Condition, Years }
+import ./conditions { Condition, FinishRule, Years }
 import ./trail { Litres, Spirit }
 
 pub data Records {
@@ -52,7 +52,7 @@ pub fn parse(source: [u8]) -> Records { json.decode_strict<Records>(source) }
 // that's booked to a misspelled cask would otherwise leave the real cask looking untouched.
 pub data Mistake { place: Place, problem: Problem }
 
-pub type Place = container(Text) | movement(Size)
+pub type Place = container(Text) | definition(Text) | movement(Size)
 
 pub type Problem =
   | unlisted_type(Text)
@@ -67,6 +67,7 @@ pub Mistake is Shown {
   fn text(self) -> Text {
     place = match @place {
       :container(name) => "container {json.quote(name)}"
+      :definition(wording) => "definition {json.quote(wording)}"
       :movement(at) => "movements[{at}]"
     }
 
@@ -91,6 +92,14 @@ pub fn Records.validate(self) fails Mistake {
   for name, container_type in @containers {
     if container_type is some(named) and not @container_types.has(named) {
       fail Mistake { place: :container(name), problem: :unlisted_type(named) }
+    }
+  }
+
+  for wording, definition in @definitions {
+    for condition in definition {
+      if @unlisted_type_in(condition) is some(named) {
+        fail Mistake { place: :definition(wording), problem: :unlisted_type(named) }
+      }
     }
   }
 
@@ -136,6 +145,16 @@ spec fn types_named_by(condition: Condition) -> [Text] {
     :matured_in(types) => types
     :finished_in(rule) => rule.types
     :aged(_) | :origin(_) | :one_distillery | :one_cask | :one_last_cask => []
+  }
+}
+
+// With a type misspelled in a finish, the real one would count as the first wood. An origin needn't
+// be listed, since misspelling one can only refuse a claim.
+fn Records.unlisted_type_in(self, condition: Condition) -> Text? {
+  match condition {
+    :matured_in(types) | :finished_in(FinishRule { types, .. }) =>
+      types.first_where(name => not @container_types.has(name))
+    :aged(_) | :origin(_) | :one_distillery | :one_cask | :one_last_cask => none
   }
 }
 

@@ -84,6 +84,20 @@ test "the other mistakes" {
   expect mistake(mistyped) == `container "B1": "Z" isn't in container_types`
 }
 
+test "a type in a definition has to be listed, wherever it stands" {
+  name = each("port", "steel", "Port", "port ", "")
+  types: conditions.Names = each([name], [name, "sherry"], ["sherry", name])
+  condition: Condition = each(:matured_in(types), :finished_in(FinishRule { types, days: 1 }))
+  var supplied = warehouse([])
+  supplied.definitions["ours"] = each([condition], [:matured_in(["sherry"]), :one_cask, condition])
+  expect mistake(supplied)
+    == if name == "port" or name == "steel" {
+      "none"
+    } else {
+      "definition \"ours\": \"{name}\" isn't in container_types"
+    }
+}
+
 test "a definition needs a condition that asks for something" {
   start = `{"container_types": {}, "containers": {}, "distilleries": {}, "movements": [], `
   definition = each(
