@@ -50,6 +50,10 @@ pub fn fill(
   :fill(Fill { date: date(on), into, litres, distillery, spirit })
 }
 
+pub fn unknown_fill(on: Str, into: Str, litres: Amount = 100) -> Movement {
+  :fill(Fill { date: date(on), into, litres, distillery: none, spirit: none })
+}
+
 // A draw that empties its container.
 pub fn all_of(from: Str, litres: Amount = 100) -> Draw { Draw { from, litres, empties: true } }
 
