@@ -8,6 +8,7 @@ import ./fixtures { blend, bottle, transfer, warehouse }
 import ./labels { Books, Claim, Offer, Review }
 import ./records { Amount, Definitions, Draw, Fill, Label, Movement }
 import ./refusal { Culprit }
+import ./report
 import ./trail { Gap, Origin, Spirit }
 
 table Container | label: Str | wood: Str {
@@ -35,6 +36,7 @@ data Held { filling: Int, amount: Int = 0, drops: List<Drop> = [] }
 
 data Model {
   definitions: Definitions,
+  is_sloppy: Bool = false,  // whether gaps are common enough to pile up in one container
   today: Date = fixtures.date("2000-01-01"),
   step: Int = 0,
   held: Map<Container, Held> = Map(),
@@ -103,6 +105,10 @@ fn Model.wait(edit self, edit rng: random.Rng) {
   @today = later else @today.plus_days(days) else panic("a history is short")
 }
 
+fn Model.slips(self, edit rng: random.Rng, one_in: Int) -> Bool {
+  rng.below(if @is_sloppy { 4 } else { one_in }) == 0
+}
+
 fn Model.fill(edit self, edit rng: random.Rng, into: Container) {
   site = Site.all[if rng.below(4) == 0 { 1 + rng.below(2) } else { 0 }]
   spirit: Spirit = if rng.below(8) == 0 { :grain } else { :malt }
@@ -122,7 +128,7 @@ fn Model.fill(edit self, edit rng: random.Rng, into: Container) {
     spirit,
   }
 
-  if rng.below(30) == 0 {
+  if @slips(edit rng, 30) {
     if rng.below(2) == 0 { fill.distillery = none } else { fill.spirit = none }
     origin = none
   }
@@ -139,13 +145,13 @@ fn Model.fill(edit self, edit rng: random.Rng, into: Container) {
 // Makes one random movement. Most draws are ones that the books allow, or every run would be a gap.
 fn Model.move(edit self, edit rng: random.Rng, is_last: Bool) {
   @wait(edit rng)
-  into = Container.all[if rng.below(40) == 0 { 7 } else { rng.below(7) }]
+  into = Container.all[if @slips(edit rng, 40) { 7 } else { rng.below(7) }]
   stocked = Container.all.filter(it => it != into and (@held.get(it)?.amount else 0) > 0)
   if stocked.is_empty() or (not is_last and rng.below(3) == 0) { return @fill(edit rng, into) }
 
   var draws = List<Draw>(), drops = List<Drop>(), total = 0
   for _ in 0..[1, 1, 2, 2, 3][rng.below(5)] {
-    is_careless = rng.below(30) == 0
+    is_careless = @slips(edit rng, 30)
     choices = if is_careless { Container.all.filter(it => it != into) } else { stocked }
     from = choices[rng.below(choices.size)]
     in_books = @held.get(from)?.amount else 0
@@ -359,7 +365,30 @@ fn is_about_each_drop(condition: Condition) -> Bool {
   condition is not :one_distillery | :one_cask | :one_last_cask
 }
 
+// The report's line for each gap that any of these drops has.
+fn Model.gap_lines(self, drops: [Drop]) -> List<Text> {
+  var found = Set<(Text, Text, Text)>()
+  for arrival in drops.flat_map(drop => drop.stays.map(stay => stay.arrival)) {
+    name: Text = arrival.container.label
+    first = @arrivals.first_where(it => it.filling == arrival.filling) else panic("it's one")
+    if arrival.gap == :no_origin {
+      found.add(("{arrival.on}", name, "a fill's distillery or spirit isn't recorded"))
+    }
+
+    if arrival.container == :x { found.add(("{first.on}", name, "its type isn't recorded")) }
+    if first.gap == :no_fill {
+      found.add(("{first.on}", name, "spirit was drawn when none was recorded in it"))
+    } else if @overdrawn.get(arrival.filling) is some(on) {
+      found.add(("{first.on}", name, "by {on}, more was drawn than was put in"))
+    }
+  }
+
+  found.keys().sorted().map(((since, name, wording)) => "  GAP: {name} (since {since}): {wording}")
+}
+
 fn Model.compare(self, review: Review, drops: [Drop]) {
+  lines = report.text(review).lines().map(line => Text(line))
+  expect lines.filter(line => line.starts_with("  GAP")) == @gap_lines(drops)
   expect review.supported == @offer(drops)
   for verdict in review.verdicts {
     expect verdict.is_accepted() == @is_true(verdict.about, drops)
@@ -416,9 +445,9 @@ fn Model.play(edit self, edit rng: random.Rng, length: Int) -> Books {
   Books(supplied)
 }
 
-fn compare_history(seed: u64, length: Int) -> List<Review> {
+fn compare_history(seed: u64, length: Int, is_sloppy: Bool = false) -> List<Review> {
   var rng = random.new(seed)
-  var model = Model { definitions: random_definitions(edit rng) }
+  var model = Model { definitions: random_definitions(edit rng), is_sloppy }
   books = model.play(edit rng, length)
   var reviews = List<Review>()
   for at, drops in model.bottled {
@@ -434,6 +463,13 @@ type Length = Int where 2 <= it <= 30
 
 test "any history is judged as the model judges it" (seed: u64, length: Length) {
   _ = compare_history(seed, length)
+}
+
+test "a history that's full of gaps is judged as the model judges it" {
+  set_time_limit(120s)
+  for seed in 0..1000 {
+    _ = compare_history(u64(seed), 2 + seed % 25, is_sloppy: true)
+  }
 }
 
 test "the histories reach both verdicts on every claim" {
