@@ -32,6 +32,7 @@
 5. Every spirit that could have reached the bottle is followed, and no other.
 6. A refusal names the casks responsible, and what it offers without them is true of what's left.
 7. No claim is judged by a definition that names an unlisted cask type.
+8. A bottling's report lists every gap that reaches the bottle, and no other.
 
 ## Other rules
 - A year is 365 days of age, and 29 February isn't one. Spirit that's filled, moved or topped up on
@@ -42,6 +43,11 @@
 - A container counts as emptied when the books show exactly nothing left and something new goes in.
 - An overdraw puts a gap in the container's whole filling, including what was drawn earlier, and it
   stays until a draw `empties` the container.
+- A report lists its gaps after the verdicts, whatever the label says, and the library's review has
+  the same list. A fill with no origin is listed with its own date. A missing type, an overdraw and a
+  draw from nothing are each listed once for a filling, with the day that it began. An overdraw gives
+  the first day that it was overdrawn, and isn't listed for a filling that began with a draw from nothing.
+- Gaps are in order of date, then of container and then of wording, comparing bytes, with no repeats.
 - Time in a tank doesn't break a finish, and a tank's material plays no part in a claim about wood.
 - A cask that was topped up can still be a single cask, if all the draws came afterward.
 - An unlisted container, type, distillery or claim, an unknown field, a repeated name and a draw from

@@ -57,5 +57,6 @@ pub type Offer = books.Offer
 pub type Refusal = books.Refusal
 pub type Culprit = refusal.Culprit
 pub type Reason = faults.Reason
+pub type DatedGap = trail.DatedGap
 pub type Gap = trail.Gap
 pub type Origin = trail.Origin

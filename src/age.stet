@@ -7,7 +7,7 @@ import ./trail { Lot, Trail, came_from, holds }
 
 // The age in whole years that a label may state, which is none if the trail has a gap.
 pub fn stated_age(trail: Trail) -> Int? {
-  claim (result is none) == any lot in trail.lots { lot.gap is not none }
+  claim (result is none) == any lot in trail.lots { lot.gaps.size > 0 }
   claim (result is none) == any drop: [Stay] { trail.has(drop) and drops.has_gap(drop) }
   claim every drop: [Stay] {
     if result is some(years) and trail.has(drop) { 365 * years <= days_in_casks(drop) }
@@ -53,7 +53,7 @@ fn youngest_on_entry(trail: Trail, ages: [Int], at: Size) -> Int {
   require at < trail.lots.size and ages.size == at
 
   lot = trail.lots[at]
-  if lot.new_make is not none or lot.gap is not none { return 0 }
+  if lot.new_make is not none or lot.gaps.size > 0 { return 0 }
   arriving =
     lot.sources.map(source => ages[source.lot] + trail.lots[source.lot].days_added(lot.since))
   arriving.min() else panic("a lot that has no new make and no gap has a source")

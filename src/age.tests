@@ -4,12 +4,28 @@ import ./trail { NewMake, Origin, Source, Vessel }
 fn filled(since: Str, vessel: Vessel = :cask("barrel")) -> Lot {
   origin = Origin { distillery: "Ardle", region: "Speyside", country: "Scotland", spirit: :malt }
   new_make = NewMake { origin, litres: 100 }
-  Lot { container: "", vessel, step: 0, filling: 0, since: date(since), new_make }
+  Lot {
+    container: "",
+    vessel,
+    step: 0,
+    filling: 0,
+    filling_since: date(since),
+    since: date(since),
+    new_make,
+  }
 }
 
 fn mixed(since: Str, from: [Size], vessel: Vessel = :tank) -> Lot {
   sources = from.map(lot => Source { lot, litres: 0.01 })
-  Lot { container: "", vessel, step: 0, filling: 0, since: date(since), sources }
+  Lot {
+    container: "",
+    vessel,
+    step: 0,
+    filling: 0,
+    filling_since: date(since),
+    since: date(since),
+    sources,
+  }
 }
 
 fn trail_of(lots: [Lot]) -> Trail {
@@ -33,6 +49,6 @@ test "stays in casks add up, and a stay in a tank adds nothing" {
 }
 
 test "a gap leaves no age to state" {
-  lots = [Lot { ..filled("2000-01-01"), gap: :no_origin }, mixed("2020-01-01", [0])]
+  lots = [Lot { ..filled("2000-01-01"), gaps: [:no_origin] }, mixed("2020-01-01", [0])]
   expect stated_age(trail_of(lots)) is none
 }

@@ -52,7 +52,7 @@ pub fn OriginRule.allows(self, origin: Origin) -> Bool {
 pub fn supports(trail: Trail, conditions: [Condition]) -> Bool {
   claim result == is_supported(trail, conditions)
   claim if result {
-    every lot in trail.lots { lot.gap is none }
+    every lot in trail.lots { lot.gaps.is_empty() }
   }
 
   not trail.has_gap() and conditions.all(condition => meets(trail, condition))

@@ -50,12 +50,12 @@ pub fn gaps(trail: Trail) -> List<Fault> {
   var faults = List<Fault>()
   for at, lot in trail.lots {
     invariant every done in 0..at {
-      if trail.lots[done].gap is not none {
+      if trail.lots[done].gaps.size > 0 {
         any fault in faults { fault.lot == done }
       }
     }
 
-    if lot.gap is some(gap) { faults.push(Fault { lot: at, reason: :gap(gap) }) }
+    if lot.gaps.first() is some(gap) { faults.push(Fault { lot: at, reason: :gap(gap) }) }
   }
 
   faults

@@ -7,7 +7,7 @@ import ./ledger { Ledger }
 import ./promises { Bottle }
 import ./records { Bottling, Definitions, Movement, Records }
 import ./refusal { Culprit }
-import ./trail { Trail }
+import ./trail { DatedGap, Trail }
 
 // Records that have been replayed, and are ready for questions.
 pub type Books {
@@ -57,7 +57,13 @@ spec fn are_bottlings_of(bottlings: Map<Text, Bottling>, movements: [Movement]) 
 // In the order that the records list them.
 pub fn Books.bottling_names(self) -> List<Text> { @bottlings.keys() }
 
-pub data Review { bottling: Text, date: Date, verdicts: List<Verdict>, supported: Offer }
+pub data Review {
+  bottling: Text,
+  date: Date,
+  verdicts: List<Verdict>,
+  gaps: List<DatedGap>,  // all that reached the bottle, in the report's order
+  supported: Offer,
+}
 
 pub fn Review.is_accepted(self) -> Bool {
   claim result == every verdict in @verdicts { verdict.refusal is none }
@@ -102,6 +108,7 @@ pub fn Books.review(self, name: Str) -> Review? {
     bottling: name,
     date: bottling.date,
     verdicts,
+    gaps: traced.gaps(),
     supported: offer(traced, bottle, @definitions),
   }
 }

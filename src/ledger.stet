@@ -13,7 +13,7 @@ pub type Ledger {
   bottlings: Map<Text, Size>,  // each one's position in `lots`
   pub readonly history: ProofOnly<History>,
 }
-  // Each lot has the vessel, date, origin, gap and sources that the records give it.
+  // Each lot has the vessel, date, origin, gaps and sources that the records give it.
   claim agrees(@history, @lots, @history.steps.size)
   claim finds_bottlings(@history, @lots, @bottlings, @history.steps.size)
 
@@ -29,6 +29,7 @@ data Replay {
 // A container's current filling.
 data Stock {
   filling: Size,
+  since: Date,
   lots: List<Size> = [],
   litres: Litres = 0,  // by the books, which don't know of evaporation
   shortfall: Gap? = none,
@@ -104,6 +105,7 @@ fn Replay.bottle(edit self, name: Str, date: Date, take sources: List<Source>) {
     vessel: :tank,
     step: @step,
     filling: @step,
+    filling_since: date,
     since: date,
     sources,
   })
@@ -121,10 +123,11 @@ fn Replay.put_in(edit self, supplied: Records, container: Str, date: Date, inflo
   claim if succeeds { @is_sound() and @step == old @step + 1 }
   claim identical(@history, old @history)
 
-  edit stock = @stocks.get_or_insert(container, Stock { filling: @step })
-  if stock.litres == 0 and stock.shortfall is none { stock = Stock { filling: @step } }
+  edit stock = @stocks.get_or_insert(container, Stock { filling: @step, since: date })
+  if stock.litres == 0 and stock.shortfall is none { stock = Stock { filling: @step, since: date } }
 
-  var sources = List<Source>(), new_make: NewMake? = none, gap = stock.shortfall
+  var sources = List<Source>(), new_make: NewMake? = none, gaps = List<Gap>()
+  if stock.shortfall is some(gap) { gaps.push(gap) }
   if stock.litres > 0 {
     sources.push(Source { lot: stock.lots[stock.lots.size - 1], litres: stock.litres })
   }
@@ -132,7 +135,7 @@ fn Replay.put_in(edit self, supplied: Records, container: Str, date: Date, inflo
   match inflow {
     :fill(fill) => {
       new_make = new_make_of(supplied, fill)
-      if new_make is none { gap = gap else :no_origin }
+      if new_make is none { gaps.push(:no_origin) }
       stock.add(container, fill.litres)
     }
     :drawn(drawn) => {
@@ -142,7 +145,7 @@ fn Replay.put_in(edit self, supplied: Records, container: Str, date: Date, inflo
   }
 
   known_vessel = vessel_of(supplied, container)
-  if known_vessel is none { gap = gap else :no_type }
+  if known_vessel is none { gaps.push(:no_type) }
   vessel = known_vessel else :tank
   stock.lots.push(@lots.size)
   @lots.push(Lot {
@@ -150,11 +153,12 @@ fn Replay.put_in(edit self, supplied: Records, container: Str, date: Date, inflo
     vessel,
     step: @step,
     filling: stock.filling,
+    filling_since: stock.since,
     since: date,
     litres: stock.litres,
     new_make,
     sources,
-    gap,
+    gaps,
   })
 
   @step += 1
@@ -205,17 +209,18 @@ fn Replay.draw(edit self, supplied: Records, draw: Draw, date: Date) -> Source {
   claim @lots.get(result.lot)?.step == @history.found(old @step).latest
   claim result.litres == draw.litres
 
-  edit stock = @stocks.get_or_insert(draw.from, Stock { filling: @step })
+  edit stock = @stocks.get_or_insert(draw.from, Stock { filling: @step, since: date })
   if stock.lots.is_empty() {
-    vessel = vessel_of(supplied, draw.from) else :tank
-    stock = Stock { filling: @step, lots: [@lots.size], shortfall: :no_fill }
+    known_vessel = vessel_of(supplied, draw.from)
+    stock = Stock { filling: @step, since: date, lots: [@lots.size], shortfall: :no_fill }
     @lots.push(Lot {
       container: draw.from,
-      vessel,
+      vessel: known_vessel else :tank,
       step: @step,
       filling: @step,
+      filling_since: date,
       since: date,
-      gap: :no_fill,
+      gaps: if known_vessel is none { [:no_fill, :no_type] } else { [:no_fill] },
     })
   }
 
@@ -239,7 +244,7 @@ fn mark_gaps(edit lots: List<Lot>, positions: [Size], gap: Gap) {
   for at in positions {
     invariant lots.size == old lots.size
 
-    lots[at].gap = lots[at].gap else gap
+    lots[at].gaps.push(gap)
   }
 }
 

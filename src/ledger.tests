@@ -4,7 +4,7 @@ import ./fixtures { all_of, blend, bottle, date, fill, part_of, trail_of, transf
 fn years(movements: [Movement]) -> Int? { age.stated_age(trail_of(movements)) }
 
 fn gaps(movements: [Movement]) -> List<(Text, Gap)> {
-  trail_of(movements).lots.filter_map(lot => (lot.container, try lot.gap))
+  trail_of(movements).lots.flat_map(lot => lot.gaps.map(gap => (lot.container, gap)))
 }
 
 test "a trail has what went into the bottle, and nothing else" {

@@ -3,7 +3,7 @@ import printf
 import ./calendar
 import ./faults { Reason }
 import ./labels { Claim, Offer, Refusal, Review }
-import ./trail { Gap, Origin }
+import ./trail { Origin }
 
 pub fn text(review: Review) -> Text {
   var lines: List<Text> = ["{review.bottling}, bottled {review.date}"]
@@ -11,6 +11,10 @@ pub fn text(review: Review) -> Text {
     outcome = if verdict.is_accepted() { "accepted" } else { "REFUSED" }
     lines.push("  {outcome}: {claim_text(verdict.about)}")
     if verdict.refusal is some(refusal) { lines.append(refusal_lines(refusal)) }
+  }
+
+  for it in review.gaps {
+    lines.push("  GAP: {it.container} (since {it.since}): {it.gap}")
   }
 
   lines.push("  The records support: {offer_text(review.supported)}")
@@ -50,7 +54,7 @@ fn refusal_lines(refusal: Refusal) -> List<Text> {
 
 fn reason_text(reason: Reason) -> Text {
   match reason {
-    :gap(gap) => "has a gap in its records: {gap_text(gap)}"
+    :gap(gap) => "has a gap in its records: {gap}"
     :too_young(0) => "gives spirit that never aged"
     :too_young(days) => "gives spirit aged only {span_text(days)}"
     :wrong_origin(origin) => "gives {origin_text(origin)}"
@@ -60,15 +64,6 @@ fn reason_text(reason: Reason) -> Text {
     :other_distillery(found, kept) => "gives spirit from {found}, and not from {kept}"
     :other_cask(kept, since) => "is another cask than {kept} (since {since})"
     :refilled => "was refilled after some of this bottling was drawn from it"
-  }
-}
-
-fn gap_text(gap: Gap) -> Text {
-  match gap {
-    :no_type => "its type isn't recorded"
-    :no_origin => "a fill's distillery or spirit isn't recorded"
-    :no_fill => "spirit was drawn when none was recorded in it"
-    :overdrawn(on) => "by {on}, more was drawn than was put in"
   }
 }
 

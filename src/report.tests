@@ -9,7 +9,7 @@ fn refusal_of(wording: Str, movements: [Movement], casks: [Str]) -> List<Text> {
   review = Books(warehouse(movements + [batch])).review("batch") else panic("it was bottled")
   lines = text(review).lines().map(line => Text(line.trim()))
   expect lines[1] == "REFUSED: {wording}"
-  lines[2..lines.size - 1]
+  lines[2..lines.size - 1 - review.gaps.size]
 }
 
 test "the report blames the distillery that's left out, and not the one that's kept" {

@@ -25,6 +25,20 @@ pub type Gap =
   | no_fill              // spirit was drawn from a container that the records show as empty
   | overdrawn(on: Date)  // more was drawn than the records show going in
 
+pub Gap is Shown {
+  fn text(self) -> Text {
+    match self {
+      :no_type => "its type isn't recorded"
+      :no_origin => "a fill's distillery or spirit isn't recorded"
+      :no_fill => "spirit was drawn when none was recorded in it"
+      :overdrawn(on) => "by {on}, more was drawn than was put in"
+    }
+  }
+}
+
+// `since` is the day of the fill for `no_origin`, and otherwise the day that the filling began.
+pub data DatedGap { container: Text, since: Date, gap: Gap }
+
 // Spirit that came from an earlier lot, which `lot` gives the position of.
 pub data Source { lot: Size, litres: Litres }
 
@@ -35,12 +49,13 @@ pub data Lot {
   vessel: Vessel,
   step: Size,     // how many draws and arrivals came before it, which identifies it on any trail
   filling: Size,  // the step of the container's first lot since it was last emptied
+  filling_since: Date,
   since: Date,
   litres: Litres = 0,  // what the books show in the container at first, or 0 for a bottling
   new_make: NewMake? = none,
   sources: List<Source> = [],
-  gap: Gap? = none,
-} where new_make is not none or gap is not none or sources.size > 0
+  gaps: List<Gap> = [],  // a refusal gives the first
+} where new_make is not none or gaps.size > 0 or sources.size > 0
 
 pub spec fn Lot.stay(self) -> Stay {
   Stay {
@@ -50,7 +65,7 @@ pub spec fn Lot.stay(self) -> Stay {
     filling: @filling,
     since: @since,
     new_make: @new_make?.origin,
-    has_gap: @gap is not none,
+    has_gap: @gaps.size > 0,
   }
 }
 
@@ -68,6 +83,11 @@ pub fn Lot.is_cask(self) -> Bool { @vessel is :cask(_) }
 
 pub fn Lot.is_tank_or_one_of(self, cask_types: [Text]) -> Bool {
   if @vessel is :cask(cask_type) { cask_types.has(cask_type) } else { true }
+}
+
+fn Lot.dated(self, gap: Gap) -> DatedGap {
+  since = if gap is :no_origin { @since } else { @filling_since }
+  DatedGap { container: @container, since, gap }
 }
 
 // Where this lot's new make was distilled, if it has any.
@@ -125,12 +145,22 @@ fn renumber(sources: [Source], renumbered: Map<Size, Size>) -> List<Source> {
 pub fn Trail.bottle(self) -> Size { @lots.size - 1 }
 
 pub fn Trail.has_gap(self) -> Bool {
-  claim result == any lot in @lots { lot.gap is not none }
+  claim result == any lot in @lots { lot.gaps.size > 0 }
   claim result == any drop: [Stay] { @has(drop) and drops.has_gap(drop) }
 
   proof @has_only_its_lots()
   proof @has_all_its_lots()
-  @lots.any(lot => lot.gap is not none)
+  @lots.any(lot => lot.gaps.size > 0)
+}
+
+// Each gap once, in order of date, then of container and then of wording.
+pub fn Trail.gaps(self) -> List<DatedGap> {
+  var found = Set<DatedGap>()
+  for lot in @lots {
+    for gap in lot.gaps { found.add(lot.dated(gap)) }
+  }
+
+  found.keys().sorted_by(it => (it.since, it.container, it.gap.text()))
 }
 
 // The trail of the spirit that went through none of the lots that are left out, if there is any.
@@ -173,7 +203,7 @@ fn Trail.spirit_left(self, is_left_out: [Bool]) -> List<Bool> {
 
   var has_spirit = List<Bool>()
   for at, lot in @lots {
-    is_start = lot.new_make is not none or lot.gap is not none
+    is_start = lot.new_make is not none or lot.gaps.size > 0
     is_fed = is_start or lot.sources.any(source => has_spirit[source.lot])
     has_spirit.push(is_fed and not is_left_out[at])
   }

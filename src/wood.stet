@@ -132,7 +132,7 @@ fn finish_on_entry(trail: Trail, types: [Text], least: [Finish], at: Size) -> Fi
   require at < trail.lots.size and least.size == at
 
   lot = trail.lots[at]
-  if lot.new_make is not none or lot.gap is not none { return Finish {} }
+  if lot.new_make is not none or lot.gaps.size > 0 { return Finish {} }
   arriving =
     lot.sources.map(source => least[source.lot].after(trail.lots[source.lot], lot.since, types))
   days = arriving.map(finish => finish.days).min()

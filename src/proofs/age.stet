@@ -4,7 +4,7 @@ part of age
 spec fn is_youngest(trail: Trail, ages: [Int], at: Int) -> Bool {
   lot = trail.lots.get(at) else return false
   age = ages.get(at) else return false
-  if lot.new_make is not none or lot.gap is not none { return age == 0 }
+  if lot.new_make is not none or lot.gaps.size > 0 { return age == 0 }
 
   age >= 0
     and every source in lot.sources { age <= on_arrival(trail, ages, source.lot, lot) }

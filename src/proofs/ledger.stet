@@ -107,7 +107,7 @@ spec fn keeps_steps(lots: [Lot], was: [Lot]) -> Bool {
 
 spec fn is_marked(lot: Lot, was: Lot, is_chosen: Bool) -> Bool {
   lot.sources == was.sources
-    and lot.stay() == Stay { ..was.stay(), has_gap: was.gap is not none or is_chosen }
+    and lot.stay() == Stay { ..was.stay(), has_gap: was.gaps.size > 0 or is_chosen }
 }
 
 spec fn are_next(past: History, first: Int, steps: [history.Step]) -> Bool {
