@@ -4,7 +4,7 @@
 import time { Date }
 import ./drops { Stay }
 import ./records { Draw, Fill, Movement, Records }
-import ./trail { Origin, Vessel }
+import ./trail { DatedGap, Gap, Origin, Vessel }
 
 // A movement is a step for each of its draws, and then one for their arrival.
 pub spec data History { steps: List<Step> }
@@ -175,6 +175,43 @@ pub spec fn History.overdraws(self, at: Int) -> Bool {
 
 pub spec fn History.is_overdrawn(self, filling: Int, before: Int) -> Bool {
   any at in 0..before { @overdraws(at) and @found(at).filling == filling }
+}
+
+// The first step that overdrew a filling, of those before some step.
+pub spec fn History.first_overdraw(self, filling: Int, before: Int) -> Int? {
+  decreases before
+  claim (result is not none) == @is_overdrawn(filling, before)
+  claim if result is some(at) { 0 <= at < before and at < @steps.size }
+
+  at = before - 1
+  if at < 0 { return none }
+  if @first_overdraw(filling, at) is some(earlier) { return earlier }
+  if @overdraws(at) and @found(at).filling == filling { at } else { none }
+}
+
+// What's wrong with a filling's amounts. One that began with a draw from nothing isn't also
+// overdrawn.
+pub spec fn History.shortfall(self, filling: Int, before: Int) -> Gap? {
+  at = try @first_overdraw(filling, before)
+  if at == filling { :no_fill } else { :overdrawn(@steps[at].date) }
+}
+
+// Whether the stay that a step begins has this gap, as the records up to some later step show it.
+pub spec fn History.has_gap(self, at: Int, gap: Gap, before: Int) -> Bool {
+  step = @steps.get(at) else return false
+  match gap {
+    :no_type => step.vessel is none
+    :no_origin => step.action is :fill(_, none)
+    :no_fill | :overdrawn(_) => @shortfall(@found(at).filling, before) == gap
+  }
+}
+
+// The same for a line of a report. A fill has its own date, and any other gap has its filling's.
+pub spec fn History.has_dated_gap(self, at: Int, dated: DatedGap) -> Bool {
+  from = if dated.gap is :no_origin { at } else { @found(at).filling }
+  @has_gap(at, dated.gap, @steps.size)
+    and @steps.get(at)?.container == dated.container
+    and @steps.get(from)?.date == dated.since
 }
 
 // Whether the spirit of the stay that one step began goes on to the stay that another begins,

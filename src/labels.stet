@@ -103,6 +103,8 @@ pub fn Books.review(self, name: Str) -> Review? {
   bottling = try @bottlings.get(name)
   traced = @ledger.trace(name) else panic("the ledger has every bottling")
   bottle: ProofOnly<Bottle> = proof_only(Bottle { past, name })
+  proof traced.has_only_its_lots()
+  proof traced.has_all_its_lots()
   verdicts = claims_on(bottling).map(about => judge(traced, bottle, about, @definitions))
   Review {
     bottling: name,

@@ -6,7 +6,7 @@ import time { Date }
 import ./drops { Stay }
 import ./history { History }
 import ./records { Bottling, Draw, Fill, Mistake, Movement, Records }
-import ./trail { Gap, Litres, Lot, NewMake, Origin, Source, Trail, Vessel }
+import ./trail { DatedGap, Gap, Litres, Lot, NewMake, Origin, Source, Trail, Vessel }
 
 pub type Ledger {
   lots: List<Lot>,
@@ -123,8 +123,10 @@ fn Replay.put_in(edit self, supplied: Records, container: Str, date: Date, inflo
   claim if succeeds { @is_sound() and @step == old @step + 1 }
   claim identical(@history, old @history)
 
+  proof shortfall_after(@history, @step, @history.found(@step).filling)
   edit stock = @stocks.get_or_insert(container, Stock { filling: @step, since: date })
   if stock.litres == 0 and stock.shortfall is none { stock = Stock { filling: @step, since: date } }
+  prove stock.is_like(@history.found(@step), @lots)
 
   var sources = List<Source>(), new_make: NewMake? = none, gaps = List<Gap>()
   if stock.shortfall is some(gap) { gaps.push(gap) }
@@ -162,10 +164,13 @@ fn Replay.put_in(edit self, supplied: Records, container: Str, date: Date, inflo
   })
 
   @step += 1
-  prove has_stays(@history, @lots, @step)
-  prove has_sources(@history, @lots)
   prove is_stock(@history, @lots, @stocks.get(container), @history.holding(container, @step), @step)
-  prove has_stocks(@history, @lots, @stocks, @step)
+  prove are_marked(@history, @lots, old @lots, @step - 1)
+  prove if @lots.size > old @lots.size { is_begun(@history, @lots, old @lots.size, @step - 1) }
+  proof still_agrees(@history, @lots, old @lots, @step - 1)
+  proof still_has_shortfalls(@history, @stocks, old @stocks, @step - 1)
+  proof still_has_stocks(@history, @lots, old @lots, @stocks, old @stocks, @step - 1)
+  prove finds_bottlings(@history, @lots, @bottlings, @step)
 }
 
 fn Stock.add(edit self, container: Str, litres: Litres) {
@@ -209,7 +214,9 @@ fn Replay.draw(edit self, supplied: Records, draw: Draw, date: Date) -> Source {
   claim @lots.get(result.lot)?.step == @history.found(old @step).latest
   claim result.litres == draw.litres
 
+  proof shortfall_after(@history, @step, @history.found(@step).filling)
   edit stock = @stocks.get_or_insert(draw.from, Stock { filling: @step, since: date })
+  prove stock.is_like(@history.found(@step), @lots)
   if stock.lots.is_empty() {
     known_vessel = vessel_of(supplied, draw.from)
     stock = Stock { filling: @step, since: date, lots: [@lots.size], shortfall: :no_fill }
@@ -232,14 +239,30 @@ fn Replay.draw(edit self, supplied: Records, draw: Draw, date: Date) -> Source {
 
   stock.litres = if draw.litres > stock.litres { 0 } else { stock.litres - draw.litres }
   source = Source { lot: stock.lots[stock.lots.size - 1], litres: draw.litres }
+  prove stock.is_like(
+    history.Holding {
+      ..@history.found(@step),
+      amount: stock.litres.units,
+      is_overdrawn: stock.shortfall is not none,
+    },
+    @lots,
+  )
+  prove stock.has_shortfall(@history, draw.from, @step + 1)
   if draw.empties { _ = @stocks.swap_remove(draw.from) }
   @step += 1
+  prove is_stock(@history, @lots, @stocks.get(draw.from), @history.holding(draw.from, @step), @step)
+  prove are_marked(@history, @lots, old @lots, @step - 1)
+  prove if @lots.size > old @lots.size { is_begun(@history, @lots, old @lots.size, @step - 1) }
+  proof still_agrees(@history, @lots, old @lots, @step - 1)
+  proof still_has_shortfalls(@history, @stocks, old @stocks, @step - 1)
+  proof still_has_stocks(@history, @lots, old @lots, @stocks, old @stocks, @step - 1)
+  prove finds_bottlings(@history, @lots, @bottlings, @step)
   source
 }
 
 fn mark_gaps(edit lots: List<Lot>, positions: [Size], gap: Gap) {
   claim lots.size == old lots.size
-  claim every at, lot in lots { is_marked(lot, (old lots)[at], positions.has(at)) }
+  claim every at, lot in lots { is_marked(lot, (old lots)[at], gap, positions.has(at)) }
 
   for at in positions {
     invariant lots.size == old lots.size
@@ -275,6 +298,13 @@ pub fn Ledger.trace(self, bottling: Str) -> Trail? {
   // Every spirit that could have reached the bottle is followed, and no other.
   claim if result is some(traced) {
     every drop: [Stay] { traced.has(drop) == @history.is_bottled(bottling, drop) }
+  }
+
+  // Its lots have the gaps that the records give them.
+  claim if result is some(traced) {
+    every lot in traced.lots {
+      every dated: DatedGap { lot.has(dated) == @history.has_dated_gap(lot.step, dated) }
+    }
   }
 
   last = try @bottlings.get(bottling)

@@ -5,6 +5,7 @@ import ./history { History }
 import ./labels { Claim, Offer, Refusal, Review, Verdict }
 import ./records { Bottling, Definitions }
 import ./refusal { Culprit }
+import ./trail { DatedGap }
 
 // The spirit that the records put in a bottling, less any that was in some casks.
 pub spec data Bottle { past: History, name: Text, left_out: List<Culprit> = [] }
@@ -33,7 +34,17 @@ pub spec fn is_right_review(
     and review.date == bottling.date
     and review.verdicts.map(verdict => verdict.about) == claims_on(bottling)
     and every verdict in review.verdicts { is_right_verdict(verdict, bottle, definitions) }
+    and are_right_gaps(review.gaps, bottle)
     and is_right_offer(review.supported, bottle, definitions)
+}
+
+// They're the gaps of the stays that any spirit in the bottle made, and none is repeated.
+pub spec fn are_right_gaps(gaps: [DatedGap], bottle: Bottle) -> Bool {
+  trail.are_distinct(gaps) and every dated: DatedGap {
+    gaps.has(dated) == any drop: [Stay] {
+      bottle.has(drop) and any stay in drop { bottle.past.has_dated_gap(stay.step, dated) }
+    }
+  }
 }
 
 pub spec fn claims_on(bottling: Bottling) -> [Claim] {

@@ -90,6 +90,16 @@ fn Lot.dated(self, gap: Gap) -> DatedGap {
   DatedGap { container: @container, since, gap }
 }
 
+pub spec fn Lot.has(self, dated: DatedGap) -> Bool {
+  @gaps.has(dated.gap) and @dated(dated.gap) == dated
+}
+
+pub spec fn are_distinct(gaps: [DatedGap]) -> Bool {
+  every later in 0..gaps.size {
+    every earlier in 0..later { gaps[earlier] != gaps[later] }
+  }
+}
+
 // Where this lot's new make was distilled, if it has any.
 pub fn Lot.distillery(self) -> Str? { @new_make?.origin.distillery }
 
@@ -155,9 +165,18 @@ pub fn Trail.has_gap(self) -> Bool {
 
 // Each gap once, in order of date, then of container and then of wording.
 pub fn Trail.gaps(self) -> List<DatedGap> {
+  claim are_distinct(result)
+  claim every dated: DatedGap {
+    result.has(dated) == any lot in @lots { lot.has(dated) }
+  }
+
   var found = Set<DatedGap>()
-  for lot in @lots {
-    for gap in lot.gaps { found.add(lot.dated(gap)) }
+  for done, lot in @lots {
+    invariant every dated: DatedGap {
+      found.has(dated) == any earlier in 0..done { @lots[earlier].has(dated) }
+    }
+
+    found.extend(lot.gaps.map(gap => lot.dated(gap)))
   }
 
   found.keys().sorted_by(it => (it.since, it.container, it.gap.text()))

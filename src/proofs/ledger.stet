@@ -6,10 +6,24 @@ spec fn Replay.is_sound(self) -> Bool {
     and agrees(@history, @lots, @step)
     and finds_bottlings(@history, @lots, @bottlings, @step)
     and has_stocks(@history, @lots, @stocks, @step)
+    and has_shortfalls(@history, @stocks, @step)
 }
 
 spec fn agrees(past: History, lots: [Lot], before: Int) -> Bool {
-  trail.are_in_order(lots) and has_stays(past, lots, before) and has_sources(past, lots)
+  trail.are_in_order(lots)
+    and has_stays(past, lots, before)
+    and has_gaps(past, lots, before)
+    and has_sources(past, lots)
+}
+
+spec fn has_gaps(past: History, lots: [Lot], before: Int) -> Bool {
+  opaque
+  every lot in lots { has_its_gaps(past, lot, before) }
+}
+
+spec fn has_its_gaps(past: History, lot: Lot, before: Int) -> Bool {
+  past.steps.get(lot.filling)?.date == lot.filling_since
+    and every gap: Gap { lot.gaps.has(gap) == past.has_gap(lot.step, gap, before) }
 }
 
 spec fn has_stays(past: History, lots: [Lot], before: Int) -> Bool {
@@ -56,6 +70,20 @@ spec fn has_stocks(past: History, lots: [Lot], stocks: Map<Text, Stock>, before:
   every container: Text {
     is_stock(past, lots, stocks.get(container), past.holding(container, before), before)
   }
+}
+
+spec fn has_shortfalls(past: History, stocks: Map<Text, Stock>, before: Int) -> Bool {
+  opaque
+  every container: Text {
+    if stocks.get(container) is some(stock) { stock.has_shortfall(past, container, before) }
+  }
+}
+
+spec fn Stock.has_shortfall(self, past: History, container: Str, before: Int) -> Bool {
+  past.steps.get(@filling) is some(first)
+    and first.container == container
+    and first.date == @since
+    and @shortfall == past.shortfall(@filling, before)
 }
 
 spec fn is_stock(
@@ -105,8 +133,12 @@ spec fn keeps_steps(lots: [Lot], was: [Lot]) -> Bool {
   was.size <= lots.size and every at, lot in was { lots[at].step == lot.step }
 }
 
-spec fn is_marked(lot: Lot, was: Lot, is_chosen: Bool) -> Bool {
+spec fn is_marked(lot: Lot, was: Lot, gap: Gap, is_chosen: Bool) -> Bool {
   lot.sources == was.sources
+    and lot.filling_since == was.filling_since
+    and every it: Gap {
+      lot.gaps.has(it) == (was.gaps.has(it) or (is_chosen and it == gap))
+    }
     and lot.stay() == Stay { ..was.stay(), has_gap: was.gaps.size > 0 or is_chosen }
 }
 
@@ -114,6 +146,102 @@ spec fn are_next(past: History, first: Int, steps: [history.Step]) -> Bool {
   0 <= first
     and first + steps.size <= past.steps.size
     and every at, step in steps { past.steps[first + at] == step }
+}
+
+// Whether a step is the first to overdraw this filling.
+spec fn begins_shortfall(past: History, at: Int, filling: Int) -> Bool {
+  past.overdraws(at) and past.found(at).filling == filling and not past.is_overdrawn(filling, at)
+}
+
+proof fn shortfall_after(past: History, at: Int, filling: Int) {
+  require 0 <= at < past.steps.size
+  claim past.shortfall(filling, at + 1)
+    == if begins_shortfall(past, at, filling) {
+      if filling == at { Gap.no_fill } else { Gap.overdrawn(past.steps[at].date) }
+    } else {
+      past.shortfall(filling, at)
+    }
+
+  claim if filling == at { past.shortfall(filling, at) is none }
+}
+
+// Whether the lots from before a step are unchanged, but for those that it's the first to overdraw.
+spec fn are_marked(past: History, lots: [Lot], was: [Lot], at: Int) -> Bool {
+  past.steps.get(at) is some(step) and was.size <= lots.size and every done, lot in was {
+    is_marked(lots[done], lot, :overdrawn(step.date), begins_shortfall(past, at, lot.filling))
+  }
+}
+
+// Whether a lot is the one that a step begins.
+spec fn is_begun(past: History, lots: [Lot], new: Int, at: Int) -> Bool {
+  lots.get(new) is some(lot)
+    and lot.step == at
+    and past.stay(at, at + 1) == lot.stay()
+    and has_its_gaps(past, lot, at + 1)
+    and are_sources(past, lots, new, lot.sources, at)
+}
+
+proof fn still_agrees(past: History, lots: [Lot], was: [Lot], at: Int) {
+  require agrees(past, was, at) and are_marked(past, lots, was, at)
+  require lots.size == was.size
+    or (lots.size == was.size + 1 and is_begun(past, lots, was.size, at))
+  claim agrees(past, lots, at + 1)
+
+  prove has_stays(past, lots, at + 1)
+  prove has_sources(past, lots)
+  prove every done in 0..was.size { has_its_gaps(past, lots[done], at + 1) } by {
+    prove has_its_gaps(past, was[done], at)
+    prove past.found(was[done].step).filling == was[done].filling < at
+    shortfall_after(past, at, was[done].filling)
+  }
+}
+
+proof fn still_has_shortfalls(
+  past: History,
+  stocks: Map<Text, Stock>,
+  was: Map<Text, Stock>,
+  at: Int,
+) {
+  require has_shortfalls(past, was, at) and 0 <= at < past.steps.size
+  require every container: Text {
+    if container != past.steps[at].container { stocks.get(container) == was.get(container) }
+  }
+
+  require if stocks.get(past.steps[at].container) is some(stock) {
+    stock.has_shortfall(past, past.steps[at].container, at + 1)
+  }
+
+  claim has_shortfalls(past, stocks, at + 1)
+
+  prove every container: Text {
+    if stocks.get(container) is some(stock) { stock.has_shortfall(past, container, at + 1) }
+  } by {
+    if stocks.get(container) is some(stock) { shortfall_after(past, at, stock.filling) }
+  }
+}
+
+proof fn still_has_stocks(
+  past: History,
+  lots: [Lot],
+  old_lots: [Lot],
+  stocks: Map<Text, Stock>,
+  was: Map<Text, Stock>,
+  at: Int,
+) {
+  require has_stocks(past, old_lots, was, at) and are_marked(past, lots, old_lots, at)
+  require every new in old_lots.size..lots.size { lots[new].filling == past.found(at).filling }
+  require every container: Text {
+    if container != past.steps[at].container { stocks.get(container) == was.get(container) }
+  }
+
+  require is_stock(
+    past,
+    lots,
+    stocks.get(past.steps[at].container),
+    past.holding(past.steps[at].container, at + 1),
+    at + 1,
+  )
+  claim has_stocks(past, lots, stocks, at + 1)
 }
 
 proof fn steps_of_next(supplied: Records, order: [Int], done: Int) {

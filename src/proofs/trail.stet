@@ -27,6 +27,8 @@ pub spec fn is_cut_from(lots: [Lot], all: [Lot], positions: [Size]) -> Bool {
   lots.size == positions.size and every at, lot in lots {
     positions[at] < all.size
       and lot.stay() == all[positions[at]].stay()
+      and lot.filling_since == all[positions[at]].filling_since
+      and lot.gaps == all[positions[at]].gaps
       and every source in lot.sources {
         source.lot < at and all[positions[at]].draws_on(positions[source.lot])
       }
