@@ -23,6 +23,12 @@ test "a bottling with a gap is offered nothing" {
   expect not review.is_accepted() and review.supported == Offer { age: none, claims: [] }
 }
 
+test "a bottling with no claims passes only if it has no gap" {
+  batch = bottle("2020-01-01", [all_of("B1")])
+  expect review_of([fill("2000-01-01", "B1"), batch]).is_accepted()
+  expect not review_of([unknown_fill("2000-01-01", "B1"), batch]).is_accepted()
+}
+
 fn gaps_of(movements: [Movement]) -> List<(Text, Text, trail.Gap)> {
   review_of(movements).gaps.map(it => (it.container, "{it.since}", it.gap))
 }

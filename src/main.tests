@@ -216,7 +216,7 @@ test "with no label, a gap is listed for just the bottling that it reached" with
         The records support: no claim
 
       """
-    expect run_command("in").stdout == "{early}\n{late}"
+    expect run_command("in") == CommandResult { exit_code: 1, stdout: "{early}\n{late}" }
     expect run_command("in Early") == CommandResult { stdout: early }
   })
 }
@@ -246,7 +246,7 @@ test "gaps of every kind are listed in order, and each once" with scenarios {
         The records support: no claim
 
       """
-    expect run_command("in").stdout == stdout
+    expect run_command("in") == CommandResult { exit_code: 1, stdout }
   })
 }
 
