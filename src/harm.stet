@@ -1,13 +1,13 @@
-// Two harms that can't happen. history.stet and drops.stet restate the rules, and could share a
+// Three harms that can't happen. history.stet and drops.stet restate the rules, and could share a
 // mistake with the code, so these say what a buyer relies on, and are proved from those rules.
 part proofs/harm
 
 import ./calendar
 import ./drops { Stay }
 import ./history { History, Step }
-import ./labels { Verdict }
+import ./labels { Review, Verdict }
 import ./promises { Bottle }
-import ./records { Records }
+import ./records { Bottling, Definitions, Records }
 
 // However the spirit was moved, a bottle never says "12 years old" before the twelfth anniversary
 // of the day that any of it was filled.
@@ -39,6 +39,19 @@ pub proof fn no_age_is_accepted_early(
   if verdict.about is :age(years) and verdict.refusal is none {
     prove drops.support(drop, drop, [:aged(years)])
   }
+}
+
+// Whatever its label says, a bottling never passes if any of its spirit has a gap.
+pub proof fn no_gap_passes(
+  review: Review,
+  past: History,
+  bottling: Bottling,
+  definitions: Definitions,
+  drop: [Stay],
+) {
+  require promises.is_right_review(review, past, bottling, definitions)
+  require past.is_bottled(bottling.name, drop) and drops.has_gap(drop)
+  claim not review.is_accepted()
 }
 
 // Spirit can't be hidden by topping up its container or by drawing some off. Until a draw empties
