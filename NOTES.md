@@ -15,8 +15,6 @@
   the other 99, and they play no part in what goes in next. A limit on losses would catch that.
 - **Should a bottling in the far future be refused?** Here it's aged to its date, so 2072 typed for
   2027 adds 45 years. The library doesn't know today's date.
-- **Should a label with no claims pass?** Here it does, with exit code 0, and a gap behind it isn't
-  named. The alternative is to treat it as a check that couldn't be made.
 - **Should the cask that's kept be the one that would leave the most?** Here it's the one that gave the
   most. If all of its spirit came through a cask that's named, the report says that none is left,
   though another choice would have left some.
@@ -33,6 +31,7 @@
 6. A refusal names the casks responsible, and what it offers without them is true of what's left.
 7. No claim is judged by a definition that names an unlisted cask type.
 8. A bottling's report lists every gap that reaches the bottle, and no other.
+9. A bottling with a gap never passes.
 
 ## Other rules
 - A year is 365 days of age, and 29 February isn't one. Spirit that's filled, moved or topped up on
@@ -48,6 +47,7 @@
   draw from nothing are each listed once for a filling, with the day that it began. An overdraw gives
   the first day that it was overdrawn, and isn't listed for a filling that began with a draw from nothing.
 - Gaps are in order of date, then of container and then of wording, comparing bytes, with no repeats.
+- A bottling with no claims passes if it has no gap, since that's how the clerk asks what she could claim.
 - Time in a tank doesn't break a finish, and a tank's material plays no part in a claim about wood.
 - A cask that was topped up can still be a single cask, if all the draws came afterward.
 - An unlisted container, type, distillery or claim, an unknown field, a repeated name and a draw from

@@ -47,10 +47,9 @@ pub proof fn no_gap_passes(
   past: History,
   bottling: Bottling,
   definitions: Definitions,
-  drop: [Stay],
 ) {
   require promises.is_right_review(review, past, bottling, definitions)
-  require past.is_bottled(bottling.name, drop) and drops.has_gap(drop)
+  require Bottle { past, name: bottling.name }.has_gap()
   claim not review.is_accepted()
 }
 

@@ -65,10 +65,11 @@ pub data Review {
   supported: Offer,
 }
 
+// A label with no claims passes, unless there's a gap behind it.
 pub fn Review.is_accepted(self) -> Bool {
-  claim result == every verdict in @verdicts { verdict.refusal is none }
+  claim result == (@gaps.is_empty() and every verdict in @verdicts { verdict.refusal is none })
 
-  @verdicts.all(verdict => verdict.is_accepted())
+  @gaps.is_empty() and @verdicts.all(verdict => verdict.is_accepted())
 }
 
 pub type Claim = age(Years) | defined(Text)
@@ -103,14 +104,18 @@ pub fn Books.review(self, name: Str) -> Review? {
   bottling = try @bottlings.get(name)
   traced = @ledger.trace(name) else panic("the ledger has every bottling")
   bottle: ProofOnly<Bottle> = proof_only(Bottle { past, name })
-  proof traced.has_only_its_lots()
-  proof traced.has_all_its_lots()
+  gaps = traced.gaps()
+  prove promises.are_right_gaps(gaps, bottle) by {
+    traced.has_only_its_lots()
+    traced.has_all_its_lots()
+  }
+
   verdicts = claims_on(bottling).map(about => judge(traced, bottle, about, @definitions))
   Review {
     bottling: name,
     date: bottling.date,
     verdicts,
-    gaps: traced.gaps(),
+    gaps,
     supported: offer(traced, bottle, @definitions),
   }
 }

@@ -1,7 +1,7 @@
 // label-check RECORDS [BOTTLING...]
 //
-// Exits with 0 if every claim is accepted, 1 if any is refused, 2 if the check couldn't be made,
-// and 3 if output was lost.
+// Exits with 0 if every bottling passes, 1 if any has a refused claim or a gap, 2 if the check
+// couldn't be made, and 3 if output was lost.
 import cli
 import io
 import json
@@ -37,7 +37,7 @@ fn error_text(e: json.Error, source: Str) -> Text {
   parts.join(": ")
 }
 
-// Returns whether every claim was accepted.
+// Returns whether every bottling passed.
 fn run(options: Options) -> Bool {
   books = open_books(options.file)
   names = if options.bottlings.is_empty() { books.bottling_names() } else { options.bottlings }

@@ -14,6 +14,10 @@ pub spec fn Bottle.has(self, drop: [Stay]) -> Bool {
   @past.is_bottled(@name, drop) and refusal.avoids(drop, @left_out)
 }
 
+pub spec fn Bottle.has_gap(self) -> Bool {
+  any drop: [Stay] { @has(drop) and drops.has_gap(drop) }
+}
+
 pub spec fn Bottle.supports(self, required: [Condition]) -> Bool {
   every drop: [Stay] {
     every other: [Stay] {
@@ -38,9 +42,10 @@ pub spec fn is_right_review(
     and is_right_offer(review.supported, bottle, definitions)
 }
 
-// They're the gaps of the stays that any spirit in the bottle made, and none is repeated.
+// They're the gaps of the stays that any spirit in the bottle made, and none is repeated. There's
+// one just when a gap would refuse a claim.
 pub spec fn are_right_gaps(gaps: [DatedGap], bottle: Bottle) -> Bool {
-  trail.are_distinct(gaps) and every dated: DatedGap {
+  trail.are_distinct(gaps) and (gaps.size > 0) == bottle.has_gap() and every dated: DatedGap {
     gaps.has(dated) == any drop: [Stay] {
       bottle.has(drop) and any stay in drop { bottle.past.has_dated_gap(stay.step, dated) }
     }

@@ -165,7 +165,7 @@ pub fn Trail.has_gap(self) -> Bool {
 
 // Each gap once, in order of date, then of container and then of wording.
 pub fn Trail.gaps(self) -> List<DatedGap> {
-  claim are_distinct(result)
+  claim are_distinct(result) and (result.size > 0) == @has_gap()
   claim every dated: DatedGap {
     result.has(dated) == any lot in @lots { lot.has(dated) }
   }
@@ -177,6 +177,10 @@ pub fn Trail.gaps(self) -> List<DatedGap> {
     }
 
     found.extend(lot.gaps.map(gap => lot.dated(gap)))
+  }
+
+  prove every lot in @lots {
+    if lot.gaps.first() is some(gap) { found.has(lot.dated(gap)) }
   }
 
   found.keys().sorted_by(it => (it.since, it.container, it.gap.text()))
