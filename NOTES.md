@@ -61,7 +61,11 @@
 - Where only one cask or distillery is allowed, one is kept and the others are named. It's the one that
   gave the most, by the books, of the spirit that the claim's other conditions leave. Spirit counts for
   its last cask. For `one_cask`, a cask that took new make is kept before any that didn't.
-- Each filling of a cask is named once for each claim, for its earliest fault. It's left out from the
-  date that's shown until it was next emptied. The containers that its spirit went into don't include
-  what's left out. Two fillings of a container on one day look alike in the report, and only the
-  library's `Culprit` tells them apart.
+- Each filling of a cask is named once for each claim, and not always for its earliest fault. Gaps are
+  looked for first, and then each condition in the spirit that's left. An earlier fault takes the place
+  of one that's been found only if some of its spirit reached the bottle without going through what's
+  named already. So a later gap can be shown in place of the earliest fault, and so can a later fault
+  against another condition.
+- A named filling is left out from the date that's shown until it was next emptied. The containers that
+  its spirit went into don't include what's left out. Two fillings of a container on one day look alike
+  in the report, and only the library's `Culprit` tells them apart.

@@ -1,5 +1,5 @@
 import ./age
-import ./fixtures { all_of, blend, bottle, date, fill, part_of, trail_of, transfer }
+import ./fixtures { all_of, blend, bottle, date, fill, part_of, trail_of, transfer, unknown_fill }
 
 fn Explanation.names(self) -> List<Text> { @culprits.map(culprit => culprit.container) }
 
@@ -134,6 +134,27 @@ test "a cask with two faults is named once, for the earlier" {
   )
   expect explanation.culprits.map(culprit => (culprit.container, culprit.since, culprit.reason))
     == [("B1", date("2000-01-01"), :wrong_wood("bourbon"))]
+}
+
+test "a later gap is named in place of a fault, unless that spirit also left before the gap" {
+  left_before = each(true, false)
+  explanation = explain(
+    trail_of([
+      fill("2000-01-01", "B1", 100, "Brack"),
+      transfer("2005-01-01", part_of("B1", 50), "T1"),
+      unknown_fill("2010-01-01", "B1"),
+      bottle("2020-01-01", [part_of("B1", 50), all_of(if left_before { "T1" } else { "B1" }, 50)]),
+    ]),
+    [:origin(:region(["Speyside"]))],
+  )
+  expect explanation.names() == ["B1"]
+  expect if left_before {
+    explanation.culprits[0].since == date("2000-01-01")
+      and explanation.culprits[0].reason is :wrong_origin(_)
+  } else {
+    explanation.culprits[0].since == date("2010-01-01")
+      and explanation.culprits[0].reason == :gap(:no_origin)
+  }
 }
 
 test "a cask that's named isn't also listed as where the spirit went" {
