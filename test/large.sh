@@ -1,5 +1,6 @@
 #!/bin/sh
-# Runs the built program on a large warehouse, and on a solera with far too many routes to list.
+# Runs the built program on a large warehouse, on a solera with far too many routes to list, and on
+# a bottling with a great many gaps.
 set -eu
 
 # Prints the records. The awk program in $1 lists the movements, among $2 casks named C0, C1 and so on.
@@ -59,3 +60,12 @@ records '
 expect_refusals solera.json
 expect_count 1 'C2 (since 2009-01-01) gives spirit aged only 11 years and 0 days'
 expect_count 1 'Without it: 20 years old'
+
+# 100,000 casks each have a fill of no origin and an overdraw, and all go into one bottling.
+records '
+  for (c = 0; c < casks; c++) move("fill", 2000, "\"into\":\"C" c "\",\"litres\":1")
+  for (c = 1; c < casks; c++) blend(2010, draw(c, 2), 0)
+  bottle(2020, "gaps", draw(0, 2 * casks))' 100000 > gaps.json
+expect_refusals gaps.json
+expect_count 200000 '  GAP: '
+expect_count 1 'GAP: C0 (since 2000-01-01): by 2020-01-01, more was drawn than was put in'
