@@ -20,9 +20,9 @@ be claimed without them.
         Without it: 13 years old; single malt Scotch; Speyside; sherry finished
       The records support: 9 years old; single malt Scotch; Speyside
 
-With no names, it checks every bottling. It exits with 0 if every claim is accepted, 1 if any is
-refused, 2 if the check couldn't be made, and 3 if output was lost. A pipe whose reader has gone
-ends it with 141.
+With no names, it checks every bottling. It exits with 0 if they all pass, 1 if any has a refused claim
+or a gap, 2 if the check couldn't be made, and 3 if output was lost. A pipe whose reader has gone
+ends it with 141. To ask what could be claimed, give a bottling no label.
 
 To use the library in another Stet project, run `stet add DIR scope/labels` there, and import
 `scope/labels`. [labels.stet](labels.stet) lists what it offers. Start with `Books`, as
@@ -61,14 +61,37 @@ as left, which includes what evaporated, counts as part of the next spirit to go
 | `"one_last_cask"` | It has aged, and left the same last cask, with no refill between the draws |
 | `"one_cask"` | The same, and it was never in another cask, or another filling of that one |
 
+A type in `matured_in` or `finished_in` has to be in `container_types`, or the whole check stops.
+
 These are gaps, which refuse every claim of a bottling that has any of the spirit: a container with no
-type, a fill with no `distillery` or `spirit`, and a draw of more than the records show going in.
+type, a fill with no `distillery` or `spirit`, and a draw of more than the records show going in. Such
+a bottling doesn't pass even with no claims. Its report lists each gap after the verdicts, and so does
+the library's `Review.gaps`:
+
+      GAP: A (since 2019-01-01): a fill's distillery or spirit isn't recorded
+
+## Limits
+- There's no tolerance for gauging, so a draw of 0.01 litres more than went in is a gap.
+- A loss isn't a gap, however large. A draw of 1 litre that `empties` a vat of 100 writes off the rest.
+- You say which types qualify, since the program doesn't know the law on oak, size or place. A container
+  keeps its type, so list a first-fill cask under a new name when it becomes a refill.
+- A future date is believed, so 2072 typed for 2027 adds 45 years.
+- A refusal names the cask where the fault began, even if its spirit can't be taken back out.
+- Where only one cask or distillery is allowed, the one that gave the most is kept. That can leave no
+  spirit, where another choice would have left some.
+- Each bottling is traced by itself, so checking all that came from a vat that's never emptied takes
+  time that grows with the square of their number. Measured by hand with 20 casks in each, 500 take
+  1 to 2 s and 2,000 take 30 to 45 s. Naming just one of those takes 0.2 s.
 
 ## What's proved
 These hold for any records that `Books.new` takes, and every review that `Books.review` returns.
 
 - Every spirit that the records put in the bottle is followed, however small its share, and no other.
   Each has the origin, containers, dates and gaps that the records give it.
+- No definition names a cask type that isn't listed.
+- A review lists every gap that reaches the bottle, and no other. Each is listed once, with its
+  container and date.
+- A review passes just when it has no refused claim and no spirit in the bottle has a gap.
 - Each claim on the label gets a verdict. It's accepted if no spirit in the bottle has a gap and all of
   it meets every condition in the table above, and is otherwise refused.
 - So a stated age never exceeds that of the youngest spirit, and only days in casks count toward it.
@@ -83,8 +106,8 @@ These hold for any records that `Books.new` takes, and every review that `Books.
 The proofs compare the code with three files that only claims use. [src/history.stet](src/history.stet)
 says what the records mean, [src/drops.stet](src/drops.stet) what each condition asks, and
 [src/promises.stet](src/promises.stet) what a review owes. They restate the rules, so
-[src/harm.stet](src/harm.stet) also proves two things that a mistake in them could
-break: the anniversary and the top-up.
+[src/harm.stet](src/harm.stet) also proves three things that a mistake in them could
+break: the anniversary, the top-up, and that a bottling with a gap never passes.
 
 ## What's only tested
 The proofs start once the JSON has been read, and stop before the report is worded. They don't show
@@ -94,12 +117,11 @@ that valid records are taken, or that a review never panics. Nor can they see wh
   the reason that's given for each, the containers that their spirit went into, and which cask or
   distillery is kept where only one is allowed are compared with a slow model that follows every drop
   through random histories. So are all the verdicts and offers.
+- **The order of the gaps, and their lines in the report,** are compared with that model too.
 - **The days in a stay,** which the code and the claims count with the same function. It's proved to
   end a year on its anniversary, and never earlier for a stay that began on 29 February. The model
   counts the days its own way.
 - **Reading the file** and its labels, refusing mistakes, the report's wording and the exit codes have
   example tests.
-- **Size.** A script runs 200,000 casks, and a solera of 200,000 movements, which take about a second
-  each. Each bottling is traced by itself, so checking all that came from a vat that's never emptied
-  takes time that grows with the square of their number. Measured by hand with 20 casks in each, 500
-  take 1 to 2 s and 2,000 take 30 to 45 s. Naming just one of those takes 0.2 s.
+- **Size.** A script runs 200,000 casks, a solera of 200,000 movements and a bottling with 200,000 gaps,
+  which take a second or two each.
