@@ -165,12 +165,10 @@ fn Replay.put_in(edit self, supplied: Records, container: Str, date: Date, inflo
 
   @step += 1
   prove is_stock(@history, @lots, @stocks.get(container), @history.holding(container, @step), @step)
-  prove are_marked(@history, @lots, old @lots, @step - 1)
   prove if @lots.size > old @lots.size { is_begun(@history, @lots, old @lots.size, @step - 1) }
   proof still_agrees(@history, @lots, old @lots, @step - 1)
   proof still_has_shortfalls(@history, @stocks, old @stocks, @step - 1)
   proof still_has_stocks(@history, @lots, old @lots, @stocks, old @stocks, @step - 1)
-  prove finds_bottlings(@history, @lots, @bottlings, @step)
 }
 
 fn Stock.add(edit self, container: Str, litres: Litres) {
@@ -252,11 +250,9 @@ fn Replay.draw(edit self, supplied: Records, draw: Draw, date: Date) -> Source {
   @step += 1
   prove is_stock(@history, @lots, @stocks.get(draw.from), @history.holding(draw.from, @step), @step)
   prove are_marked(@history, @lots, old @lots, @step - 1)
-  prove if @lots.size > old @lots.size { is_begun(@history, @lots, old @lots.size, @step - 1) }
   proof still_agrees(@history, @lots, old @lots, @step - 1)
   proof still_has_shortfalls(@history, @stocks, old @stocks, @step - 1)
   proof still_has_stocks(@history, @lots, old @lots, @stocks, old @stocks, @step - 1)
-  prove finds_bottlings(@history, @lots, @bottlings, @step)
   source
 }
 
@@ -264,11 +260,7 @@ fn mark_gaps(edit lots: List<Lot>, positions: [Size], gap: Gap) {
   claim lots.size == old lots.size
   claim every at, lot in lots { is_marked(lot, (old lots)[at], gap, positions.has(at)) }
 
-  for at in positions {
-    invariant lots.size == old lots.size
-
-    lots[at].gaps.push(gap)
-  }
+  for at in positions { lots[at].gaps.push(gap) }
 }
 
 fn new_make_of(supplied: Records, fill: Fill) -> NewMake? {

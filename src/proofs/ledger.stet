@@ -189,11 +189,7 @@ proof fn still_agrees(past: History, lots: [Lot], was: [Lot], at: Int) {
 
   prove has_stays(past, lots, at + 1)
   prove has_sources(past, lots)
-  prove every done in 0..was.size { has_its_gaps(past, lots[done], at + 1) } by {
-    prove has_its_gaps(past, was[done], at)
-    prove past.found(was[done].step).filling == was[done].filling < at
-    shortfall_after(past, at, was[done].filling)
-  }
+  prove every done in 0..was.size { has_its_gaps(past, lots[done], at + 1) }
 }
 
 proof fn still_has_shortfalls(
@@ -212,12 +208,6 @@ proof fn still_has_shortfalls(
   }
 
   claim has_shortfalls(past, stocks, at + 1)
-
-  prove every container: Text {
-    if stocks.get(container) is some(stock) { stock.has_shortfall(past, container, at + 1) }
-  } by {
-    if stocks.get(container) is some(stock) { shortfall_after(past, at, stock.filling) }
-  }
 }
 
 proof fn still_has_stocks(
