@@ -1,5 +1,6 @@
 import ./age
 import ./fixtures { all_of, blend, bottle, date, fill, part_of, trail_of, transfer, unknown_fill }
+import ./records
 
 fn Explanation.names(self) -> List<Text> { @culprits.map(culprit => culprit.container) }
 
@@ -155,6 +156,21 @@ test "a later gap is named in place of a fault, unless that spirit also left bef
     explanation.culprits[0].since == date("2010-01-01")
       and explanation.culprits[0].reason == :gap(:no_origin)
   }
+}
+
+fn reasons_for_gaps(movements: [records.Movement]) -> List<Reason> {
+  traced = trail_of(movements + [bottle("2020-01-01", [all_of("X", 101)])])
+  explain(traced, [:aged(1)]).culprits.map(culprit => culprit.reason)
+}
+
+test "of several gaps in one lot, a refusal gives the first that the records showed" {
+  filled = fill("2000-01-01", "X")
+  unknown = unknown_fill("2002-01-01", "X")
+  overdraw = transfer("2001-01-01", part_of("X", 101), "T1")
+  expect reasons_for_gaps([]) == [:gap(:no_fill)]
+  expect reasons_for_gaps([filled]) == [:gap(:no_type)]
+  expect reasons_for_gaps([unknown]) == [:gap(:no_origin)]
+  expect reasons_for_gaps([filled, overdraw, unknown]) == [:gap(:overdrawn(date("2001-01-01")))]
 }
 
 test "a cask that's named isn't also listed as where the spirit went" {
