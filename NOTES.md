@@ -13,12 +13,21 @@ None.
 7. No claim is judged by a definition that names an unlisted cask type.
 8. A bottling's report lists every gap that reaches the bottle, and no other.
 9. A bottling with a gap never passes.
+10. The gains that pass in a filling never add up to more than its tolerance of the litres recorded
+    going in.
+11. Every filling that reached the bottle and had a gain shows in the report, as a GAP or a GAIN.
+12. A regauge above 0 leaves every spirit in its container, at the same age.
 
 ## Other rules
 - The clerk says which types qualify for aging. A container keeps its type, so one that changes is
   listed again under a new name.
-- A gap refuses every claim. There's no tolerance for gauging: a draw of 0.01 litres too many is a gap.
-- A loss isn't a gap, however large. A draw that `empties` a container writes off the rest.
+- A gap refuses every claim. A gain that's 0.01 litres more than its filling's allowance is a gap.
+- A blend raises the allowance once, by the tolerance of all its draws together. A gain that passes
+  doesn't raise its own filling's, and neither a draw nor a loss lowers it. A new filling starts at 0.
+- A draw whose gain passes leaves the container exactly drained, and not emptied. Until something new
+  goes in, a further draw or a regauge above 0 finds the same spirit, and is another gain.
+- A loss isn't a gap, however large. A draw that `empties` a container writes off the rest, and so does
+  a regauge of 0. A regauge of 0 in an unused or emptied container does nothing.
 - Checking thousands of bottlings from a vat that's never emptied may be slow.
 - A year is 365 days of age, and 29 February isn't one. Spirit that's filled, moved or topped up on
   that day comes of age a day late.
@@ -27,14 +36,20 @@ None.
   to its date, and takes its spirit from the books like any other, so two alternative plans can't draw
   the same litres.
 - A container counts as emptied when the books show exactly nothing left and something new goes in.
-- An overdraw puts a gap in the container's whole filling, including what was drawn earlier, and it
-  stays until a draw `empties` the container.
+- A gain that doesn't fit puts a gap in the container's whole filling, including what was drawn earlier,
+  and it stays until a draw `empties` the container or a regauge finds 0. So does a draw or a regauge
+  from nothing, which is one that finds spirit in an unused or emptied container.
 - A report lists its gaps after the verdicts, whatever the label says, and the library's review has
-  the same list. A fill with no origin is listed with its own date. A missing type, an overdraw and a
-  draw from nothing are each listed once for a filling, with the day that it began. An overdraw gives
-  the first day that it was overdrawn, and isn't listed for a filling that began with a draw from nothing.
+  the same list. A fill with no origin is listed with its own date. A missing type, a gain that doesn't
+  fit and a start from nothing are each listed once for a filling, with the day that it began. Only the
+  first gain that doesn't fit is listed, with its day, and none for a filling that began from nothing.
+  It reads "more was found than the books showed" if the filling had been regauged by then, and
+  otherwise "more was drawn than was put in".
 - Gaps are in order of date, then of container and then of wording, comparing bytes, with no repeats.
   Containers whose names differ only in control characters each keep their line, though they look alike.
+- A fill with no origin doesn't stop a gain from passing, so a filling can have both a GAP and a GAIN.
+  Two fillings of a container on one day each keep their GAIN line, even if they look alike.
+- A filling whose gains add up to more litres than can be counted, about 92 million billion, is a mistake.
 - A bottling with no claims passes if it has no gap, since that's how the clerk asks what she could claim.
 - Time in a tank doesn't break a finish, and a tank's material plays no part in a claim about wood.
 - A cask that was topped up can still be a single cask, if all the draws came afterward.
@@ -58,4 +73,4 @@ None.
   against another condition.
 - A named filling is left out from the date that's shown until it was next emptied. The containers that
   its spirit went into don't include what's left out. Two fillings of a container on one day look alike
-  in the report, and only the library's `Culprit` tells them apart.
+  in the report, and only the library's `Culprit` and `Gain` tell them apart.
