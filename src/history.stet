@@ -110,7 +110,7 @@ pub spec fn origin_of(supplied: Records, fill: Fill) -> Origin? {
 
 // What the books show in one container. `filling` and `latest` are the steps that began its first
 // and its latest stay since it was emptied.
-pub spec data Holding { filling: Int, latest: Int, amount: Int = 0, is_overdrawn: Bool = false }
+pub spec data Holding { filling: Int, latest: Int, amount: Int = 0, is_short: Bool = false }
 
 // What a container holds before a step, which is none if it's unused or was recorded as emptied.
 pub spec fn History.holding(self, container: Str, before: Int) -> Holding? {
@@ -134,7 +134,7 @@ pub spec fn History.holding(self, container: Str, before: Int) -> Holding? {
       Holding {
         ..held,
         amount: max(held.amount - amount, 0),
-        is_overdrawn: held.is_overdrawn or amount > held.amount,
+        is_short: held.is_short or amount > held.amount,
       }
     }
     :fill(amount, _) | :pour(amount, _) => Holding {
@@ -153,11 +153,7 @@ pub spec fn Step.finds(self, was: Holding?, at: Int) -> Holding {
   held = was else return fresh
   match @action {
     :draw(_, _) => held
-    :fill(_, _) | :pour(_, _) => if held.amount == 0 and not held.is_overdrawn {
-      fresh
-    } else {
-      held
-    }
+    :fill(_, _) | :pour(_, _) => if held.amount == 0 and not held.is_short { fresh } else { held }
     :bottle(_) => fresh
   }
 }
@@ -169,30 +165,30 @@ pub spec fn History.found(self, at: Int) -> Holding {
 }
 
 // Whether a step takes more than the books show, which includes any draw from an empty container.
-pub spec fn History.overdraws(self, at: Int) -> Bool {
+pub spec fn History.falls_short(self, at: Int) -> Bool {
   @steps.get(at) is some(step) and step.action is :draw(amount, _) and amount > @found(at).amount
 }
 
-pub spec fn History.is_overdrawn(self, filling: Int, before: Int) -> Bool {
-  any at in 0..before { @overdraws(at) and @found(at).filling == filling }
+pub spec fn History.is_short(self, filling: Int, before: Int) -> Bool {
+  any at in 0..before { @falls_short(at) and @found(at).filling == filling }
 }
 
 // The first step that overdrew a filling, of those before some step.
-pub spec fn History.first_overdraw(self, filling: Int, before: Int) -> Int? {
+pub spec fn History.first_shortfall(self, filling: Int, before: Int) -> Int? {
   decreases before
-  claim (result is not none) == @is_overdrawn(filling, before)
+  claim (result is not none) == @is_short(filling, before)
   claim if result is some(at) { 0 <= at < before and at < @steps.size }
 
   at = before - 1
   if at < 0 { return none }
-  if @first_overdraw(filling, at) is some(earlier) { return earlier }
-  if @overdraws(at) and @found(at).filling == filling { at } else { none }
+  if @first_shortfall(filling, at) is some(earlier) { return earlier }
+  if @falls_short(at) and @found(at).filling == filling { at } else { none }
 }
 
 // What's wrong with a filling's amounts. One that began with a draw from nothing isn't also
 // overdrawn.
 pub spec fn History.shortfall(self, filling: Int, before: Int) -> Gap? {
-  at = try @first_overdraw(filling, before)
+  at = try @first_shortfall(filling, before)
   if at == filling { :no_fill } else { :overdrawn(@steps[at].date) }
 }
 
@@ -239,7 +235,7 @@ pub spec fn History.stay(self, at: Int, before: Int) -> Stay? {
     filling,
     since: step.date,
     new_make: if step.action is :fill(_, origin) { origin } else { none },
-    has_gap: step.vessel is none or step.action is :fill(_, none) or @is_overdrawn(filling, before),
+    has_gap: step.vessel is none or step.action is :fill(_, none) or @is_short(filling, before),
   }
 }
 

@@ -241,7 +241,7 @@ fn Replay.draw(edit self, supplied: Records, draw: Draw, date: Date) -> Source {
     history.Holding {
       ..@history.found(@step),
       amount: stock.litres.units,
-      is_overdrawn: stock.shortfall is not none,
+      is_short: stock.shortfall is not none,
     },
     @lots,
   )

@@ -96,14 +96,14 @@ spec fn is_stock(
   held = shown else return kept is none
   stock = kept else return false
   stock.is_like(held, lots)
-    and held.is_overdrawn == past.is_overdrawn(held.filling, before)
+    and held.is_short == past.is_short(held.filling, before)
     and stock.lots.size > 0
 }
 
 spec fn Stock.is_like(self, held: history.Holding, lots: [Lot]) -> Bool {
   @filling == held.filling
     and @litres.units == held.amount
-    and (@shortfall is not none) == held.is_overdrawn
+    and (@shortfall is not none) == held.is_short
     and every at in @lots { at < lots.size and lots[at].filling == @filling }
     and every at, lot in lots {
       if lot.filling == @filling { @lots.has(at) }
@@ -150,7 +150,7 @@ spec fn are_next(past: History, first: Int, steps: [history.Step]) -> Bool {
 
 // Whether a step is the first to overdraw this filling.
 spec fn begins_shortfall(past: History, at: Int, filling: Int) -> Bool {
-  past.overdraws(at) and past.found(at).filling == filling and not past.is_overdrawn(filling, at)
+  past.falls_short(at) and past.found(at).filling == filling and not past.is_short(filling, at)
 }
 
 proof fn shortfall_after(past: History, at: Int, filling: Int) {
