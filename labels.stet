@@ -28,9 +28,11 @@ pub type Fill = records.Fill
 pub type Transfer = records.Transfer
 pub type Blend = records.Blend
 pub type Bottling = records.Bottling
+pub type Regauge = records.Regauge
 pub type Draw = records.Draw
 pub type Draws = records.Draws
 pub type Amount = records.Amount
+pub type Contents = records.Contents
 pub type Litres = trail.Litres
 pub type Spirit = trail.Spirit
 pub type Label = records.Label

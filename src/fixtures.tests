@@ -1,7 +1,9 @@
 // Helpers that several modules' tests share.
 import time { Date }
 import ./ledger
-import ./records { Amount, Blend, Bottling, Draw, Fill, Label, Movement, Records, Transfer }
+import ./records {
+  Amount, Blend, Bottling, Contents, Draw, Fill, Label, Movement, Records, Regauge, Transfer,
+}
 import ./trail { Spirit, Trail }
 
 pub fn date(text: Str) -> Date { Date.parse(text) else panic("a test's date is valid") }
@@ -75,6 +77,10 @@ pub fn blend(on: Str, draws: [Draw], into: Str) -> Movement {
 
 pub fn bottle(on: Str, draws: [Draw], name: Str = "batch", label: Label = Label {}) -> Movement {
   :bottling(Bottling { date: date(on), name, draws: copy draws, label })
+}
+
+pub fn regauge(on: Str, container: Str, litres: Contents) -> Movement {
+  :regauge(Regauge { date: date(on), container, litres })
 }
 
 // The trail of the bottling that's named "batch".

@@ -6,7 +6,8 @@ import ./drops { Stay }
 import ./records { Draw, Fill, Movement, Records }
 import ./trail { DatedGap, Gap, Origin, Vessel }
 
-// A movement is a step for each of its draws, and then one for their arrival.
+// A movement is a step for each of its draws, and then one for their arrival. A regauge is one
+// step.
 pub spec data History { steps: List<Step> }
 
 // For a bottling, `container` is its name. `vessel` is none if the container has no type.
@@ -18,6 +19,7 @@ pub spec type Action =
   | fill(amount: Int, origin: Origin?)
   | pour(amount: Int, draw_count: Int)
   | bottle(draw_count: Int)
+  | regauge(amount: Int)
 
 pub spec fn History.is_of(self, supplied: Records) -> Bool {
   any order: [Int] {
@@ -47,6 +49,7 @@ pub spec fn date_of(movement: Movement) -> Date {
     :transfer(transfer) => transfer.date
     :blend(blend) => blend.date
     :bottling(bottling) => bottling.date
+    :regauge(regauge) => regauge.date
   }
 }
 
@@ -63,7 +66,7 @@ pub spec fn steps_of(supplied: Records, movement: Movement) -> [Step] {
 
 pub spec fn draws_of(movement: Movement) -> [Draw] {
   match movement {
-    :fill(_) => []
+    :fill(_) | :regauge(_) => []
     :transfer(it) => [Draw { from: it.from, litres: it.litres, empties: it.empties }]
     :blend(blend) => blend.draws
     :bottling(bottling) => bottling.draws
@@ -88,6 +91,7 @@ pub spec fn arrival_of(supplied: Records, movement: Movement) -> Step {
       date: it.date,
       action: :bottle(draws.size),
     }
+    :regauge(it) => step_in(supplied, it.container, it.date, :regauge(it.litres.units))
   }
 }
 
@@ -110,7 +114,13 @@ pub spec fn origin_of(supplied: Records, fill: Fill) -> Origin? {
 
 // What the books show in one container. `filling` and `latest` are the steps that began its first
 // and its latest stay since it was emptied.
-pub spec data Holding { filling: Int, latest: Int, amount: Int = 0, is_short: Bool = false }
+pub spec data Holding {
+  filling: Int,
+  latest: Int,
+  amount: Int = 0,
+  is_short: Bool = false,
+  is_regauged: Bool = false,
+}
 
 // What a container holds before a step, which is none if it's unused or was recorded as emptied.
 pub spec fn History.holding(self, container: Str, before: Int) -> Holding? {
@@ -143,6 +153,11 @@ pub spec fn History.holding(self, container: Str, before: Int) -> Holding? {
       amount: held.amount + amount,
     }
     :bottle(_) => was
+    :regauge(amount) => if amount == 0 {
+      none
+    } else {
+      Holding { ..held, amount, is_short: held.is_short or amount > held.amount, is_regauged: true }
+    }
   }
 }
 
@@ -152,7 +167,7 @@ pub spec fn Step.finds(self, was: Holding?, at: Int) -> Holding {
   fresh = Holding { filling: at, latest: at }
   held = was else return fresh
   match @action {
-    :draw(_, _) => held
+    :draw(_, _) | :regauge(_) => held
     :fill(_, _) | :pour(_, _) => if held.amount == 0 and not held.is_short { fresh } else { held }
     :bottle(_) => fresh
   }
@@ -164,16 +179,22 @@ pub spec fn History.found(self, at: Int) -> Holding {
   step.finds(@holding(step.container, at), at)
 }
 
-// Whether a step takes more than the books show, which includes any draw from an empty container.
-pub spec fn History.falls_short(self, at: Int) -> Bool {
-  @steps.get(at) is some(step) and step.action is :draw(amount, _) and amount > @found(at).amount
+// The amount by which a draw or a regauge exceeds the books, which show 0 in an empty container.
+pub spec fn History.gain(self, at: Int) -> Int {
+  step = @steps.get(at) else return 0
+  match step.action {
+    :draw(amount, _) | :regauge(amount) => max(amount - @found(at).amount, 0)
+    :fill(_, _) | :pour(_, _) | :bottle(_) => 0
+  }
 }
+
+pub spec fn History.falls_short(self, at: Int) -> Bool { @gain(at) > 0 }
 
 pub spec fn History.is_short(self, filling: Int, before: Int) -> Bool {
   any at in 0..before { @falls_short(at) and @found(at).filling == filling }
 }
 
-// The first step that overdrew a filling, of those before some step.
+// The first step at which a filling fell short, of those before some step.
 pub spec fn History.first_shortfall(self, filling: Int, before: Int) -> Int? {
   decreases before
   claim (result is not none) == @is_short(filling, before)
@@ -185,11 +206,20 @@ pub spec fn History.first_shortfall(self, filling: Int, before: Int) -> Int? {
   if @falls_short(at) and @found(at).filling == filling { at } else { none }
 }
 
-// What's wrong with a filling's amounts. One that began with a draw from nothing isn't also
-// overdrawn.
+// What's wrong with a filling's amounts. Only the first thing counts.
 pub spec fn History.shortfall(self, filling: Int, before: Int) -> Gap? {
-  at = try @first_shortfall(filling, before)
-  if at == filling { :no_fill } else { :overdrawn(@steps[at].date) }
+  @gap_left_by(try @first_shortfall(filling, before))
+}
+
+// The gap that a step leaves if it's the first at which its filling falls short.
+pub spec fn History.gap_left_by(self, at: Int) -> Gap? {
+  step = try @steps.get(at)
+  is_regauge = step.action is :regauge(_)
+  if @found(at).filling == at {
+    return if is_regauge { :gauged_with_no_fill } else { :no_fill }
+  }
+
+  if is_regauge or @found(at).is_regauged { :overgauged(step.date) } else { :overdrawn(step.date) }
 }
 
 // Whether the stay that a step begins has this gap, as the records up to some later step show it.
@@ -198,7 +228,8 @@ pub spec fn History.has_gap(self, at: Int, gap: Gap, before: Int) -> Bool {
   match gap {
     :no_type => step.vessel is none
     :no_origin => step.action is :fill(_, none)
-    :no_fill | :overdrawn(_) => @shortfall(@found(at).filling, before) == gap
+    :no_fill | :overdrawn(_) | :gauged_with_no_fill | :overgauged(_) =>
+      @shortfall(@found(at).filling, before) == gap
   }
 }
 
@@ -216,14 +247,14 @@ pub spec fn History.feeds(self, from: Int, into: Int) -> Bool {
   step = @steps.get(into) else return false
   is_left = @found(into).amount > 0 and @found(into).latest == from
   match step.action {
-    :draw(_, _) => false
+    :draw(_, _) | :regauge(_) => false
     :fill(_, _) => is_left
     :pour(_, count) | :bottle(count) => is_left
       or any at in into - count..into { @found(at).latest == from }
   }
 }
 
-// The stay that a step begins, as the records up to some later step show it. An overdraw puts a gap
+// The stay that a step begins, as the records up to some later step show it. A shortfall puts a gap
 // in the whole filling.
 pub spec fn History.stay(self, at: Int, before: Int) -> Stay? {
   step = try @steps.get(at)

@@ -5,7 +5,7 @@ part proofs/ledger
 import time { Date }
 import ./drops { Stay }
 import ./history { History }
-import ./records { Bottling, Draw, Fill, Mistake, Movement, Records }
+import ./records { Amount, Bottling, Draw, Fill, Mistake, Movement, Records, Regauge }
 import ./trail { DatedGap, Gap, Litres, Lot, NewMake, Origin, Source, Trail, Vessel }
 
 pub type Ledger {
@@ -33,6 +33,7 @@ data Stock {
   lots: List<Size> = [],
   litres: Litres = 0,  // by the books, which don't know of evaporation
   shortfall: Gap? = none,
+  is_regauged: Bool = false,
 }
 
 pub fn replay(supplied: Records) -> Ledger {
@@ -90,6 +91,7 @@ fn Replay.apply(edit self, supplied: Records, movement: Movement) {
       sources = @draw_all(supplied, bottling.draws, bottling.date)
       @bottle(bottling.name, bottling.date, sources)
     }
+    :regauge(regauge) => @regauge(supplied, regauge)
   }
 }
 
@@ -198,62 +200,100 @@ fn Replay.draw_all(edit self, supplied: Records, draws: [Draw], date: Date) -> L
   for done, draw in draws {
     invariant sources.size == done and @were_just_drawn(sources)
 
-    sources.push(@draw(supplied, draw, date))
+    lot = @measure(supplied, draw.from, date, :draw(draw.litres, draw.empties))
+    sources.push(Source { lot, litres: draw.litres })
   }
 
   sources
 }
 
-fn Replay.draw(edit self, supplied: Records, draw: Draw, date: Date) -> Source {
+fn Replay.regauge(edit self, supplied: Records, regauge: Regauge) {
   proved require @is_sound()
-  proved require @history.steps.get(@step) == history.draw_step(supplied, draw, date)
+  proved require @history.steps.get(@step) == history.arrival_of(supplied, :regauge(regauge))
+  claim @is_sound() and @step == old @step + 1 and identical(@history, old @history)
+
+  if regauge.litres > 0 {
+    _ = @measure(supplied, regauge.container, regauge.date, :regauge(regauge.litres))
+  } else {
+    _ = @stocks.swap_remove(regauge.container)
+    @step += 1
+  }
+}
+
+// Either of these shows that a container held some spirit.
+type Reading = draw(Amount, empties: Bool) | regauge(Amount)
+
+fn Reading.litres(self) -> Amount {
+  match self {
+    :draw(litres, _) | :regauge(litres) => litres
+  }
+}
+
+// Sets a reading against the books, and returns the position of the lot that was measured.
+fn Replay.measure(
+  edit self,
+  supplied: Records,
+  container: Str,
+  date: Date,
+  reading: Reading,
+) -> Size {
+  proved require @is_sound()
+  proved require @history.steps.get(@step)
+    == history.step_in(supplied, container, date, reading.action())
   claim @is_sound() and @step == old @step + 1 and identical(@history, old @history)
   claim keeps_steps(@lots, old @lots)
-  claim @lots.get(result.lot)?.step == @history.found(old @step).latest
-  claim result.litres == draw.litres
+  claim @lots.get(result)?.step == @history.found(old @step).latest
 
   proof shortfall_after(@history, @step, @history.found(@step).filling)
-  edit stock = @stocks.get_or_insert(draw.from, Stock { filling: @step, since: date })
+  edit stock = @stocks.get_or_insert(container, Stock { filling: @step, since: date })
   prove stock.is_like(@history.found(@step), @lots)
   if stock.lots.is_empty() {
-    known_vessel = vessel_of(supplied, draw.from)
-    stock = Stock { filling: @step, since: date, lots: [@lots.size], shortfall: :no_fill }
+    known_vessel = vessel_of(supplied, container)
+    gap: Gap = if reading is :regauge(_) { :gauged_with_no_fill } else { :no_fill }
+    stock = Stock { filling: @step, since: date, lots: [@lots.size], shortfall: gap }
     @lots.push(Lot {
-      container: draw.from,
+      container,
       vessel: known_vessel else :tank,
       step: @step,
       filling: @step,
       filling_since: date,
       since: date,
-      gaps: if known_vessel is none { [:no_fill, :no_type] } else { [:no_fill] },
+      gaps: if known_vessel is none { [gap, :no_type] } else { [gap] },
     })
   }
 
-  if draw.litres > stock.litres and stock.shortfall is none {
+  if reading is :regauge(_) { stock.is_regauged = true }
+  if reading.litres() > stock.litres and stock.shortfall is none {
     // The extra spirit could have gone in at any time, so earlier draws may have had some too.
-    stock.shortfall = :overdrawn(date)
-    mark_gaps(edit @lots, stock.lots, :overdrawn(date))
+    gap: Gap = if stock.is_regauged { :overgauged(date) } else { :overdrawn(date) }
+    stock.shortfall = gap
+    mark_gaps(edit @lots, stock.lots, gap)
   }
 
-  stock.litres = if draw.litres > stock.litres { 0 } else { stock.litres - draw.litres }
-  source = Source { lot: stock.lots[stock.lots.size - 1], litres: draw.litres }
+  stock.litres = match reading {
+    :draw(litres, _) => if litres > stock.litres { 0 } else { stock.litres - litres }
+    :regauge(litres) => litres
+  }
+
+  lot = stock.lots[stock.lots.size - 1]
   prove stock.is_like(
     history.Holding {
       ..@history.found(@step),
       amount: stock.litres.units,
       is_short: stock.shortfall is not none,
+      is_regauged: stock.is_regauged,
     },
     @lots,
   )
-  prove stock.has_shortfall(@history, draw.from, @step + 1)
-  if draw.empties { _ = @stocks.swap_remove(draw.from) }
+  prove stock.has_shortfall(@history, container, @step + 1)
+  if reading is :draw(_, true) { _ = @stocks.swap_remove(container) }
   @step += 1
-  prove is_stock(@history, @lots, @stocks.get(draw.from), @history.holding(draw.from, @step), @step)
+  prove is_stock(@history, @lots, @stocks.get(container), @history.holding(container, @step), @step)
   prove are_marked(@history, @lots, old @lots, @step - 1)
   proof still_agrees(@history, @lots, old @lots, @step - 1)
   proof still_has_shortfalls(@history, @stocks, old @stocks, @step - 1)
   proof still_has_stocks(@history, @lots, old @lots, @stocks, old @stocks, @step - 1)
-  source
+  lot
 }
 
 fn mark_gaps(edit lots: List<Lot>, positions: [Size], gap: Gap) {

@@ -1,5 +1,7 @@
 import ./age
-import ./fixtures { all_of, blend, bottle, date, fill, part_of, trail_of, transfer, warehouse }
+import ./fixtures {
+  all_of, blend, bottle, date, fill, part_of, regauge, trail_of, transfer, warehouse,
+}
 
 fn years(movements: [Movement]) -> Int? { age.stated_age(trail_of(movements)) }
 
@@ -78,6 +80,62 @@ test "a gap stays in a container until it's emptied" {
     fill("2005-01-01", "B1"),
     bottle("2020-01-01", [all_of("B1")]),
   ]) == if empties { 15 } else { none }
+}
+
+test "a regauge costs no age, even on a leap day" {
+  expect years([
+    fill("2010-05-01", "B1"),
+    regauge("2020-02-29", "B1", 80),
+    bottle("2022-05-01", [all_of("B1", 80)]),
+  ]) == 12
+}
+
+test "only a regauge of 0 empties a container" {
+  found = each<records.Contents>(0, 0.01, 100)
+  expect years([
+    fill("2000-01-01", "B1"),
+    fill("2010-01-01", "B2"),
+    regauge("2011-01-01", "B2", found),
+    transfer("2011-01-01", all_of("B1"), "B2"),
+    bottle("2020-01-01", [all_of("B2")]),
+  ]) == if found == 0 { 20 } else { 10 }
+}
+
+test "a regauge of 0 ends a gap, and leaves nothing to draw" {
+  emptied = [
+    regauge("2000-01-01", "B1", each<records.Contents>(0, 5)),
+    regauge("2001-01-01", "B1", 0),
+  ]
+  batch = bottle("2020-01-01", [all_of("B1")])
+  expect gaps(emptied + [fill("2002-01-01", "B1"), batch]) == []
+  expect gaps(emptied + [batch]) == [("B1", :no_fill)]
+}
+
+test "a regauge shows a top-up that evaporation hid, and the gap reaches earlier draws" {
+  expect gaps([
+    fill("2000-01-01", "B1"),
+    regauge("2005-01-01", "B1", 90),
+    bottle("2010-01-01", [part_of("B1", 10)]),
+    regauge("2011-01-01", "B1", 80.01),
+    regauge("2012-01-01", "B1", 95),
+  ]) == [("B1", :overgauged(date("2011-01-01")))]
+}
+
+test "a gap is worded by whether its own filling had been regauged" {
+  filled = fill("2000-01-01", "B1")
+  gauged = regauge("2000-01-01", "B1", 100)
+  refilled = [transfer("2000-01-01", part_of("B1", 100), "T1"), filled]
+  batch = bottle("2010-01-01", [part_of("B1", 101)])
+  on = date("2010-01-01")
+  expect gaps([filled, gauged, batch]) == [("B1", :overgauged(on))]
+  expect gaps([filled, gauged] + refilled + [batch]) == [("B1", :overdrawn(on))]
+  expect gaps([filled, batch, regauge("2010-01-01", "B1", 1)]) == [("B1", :overdrawn(on))]
+}
+
+test "spirit that's gauged in an unused or emptied container is a gap, and is listed as no other" {
+  used: List<Movement> = [fill("2000-01-01", "B1"), transfer("2001-01-01", all_of("B1", 80), "T1")]
+  found: List<Movement> = [regauge("2002-01-01", "B1", 3), bottle("2020-01-01", [all_of("B1", 4)])]
+  expect gaps(each(found, used + found)) == [("B1", :gauged_with_no_fill)]
 }
 
 test "more litres than can be counted are a mistake" {

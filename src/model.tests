@@ -290,8 +290,9 @@ fn Model.has_gap_at(self, arrival: Arrival, gap: Gap) -> Bool {
   match gap {
     :no_type => arrival.container == :x
     :no_origin => arrival.gap == gap
-    :no_fill => @arrivals.any(it => it.filling == arrival.filling and it.gap == gap)
-    :overdrawn(on) => @overdrawn.get(arrival.filling) == on
+    :no_fill | :gauged_with_no_fill =>
+      @arrivals.any(it => it.filling == arrival.filling and it.gap == gap)
+    :overdrawn(on) | :overgauged(on) => @overdrawn.get(arrival.filling) == on
   }
 }
 

@@ -19,9 +19,15 @@ pub data Distillery { region: Text, country: Text }
 pub type Definitions = Map<Text, Definition>
 pub type Definition = List<Condition> where it.size > 0, "needs at least one condition"
 
-pub type Movement = fill(Fill) | transfer(Transfer) | blend(Blend) | bottling(Bottling)
+pub type Movement =
+  | fill(Fill)
+  | transfer(Transfer)
+  | blend(Blend)
+  | bottling(Bottling)
+  | regauge(Regauge)
 
 pub type Amount = Litres where it > 0, "must be more than 0"
+pub type Contents = Litres where it >= 0, "can't be negative"
 pub type Draws = List<Draw> where it.size > 0, "needs at least one draw"
 
 // Unless a draw `empties` its container, what the books show as left stays there.
@@ -33,6 +39,9 @@ pub data Blend { date: Date, draws: Draws, into: Text }
 pub data Bottling { date: Date, name: Text, draws: Draws, label: Label = Label {} }
 pub data Label { age: Years? = none, claims: List<Text> = [] }
 
+// What a container was found to hold. Finding nothing empties it.
+pub data Regauge { date: Date, container: Text, litres: Contents }
+
 pub Records is Json
 pub Movement is Json { tag = :member("type") }
 
@@ -42,6 +51,7 @@ pub fn Movement.date(self) -> Date {
     :transfer(transfer) => transfer.date
     :blend(blend) => blend.date
     :bottling(bottling) => bottling.date
+    :regauge(regauge) => regauge.date
   }
 }
 
@@ -165,6 +175,7 @@ fn Records.problem_in(self, movement: Movement) -> Problem? {
     :blend(blend) => blend.draws.filter_map(draw => @move_problem(draw.from, blend.into)).first()
     :bottling(bottling) => bottling.draws.filter_map(draw => @container_problem(draw.from)).first()
       else bottling.label.claims.filter_map(name => @claim_problem(name)).first()
+    :regauge(regauge) => @container_problem(regauge.container)
   }
 }
 

@@ -1,4 +1,4 @@
-import ./fixtures { all_of, blend, bottle, date, fill, transfer, warehouse }
+import ./fixtures { all_of, blend, bottle, date, fill, regauge, transfer, warehouse }
 
 fn parse_movement(movement: Str) -> Movement {
   start = `{"container_types": {}, "containers": {}, "distilleries": {}, "movements": [`
@@ -14,6 +14,11 @@ test "a movement is read by its type" {
   expect parse_movement(
     `{"type": "transfer", "date": "2020-01-01", "from": "B1", "into": "T1", "litres": 99.5}`
   ) == :transfer(Transfer { date: date("2020-01-01"), from: "B1", into: "T1", litres: 99.5 })
+}
+
+test "a regauge may find nothing" {
+  expect parse_movement(`{"type": "regauge", "date": "2020-01-01", "container": "B1", "litres": 0}`)
+    == regauge("2020-01-01", "B1", 0)
 }
 
 test "a field that's left out never helps a claim" {
@@ -41,6 +46,9 @@ test "a movement that can't be meant isn't read" {
     `{"type": "fill", "date": "2020-01-01", "into": "B1", "litres": 1.001}`,
     `{"type": "fill", "date": "2020-01-01", "into": "B1", "litres": 1, "sprit": "malt"}`,
     `{"type": "blend", "date": "2020-01-01", "into": "B1", "draws": []}`,
+    `{"type": "regauge", "date": "2020-01-01", "container": "B1"}`,
+    `{"type": "regauge", "date": "2020-01-01", "container": "B1", "litres": -0.01}`,
+    `{"type": "regauge", "date": "2020-01-01", "container": "B1", "litres": 0.001}`,
     `{"type": "leak", "date": "2020-01-01"}`,
   )
   expect parse_movement(movement) fails json.Error { .. }
@@ -61,6 +69,8 @@ test "every container has to be listed" {
     blend(on, [all_of("B1"), all_of("Z")], "T1"),
     blend(on, [all_of("B1")], "Z"),
     bottle(on, [all_of("B1"), all_of("Z")]),
+    regauge(on, "Z", 1),
+    regauge(on, "Z", 0),
   )
   expect mistake(warehouse([fill(on, "B1"), movement])) == `movements[1]: "Z" isn't in containers`
 }

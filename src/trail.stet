@@ -20,10 +20,12 @@ pub data NewMake { origin: Origin, litres: Litres }
 pub type Vessel = cask(cask_type: Text) | tank
 
 pub type Gap =
-  | no_type              // the container's type isn't recorded
-  | no_origin            // a fill's distillery or kind of spirit isn't recorded
-  | no_fill              // spirit was drawn from a container that the records show as empty
-  | overdrawn(on: Date)  // more was drawn than the records show going in
+  | no_type               // the container's type isn't recorded
+  | no_origin             // a fill's distillery or kind of spirit isn't recorded
+  | no_fill               // spirit was drawn from a container that the records show as empty
+  | overdrawn(on: Date)   // more was drawn than the records show going in
+  | gauged_with_no_fill   // a regauge found spirit in a container that the records show as empty
+  | overgauged(on: Date)  // more was found than the books showed, in a filling that was regauged
 
 pub Gap is Shown {
   fn text(self) -> Text {
@@ -32,6 +34,8 @@ pub Gap is Shown {
       :no_origin => "a fill's distillery or spirit isn't recorded"
       :no_fill => "spirit was drawn when none was recorded in it"
       :overdrawn(on) => "by {on}, more was drawn than was put in"
+      :gauged_with_no_fill => "spirit was gauged when none was recorded in it"
+      :overgauged(on) => "by {on}, more was found than the books showed"
     }
   }
 }
@@ -47,7 +51,7 @@ pub data Source { lot: Size, litres: Litres }
 pub data Lot {
   container: Text,
   vessel: Vessel,
-  step: Size,     // how many draws and arrivals came before it, which identifies it on any trail
+  step: Size,     // how many draws, arrivals and regauges came before it, so no two lots share one
   filling: Size,  // the step of the container's first lot since it was last emptied
   filling_since: Date,
   since: Date,

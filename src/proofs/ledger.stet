@@ -104,6 +104,7 @@ spec fn Stock.is_like(self, held: history.Holding, lots: [Lot]) -> Bool {
   @filling == held.filling
     and @litres.units == held.amount
     and (@shortfall is not none) == held.is_short
+    and @is_regauged == held.is_regauged
     and every at in @lots { at < lots.size and lots[at].filling == @filling }
     and every at, lot in lots {
       if lot.filling == @filling { @lots.has(at) }
@@ -129,6 +130,13 @@ spec fn Inflow.action(self, supplied: Records) -> history.Action {
   }
 }
 
+spec fn Reading.action(self) -> history.Action {
+  match self {
+    :draw(litres, empties) => :draw(litres.units, empties)
+    :regauge(litres) => :regauge(litres.units)
+  }
+}
+
 spec fn keeps_steps(lots: [Lot], was: [Lot]) -> Bool {
   was.size <= lots.size and every at, lot in was { lots[at].step == lot.step }
 }
@@ -148,7 +156,7 @@ spec fn are_next(past: History, first: Int, steps: [history.Step]) -> Bool {
     and every at, step in steps { past.steps[first + at] == step }
 }
 
-// Whether a step is the first to overdraw this filling.
+// Whether a step is the first at which this filling falls short.
 spec fn begins_shortfall(past: History, at: Int, filling: Int) -> Bool {
   past.falls_short(at) and past.found(at).filling == filling and not past.is_short(filling, at)
 }
@@ -157,7 +165,7 @@ proof fn shortfall_after(past: History, at: Int, filling: Int) {
   require 0 <= at < past.steps.size
   claim past.shortfall(filling, at + 1)
     == if begins_shortfall(past, at, filling) {
-      if filling == at { Gap.no_fill } else { Gap.overdrawn(past.steps[at].date) }
+      past.gap_left_by(at)
     } else {
       past.shortfall(filling, at)
     }
@@ -165,10 +173,10 @@ proof fn shortfall_after(past: History, at: Int, filling: Int) {
   claim if filling == at { past.shortfall(filling, at) is none }
 }
 
-// Whether the lots from before a step are unchanged, but for those that it's the first to overdraw.
+// Whether the lots from before a step are unchanged, but for the gap that it leaves in them.
 spec fn are_marked(past: History, lots: [Lot], was: [Lot], at: Int) -> Bool {
-  past.steps.get(at) is some(step) and was.size <= lots.size and every done, lot in was {
-    is_marked(lots[done], lot, :overdrawn(step.date), begins_shortfall(past, at, lot.filling))
+  past.gap_left_by(at) is some(gap) and was.size <= lots.size and every done, lot in was {
+    is_marked(lots[done], lot, gap, begins_shortfall(past, at, lot.filling))
   }
 }
 
