@@ -4,9 +4,9 @@ import random
 import time { Date }
 import ./conditions { Condition, FinishRule, OriginRule }
 import ./faults { Reason }
-import ./fixtures { blend, bottle, transfer, warehouse }
+import ./fixtures { blend, bottle, regauge, transfer, warehouse }
 import ./labels { Books, Claim, Offer, Review }
-import ./records { Amount, Definitions, Draw, Fill, Label, Movement }
+import ./records { Amount, Contents, Definitions, Draw, Fill, Label, Movement }
 import ./refusal { Culprit }
 import ./report
 import ./trail { Gap, Origin, Spirit }
@@ -28,7 +28,8 @@ table Site | label: Str | region: Str | country: Str {
   corrib   | "Corrib"   | "Connacht"  | "Ireland"
 }
 
-// Steps count the draws and arrivals, as a Culprit's do. Amounts are in hundredths of a litre.
+// Steps count the draws, arrivals and regauges, as a Culprit's do. Amounts are in hundredths of a
+// litre, but while a drop is held, its amount is its share of the container.
 data Arrival { container: Container, filling: Int, on: Date, step: Int, gap: Gap? }
 data Stay { arrival: Arrival, days: Int = 0, left_at_step: Int = 0 }
 data Drop { origin: Origin?, amount: F64 = 0.0, stays: List<Stay> = [] }
@@ -37,10 +38,12 @@ data Held { filling: Int, amount: Int = 0, drops: List<Drop> = [] }
 data Model {
   definitions: Definitions,
   is_sloppy: Bool = false,  // whether gaps are common enough to pile up in one container
+  is_gauged: Bool = false,  // whether there are regauges
   today: Date = fixtures.date("2000-01-01"),
   step: Int = 0,
   held: Map<Container, Held> = Map(),
-  overdrawn: Map<Int, Date> = Map(),  // each such filling's first overdraw
+  overdrawn: Map<Int, Gap> = Map(),  // for each filling, its first gain that's a gap
+  regauged: Set<Int> = Set(),        // fillings
   arrivals: List<Arrival> = [],
   bottled: List<List<Drop>> = [],
   movements: List<Movement> = [],
@@ -52,29 +55,62 @@ fn Model.pour(edit self, container: Container, drops: [Drop], amount: Int, gap: 
     held = Held { filling: if @overdrawn.has(held.filling) { held.filling } else { @step } }
   }
 
+  total = F64(max(held.amount + amount, 1))
+  for edit drop in held.drops { drop.amount *= F64(held.amount) / total }
   held.amount += amount
   arrival = Arrival { container, filling: held.filling, on: @today, step: @step, gap }
   for drop in drops {
-    held.drops.push_unique(Drop { ..drop, stays: drop.stays + [Stay { arrival }] })
+    held.drops.push_unique(Drop {
+      ..drop,
+      amount: drop.amount / total,
+      stays: drop.stays + [Stay { arrival }],
+    })
   }
 
   @arrivals.push(arrival)
 
-  // Spirit that was never filled arrives in the same step that draws it.
-  if gap != :no_fill { @step += 1 }
+  // Spirit that was never filled arrives in the same step that finds it.
+  if gap != :no_fill and gap != :gauged_with_no_fill { @step += 1 }
+}
+
+// A draw or a regauge has found this much in a container.
+fn Model.find(edit self, container: Container, amount: Int) {
+  held = @held[container]
+  if amount <= held.amount or @overdrawn.has(held.filling) { return }
+  @overdrawn[held.filling] = if @regauged.has(held.filling) {
+    :overgauged(@today)
+  } else {
+    :overdrawn(@today)
+  }
+}
+
+fn Model.regauge(edit self, container: Container, amount: Int) {
+  @movements.push(regauge("{@today}", container.label, Contents.units(amount)))
+  if amount == 0 {
+    _ = @held.swap_remove(container)
+  } else {
+    if not @held.has(container) {
+      @pour(container, [Drop { origin: none }], 0, :gauged_with_no_fill)
+    }
+
+    @regauged.add(@held[container].filling)
+    @find(container, amount)
+    edit held = @held.get(container) else panic("it was just added")
+    held.amount = amount
+  }
+
+  @step += 1
 }
 
 fn Model.draw(edit self, container: Container, amount: Int, empties: Bool) -> List<Drop> {
   if not @held.has(container) { @pour(container, [Drop { origin: none }], 0, :no_fill) }
+  @find(container, amount)
   edit held = @held.get(container) else panic("it was just added")
-  if amount > held.amount and not @overdrawn.has(held.filling) { @overdrawn[held.filling] = @today }
-  share = F64(amount) / F64(max(held.amount, amount))
   held.amount = max(held.amount - amount, 0)
 
   var drops = copy held.drops
-  for edit drop in held.drops { drop.amount *= 1.0 - share }
   for edit drop in drops {
-    drop.amount *= share
+    drop.amount *= F64(amount)
     edit stay = drop.stays[drop.stays.size - 1]
     stay.days = @days_since(stay.arrival)
     stay.left_at_step = @step
@@ -142,9 +178,24 @@ fn Model.fill(edit self, edit rng: random.Rng, into: Container) {
   )
 }
 
+// Most regauges are of a container that's in use, and find no more than the books show.
+fn Model.random_regauge(edit self, edit rng: random.Rng) {
+  is_careless = @slips(edit rng, 15)
+  choices = Container.all.filter(it => is_careless or @held.has(it))
+  container = choices[rng.below(choices.size)]
+  most = (@held.get(container)?.amount else 0)
+    + if is_careless { 1 + 1000 * rng.below(2) } else { 0 }
+  @regauge(container, [0, min(1, most), most, most, most, rng.below(most + 1)][rng.below(6)])
+}
+
 // Makes one random movement. Most draws are ones that the books allow, or every run would be a gap.
 fn Model.move(edit self, edit rng: random.Rng, is_last: Bool) {
   @wait(edit rng)
+  if @is_gauged and not @held.is_empty() and rng.below(3) == 0 {
+    @random_regauge(edit rng)
+    @wait(edit rng)
+  }
+
   into = Container.all[if @slips(edit rng, 40) { 7 } else { rng.below(7) }]
   stocked = Container.all.filter(it => it != into and (@held.get(it)?.amount else 0) > 0)
   if stocked.is_empty() or (not is_last and rng.below(3) == 0) { return @fill(edit rng, into) }
@@ -292,7 +343,7 @@ fn Model.has_gap_at(self, arrival: Arrival, gap: Gap) -> Bool {
     :no_origin => arrival.gap == gap
     :no_fill | :gauged_with_no_fill =>
       @arrivals.any(it => it.filling == arrival.filling and it.gap == gap)
-    :overdrawn(on) | :overgauged(on) => @overdrawn.get(arrival.filling) == on
+    :overdrawn(_) | :overgauged(_) => @overdrawn.get(arrival.filling) == gap
   }
 }
 
@@ -379,8 +430,12 @@ fn Model.gap_lines(self, drops: [Drop]) -> List<Text> {
     if arrival.container == :x { found.add(("{first.on}", name, "its type isn't recorded")) }
     if first.gap == :no_fill {
       found.add(("{first.on}", name, "spirit was drawn when none was recorded in it"))
-    } else if @overdrawn.get(arrival.filling) is some(on) {
+    } else if first.gap == :gauged_with_no_fill {
+      found.add(("{first.on}", name, "spirit was gauged when none was recorded in it"))
+    } else if @overdrawn.get(arrival.filling) is some(:overdrawn(on)) {
       found.add(("{first.on}", name, "by {on}, more was drawn than was put in"))
+    } else if @overdrawn.get(arrival.filling) is some(:overgauged(on)) {
+      found.add(("{first.on}", name, "by {on}, more was found than the books showed"))
     }
   }
 
@@ -446,9 +501,14 @@ fn Model.play(edit self, edit rng: random.Rng, length: Int) -> Books {
   Books(supplied)
 }
 
-fn compare_history(seed: u64, length: Int, is_sloppy: Bool = false) -> List<Review> {
+fn compare_history(
+  seed: u64,
+  length: Int,
+  is_sloppy: Bool = false,
+  is_gauged: Bool = false,
+) -> List<Review> {
   var rng = random.new(seed)
-  var model = Model { definitions: random_definitions(edit rng), is_sloppy }
+  var model = Model { definitions: random_definitions(edit rng), is_sloppy, is_gauged }
   books = model.play(edit rng, length)
   var reviews = List<Review>()
   for at, drops in model.bottled {
@@ -471,6 +531,27 @@ test "a history that's full of gaps is judged as the model judges it" {
   for seed in 0..1000 {
     _ = compare_history(u64(seed), 2 + seed % 25, is_sloppy: true)
   }
+}
+
+test "a history with regauges is judged as the model judges it" {
+  set_time_limit(120s)
+  var seen = Map<Text, Int>()
+  for seed in 0..2000 {
+    for review in compare_history(
+      u64(seed),
+      2 + seed % 25,
+      is_sloppy: seed % 4 == 0,
+      is_gauged: true,
+    ) {
+      if review.gaps.is_empty() { seen.increment("no gap") }
+      for dated in review.gaps {
+        if dated.gap is :overgauged(_) { seen.increment("found too much") }
+        if dated.gap is :gauged_with_no_fill { seen.increment("found from nothing") }
+      }
+    }
+  }
+
+  expect seen.size == 3 and seen.all((_, count) => count >= 50)
 }
 
 test "the histories reach both verdicts on every claim" {
@@ -532,13 +613,13 @@ fn expect_main_cask(culprits: [Culprit], drops: [Drop], prefers_first_casks: Boo
 }
 
 // The other conditions always ask for some wood, so that they leave out spirit that never aged.
-fn compare_whats_kept(seed: u64, length: Int) {
+fn compare_whats_kept(seed: u64, length: Int, is_gauged: Bool = false) {
   var rng = random.new(seed)
   conditions = random_definitions(edit rng).values().flat_map(it => it).filter(is_about_each_drop)
   var others: List<Condition> = [:matured_in(["bourbon", "sherry", "port"])]
   for _ in 0..rng.below(3) { others.push(conditions[rng.below(conditions.size)]) }
 
-  var model = Model { definitions: Map() }
+  var model = Model { definitions: Map(), is_gauged }
   model.definitions["others"] = others
   model.definitions["one distillery"] = others + [:one_distillery]
   model.definitions["one cask"] = others + [:one_cask]
@@ -560,4 +641,11 @@ fn compare_whats_kept(seed: u64, length: Int) {
 test "what's kept gave the most of the spirit that a claim's other conditions leave" {
   set_time_limit(120s)
   for seed in 0..3000 { compare_whats_kept(u64(seed), 10 + seed % 20) }
+}
+
+test "what's kept goes by the books after a regauge too" {
+  set_time_limit(120s)
+  for seed in 0..2000 {
+    compare_whats_kept(u64(seed), 10 + seed % 20, is_gauged: true)
+  }
 }
