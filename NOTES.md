@@ -22,6 +22,7 @@ None.
 - The clerk says which types qualify for aging. A container keeps its type, so one that changes is
   listed again under a new name.
 - A gap refuses every claim. A gain that's 0.01 litres more than its filling's allowance is a gap.
+- A tolerance may be written in quotes, as litres may. `null` is a mistake.
 - A blend raises the allowance once, by the tolerance of all its draws together. A gain that passes
   doesn't raise its own filling's, and neither a draw nor a loss lowers it. A new filling starts at 0.
 - A draw whose gain passes leaves the container exactly drained, and not emptied. Until something new

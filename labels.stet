@@ -22,6 +22,8 @@ pub fn report_text(review: Review) -> Text { report.text(review) }
 // The records.
 pub type Records = records.Records
 pub type ContainerType = records.ContainerType
+pub type Tolerance = records.Tolerance
+pub type Percent = records.Percent
 pub type Distillery = records.Distillery
 pub type Movement = records.Movement
 pub type Fill = records.Fill

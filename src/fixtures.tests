@@ -9,17 +9,17 @@ import ./trail { Spirit, Trail }
 pub fn date(text: Str) -> Date { Date.parse(text) else panic("a test's date is valid") }
 
 // B1 to B3 are bourbon barrels, S1 to S3 are sherry butts, P1 is a port pipe, T1 and T2 are tanks,
-// and X has no type.
+// V1 and V2 are vats with a tolerance of 0.5%, and X has no type.
 const lists = """
   \{
     "container_types": \{
       "bourbon": \{"qualifies": true}, "sherry": \{"qualifies": true}, "port": \{"qualifies": true},
-      "steel": \{"qualifies": false}
+      "steel": \{"qualifies": false}, "vat": \{"qualifies": false, "tolerance": 0.5}
     },
     "containers": \{
       "B1": "bourbon", "B2": "bourbon", "B3": "bourbon",
       "S1": "sherry", "S2": "sherry", "S3": "sherry", "P1": "port",
-      "T1": "steel", "T2": "steel", "X": null
+      "T1": "steel", "T2": "steel", "V1": "vat", "V2": "vat", "X": null
     },
     "distilleries": \{
       "Ardle": \{"region": "Speyside", "country": "Scotland"},

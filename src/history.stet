@@ -11,7 +11,14 @@ import ./trail { DatedGap, Gap, Origin, Vessel }
 pub spec data History { steps: List<Step> }
 
 // For a bottling, `container` is its name. `vessel` is none if the container has no type.
-pub spec data Step { container: Text, vessel: Vessel?, date: Date, action: Action }
+// `tolerance` is in hundredths of a percent.
+pub spec data Step {
+  container: Text,
+  vessel: Vessel?,
+  tolerance: Int = 0,
+  date: Date,
+  action: Action,
+}
 
 // Amounts are in hundredths of a litre.
 pub spec type Action =
@@ -96,7 +103,13 @@ pub spec fn arrival_of(supplied: Records, movement: Movement) -> Step {
 }
 
 pub spec fn step_in(supplied: Records, container: Text, date: Date, action: Action) -> Step {
-  Step { container, vessel: vessel_of(supplied, container), date, action }
+  Step {
+    container,
+    vessel: vessel_of(supplied, container),
+    tolerance: tolerance_of(supplied, container),
+    date,
+    action,
+  }
 }
 
 pub spec fn vessel_of(supplied: Records, container: Str) -> Vessel? {
@@ -104,6 +117,12 @@ pub spec fn vessel_of(supplied: Records, container: Str) -> Vessel? {
   name = try listed
   container_type = try supplied.container_types.get(name)
   if container_type.qualifies { :cask(name) } else { :tank }
+}
+
+pub spec fn tolerance_of(supplied: Records, container: Str) -> Int {
+  listed = supplied.containers.get(container) else return 0
+  name = listed else return 0
+  supplied.container_types.get(name)?.tolerance.units else 0
 }
 
 pub spec fn origin_of(supplied: Records, fill: Fill) -> Origin? {
@@ -118,6 +137,7 @@ pub spec data Holding {
   filling: Int,
   latest: Int,
   amount: Int = 0,
+  allowance: Int = 0,
   is_short: Bool = false,
   is_regauged: Bool = false,
 }
@@ -127,6 +147,7 @@ pub spec fn History.holding(self, container: Str, before: Int) -> Holding? {
   decreases before
   claim if result is some(held) {
     0 <= held.filling <= held.latest < before <= @steps.size
+      and held.allowance >= 0
       and @steps[held.filling].container == container
       and @steps[held.filling].action is not :bottle(_)
   }
@@ -141,23 +162,38 @@ pub spec fn History.holding(self, container: Str, before: Int) -> Holding? {
     :draw(amount, empties) => if empties {
       none
     } else {
-      Holding {
-        ..held,
-        amount: max(held.amount - amount, 0),
-        is_short: held.is_short or amount > held.amount,
-      }
+      Holding { ..held.after_finding(amount), amount: max(held.amount - amount, 0) }
     }
     :fill(amount, _) | :pour(amount, _) => Holding {
       ..held,
       latest: at,
       amount: held.amount + amount,
+      allowance: held.allowance_with(amount, step.tolerance),
     }
     :bottle(_) => was
     :regauge(amount) => if amount == 0 {
       none
     } else {
-      Holding { ..held, amount, is_short: held.is_short or amount > held.amount, is_regauged: true }
+      Holding { ..held.after_finding(amount), amount, is_regauged: true }
     }
+  }
+}
+
+// What goes in raises the allowance by its tolerance, but not above that of what the books then
+// show. It never lowers it.
+pub spec fn Holding.allowance_with(self, amount: Int, tolerance: Int) -> Int {
+  raised = @allowance + amount * tolerance / 10_000
+  limit = (@amount + amount) * tolerance / 10_000
+  max(@allowance, min(raised, limit))
+}
+
+// A gain that fits in the allowance comes off it, and any other leaves the filling short.
+pub spec fn Holding.after_finding(self, amount: Int) -> Holding {
+  gain = max(amount - @amount, 0)
+  if gain <= @allowance {
+    Holding { ..self, allowance: @allowance - gain }
+  } else {
+    Holding { ..self, is_short: true }
   }
 }
 
@@ -188,7 +224,8 @@ pub spec fn History.gain(self, at: Int) -> Int {
   }
 }
 
-pub spec fn History.falls_short(self, at: Int) -> Bool { @gain(at) > 0 }
+// Whether a step has a gain that doesn't fit. An empty container has no allowance.
+pub spec fn History.falls_short(self, at: Int) -> Bool { @gain(at) > @found(at).allowance }
 
 pub spec fn History.is_short(self, filling: Int, before: Int) -> Bool {
   any at in 0..before { @falls_short(at) and @found(at).filling == filling }

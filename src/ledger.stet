@@ -5,7 +5,7 @@ part proofs/ledger
 import time { Date }
 import ./drops { Stay }
 import ./history { History }
-import ./records { Amount, Bottling, Draw, Fill, Mistake, Movement, Records, Regauge }
+import ./records { Amount, Bottling, Draw, Fill, Mistake, Movement, Records, Regauge, Tolerance }
 import ./trail { DatedGap, Gap, Litres, Lot, NewMake, Origin, Source, Trail, Vessel }
 
 pub type Ledger {
@@ -31,7 +31,8 @@ data Stock {
   filling: Size,
   since: Date,
   lots: List<Size> = [],
-  litres: Litres = 0,  // by the books, which don't know of evaporation
+  litres: Litres = 0,     // by the books, which don't know of evaporation
+  allowance: Litres = 0,  // how much more may yet be found than the books show
   shortfall: Gap? = none,
   is_regauged: Bool = false,
 }
@@ -136,6 +137,7 @@ fn Replay.put_in(edit self, supplied: Records, container: Str, date: Date, inflo
     sources.push(Source { lot: stock.lots[stock.lots.size - 1], litres: stock.litres })
   }
 
+  held = stock.litres
   match inflow {
     :fill(fill) => {
       new_make = new_make_of(supplied, fill)
@@ -148,6 +150,7 @@ fn Replay.put_in(edit self, supplied: Records, container: Str, date: Date, inflo
     }
   }
 
+  stock.raise_allowance(stock.litres - held, tolerance_of(supplied, container))
   known_vessel = vessel_of(supplied, container)
   if known_vessel is none { gaps.push(:no_type) }
   vessel = known_vessel else :tank
@@ -184,6 +187,16 @@ fn Stock.add_all(edit self, container: Str, sources: [Source]) {
   }
 
   for source in sources { @add(container, source.litres) }
+}
+
+// The books have to show what went in already. The limit keeps a vat from saving up.
+fn Stock.raise_allowance(edit self, went_in: Litres, tolerance: Tolerance) {
+  room = share_of(@litres, tolerance) - @allowance
+  if room > 0 { @allowance += min(share_of(went_in, tolerance), room) }
+}
+
+fn share_of(litres: Litres, tolerance: Tolerance) -> Litres {
+  litres.mul_div(tolerance.units, 10_000, :down) else panic("a share is less than the whole")
 }
 
 fn Replay.draw_all(edit self, supplied: Records, draws: [Draw], date: Date) -> List<Source> {
@@ -263,7 +276,10 @@ fn Replay.measure(
   }
 
   if reading is :regauge(_) { stock.is_regauged = true }
-  if reading.litres() > stock.litres and stock.shortfall is none {
+  gain = max(reading.litres() - stock.litres, 0)
+  if gain <= stock.allowance {
+    stock.allowance -= gain
+  } else if stock.shortfall is none {
     // The extra spirit could have gone in at any time, so earlier draws may have had some too.
     gap: Gap = if stock.is_regauged { :overgauged(date) } else { :overdrawn(date) }
     stock.shortfall = gap
@@ -280,6 +296,7 @@ fn Replay.measure(
     history.Holding {
       ..@history.found(@step),
       amount: stock.litres.units,
+      allowance: stock.allowance.units,
       is_short: stock.shortfall is not none,
       is_regauged: stock.is_regauged,
     },
@@ -321,6 +338,15 @@ fn vessel_of(supplied: Records, container: Str) -> Vessel? {
   name = try listed
   container_type = supplied.container_types.get(name) else panic("`validate` found every type")
   if container_type.qualifies { :cask(name) } else { :tank }
+}
+
+fn tolerance_of(supplied: Records, container: Str) -> Tolerance {
+  claim result.units == history.tolerance_of(supplied, container)
+
+  listed = supplied.containers.get(container) else panic("`validate` found every container")
+  name = listed else return 0
+  container_type = supplied.container_types.get(name) else panic("`validate` found every type")
+  container_type.tolerance
 }
 
 // Every lot that contributed to a bottling, or none if no bottling has this name.

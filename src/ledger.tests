@@ -138,6 +138,64 @@ test "spirit that's gauged in an unused or emptied container is a gap, and is li
   expect gaps(each(found, used + found)) == [("B1", :gauged_with_no_fill)]
 }
 
+// Expects that this much can be drawn from V1 with no gap, and no more.
+fn expect_most(movements: [Movement], litres: Amount) {
+  expect gaps(movements + [bottle("2020-01-01", [all_of("V1", litres)])]) == []
+  expect gaps(movements + [bottle("2020-01-01", [all_of("V1", litres + 0.01)])]).size > 0
+}
+
+const day = "2010-01-01"
+
+test "an allowance is rounded down once for each movement in" {
+  expect_most([fill(day, "V1", 1.99)], 1.99)
+  expect_most([fill(day, "V1", 2)], 2.01)
+  expect_most([fill(day, "V1", 1), fill(day, "V1", 1)], 2)
+  expect_most([fill(day, "B1"), blend(day, [part_of("B1", 1), part_of("B1", 1)], "V1")], 2.01)
+}
+
+test "a top-up can't raise an allowance above the tolerance of the books, and never lowers it" {
+  drawn = [fill(day, "V1", 1000), transfer(day, part_of("V1", 900), "T1")]
+  expect_most(drawn + [fill(day, "V1", 900)], 1005)
+  expect_most(drawn + [fill(day, "V1", 10)], 115)
+  expect_most(drawn + [fill(day, "V1", 1100)], 1206)
+}
+
+test "a gain comes off the allowance, and a loss gives none back" {
+  gained = [fill(day, "V1", 1000), regauge(day, "V1", 1004)]
+  expect_most(gained, 1005)
+  expect_most(gained + [regauge(day, "V1", 900)], 901)
+  expect_most(gained + [fill(day, "V1", 200)], 1206)
+}
+
+test "an allowance lasts until its filling ends" {
+  drained = [fill(day, "V1", 1000), transfer(day, part_of("V1", 1001), "T1")]
+  expect_most(drained, 4)
+  expect_most(drained + [fill(day, "V1")], 100.5)
+  expect_most([fill(day, "V1", 1000), regauge(day, "V1", 0), fill(day, "V1")], 100.5)
+}
+
+test "a regauge finds the spirit that the books showed as drained" {
+  drained: List<Movement> = [
+    fill("2000-01-01", "B1"),
+    fill("2010-01-01", "V1"),
+    transfer("2010-01-01", part_of("V1", each<Amount>(100, 100.2)), "T1"),
+  ]
+  rest: List<Movement> = [
+    transfer("2020-01-01", all_of("B1"), "V1"),
+    bottle("2020-01-01", [all_of("V1")]),
+  ]
+  expect years(drained + rest) == 20
+  expect years(drained + [regauge("2011-01-01", "V1", 0.01)] + rest) == 0
+}
+
+test "the tolerance of the most litres that can be counted is exact" {
+  most = Litres.units(Int.max_value())
+  expect_most(
+    [fill(day, "V1", most), regauge(day, "V1", 1)],
+    1 + Litres.units(Int.max_value() / 200),
+  )
+}
+
 test "more litres than can be counted are a mistake" {
   huge = fill("2000-01-01", "B1", Litres.units(Int.max_value()))
   expect replay(warehouse([huge, huge])) fails Mistake {

@@ -6,7 +6,7 @@ import ./conditions { Condition, FinishRule, OriginRule }
 import ./faults { Reason }
 import ./fixtures { blend, bottle, regauge, transfer, warehouse }
 import ./labels { Books, Claim, Offer, Review }
-import ./records { Amount, Contents, Definitions, Draw, Fill, Label, Movement }
+import ./records { Amount, Contents, Definitions, Draw, Fill, Label, Movement, Tolerance }
 import ./refusal { Culprit }
 import ./report
 import ./trail { Gap, Origin, Spirit }
@@ -33,12 +33,13 @@ table Site | label: Str | region: Str | country: Str {
 data Arrival { container: Container, filling: Int, on: Date, step: Int, gap: Gap? }
 data Stay { arrival: Arrival, days: Int = 0, left_at_step: Int = 0 }
 data Drop { origin: Origin?, amount: F64 = 0.0, stays: List<Stay> = [] }
-data Held { filling: Int, amount: Int = 0, drops: List<Drop> = [] }
+data Held { filling: Int, amount: Int = 0, allowance: Int = 0, drops: List<Drop> = [] }
 
 data Model {
   definitions: Definitions,
-  is_sloppy: Bool = false,  // whether gaps are common enough to pile up in one container
-  is_gauged: Bool = false,  // whether there are regauges
+  is_sloppy: Bool = false,             // whether gaps are common enough to pile up in one container
+  is_gauged: Bool = false,             // whether there are regauges and tolerances
+  tolerances: Map<Text, Int> = Map(),  // by wood, in hundredths of a percent
   today: Date = fixtures.date("2000-01-01"),
   step: Int = 0,
   held: Map<Container, Held> = Map(),
@@ -58,6 +59,11 @@ fn Model.pour(edit self, container: Container, drops: [Drop], amount: Int, gap: 
   total = F64(max(held.amount + amount, 1))
   for edit drop in held.drops { drop.amount *= F64(held.amount) / total }
   held.amount += amount
+  tolerance = @tolerances.get(container.wood) else 0
+  for _ in 0..amount * tolerance / 10_000 {
+    if (held.allowance + 1) * 10_000 <= held.amount * tolerance { held.allowance += 1 }
+  }
+
   arrival = Arrival { container, filling: held.filling, on: @today, step: @step, gap }
   for drop in drops {
     held.drops.push_unique(Drop {
@@ -75,8 +81,15 @@ fn Model.pour(edit self, container: Container, drops: [Drop], amount: Int, gap: 
 
 // A draw or a regauge has found this much in a container.
 fn Model.find(edit self, container: Container, amount: Int) {
-  held = @held[container]
-  if amount <= held.amount or @overdrawn.has(held.filling) { return }
+  edit held = @held.get(container) else panic("something was found in it")
+  gain = amount - held.amount
+  if gain <= 0 { return }
+  if gain <= held.allowance {
+    held.allowance -= gain
+    return
+  }
+
+  if @overdrawn.has(held.filling) { return }
   @overdrawn[held.filling] = if @regauged.has(held.filling) {
     :overgauged(@today)
   } else {
@@ -178,13 +191,21 @@ fn Model.fill(edit self, edit rng: random.Rng, into: Container) {
   )
 }
 
-// Most regauges are of a container that's in use, and find no more than the books show.
+// Most of these fit in a container's allowance, and some just miss.
+fn Model.random_gain(self, edit rng: random.Rng, container: Container) -> Int {
+  allowance = @held.get(container)?.allowance else 0
+  if allowance == 0 { return 0 }
+  if @slips(edit rng, 10) { return allowance + 1 }
+  [0, 1, allowance, rng.below(allowance)][rng.below(4)]
+}
+
+// Most regauges are of a container that's in use, and find no more than the books allow.
 fn Model.random_regauge(edit self, edit rng: random.Rng) {
   is_careless = @slips(edit rng, 15)
   choices = Container.all.filter(it => is_careless or @held.has(it))
   container = choices[rng.below(choices.size)]
-  most = (@held.get(container)?.amount else 0)
-    + if is_careless { 1 + 1000 * rng.below(2) } else { 0 }
+  gain = if is_careless { 1 + 1000 * rng.below(2) } else { @random_gain(edit rng, container) }
+  most = (@held.get(container)?.amount else 0) + gain
   @regauge(container, [0, min(1, most), most, most, most, rng.below(most + 1)][rng.below(6)])
 }
 
@@ -209,7 +230,12 @@ fn Model.move(edit self, edit rng: random.Rng, is_last: Bool) {
     if in_books == 0 and not is_careless { continue }
 
     // Some draws take exactly what the books show, and some just miss that.
-    most = if is_careless { in_books + 1 + 1000 * rng.below(2) } else { in_books }
+    most = if is_careless {
+      in_books + 1 + 1000 * rng.below(2)
+    } else {
+      in_books + @random_gain(edit rng, from)
+    }
+
     amount = if rng.below(3) == 0 { max(most - rng.below(2), 1) } else { 1 + rng.below(most) }
     empties = rng.below(2) == 0
     draws.push(Draw { from: from.label, litres: Amount.units(amount), empties })
@@ -494,10 +520,21 @@ fn random_definitions(edit rng: random.Rng) -> Definitions {
 
 // Makes some random movements, and gives the library the records of them.
 fn Model.play(edit self, edit rng: random.Rng, length: Int) -> Books {
+  if @is_gauged {
+    for wood in ["bourbon", "sherry", "port", "steel"] {
+      @tolerances[wood] = [0, 50, 137, 200, 200][rng.below(5)]
+    }
+  }
+
   for at in 0..length { @move(edit rng, at == length - 1) }
 
   var supplied = warehouse(@shuffled_movements(edit rng))
   supplied.definitions = @definitions
+  for wood, tolerance in @tolerances {
+    edit container_type = supplied.container_types.get(wood) else panic("the fixtures list it")
+    container_type.tolerance = Tolerance.units(tolerance)
+  }
+
   Books(supplied)
 }
 
@@ -533,7 +570,7 @@ test "a history that's full of gaps is judged as the model judges it" {
   }
 }
 
-test "a history with regauges is judged as the model judges it" {
+test "a history with regauges and tolerances is judged as the model judges it" {
   set_time_limit(120s)
   var seen = Map<Text, Int>()
   for seed in 0..2000 {
@@ -643,7 +680,7 @@ test "what's kept gave the most of the spirit that a claim's other conditions le
   for seed in 0..3000 { compare_whats_kept(u64(seed), 10 + seed % 20) }
 }
 
-test "what's kept goes by the books after a regauge too" {
+test "what's kept goes by the books after a regauge or a gain too" {
   set_time_limit(120s)
   for seed in 0..2000 {
     compare_whats_kept(u64(seed), 10 + seed % 20, is_gauged: true)

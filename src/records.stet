@@ -12,7 +12,15 @@ pub data Records {
   movements: List<Movement>,
 }
 
-pub data ContainerType { qualifies: Bool }  // whether time in it counts as age
+pub data ContainerType {
+  qualifies: Bool,  // whether time in it counts as age
+  tolerance: Tolerance = 0,
+}
+
+// How far its gauges may disagree.
+pub type Percent = Decimal(2)
+pub type Tolerance = Percent where 0 <= it <= 2, "must be a percentage from 0 to 2"
+
 pub data Distillery { region: Text, country: Text }
 
 // What each claim means, by its wording on a label.

@@ -54,6 +54,21 @@ test "a movement that can't be meant isn't read" {
   expect parse_movement(movement) fails json.Error { .. }
 }
 
+fn parse_tolerance(value: Str) -> Tolerance {
+  start = `{"container_types": {"vat": {"qualifies": false, "tolerance": `
+  rest = `}}, "containers": {}, "distilleries": {}, "movements": []}`
+  parse(start + value + rest).container_types["vat"].tolerance
+}
+
+test "a tolerance is from 0 to 2, to two places" {
+  expect ["0", "0.01", "1.5", "2", "2.00", `"0.5"`].map(value => parse_tolerance(value).units)
+    == [0, 1, 150, 200, 200, 50]
+  expect warehouse([]).container_types["steel"].tolerance == 0
+  expect parse_tolerance(
+    each("-0.01", "2.01", "0.005", "1e30", "null", "true", `"0.5%"`, `"3"`)
+  ) fails json.Error { path: "container_types.vat.tolerance", .. }
+}
+
 test "a container can't be listed twice" {
   lists = `"container_types": {}, "distilleries": {}, "movements": []`
   expect parse(`{"containers": {"B1": null}, ` + lists + "}").containers.size == 1

@@ -103,6 +103,7 @@ spec fn is_stock(
 spec fn Stock.is_like(self, held: history.Holding, lots: [Lot]) -> Bool {
   @filling == held.filling
     and @litres.units == held.amount
+    and @allowance.units == held.allowance
     and (@shortfall is not none) == held.is_short
     and @is_regauged == held.is_regauged
     and every at in @lots { at < lots.size and lots[at].filling == @filling }
