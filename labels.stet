@@ -63,4 +63,5 @@ pub type Culprit = refusal.Culprit
 pub type Reason = faults.Reason
 pub type DatedGap = trail.DatedGap
 pub type Gap = trail.Gap
+pub type Gain = trail.Gain
 pub type Origin = trail.Origin

@@ -1,6 +1,6 @@
 // Uses the library as another project does. `import labels` sees only what the package shows.
 import json
-import labels { Books, Bottling, Draw, Fill, Label, Mistake, Offer, Records }
+import labels { Books, Bottling, Draw, Fill, Label, Mistake, Offer, Records, Regauge }
 import time { Date }
 
 const warehouse: Str = embed "warehouse.json"
@@ -51,4 +51,20 @@ test "a caller can build records without JSON, and tell what's wrong with them" 
     place: :definition("oak matured"),
     problem: :unlisted_type("oka"),
   }
+}
+
+test "a caller can give a tolerance and a regauge, and read what was let pass" {
+  var supplied = labels.parse(warehouse)
+  supplied.container_types["sherry butt"] = labels.ContainerType { qualifies: true, tolerance: 0.5 }
+  supplied.movements.push(:regauge(Regauge {
+    date: date("2008-06-03"),
+    container: "S202",
+    litres: 316,
+  }))
+
+  review = Books(supplied).review("Cask 202") else panic("the demo has it")
+  gains: List<labels.Gain> = review.gains
+  expect review.is_accepted()
+  expect gains.map(gain => (gain.container, gain.since, gain.litres))
+    == [("S202", date("2008-06-02"), 1)]
 }

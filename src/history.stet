@@ -4,7 +4,7 @@
 import time { Date }
 import ./drops { Stay }
 import ./records { Draw, Fill, Movement, Records }
-import ./trail { DatedGap, Gap, Origin, Vessel }
+import ./trail { DatedGap, Gain, Gap, Origin, Vessel }
 
 // A movement is a step for each of its draws, and then one for their arrival. A regauge is one
 // step.
@@ -276,6 +276,31 @@ pub spec fn History.has_dated_gap(self, at: Int, dated: DatedGap) -> Bool {
   @has_gap(at, dated.gap, @steps.size)
     and @steps.get(at)?.container == dated.container
     and @steps.get(from)?.date == dated.since
+}
+
+// The total of a filling's gains that fit in its allowance, of those before some step.
+pub spec fn History.gains_passed(self, filling: Int, before: Int) -> Int {
+  decreases before
+  claim result >= 0
+
+  at = before - 1
+  if at < 0 { return 0 }
+  earlier = @gains_passed(filling, at)
+  if @found(at).filling == filling and not @falls_short(at) { earlier + @gain(at) } else { earlier }
+}
+
+// Whether a filling had gains, all of which passed, as the records up to some step show it.
+pub spec fn History.is_let_pass(self, filling: Int, before: Int) -> Bool {
+  @gains_passed(filling, before) > 0 and not @is_short(filling, before)
+}
+
+// Whether this is such a filling, with its container, its first day and the total of its gains.
+pub spec fn History.has_gain(self, gain: Gain, before: Int) -> Bool {
+  @is_let_pass(gain.filling, before)
+    and @steps.get(gain.filling) is some(first)
+    and first.container == gain.container
+    and first.date == gain.since
+    and gain.litres.units == @gains_passed(gain.filling, before)
 }
 
 // Whether the spirit of the stay that one step began goes on to the stay that another begins,

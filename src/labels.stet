@@ -7,7 +7,7 @@ import ./ledger { Ledger }
 import ./promises { Bottle }
 import ./records { Bottling, Definitions, Movement, Records }
 import ./refusal { Culprit }
-import ./trail { DatedGap, Trail }
+import ./trail { DatedGap, Gain, Trail }
 
 // Records that have been replayed, and are ready for questions.
 pub type Books {
@@ -62,6 +62,7 @@ pub data Review {
   date: Date,
   verdicts: List<Verdict>,
   gaps: List<DatedGap>,  // all that reached the bottle, in the report's order
+  gains: List<Gain>,     // those that were let pass, in the order that their fillings began
   supported: Offer,
 }
 
@@ -110,12 +111,19 @@ pub fn Books.review(self, name: Str) -> Review? {
     traced.has_all_its_lots()
   }
 
+  gains = @ledger.gains_on(traced)
+  prove promises.are_right_gains(gains, bottle) by {
+    traced.has_only_its_lots()
+    traced.has_all_its_lots()
+  }
+
   verdicts = claims_on(bottling).map(about => judge(traced, bottle, about, @definitions))
   Review {
     bottling: name,
     date: bottling.date,
     verdicts,
     gaps,
+    gains,
     supported: offer(traced, bottle, @definitions),
   }
 }

@@ -1,4 +1,6 @@
-import ./fixtures { all_of, bottle, date, fill, part_of, transfer, unknown_fill, warehouse }
+import ./fixtures {
+  all_of, bottle, date, fill, part_of, regauge, transfer, unknown_fill, warehouse,
+}
 import ./records { Label, Movement }
 
 fn review_of(movements: [Movement]) -> Review {
@@ -76,6 +78,63 @@ test "gaps of one day are in the order of their names' bytes" {
   for name in names { supplied.containers[name] = "sherry" }
   review = Books(supplied).review("batch") else panic("it was bottled")
   expect review.gaps.map(it => it.container) == names
+}
+
+fn gains_of(movements: [Movement]) -> List<(Text, Text, trail.Litres)> {
+  review_of(movements).gains.map(it => (it.container, "{it.since}", it.litres))
+}
+
+test "a filling's gains are added up, even those after this spirit was drawn" {
+  expect gains_of([
+    fill("2000-01-01", "V1", 1000),
+    regauge("2001-01-01", "V1", 1001),
+    bottle("2002-01-01", [part_of("V1", 1)]),
+    fill("2003-01-01", "V1", 1000),
+    transfer("2004-01-01", all_of("V1", 2002.5), "T1"),
+    fill("2005-01-01", "V1"),
+    regauge("2006-01-01", "V1", 100.01),
+  ]) == [("V1", "2000-01-01", 3.5)]
+}
+
+test "gains are in the order that their fillings began, and those that look alike are both listed" {
+  on = "2000-01-01"
+  expect gains_of([
+    fill(on, "V2"),
+    fill(on, "V1"),
+    transfer(on, all_of("V1", 100.1), "T1"),
+    fill(on, "V1"),
+    bottle(on, [all_of("T1"), all_of("V1", 100.1), all_of("V2", 100.2)]),
+  ]) == [("V2", on, 0.2), ("V1", on, 0.1), ("V1", on, 0.1)]
+}
+
+test "no gain is listed for a filling in which one didn't fit, or that began from nothing" {
+  on = "2000-01-01"
+  start: List<Movement> = each<List<Movement>>(
+    [fill(on, "V1"), regauge(on, "V1", 100.1), regauge(on, "V1", 101)],
+    [regauge(on, "V1", 1)],
+    [transfer(on, part_of("V1", 1), "T1")],
+  )
+  rest: List<Movement> = [fill(on, "V1"), regauge(on, "V1", 50), bottle(on, [all_of("V1", 50.01)])]
+  review = review_of(start + rest)
+  expect review.gains.is_empty() and review.gaps.size == 1
+}
+
+test "a gain is listed beside a gap of another kind" {
+  review =
+    review_of([unknown_fill("2000-01-01", "V1"), bottle("2001-01-01", [all_of("V1", 100.5)])])
+  expect review.gains.size == 1 and review.gaps.size == 1 and not review.is_accepted()
+}
+
+test "more gains than can be counted are a mistake" {
+  huge = trail.Litres.units(Int.max_value() / 2)
+  var movements = List<Movement>()
+  for _ in 0..500 {
+    movements.push(fill("2000-01-01", "V1", huge))
+    movements.push(regauge("2000-01-01", "V1", huge + huge.div(200, :down)))
+    movements.push(regauge("2000-01-01", "V1", 0.01))
+  }
+
+  expect Books(warehouse(movements)) fails records.Mistake { problem: :too_much("V1"), .. }
 }
 
 test "only a bottling can be reviewed" {

@@ -6,16 +6,18 @@ import time { Date }
 import ./drops { Stay }
 import ./history { History }
 import ./records { Amount, Bottling, Draw, Fill, Mistake, Movement, Records, Regauge, Tolerance }
-import ./trail { DatedGap, Gap, Litres, Lot, NewMake, Origin, Source, Trail, Vessel }
+import ./trail { DatedGap, Gain, Gap, Litres, Lot, NewMake, Origin, Source, Trail, Vessel }
 
 pub type Ledger {
   lots: List<Lot>,
   bottlings: Map<Text, Size>,  // each one's position in `lots`
+  gains: Map<Size, Gain>,      // by filling
   pub readonly history: ProofOnly<History>,
 }
   // Each lot has the vessel, date, origin, gaps and sources that the records give it.
   claim agrees(@history, @lots, @history.steps.size)
   claim finds_bottlings(@history, @lots, @bottlings, @history.steps.size)
+  claim has_gains(@history, @gains, @history.steps.size)
 
 // A ledger that has been written up to some step of its history.
 data Replay {
@@ -24,6 +26,7 @@ data Replay {
   lots: List<Lot> = [],
   stocks: Map<Text, Stock> = Map(),  // for each container that hasn't been emptied
   bottlings: Map<Text, Size> = Map(),
+  gains: Map<Size, Gain> = Map(),
 }
 
 // A container's current filling.
@@ -59,7 +62,12 @@ pub fn replay(supplied: Records) -> Ledger {
     }
   }
 
-  Ledger { lots: state.lots, bottlings: state.bottlings, history: state.history }
+  Ledger {
+    lots: state.lots,
+    bottlings: state.bottlings,
+    gains: state.gains,
+    history: state.history,
+  }
 }
 
 // The movements' positions. Those on the same day happen in the order that they're listed.
@@ -205,9 +213,14 @@ fn Replay.draw_all(edit self, supplied: Records, draws: [Draw], date: Date) -> L
     @history.steps.get(@step + at) == history.draw_step(supplied, draw, date)
   }
 
-  claim @is_sound() and @step == old @step + draws.size and identical(@history, old @history)
-  claim result.size == draws.size and @were_just_drawn(result)
-  claim result.sum(source => source.litres.units) == draws.sum(draw => draw.litres.units)
+  claim identical(@history, old @history)
+  claim if succeeds {
+    @is_sound()
+      and @step == old @step + draws.size
+      and result.size == draws.size
+      and @were_just_drawn(result)
+      and result.sum(source => source.litres.units) == draws.sum(draw => draw.litres.units)
+  }
 
   var sources = List<Source>()
   for done, draw in draws {
@@ -223,7 +236,8 @@ fn Replay.draw_all(edit self, supplied: Records, draws: [Draw], date: Date) -> L
 fn Replay.regauge(edit self, supplied: Records, regauge: Regauge) {
   proved require @is_sound()
   proved require @history.steps.get(@step) == history.arrival_of(supplied, :regauge(regauge))
-  claim @is_sound() and @step == old @step + 1 and identical(@history, old @history)
+  claim if succeeds { @is_sound() and @step == old @step + 1 }
+  claim identical(@history, old @history)
 
   if regauge.litres > 0 {
     _ = @measure(supplied, regauge.container, regauge.date, :regauge(regauge.litres))
@@ -253,9 +267,12 @@ fn Replay.measure(
   proved require @is_sound()
   proved require @history.steps.get(@step)
     == history.step_in(supplied, container, date, reading.action())
-  claim @is_sound() and @step == old @step + 1 and identical(@history, old @history)
-  claim keeps_steps(@lots, old @lots)
-  claim @lots.get(result)?.step == @history.found(old @step).latest
+  claim if succeeds {
+    @is_sound() and @step == old @step + 1 and keeps_steps(@lots, old @lots)
+  }
+
+  claim if succeeds { @lots.get(result)?.step == @history.found(old @step).latest }
+  claim identical(@history, old @history)
 
   proof shortfall_after(@history, @step, @history.found(@step).filling)
   edit stock = @stocks.get_or_insert(container, Stock { filling: @step, since: date })
@@ -279,11 +296,13 @@ fn Replay.measure(
   gain = max(reading.litres() - stock.litres, 0)
   if gain <= stock.allowance {
     stock.allowance -= gain
+    if gain > 0 and stock.shortfall is none { add_gain(edit @gains, container, stock, gain) }
   } else if stock.shortfall is none {
     // The extra spirit could have gone in at any time, so earlier draws may have had some too.
     gap: Gap = if stock.is_regauged { :overgauged(date) } else { :overdrawn(date) }
     stock.shortfall = gap
     mark_gaps(edit @lots, stock.lots, gap)
+    _ = @gains.swap_remove(stock.filling)
   }
 
   stock.litres = match reading {
@@ -311,6 +330,17 @@ fn Replay.measure(
   proof still_has_shortfalls(@history, @stocks, old @stocks, @step - 1)
   proof still_has_stocks(@history, @lots, old @lots, @stocks, old @stocks, @step - 1)
   lot
+}
+
+fn add_gain(edit gains: Map<Size, Gain>, container: Str, stock: Stock, litres: Litres) {
+  earlier = gains.get(stock.filling)?.litres else 0
+  total = earlier.checked_add(litres) else fail records.Problem.too_much(container)
+  gains[stock.filling] = Gain {
+    container,
+    since: stock.since,
+    litres: total,
+    filling: stock.filling,
+  }
 }
 
 fn mark_gaps(edit lots: List<Lot>, positions: [Size], gap: Gap) {
@@ -374,6 +404,28 @@ pub fn Ledger.trace(self, bottling: Str) -> Trail? {
   }
 
   traced
+}
+
+// The gains of a trail's fillings, in the order that those began.
+pub fn Ledger.gains_on(self, traced: Trail) -> List<Gain> {
+  spec end = @history.steps.size
+  claim trail.are_rising(result.map(gain => gain.filling))
+  claim every gain in result {
+    @history.has_gain(gain, end) and any lot in traced.lots { lot.filling == gain.filling }
+  }
+
+  claim every lot in traced.lots {
+    if @history.is_let_pass(lot.filling, end) {
+      any gain in result { gain.filling == lot.filling }
+    }
+  }
+
+  var fillings = Set<Size>()
+  for lot in traced.lots {
+    if @gains.has(lot.filling) { fillings.add(lot.filling) }
+  }
+
+  sorted_keys(fillings).map(filling => @gains[filling])
 }
 
 // The positions of a lot, its sources, their sources and so on.

@@ -45,6 +45,7 @@ data Model {
   held: Map<Container, Held> = Map(),
   overdrawn: Map<Int, Gap> = Map(),  // for each filling, its first gain that's a gap
   regauged: Set<Int> = Set(),        // fillings
+  passed: Map<Int, Int> = Map(),     // for each filling, the total of its gains that fit
   arrivals: List<Arrival> = [],
   bottled: List<List<Drop>> = [],
   movements: List<Movement> = [],
@@ -86,6 +87,7 @@ fn Model.find(edit self, container: Container, amount: Int) {
   if gain <= 0 { return }
   if gain <= held.allowance {
     held.allowance -= gain
+    @passed.get_or_insert(held.filling, 0) += gain
     return
   }
 
@@ -468,9 +470,23 @@ fn Model.gap_lines(self, drops: [Drop]) -> List<Text> {
   found.keys().sorted().map(((since, name, wording)) => "  GAP: {name} (since {since}): {wording}")
 }
 
+// The report's line for each filling that any of these drops was in, if its gains all passed.
+fn Model.gain_lines(self, drops: [Drop]) -> List<Text> {
+  var lines = List<Text>()
+  for first in @arrivals {
+    total = @passed.get(first.step) else continue
+    if @overdrawn.has(first.step) or not drops.any(drop => drop.went_through(first)) { continue }
+    litres = "{total / 100}.{(total % 100).zero_pad(2)} litres"
+    lines.push("  GAIN: {first.container.label} (since {first.on}): {litres}, within tolerance")
+  }
+
+  lines
+}
+
 fn Model.compare(self, review: Review, drops: [Drop]) {
   lines = report.text(review).lines().map(line => Text(line))
   expect lines.filter(line => line.starts_with("  GAP")) == @gap_lines(drops)
+  expect lines.filter(line => line.starts_with("  GAIN")) == @gain_lines(drops)
   expect review.supported == @offer(drops)
   for verdict in review.verdicts {
     expect verdict.is_accepted() == @is_true(verdict.about, drops)
@@ -581,6 +597,8 @@ test "a history with regauges and tolerances is judged as the model judges it" {
       is_gauged: true,
     ) {
       if review.gaps.is_empty() { seen.increment("no gap") }
+      if review.gains.size > 1 { seen.increment("several gains") }
+      if review.gains.size > 0 and review.gaps.size > 0 { seen.increment("a gain and a gap") }
       for dated in review.gaps {
         if dated.gap is :overgauged(_) { seen.increment("found too much") }
         if dated.gap is :gauged_with_no_fill { seen.increment("found from nothing") }
@@ -588,7 +606,7 @@ test "a history with regauges and tolerances is judged as the model judges it" {
     }
   }
 
-  expect seen.size == 3 and seen.all((_, count) => count >= 50)
+  expect seen.size == 5 and seen.all((_, count) => count >= 50)
 }
 
 test "the histories reach both verdicts on every claim" {

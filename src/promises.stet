@@ -5,7 +5,7 @@ import ./history { History }
 import ./labels { Claim, Offer, Refusal, Review, Verdict }
 import ./records { Bottling, Definitions }
 import ./refusal { Culprit }
-import ./trail { DatedGap }
+import ./trail { DatedGap, Gain }
 
 // The spirit that the records put in a bottling, less any that was in some casks.
 pub spec data Bottle { past: History, name: Text, left_out: List<Culprit> = [] }
@@ -16,6 +16,12 @@ pub spec fn Bottle.has(self, drop: [Stay]) -> Bool {
 
 pub spec fn Bottle.has_gap(self) -> Bool {
   any drop: [Stay] { @has(drop) and drops.has_gap(drop) }
+}
+
+pub spec fn Bottle.has_some_of(self, filling: Int) -> Bool {
+  any drop: [Stay] {
+    @has(drop) and any stay in drop { stay.filling == filling }
+  }
 }
 
 pub spec fn Bottle.supports(self, required: [Condition]) -> Bool {
@@ -39,6 +45,7 @@ pub spec fn is_right_review(
     and review.verdicts.map(verdict => verdict.about) == claims_on(bottling)
     and every verdict in review.verdicts { is_right_verdict(verdict, bottle, definitions) }
     and are_right_gaps(review.gaps, bottle)
+    and are_right_gains(review.gains, bottle)
     and is_right_offer(review.supported, bottle, definitions)
 }
 
@@ -50,6 +57,21 @@ pub spec fn are_right_gaps(gaps: [DatedGap], bottle: Bottle) -> Bool {
       bottle.has(drop) and any stay in drop { bottle.past.has_dated_gap(stay.step, dated) }
     }
   }
+}
+
+// There's one for each filling that gave the bottle some spirit and had gains, all of which passed,
+// in the order that they began.
+pub spec fn are_right_gains(gains: [Gain], bottle: Bottle) -> Bool {
+  past = bottle.past
+  trail.are_rising(gains.map(gain => gain.filling))
+    and every gain in gains {
+      past.has_gain(gain, past.steps.size) and bottle.has_some_of(gain.filling)
+    }
+    and every filling: Int {
+      if bottle.has_some_of(filling) and past.is_let_pass(filling, past.steps.size) {
+        any gain in gains { gain.filling == filling }
+      }
+    }
 }
 
 pub spec fn claims_on(bottling: Bottling) -> [Claim] {

@@ -17,6 +17,11 @@ pub fn text(review: Review) -> Text {
     lines.push("  GAP: {it.container} (since {it.since}): {it.gap}")
   }
 
+  for it in review.gains {
+    litres = it.litres.text().with_commas()
+    lines.push("  GAIN: {it.container} (since {it.since}): {litres} litres, within tolerance")
+  }
+
   lines.push("  The records support: {offer_text(review.supported)}")
 
   // A line break in a name could otherwise forge a verdict.

@@ -85,6 +85,13 @@ test "the report gives each kind of gap" {
   ]
 }
 
+test "a gain's litres have commas and two places" {
+  movements = [fill("2000-01-01", "V1", 300_000), bottle("2020-01-01", [all_of("V1", 301_234.5)])]
+  review = Books(warehouse(movements)).review("batch") else panic("it was bottled")
+  expect text(review).lines()[1]
+    == "  GAIN: V1 (since 2000-01-01): 1,234.50 litres, within tolerance"
+}
+
 test "an offer has an age from one year on, and says so if it has nothing" {
   expect offer_text(Offer { age: 1, claims: [] }) == "1 year old"
   expect offer_text(Offer { age: each<Int?>(0, none), claims: [] }) == "no claim"

@@ -43,6 +43,14 @@ pub Gap is Shown {
 // `since` is the day of the fill for `no_origin`, and otherwise the day that the filling began.
 pub data DatedGap { container: Text, since: Date, gap: Gap }
 
+// A filling whose gains were all within tolerance, and their total.
+pub data Gain {
+  container: Text,
+  since: Date,  // the day that the filling began
+  litres: Litres,
+  filling: Size,  // the step that began it, since a container may be filled twice in a day
+}
+
 // Spirit that came from an earlier lot, which `lot` gives the position of.
 pub data Source { lot: Size, litres: Litres }
 

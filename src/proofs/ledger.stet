@@ -7,6 +7,7 @@ spec fn Replay.is_sound(self) -> Bool {
     and finds_bottlings(@history, @lots, @bottlings, @step)
     and has_stocks(@history, @lots, @stocks, @step)
     and has_shortfalls(@history, @stocks, @step)
+    and has_gains(@history, @gains, @step)
 }
 
 spec fn agrees(past: History, lots: [Lot], before: Int) -> Bool {
@@ -77,6 +78,16 @@ spec fn has_shortfalls(past: History, stocks: Map<Text, Stock>, before: Int) -> 
   every container: Text {
     if stocks.get(container) is some(stock) { stock.has_shortfall(past, container, before) }
   }
+}
+
+spec fn has_gains(past: History, gains: Map<Size, Gain>, before: Int) -> Bool {
+  opaque
+  every filling: Size { is_gain(past, gains.get(filling), filling, before) }
+}
+
+spec fn is_gain(past: History, kept: Gain?, filling: Int, before: Int) -> Bool {
+  gain = kept else return not past.is_let_pass(filling, before)
+  gain.filling == filling and past.has_gain(gain, before)
 }
 
 spec fn Stock.has_shortfall(self, past: History, container: Str, before: Int) -> Bool {
