@@ -53,8 +53,8 @@ pub proof fn no_gap_passes(
   claim not review.is_accepted()
 }
 
-// Spirit can't be hidden by topping up its container or by drawing some off. Until a draw empties
-// the container or takes all that the books show, the next draw from it has that spirit too.
+// Spirit can't be hidden by topping up its container, regauging it or drawing some off. Until it's
+// recorded as emptied or a draw takes all that the books show, the next draw has that spirit too.
 pub proof fn no_spirit_is_hidden(
   supplied: Records,
   past: History,
@@ -76,14 +76,18 @@ pub proof fn no_spirit_is_hidden(
   is_still_held(past, drop, container, until)
 }
 
-// Whether spirit goes into a container at one step, and no draw drains it before another.
+// Whether spirit goes into a container at one step, and nothing drains it before another.
 pub spec fn is_kept(past: History, container: Text, since: Int, until: Int) -> Bool {
   0 <= since < until <= past.steps.size
     and past.steps[since].container == container
     and past.steps[since].action is :fill(_, _) | :pour(_, _)
     and every at in since..until {
-      if past.steps[at].container == container and past.steps[at].action is :draw(amount, empties) {
-        not empties and amount < past.found(at).amount
+      if past.steps[at].container == container {
+        match past.steps[at].action {
+          :draw(amount, empties) => not empties and amount < past.found(at).amount
+          :regauge(amount) => amount > 0
+          :fill(_, _) | :pour(_, _) | :bottle(_) => true
+        }
       }
     }
 }

@@ -182,9 +182,15 @@ pub spec fn History.holding(self, container: Str, before: Int) -> Holding? {
 // What goes in raises the allowance by its tolerance, but not above that of what the books then
 // show. It never lowers it.
 pub spec fn Holding.allowance_with(self, amount: Int, tolerance: Int) -> Int {
-  raised = @allowance + amount * tolerance / 10_000
-  limit = (@amount + amount) * tolerance / 10_000
+  raised = @allowance + share_of(amount, tolerance)
+  limit = share_of(@amount + amount, tolerance)
   max(@allowance, min(raised, limit))
+}
+
+// The tolerance of an amount, rounded down.
+pub spec fn share_of(amount: Int, tolerance: Int) -> Int {
+  opaque
+  amount * tolerance / 10_000
 }
 
 // A gain that fits in the allowance comes off it, and any other leaves the filling short.
@@ -282,6 +288,7 @@ pub spec fn History.has_dated_gap(self, at: Int, dated: DatedGap) -> Bool {
 pub spec fn History.gains_passed(self, filling: Int, before: Int) -> Int {
   decreases before
   claim result >= 0
+  claim if before <= filling { result == 0 }
 
   at = before - 1
   if at < 0 { return 0 }

@@ -122,6 +122,7 @@ fn Replay.bottle(edit self, name: Str, date: Date, take sources: List<Source>) {
   })
 
   @step += 1
+  proof keeps_gains(@history, @gains, @step - 1)
 }
 
 type Inflow = fill(Fill) | drawn(List<Source>)
@@ -159,6 +160,14 @@ fn Replay.put_in(edit self, supplied: Records, container: Str, date: Date, inflo
   }
 
   stock.raise_allowance(stock.litres - held, tolerance_of(supplied, container))
+  prove stock.litres >= held
+  prove @history.holding(container, @step + 1) == history.Holding {
+    ..@history.found(@step),
+    latest: @step,
+    amount: stock.litres.units,
+    allowance: stock.allowance.units,
+  }
+
   known_vessel = vessel_of(supplied, container)
   if known_vessel is none { gaps.push(:no_type) }
   vessel = known_vessel else :tank
@@ -182,6 +191,7 @@ fn Replay.put_in(edit self, supplied: Records, container: Str, date: Date, inflo
   proof still_agrees(@history, @lots, old @lots, @step - 1)
   proof still_has_shortfalls(@history, @stocks, old @stocks, @step - 1)
   proof still_has_stocks(@history, @lots, old @lots, @stocks, old @stocks, @step - 1)
+  proof keeps_gains(@history, @gains, @step - 1)
 }
 
 fn Stock.add(edit self, container: Str, litres: Litres) {
@@ -199,11 +209,23 @@ fn Stock.add_all(edit self, container: Str, sources: [Source]) {
 
 // The books have to show what went in already. The limit keeps a vat from saving up.
 fn Stock.raise_allowance(edit self, went_in: Litres, tolerance: Tolerance) {
+  claim identical(self, Stock { ..old self, allowance: @allowance })
+  claim @allowance.units == max(
+    old @allowance.units,
+    min(
+      old @allowance.units + history.share_of(went_in.units, tolerance.units),
+      history.share_of(@litres.units, tolerance.units),
+    ),
+  )
+
   room = share_of(@litres, tolerance) - @allowance
-  if room > 0 { @allowance += min(share_of(went_in, tolerance), room) }
+  rise = min(share_of(went_in, tolerance), room)
+  if rise > 0 { @allowance += rise }
 }
 
 fn share_of(litres: Litres, tolerance: Tolerance) -> Litres {
+  claim result.units == history.share_of(litres.units, tolerance.units)
+
   litres.mul_div(tolerance.units, 10_000, :down) else panic("a share is less than the whole")
 }
 
@@ -242,8 +264,21 @@ fn Replay.regauge(edit self, supplied: Records, regauge: Regauge) {
   if regauge.litres > 0 {
     _ = @measure(supplied, regauge.container, regauge.date, :regauge(regauge.litres))
   } else {
+    prove is_stock(
+      @history,
+      @lots,
+      @stocks.get(regauge.container),
+      @history.holding(regauge.container, @step),
+      @step,
+    )
+    prove @history.gain(@step) == 0
     _ = @stocks.swap_remove(regauge.container)
     @step += 1
+    prove are_marked(@history, @lots, @lots, @step - 1)
+    proof still_agrees(@history, @lots, @lots, @step - 1)
+    proof still_has_shortfalls(@history, @stocks, old @stocks, @step - 1)
+    proof still_has_stocks(@history, @lots, @lots, @stocks, old @stocks, @step - 1)
+    proof keeps_gains(@history, @gains, @step - 1)
   }
 }
 
@@ -292,19 +327,27 @@ fn Replay.measure(
     })
   }
 
+  prove (stock.shortfall is not none)
+    == (@history.is_short(stock.filling, @step) or stock.filling == @step)
   if reading is :regauge(_) { stock.is_regauged = true }
   gain = max(reading.litres() - stock.litres, 0)
+  prove gain.units == @history.gain(@step)
+  prove (gain > stock.allowance) == @history.falls_short(@step)
+  proof gains_after(@history, @gains, @step, stock.filling)
   if gain <= stock.allowance {
     stock.allowance -= gain
     if gain > 0 and stock.shortfall is none { add_gain(edit @gains, container, stock, gain) }
   } else if stock.shortfall is none {
     // The extra spirit could have gone in at any time, so earlier draws may have had some too.
     gap: Gap = if stock.is_regauged { :overgauged(date) } else { :overdrawn(date) }
+    prove @history.gap_left_by(@step) == gap and begins_shortfall(@history, @step, stock.filling)
     stock.shortfall = gap
     mark_gaps(edit @lots, stock.lots, gap)
+    prove are_marked(@history, @lots, old @lots, @step)
     _ = @gains.swap_remove(stock.filling)
   }
 
+  prove are_marked(@history, @lots, old @lots, @step)
   stock.litres = match reading {
     :draw(litres, _) => if litres > stock.litres { 0 } else { stock.litres - litres }
     :regauge(litres) => litres
@@ -322,13 +365,15 @@ fn Replay.measure(
     @lots,
   )
   prove stock.has_shortfall(@history, container, @step + 1)
+  prove is_gain(@history, @gains.get(stock.filling), stock.filling, @step + 1)
+  proof still_has_gains(@history, @gains, old @gains, @step)
   if reading is :draw(_, true) { _ = @stocks.swap_remove(container) }
   @step += 1
   prove is_stock(@history, @lots, @stocks.get(container), @history.holding(container, @step), @step)
-  prove are_marked(@history, @lots, old @lots, @step - 1)
   proof still_agrees(@history, @lots, old @lots, @step - 1)
   proof still_has_shortfalls(@history, @stocks, old @stocks, @step - 1)
   proof still_has_stocks(@history, @lots, old @lots, @stocks, old @stocks, @step - 1)
+  proof still_finds_bottlings(@history, @lots, old @lots, @bottlings, @step - 1)
   lot
 }
 
@@ -421,11 +466,31 @@ pub fn Ledger.gains_on(self, traced: Trail) -> List<Gain> {
   }
 
   var fillings = Set<Size>()
-  for lot in traced.lots {
+  for done, lot in traced.lots {
+    invariant every filling in fillings {
+      @gains.has(filling) and any lot in traced.lots { lot.filling == filling }
+    }
+
+    invariant every earlier in traced.lots[..done] {
+      if @gains.has(earlier.filling) { fillings.has(earlier.filling) }
+    }
+
     if @gains.has(lot.filling) { fillings.add(lot.filling) }
   }
 
-  sorted_keys(fillings).map(filling => @gains[filling])
+  ordered = sorted_keys(fillings)
+  prove every filling in ordered {
+    @gains.has(filling) and any lot in traced.lots { lot.filling == filling }
+  }
+
+  prove every filling: Size { is_gain(@history, @gains.get(filling), filling, end) }
+  gains = ordered.map(filling => @gains[filling])
+  prove every at, filling in ordered { gains[at].filling == filling }
+  prove every lot in traced.lots {
+    if @history.is_let_pass(lot.filling, end) { ordered.has(lot.filling) }
+  }
+
+  gains
 }
 
 // The positions of a lot, its sources, their sources and so on.

@@ -53,7 +53,11 @@ proof fn is_no_older_than_its_fill(past: History, drop: [Stay]) {
 
 spec fn all_add_some(steps: [Step]) -> Bool {
   every step in steps {
-    if step.action is :fill(amount, _) | :pour(amount, _) { amount > 0 }
+    match step.action {
+      :fill(amount, _) | :pour(amount, _) => amount > 0
+      :regauge(amount) => amount >= 0
+      :draw(_, _) | :bottle(_) => true
+    }
   }
 }
 

@@ -114,6 +114,7 @@ spec fn is_stock(
 spec fn Stock.is_like(self, held: history.Holding, lots: [Lot]) -> Bool {
   @filling == held.filling
     and @litres.units == held.amount
+    and held.amount >= 0
     and @allowance.units == held.allowance
     and (@shortfall is not none) == held.is_short
     and @is_regauged == held.is_regauged
@@ -131,6 +132,7 @@ spec fn Stock.is_like(self, held: history.Holding, lots: [Lot]) -> Bool {
 spec fn Replay.were_just_drawn(self, sources: [Source]) -> Bool {
   sources.size <= @step and every at, source in sources {
     source.lot < @lots.size
+      and source.litres > 0
       and @lots[source.lot].step == @history.found(@step - sources.size + at).latest
   }
 }
@@ -228,6 +230,46 @@ proof fn still_has_shortfalls(
   }
 
   claim has_shortfalls(past, stocks, at + 1)
+}
+
+// A step changes the gains of its own filling at most.
+proof fn still_has_gains(past: History, gains: Map<Size, Gain>, was: Map<Size, Gain>, at: Int) {
+  require has_gains(past, was, at) and 0 <= at < past.steps.size
+  require every filling: Size {
+    if filling == past.found(at).filling {
+      is_gain(past, gains.get(filling), filling, at + 1)
+    } else {
+      gains.get(filling) == was.get(filling)
+    }
+  }
+
+  claim has_gains(past, gains, at + 1)
+}
+
+proof fn keeps_gains(past: History, gains: Map<Size, Gain>, at: Int) {
+  require has_gains(past, gains, at) and 0 <= at < past.steps.size and past.gain(at) == 0
+  claim has_gains(past, gains, at + 1)
+}
+
+proof fn still_finds_bottlings(
+  past: History,
+  lots: [Lot],
+  was: [Lot],
+  bottlings: Map<Text, Size>,
+  at: Int,
+) {
+  require finds_bottlings(past, was, bottlings, at) and are_marked(past, lots, was, at)
+  require past.steps.get(at) is some(step) and step.action is not :bottle(_)
+  claim finds_bottlings(past, lots, bottlings, at + 1)
+}
+
+proof fn gains_after(past: History, gains: Map<Size, Gain>, at: Int, filling: Size) {
+  require has_gains(past, gains, at) and 0 <= at < past.steps.size
+  require filling == past.found(at).filling
+  claim is_gain(past, gains.get(filling), filling, at)
+  claim past.is_short(filling, at + 1) == (past.is_short(filling, at) or past.falls_short(at))
+  claim past.gains_passed(filling, at + 1)
+    == past.gains_passed(filling, at) + if past.falls_short(at) { 0 } else { past.gain(at) }
 }
 
 proof fn still_has_stocks(
