@@ -1,4 +1,4 @@
-// Three harms that can't happen. history.stet and drops.stet restate the rules, and could share a
+// Six harms that can't happen. history.stet and drops.stet restate the rules, and could share a
 // mistake with the code, so these say what a buyer relies on, and are proved from those rules.
 part proofs/harm
 
@@ -8,6 +8,7 @@ import ./history { History, Step }
 import ./labels { Review, Verdict }
 import ./promises { Bottle }
 import ./records { Bottling, Definitions, Records }
+import ./trail { DatedGap }
 
 // However the spirit was moved, a bottle never says "12 years old" before the twelfth anniversary
 // of the day that any of it was filled.
@@ -104,5 +105,101 @@ pub spec fn topped_up(past: History, drop: [Stay], container: Text, until: Int) 
     earlier + [stay]
   } else {
     earlier
+  }
+}
+
+// A regauge above 0 neither loses spirit nor makes it younger, even if the books showed nothing
+// left. The container's next step finds the stay that it was in before, and a top-up carries it on.
+pub proof fn no_regauge_disturbs_spirit(past: History, container: Text, at: Int, next: Int) {
+  require 0 <= at < next < past.steps.size and is_untouched(past, container, at + 1, next)
+  require past.steps[at].container == container and past.steps[next].container == container
+  require past.steps[at].action is :regauge(amount) and amount > 0
+  require past.steps[next].action is not :bottle(_)
+  claim if past.holding(container, at) is some(was) {
+    past.found(next).latest == was.latest
+      and past.found(next).filling == was.filling
+      and if past.steps[next].action is :fill(_, _) | :pour(_, _) { past.feeds(was.latest, next) }
+  }
+
+  holds_the_same(past, container, at + 1, next)
+}
+
+pub spec fn is_untouched(past: History, container: Text, from: Int, until: Int) -> Bool {
+  every at in from..until { past.steps.get(at)?.container != container }
+}
+
+// However often a container is topped up, drawn from and regauged, the gains that pass in one
+// filling never add up to more than its tolerance of the litres recorded going in.
+pub proof fn no_gains_outgrow_the_tolerance(supplied: Records, past: History, filling: Int) {
+  require past.is_of(supplied) and 0 <= filling < past.steps.size
+
+  spec end = past.steps.size
+  spec container = past.steps[filling].container
+  spec tolerance = history.tolerance_of(supplied, container)
+  claim past.gains_passed(filling, end) * 10_000 <= went_in(past, filling, end) * tolerance
+
+  prove every order: [Int] {
+    all_add_some(history.steps_in_order(supplied, order))
+      and keep_to(history.steps_in_order(supplied, order), container, tolerance)
+  } by {
+    steps_add_some(supplied, order)
+    steps_keep_to_their_tolerance(supplied, order, container)
+  }
+
+  gains_are_covered(past, filling, tolerance, end)
+}
+
+// All that was recorded going into a filling before some step.
+pub spec fn went_in(past: History, filling: Int, before: Int) -> Int {
+  decreases before
+
+  step = past.steps.get(before - 1) else return 0
+  earlier = went_in(past, filling, before - 1)
+  if past.found(before - 1).filling != filling { return earlier }
+  if step.action is :fill(amount, _) | :pour(amount, _) { earlier + amount } else { earlier }
+}
+
+// If more was ever found than the books showed, in a filling that gave a bottle any spirit, then
+// that filling is in the review, among either its gains or its gaps.
+pub proof fn no_gain_goes_unseen(
+  review: Review,
+  past: History,
+  bottling: Bottling,
+  definitions: Definitions,
+  at: Int,
+) {
+  spec filling = past.found(at).filling
+  spec bottle = Bottle { past, name: bottling.name }
+
+  require promises.is_right_review(review, past, bottling, definitions)
+  require 0 <= at < past.steps.size and past.gain(at) > 0 and bottle.has_some_of(filling)
+  require past.steps[filling].container.size <= Size.max_items()
+
+  claim any gain in review.gains { gain.filling == filling } or any dated in review.gaps {
+    dated.container == past.steps[filling].container
+      and dated.since == past.steps[filling].date
+      and dated.gap is :overdrawn(_) | :overgauged(_) | :no_fill | :gauged_with_no_fill
+  }
+
+  if past.shortfall(filling, past.steps.size) is some(gap) {
+    spec first = past.steps[filling]
+    spec dated = DatedGap { container: first.container, since: first.date, gap }
+    prove every drop: [Stay] {
+      if past.is_drop(drop) {
+        every stay in drop {
+          if stay.filling == filling { past.has_dated_gap(stay.step, dated) }
+        }
+      }
+    } by {
+      has_only_real_stays(past, drop)
+    }
+
+    prove review.gaps.has(dated)
+  } else {
+    gain_is_counted(past, at, past.steps.size)
+    prove not past.is_short(filling, past.steps.size)
+    prove past.is_let_pass(filling, past.steps.size)
+    prove promises.are_right_gains(review.gains, bottle)
+    prove any gain in review.gains { gain.filling == filling }
   }
 }

@@ -1,4 +1,5 @@
-// Shows that a history's dates never go back, and that each arrival adds something.
+// Shows that a history's dates never go back, that each arrival adds something, and that its gains
+// come out of allowances.
 part of harm
 
 spec fn are_by_date(steps: [Step]) -> Bool {
@@ -90,4 +91,71 @@ proof fn is_still_held(past: History, drop: [Stay], container: Text, until: Int)
 
   nothing_is_owed(past, container, until - 1)
   if until - 1 > drop[drop.size - 1].step { is_still_held(past, drop, container, until - 1) }
+}
+
+proof fn holds_the_same(past: History, container: Text, from: Int, until: Int) {
+  require 0 <= from <= until <= past.steps.size and is_untouched(past, container, from, until)
+  decreases until
+  claim past.holding(container, until) == past.holding(container, from)
+
+  if from < until { holds_the_same(past, container, from, until - 1) }
+}
+
+// Whether a container has the same tolerance at all of its steps.
+spec fn keep_to(steps: [Step], container: Text, tolerance: Int) -> Bool {
+  tolerance >= 0 and every step in steps {
+    if step.container == container and step.action is not :bottle(_) { step.tolerance == tolerance }
+  }
+}
+
+proof fn steps_keep_to_their_tolerance(supplied: Records, order: [Int], container: Text) {
+  spec tolerance = history.tolerance_of(supplied, container)
+  claim keep_to(history.steps_in_order(supplied, order), container, tolerance)
+
+  if order.last() is some(last) and supplied.movements.get(last) is some(movement) {
+    steps_keep_to_their_tolerance(supplied, order[..order.size - 1], container)
+  }
+}
+
+spec fn allowance_left(past: History, filling: Int, before: Int) -> Int {
+  first = past.steps.get(filling) else return 0
+  held = past.holding(first.container, before) else return 0
+  if held.filling == filling { held.allowance } else { 0 }
+}
+
+// What went in covers both the gains that have passed and those that still could.
+proof fn gains_are_covered(past: History, filling: Int, tolerance: Int, before: Int) {
+  require 0 <= filling < past.steps.size and 0 <= before <= past.steps.size
+  require all_add_some(past.steps) and keep_to(past.steps, past.steps[filling].container, tolerance)
+  decreases before
+  claim (past.gains_passed(filling, before) + allowance_left(past, filling, before)) * 10_000
+    <= went_in(past, filling, before) * tolerance
+
+  if before > 0 {
+    spec at = before - 1
+    spec added = went_in(past, filling, before) - went_in(past, filling, at)
+    gains_are_covered(past, filling, tolerance, at)
+    prove added >= 0
+    prove 0 <= history.share_of(added, tolerance) * 10_000 <= added * tolerance
+    prove past.gains_passed(filling, before) + allowance_left(past, filling, before)
+      <= past.gains_passed(filling, at)
+        + allowance_left(past, filling, at)
+        + history.share_of(added, tolerance)
+  }
+}
+
+proof fn gain_is_counted(past: History, at: Int, before: Int) {
+  require 0 <= at < before
+  decreases before
+  claim past.falls_short(at) or past.gains_passed(past.found(at).filling, before) >= past.gain(at)
+
+  if at < before - 1 { gain_is_counted(past, at, before - 1) }
+}
+
+proof fn has_only_real_stays(past: History, drop: [Stay]) {
+  claim if past.is_drop(drop) {
+    every stay in drop { past.stay(stay.step, past.steps.size) == stay }
+  }
+
+  if drop.size > 1 { has_only_real_stays(past, drop[..drop.size - 1]) }
 }
