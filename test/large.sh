@@ -1,11 +1,12 @@
 #!/bin/sh
 # Runs the built program on a large warehouse, on a solera with far too many routes to list, and on
-# a bottling with a great many gaps.
+# bottlings with a great many gaps and gains.
 set -eu
 
 # Prints the records. The awk program in $1 lists the movements, among $2 casks named C0, C1 and so on.
+# They have the tolerance in $3, if there is one.
 records() {
-  awk -v casks="$2" '
+  awk -v casks="$2" -v tolerance="${3:+,\"tolerance\":$3}" '
     function move(type, year, rest) {
       printf "%s{\"type\":\"%s\",\"date\":\"%d-01-01\",%s}\n", comma, type, year, rest
       comma = ","
@@ -15,11 +16,14 @@ records() {
     }
     function draw(cask, litres) { return "{\"from\":\"C" cask "\",\"litres\":" litres "}" }
     function blend(year, draws, cask) { move("blend", year, "\"into\":\"C" cask "\",\"draws\":[" draws "]") }
+    function regauge(year, cask, litres) {
+      move("regauge", year, "\"container\":\"C" cask "\",\"litres\":" litres)
+    }
     function bottle(year, name, draws) {
       move("bottling", year, "\"name\":\"" name "\",\"draws\":[" draws "],\"label\":{\"age\":12,\"claims\":[\"single cask\"]}")
     }
     BEGIN {
-      print "{\"container_types\":{\"oak\":{\"qualifies\":true}},\"definitions\":{\"single cask\":[\"one_cask\"]},"
+      print "{\"container_types\":{\"oak\":{\"qualifies\":true" tolerance "}},\"definitions\":{\"single cask\":[\"one_cask\"]},"
       print "\"distilleries\":{\"A\":{\"region\":\"Islay\",\"country\":\"Scotland\"}},\"containers\":{"
       for (c = 0; c < casks; c++) printf "%s\"C%d\":\"oak\"\n", (c ? "," : ""), c
       print "},\"movements\":["
@@ -69,3 +73,18 @@ records '
 expect_refusals gaps.json
 expect_count 200000 '  GAP: '
 expect_count 1 'GAP: C0 (since 2000-01-01): by 2020-01-01, more was drawn than was put in'
+
+# 100,000 casks are each regauged twice, and all go into one vat. One in ten gains too much. The vat
+# is regauged after each, and gains 0.01 litres every time.
+records '
+  for (c = 1; c < casks; c++) {
+    fill(2000, c, 100); regauge(2005, c, 100.25); regauge(2006, c, c % 10 ? 100.5 : 100.51)
+    blend(2010, draw(c, 100), 0); regauge(2010, 0, sprintf("%.2f", c * 100.01))
+  }
+  bottle(2020, "gains", draw(0, 100))' 100001 0.5 > gains.json
+expect_refusals gains.json
+expect_count 10000 '(since 2000-01-01): by 2006-01-01, more was found than the books showed'
+expect_count 10000 '  GAP: '
+expect_count 90000 '(since 2000-01-01): 0.50 litres, within tolerance'
+expect_count 1 'GAIN: C0 (since 2010-01-01): 1,000.00 litres, within tolerance'
+expect_count 90001 '  GAIN: '
