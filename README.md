@@ -33,7 +33,7 @@ They're one JSON file, like [demo/warehouse.json](demo/warehouse.json).
 
 | Field | What it holds |
 |-|-|
-| `container_types` | For each type, whether it `qualifies` for aging. One that does is a cask |
+| `container_types` | For each type, whether it `qualifies` for aging, and any `tolerance`. One that qualifies is a cask |
 | `containers` | Each container's type, or `null` if that isn't known |
 | `distilleries` | Each one's `region` and `country` |
 | `definitions` | For each claim's wording, a list of conditions |
@@ -45,10 +45,14 @@ They're one JSON file, like [demo/warehouse.json](demo/warehouse.json).
 | `transfer` | `from`, `into`, `litres`, `empties` |
 | `blend` | `draws`, `into` |
 | `bottling` | `name`, `draws`, and a `label` with an `age` and a list of `claims`, both optional |
+| `regauge` | `container`, and the `litres` that it was found to hold |
 
 A draw has `from`, `litres` and `empties`. Litres are of pure alcohol, to two places, so water needs no
 record. Set `"empties": true` on the draw that empties a container. Otherwise whatever the books show
 as left, which includes what evaporated, counts as part of the next spirit to go in.
+
+A regauge sets the books to its litres. It moves no spirit, so it doesn't interrupt an age, a finish or
+a single cask. One of 0 empties the container, and any other keeps all the spirit that was there.
 
 | Condition | What has to be true of every spirit in the bottle |
 |-|-|
@@ -64,14 +68,29 @@ as left, which includes what evaporated, counts as part of the next spirit to go
 A type in `matured_in` or `finished_in` has to be in `container_types`, or the whole check stops.
 
 These are gaps, which refuse every claim of a bottling that has any of the spirit: a container with no
-type, a fill with no `distillery` or `spirit`, and a draw of more than the records show going in. Such
-a bottling doesn't pass even with no claims. Its report lists each gap after the verdicts, and so does
-the library's `Review.gaps`:
+type, a fill with no `distillery` or `spirit`, a draw or a regauge that finds spirit where none was
+recorded, and a gain that's more than the allowance. Such a bottling doesn't pass even with no claims.
+Its report lists each gap after the verdicts, and so does the library's `Review.gaps`:
 
       GAP: A (since 2019-01-01): a fill's distillery or spirit isn't recorded
 
+## Gauging error
+A gain is the amount by which a draw or a regauge exceeds the books. A container type's `tolerance` is a
+percentage from 0 to 2, such as `0.5`. It's 0 if it's left out, and then any gain is a gap.
+
+Each filling of a container has an allowance, which starts at 0. Whatever goes in raises it by the
+tolerance of those litres, but not above the tolerance of what the books then show. Both are rounded down
+to 0.01. A gain that fits comes off the allowance and passes, and any other puts a gap in the whole
+filling. A loss gives no allowance back.
+
+After its gaps, a report lists each filling that gave the bottle any spirit and had gains, all of which
+passed, with their total. So does the library's `Review.gains`. They change no verdict or exit code.
+
+      GAIN: V (since 2023-01-01): 0.10 litres, within tolerance
+
 ## Limits
-- There's no tolerance for gauging, so a draw of 0.01 litres more than went in is a gap.
+- An unrecorded addition can still hide within the allowance, or within a loss that nobody gauged.
+- A draw doesn't lower the allowance, so a vat that's nearly drained keeps what it had when it was full.
 - A loss isn't a gap, however large. A draw of 1 litre that `empties` a vat of 100 writes off the rest.
 - You say which types qualify, since the program doesn't know the law on oak, size or place. A container
   keeps its type, so list a first-fill cask under a new name when it becomes a refill.
@@ -91,13 +110,19 @@ These hold for any records that `Books.new` takes, and every review that `Books.
 - No definition names a cask type that isn't listed.
 - A review lists every gap that reaches the bottle, and no other. Each is listed once, with its
   container and date.
+- A review lists every filling that gave the bottle any spirit and had gains, all of which passed, and
+  no other. Each has its container, its first day and its total, in the order that they began.
+- Every filling that reached the bottle and had a gain is in the review, among its gains or its gaps.
+- The gains that pass in a filling never add up to more than its tolerance of the litres recorded going in.
 - A review passes just when it has no refused claim and no spirit in the bottle has a gap.
 - Each claim on the label gets a verdict. It's accepted if no spirit in the bottle has a gap and all of
   it meets every condition in the table above, and is otherwise refused.
 - So a stated age never exceeds that of the youngest spirit, and only days in casks count toward it.
   No age is accepted before that anniversary of the day that any of the spirit was filled.
-- Topping up a container, or drawing some off, never hides the spirit that was in it, until a draw
-  `empties` it or takes all that the books show.
+- Topping up a container, regauging it or drawing some off never hides the spirit that was in it, until
+  a draw `empties` it or takes all that the books show, or a regauge finds 0.
+- A regauge above 0 leaves every spirit in its container, at the same age, even if the books showed
+  nothing left.
 - A refusal names at least one cask or tank. Each gave the bottle some spirit, and no filling is named
   twice. The spirit that avoids them all supports the refused claim, if any is left.
 - What's offered, for the whole bottle or without the named casks, is the age of the youngest of that
@@ -106,8 +131,9 @@ These hold for any records that `Books.new` takes, and every review that `Books.
 The proofs compare the code with three files that only claims use. [src/history.stet](src/history.stet)
 says what the records mean, [src/drops.stet](src/drops.stet) what each condition asks, and
 [src/promises.stet](src/promises.stet) what a review owes. They restate the rules, so
-[src/harm.stet](src/harm.stet) also proves three things that a mistake in them could
-break: the anniversary, the top-up, and that a bottling with a gap never passes.
+[src/harm.stet](src/harm.stet) also proves six things that a mistake in them could break: the
+anniversary, the top-up, the regauge, the limit on gains, that no gain goes unseen, and that a bottling
+with a gap never passes.
 
 ## What's only tested
 The proofs start once the JSON has been read, and stop before the report is worded. They don't show
@@ -117,11 +143,11 @@ that valid records are taken, or that a review never panics. Nor can they see wh
   the reason that's given for each, the containers that their spirit went into, and which cask or
   distillery is kept where only one is allowed are compared with a slow model that follows every drop
   through random histories. So are all the verdicts and offers.
-- **The order of the gaps, and their lines in the report,** are compared with that model too.
+- **The order of the gaps, and the report's GAP and GAIN lines,** are compared with that model too.
 - **The days in a stay,** which the code and the claims count with the same function. It's proved to
   end a year on its anniversary, and never earlier for a stay that began on 29 February. The model
   counts the days its own way.
 - **Reading the file** and its labels, refusing mistakes, the report's wording and the exit codes have
   example tests.
-- **Size.** A script runs 200,000 casks, a solera of 200,000 movements and a bottling with 200,000 gaps,
-  which take a second or two each.
+- **Size.** A script runs 200,000 casks, a solera of 200,000 movements, a bottling with 200,000 gaps and
+  one with 300,000 regauges behind it, which take a second or two each.
