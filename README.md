@@ -113,7 +113,8 @@ These hold for any records that `Books.new` takes, and every review that `Books.
 - A review lists every filling that gave the bottle any spirit and had gains, all of which passed, and
   no other. Each has its container, its first day and its total, in the order that they began.
 - Every filling that reached the bottle and had a gain is in the review, among its gains or its gaps.
-- The gains that pass in a filling never add up to more than its tolerance of the litres recorded going in.
+- The gains that pass in a filling never add up to more than its tolerance of the litres recorded
+  going in.
 - A review passes just when it has no refused claim and no spirit in the bottle has a gap.
 - Each claim on the label gets a verdict. It's accepted if no spirit in the bottle has a gap and all of
   it meets every condition in the table above, and is otherwise refused.

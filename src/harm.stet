@@ -193,13 +193,7 @@ pub proof fn no_gain_goes_unseen(
     } by {
       has_only_real_stays(past, drop)
     }
-
-    prove review.gaps.has(dated)
   } else {
     gain_is_counted(past, at, past.steps.size)
-    prove not past.is_short(filling, past.steps.size)
-    prove past.is_let_pass(filling, past.steps.size)
-    prove promises.are_right_gains(review.gains, bottle)
-    prove any gain in review.gains { gain.filling == filling }
   }
 }

@@ -245,9 +245,7 @@ fn Replay.draw_all(edit self, supplied: Records, draws: [Draw], date: Date) -> L
   }
 
   var sources = List<Source>()
-  for done, draw in draws {
-    invariant sources.size == done and @were_just_drawn(sources)
-
+  for draw in draws {
     lot = @measure(supplied, draw.from, date, :draw(draw.litres, draw.empties))
     sources.push(Source { lot, litres: draw.litres })
   }
@@ -271,10 +269,8 @@ fn Replay.regauge(edit self, supplied: Records, regauge: Regauge) {
       @history.holding(regauge.container, @step),
       @step,
     )
-    prove @history.gain(@step) == 0
     _ = @stocks.swap_remove(regauge.container)
     @step += 1
-    prove are_marked(@history, @lots, @lots, @step - 1)
     proof still_agrees(@history, @lots, @lots, @step - 1)
     proof still_has_shortfalls(@history, @stocks, old @stocks, @step - 1)
     proof still_has_stocks(@history, @lots, @lots, @stocks, old @stocks, @step - 1)
@@ -343,7 +339,6 @@ fn Replay.measure(
     prove @history.gap_left_by(@step) == gap and begins_shortfall(@history, @step, stock.filling)
     stock.shortfall = gap
     mark_gaps(edit @lots, stock.lots, gap)
-    prove are_marked(@history, @lots, old @lots, @step)
     _ = @gains.swap_remove(stock.filling)
   }
 

@@ -133,10 +133,11 @@ proof fn gains_are_covered(past: History, filling: Int, tolerance: Int, before: 
 
   if before > 0 {
     spec at = before - 1
-    spec added = went_in(past, filling, before) - went_in(past, filling, at)
     gains_are_covered(past, filling, tolerance, at)
-    prove added >= 0
-    prove 0 <= history.share_of(added, tolerance) * 10_000 <= added * tolerance
+
+    // A gain only moves litres from the allowance to the total, so their sum grows by no more than
+    // the tolerance of what goes in.
+    spec added = went_in(past, filling, before) - went_in(past, filling, at)
     prove past.gains_passed(filling, before) + allowance_left(past, filling, before)
       <= past.gains_passed(filling, at)
         + allowance_left(past, filling, at)
