@@ -193,7 +193,13 @@ pub proof fn no_gain_goes_unseen(
     } by {
       has_only_real_stays(past, drop)
     }
+
+    // Every stay in the filling has its gap, so the one that reached the bottle has.
+    prove review.gaps.has(dated)
   } else {
+    // All of the filling's gains passed, and this one keeps their total above 0.
     gain_is_counted(past, at, past.steps.size)
+    prove past.is_let_pass(filling, past.steps.size)
+    prove any gain in review.gains { gain.filling == filling }
   }
 }
