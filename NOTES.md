@@ -1,7 +1,11 @@
 # Notes
 
 ## Open questions about the spec
-None.
+- **What should "Old enough on" say when the young spirit is in a tank?** The ticket has the spirit wait
+  in the containers that the bottling draws from, and lists only two cases with no line. But waiting in
+  a tank adds no age (rule 2), so the label would be refused again on that date. The rule wins: there's
+  no line if any spirit that's too young is drawn from a tank, as in the demo's Batch 7. Should the
+  report say instead that it has to go back into a cask, and for how long?
 
 ## Rules that must always hold
 1. The stated age never exceeds that of the youngest spirit in the bottle, however small its share.
@@ -17,6 +21,8 @@ None.
     going in.
 11. Every filling that reached the bottle and had a gain shows in the report, as a GAP or a GAIN.
 12. A regauge above 0 leaves every spirit in its container, at the same age.
+13. An "Old enough on" date is always later than the bottling's.
+14. That line changes no verdict, named cask, offer or exit code.
 
 ## Other rules
 - The clerk says which types qualify for aging. A container keeps its type, so one that changes is
@@ -31,7 +37,11 @@ None.
   a regauge of 0. A regauge of 0 in an unused or emptied container does nothing.
 - Checking thousands of bottlings from a vat that's never emptied may be slow.
 - A year is 365 days of age, and 29 February isn't one. Spirit that's filled, moved or topped up on
-  that day comes of age a day late.
+  that day comes of age a day late. "Old enough on" allows for that, even if the bottling is on that
+  same day, and is never 29 February itself.
+- A refused `age` ends with the first day on which all the spirit in the bottle would be old enough, if
+  it waited in the containers that the bottling draws from. A tank doesn't stop that line if all the
+  spirit that's drawn from it is old enough already.
 - Movements happen in order of date, and those on one day in the order that they're listed.
 - A future date is believed, so that no answer depends on the day of the run. Such a bottling is aged
   to its date, and takes its spirit from the books like any other, so two alternative plans can't draw
