@@ -5,6 +5,7 @@
 import time { Date }
 
 pub const days_per_year = 365
+const years_in_calendar = 10_000
 
 // The days of age from one date to another, which are none if `until` isn't later.
 pub fn days_of_age(since: Date, until: Date) -> Int {
@@ -17,6 +18,16 @@ pub fn days_of_age(since: Date, until: Date) -> Int {
 }
 
 pub fn whole_years(days: Int) -> Int { days / days_per_year }
+
+// The first day on which spirit is this many years old, if it had `days` of age when its stay
+// began. This is none if that's after the calendar's last day, 9999-12-31.
+pub fn comes_of_age(since: Date, days: Int, years: Int) -> Date? {
+  require 0 <= days and whole_years(days) < years
+
+  years_left = years - whole_years(days)
+  if years_left > years_in_calendar { return none }
+  date_numbered(day_number(since) + days_per_year * years_left - days % days_per_year)
+}
 
 // A year of age is never reached before the anniversary. It's always reached on that day, unless
 // the stay began on 29 February.
@@ -45,4 +56,14 @@ const days_before_month = [0, 31, 59, 90, 120, 151, 181, 212, 243, 273, 304, 334
 // 29 February and 1 March have the same number.
 fn day_number(date: Date) -> Int {
   days_per_year * date.year + days_before_month[date.month - 1] + date.day
+}
+
+// The date that has this number, and isn't 29 February.
+fn date_numbered(number: Int) -> Date? {
+  require number >= 1
+
+  year = (number - 1) / days_per_year
+  day_of_year = number - days_per_year * year
+  month = days_before_month.count(before => before < day_of_year)
+  Date.of(year, month, day_of_year - days_before_month[month - 1])
 }

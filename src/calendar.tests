@@ -32,3 +32,27 @@ test "splitting a stay adds no days" (a: Date, b: Date, c: Date) {
   expect days_of_age(dates[0], dates[1]) + days_of_age(dates[1], dates[2])
     <= days_of_age(dates[0], dates[2])
 }
+
+test "spirit comes of age sooner by the days that it had, and never on 29 February" {
+  expect comes_of_age(date("2010-05-01"), 0, 12) == date("2022-05-01")
+  expect comes_of_age(date("2023-12-31"), 3 * 365 - 59, 3) == date("2024-02-28")
+  expect comes_of_age(date("2023-12-31"), 3 * 365 - 60, 3) == date("2024-03-01")
+  expect comes_of_age(date("2012-02-29"), 0, 4) == date("2016-03-01")
+}
+
+test "no spirit comes of age after the calendar ends" {
+  expect comes_of_age(date("9987-12-31"), 0, 12) == date("9999-12-31")
+  expect comes_of_age(date("9988-01-01"), 0, 12) is none
+  expect comes_of_age(date("0000-01-01"), 1, 10_000) == date("9999-12-31")
+  expect comes_of_age(date("0000-01-01"), 0, each(10_000, 10_001, Int.max_value())) is none
+}
+
+test "every day of a year can be the one on which spirit comes of age" {
+  for since in [date("2022-12-31"), date("2023-12-31"), date("2024-02-29")] {
+    for short in 1..=365 {
+      on = comes_of_age(since, 365 - short, 1) else panic("it's within a year")
+      eve = on.plus_days(-1) else panic("it's after `since`")
+      expect days_of_age(since, on) == short and days_of_age(since, eve) == short - 1
+    }
+  }
+}
