@@ -16,6 +16,12 @@ test "a caller can read records, review a bottling and word the review" {
   expect labels.parse("[]") fails json.Error { .. }
 }
 
+test "a caller can read when a refused age would be reached" {
+  source = warehouse.replace(`"age": 18`, `"age": 21`)
+  review = Books(labels.parse(source)).review("Cask 202") else panic("the demo has it")
+  expect review.verdicts[0].refusal?.old_enough_on == date("2029-06-02")
+}
+
 test "a caller can build records without JSON, and tell what's wrong with them" {
   fill = Fill {
     date: date("2000-01-01"),

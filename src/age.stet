@@ -1,6 +1,7 @@
-// Finds the age of the youngest spirit in a bottling.
+// Finds the age of the youngest spirit in a bottling, and when it would be old enough.
 part proofs/age
 
+import time { Date }
 import ./calendar
 import ./drops { Stay, days_in_casks }
 import ./trail { Lot, Trail, came_from, holds }
@@ -30,14 +31,7 @@ pub fn youngest_days(trail: Trail) -> Int {
 
   claim any drop: [Stay] { trail.has(drop) and result == days_in_casks(drop) }
 
-  var ages = List<Int>()
-  for at in 0..trail.lots.size {
-    // Each age so far is the least of what arrived in its lot. The lemmas take that to drops.
-    invariant ages.size == at and every done in 0..at { is_youngest(trail, ages, done) }
-
-    ages.push(youngest_on_entry(trail, ages, at))
-  }
-
+  ages = youngest_ages(trail)
   prove every drop: [Stay] {
     if trail.has(drop) { ages[trail.bottle()] <= days_in_casks(drop) }
   } by {
@@ -46,6 +40,45 @@ pub fn youngest_days(trail: Trail) -> Int {
 
   proof some_drop_is_as_young(trail, ages, trail.bottle())
   ages[trail.bottle()]
+}
+
+// The first day on which all the spirit would be this old, if it waited in the containers that the
+// bottling draws from. This is none if it's old enough already, or if no date would do.
+pub fn old_enough_on(trail: Trail, years: Int) -> Date? {
+  if trail.has_gap() { return none }
+
+  ages = youngest_ages(trail)
+  bottle = trail.lots[trail.bottle()]
+  var latest: Date? = none
+  for source in bottle.sources {
+    lot = trail.lots[source.lot]
+    if calendar.whole_years(ages[source.lot] + lot.days_added(bottle.since)) >= years { continue }
+
+    // Spirit gets no older in a tank, however long it waits.
+    if not lot.is_cask() { return none }
+
+    // This counts from the lot's first day, since one that began on 29 February starts a day late.
+    on = try calendar.comes_of_age(lot.since, ages[source.lot], years)
+    latest = max(on, latest else on)
+  }
+
+  latest
+}
+
+// For each lot, the age of its youngest spirit on its first day.
+fn youngest_ages(trail: Trail) -> List<Int> {
+  claim result.size == trail.lots.size
+  claim every at in 0..result.size { is_youngest(trail, result, at) }
+
+  var ages = List<Int>()
+  for at in 0..trail.lots.size {
+    // Each age so far is the least of what arrived in its lot. The lemmas take that to drops.
+    invariant ages.size == at and every done in 0..at { is_youngest(trail, ages, done) }
+
+    ages.push(youngest_on_entry(trail, ages, at))
+  }
+
+  ages
 }
 
 // The age of the youngest spirit in a lot on its first day, given that of each earlier lot.

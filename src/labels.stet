@@ -80,8 +80,9 @@ pub fn Verdict.is_accepted(self) -> Bool { @refusal is none }
 
 pub data Refusal {
   culprits: List<Culprit>,
-  went_into: List<Text>,  // the other containers that their spirit reached on its way
-  without_them: Offer?,   // none if no spirit would be left
+  went_into: List<Text>,        // the other containers that their spirit reached on its way
+  without_them: Offer?,         // none if no spirit would be left
+  old_enough_on: Date? = none,  // only for a label's age, and only if waiting would mend it
 }
 
 // All that a label could say.
@@ -156,7 +157,9 @@ fn judge(
   }
 
   if conditions.supports(traced, required) { return Verdict { about, refusal: none } }
-  Verdict { about, refusal: refuse(traced, bottle, required, definitions) }
+  var refused = refuse(traced, bottle, required, definitions)
+  if about is :age(years) { refused.old_enough_on = age.old_enough_on(traced, years) }
+  Verdict { about, refusal: refused }
 }
 
 fn refuse(

@@ -137,6 +137,65 @@ test "more gains than can be counted are a mistake" {
   expect Books(warehouse(movements)) fails records.Mistake { problem: :too_much("V1"), .. }
 }
 
+// The date in the refusal of an age, when these containers are bottled.
+fn old_enough_on(years: Years, movements: [Movement], on: Str, containers: [Str]) -> Date? {
+  batch = bottle(on, containers.map(name => all_of(name, 1)), label: Label { age: years })
+  refused = review_of(movements + [batch]).verdicts[0].refusal else panic("it's too young")
+  refused.old_enough_on
+}
+
+test "young spirit that's drawn from a tank is never old enough, even if it isn't the youngest" {
+  movements = [
+    fill("2008-01-02", "B1"),
+    fill("2015-06-01", "B2"),
+    transfer("2020-01-01", all_of("B1"), "T1"),
+  ]
+  expect old_enough_on(12, movements, "2020-01-01", ["T1"]) is none
+  expect old_enough_on(12, movements, "2020-01-01", ["B2", "T1"]) is none
+  expect old_enough_on(12, movements, "2020-01-01", ["T1", "B2"]) is none
+}
+
+test "a tank whose spirit is old enough doesn't keep a cask from getting its date" {
+  movements = [
+    fill("2008-01-01", "B1"),
+    fill("2015-06-01", "B2"),
+    transfer("2020-01-01", all_of("B1"), "T1"),
+  ]
+  expect old_enough_on(12, movements, "2020-01-01", ["T1", "B2"]) == date("2027-06-01")
+}
+
+test "spirit that's filled, moved or topped up on a bottling's 29 February waits a day more" {
+  leap_day = "2024-02-29"
+  expect old_enough_on(1, [fill(leap_day, "B1")], leap_day, ["B1"]) == date("2025-03-01")
+
+  fills: List<Movement> = [
+    fill("2012-03-01", "B1"),
+    fill("2012-03-01", "B2"),
+    fill("2000-01-01", "B3"),
+  ]
+  moved = fills + [transfer(leap_day, all_of("B2"), "S1")]
+  topped_up = fills + [transfer(leap_day, all_of("B3"), "B1")]
+  expect old_enough_on(12, moved, leap_day, ["B1"]) == date("2024-03-01")
+  expect old_enough_on(12, moved, leap_day, ["B1", "S1"]) == date("2024-03-02")
+  expect old_enough_on(12, topped_up, leap_day, ["B1"]) == date("2024-03-02")
+}
+
+test "a movement after the bottling doesn't change when it would be old enough" {
+  later = each(fill("2022-04-01", "B1"), transfer("2022-04-01", all_of("B1", 50), "T1"))
+  review = review_of([
+    fill("2010-05-01", "B1"),
+    bottle("2022-03-01", [part_of("B1", 1)], label: Label { age: 12 }),
+    later,
+  ])
+  expect review.verdicts[0].refusal?.old_enough_on == date("2022-05-01")
+}
+
+test "there's no date if one cask would take too long, however great the age" {
+  fills = [fill("2000-12-31", "B1"), fill("2001-01-01", "B2")]
+  expect old_enough_on(7999, fills, "2020-01-01", ["B1"]) == date("9999-12-31")
+  expect old_enough_on(each(7999, Int.max_value()), fills, "2020-01-01", ["B1", "B2"]) is none
+}
+
 test "only a bottling can be reviewed" {
   books = Books(warehouse([fill("2000-01-01", "B1"), bottle("2020-01-01", [all_of("B1")])]))
   expect books.bottling_names() == ["batch"] and books.review("B1") is none
