@@ -54,6 +54,7 @@ fn refusal_lines(refusal: Refusal) -> List<Text> {
 
   rest = if refusal.without_them is some(offer) { offer_text(offer) } else { "no spirit is left" }
   lines.push("    Without {them}: {rest}")
+  if refusal.old_enough_on is some(date) { lines.push("    Old enough on {date}") }
   lines
 }
 
