@@ -5,7 +5,7 @@ import time { Date }
 import ./conditions { Condition, FinishRule, OriginRule }
 import ./faults { Reason }
 import ./fixtures { blend, bottle, regauge, transfer, warehouse }
-import ./labels { Books, Claim, Offer, Review }
+import ./labels { Books, Claim, Offer, Review, Verdict }
 import ./records { Amount, Contents, Definitions, Draw, Fill, Label, Movement, Tolerance }
 import ./refusal { Culprit }
 import ./report
@@ -127,8 +127,8 @@ fn Model.draw(edit self, container: Container, amount: Int, empties: Bool) -> Li
   for edit drop in drops {
     drop.amount *= F64(amount)
     edit stay = drop.stays[drop.stays.size - 1]
-    stay.days = @days_since(stay.arrival)
     stay.left_at_step = @step
+    stay.days = @days_of(stay, @today)
   }
 
   if empties { _ = @held.swap_remove(container) }
@@ -136,14 +136,16 @@ fn Model.draw(edit self, container: Container, amount: Int, empties: Bool) -> Li
   drops
 }
 
-// 29 February isn't a day of age, and a top-up on that day costs another.
-fn Model.days_since(self, arrival: Arrival) -> Int {
-  var days = time.days_between(arrival.on, @today)
-  for year in arrival.on.year..=@today.year {
+// 29 February isn't a day of age, and a top-up on that day costs another. Movements after the
+// stay's draw play no part.
+fn Model.days_of(self, stay: Stay, until: Date) -> Int {
+  arrival = stay.arrival
+  var days = time.days_between(arrival.on, until)
+  for year in arrival.on.year..=until.year {
     leap_day = Date.of(year, 2, 29) else continue
-    if arrival.on <= leap_day <= @today { days -= 1 }
-    is_topped_up = @arrivals.any(it => it.filling == arrival.filling and it.on == leap_day)
-    if is_topped_up and arrival.on < leap_day < @today { days -= 1 }
+    if arrival.on <= leap_day <= until { days -= 1 }
+    is_topped_up = @arrivals.any(it => stay.is_past(it) and it.on == leap_day)
+    if is_topped_up and arrival.on < leap_day < until { days -= 1 }
   }
 
   max(days, 0)
@@ -347,6 +349,26 @@ fn Model.offer(self, drops: [Drop]) -> Offer? {
   Offer { age, claims: @definitions.keys().filter(wording => @is_true(:defined(wording), drops)) }
 }
 
+// Each drop waits where it was drawn from, until the youngest is no longer short.
+fn Model.old_enough_on(self, about: Claim, drops: [Drop], bottled: Date) -> Date? {
+  :age(years) = about else return none
+  young = drops.filter(drop => drop.days() < years * 365)
+  if drops.any(drop => @has_gap(drop)) { return none }
+  if young.any(drop => drop.stays.last()?.wood() == "steel") { return none }
+
+  var on = bottled
+  loop {
+    ages = young.map(drop => {
+      stay = drop.stays[drop.stays.size - 1]
+      drop.days() - stay.days + @days_of(stay, on)
+    })
+
+    short = years * 365 - (try ages.min())
+    if short <= 0 { return on }
+    on = try on.plus_days(short)
+  }
+}
+
 fn Model.arrival_of(self, culprit: Culprit) -> Arrival {
   found =
     @arrivals.first_where(it => it.step == culprit.step) else panic("a culprit had an arrival")
@@ -492,6 +514,7 @@ fn Model.compare(self, review: Review, drops: [Drop]) {
     expect verdict.is_accepted() == @is_true(verdict.about, drops)
     refused = verdict.refusal else continue
     expect not refused.culprits.is_empty()
+    expect refused.old_enough_on == @old_enough_on(verdict.about, drops, review.date)
 
     // Leaving the culprits out always mends the claim.
     if refused.without_them is some(offer) {
@@ -623,6 +646,41 @@ test "the histories reach both verdicts on every claim" {
 
   // There are twelve definitions, and the age.
   expect seen.size == 2 * 13 and seen.all((_, count) => count >= 20)
+}
+
+// The verdict on the last bottling's age, if it were made on another day.
+fn Model.age_verdict_on(self, date: Date) -> Verdict {
+  var movements = copy @movements
+  :bottling(bottling) = movements.pop() else panic("the history ends with a bottling")
+  movements.push(bottle("{date}", bottling.draws, label: Label { age: bottling.label.age }))
+  review = Books(warehouse(movements)).review("batch") else panic("it was bottled")
+  review.verdicts[0]
+}
+
+test "a bottling that's put off is accepted on its date and not before, or never if it has none" {
+  set_time_limit(120s)
+  var seen = Map<Text, Int>()
+  for seed in 0..2000 {
+    var rng = random.new(u64(seed))
+    var model = Model { definitions: warehouse([]).definitions }
+    _ = model.play(edit rng, 2 + seed % 10)
+    if model.movements.last() is not some(:bottling(_)) { continue }
+
+    refused = model.age_verdict_on(model.today).refusal else continue
+    if refused.old_enough_on is some(on) {
+      eve = on.plus_days(-1) else panic("a history starts in 2000")
+      expect on > model.today
+      expect model.age_verdict_on(on).is_accepted() and not model.age_verdict_on(eve).is_accepted()
+      seen.increment(
+        if (model.today.month, model.today.day) == (2, 29) { "leap day" } else { "date" }
+      )
+    } else {
+      expect not model.age_verdict_on(fixtures.date("9999-12-31")).is_accepted()
+      seen.increment(if refused.culprits[0].reason is :gap(_) { "gap" } else { "tank" })
+    }
+  }
+
+  expect seen.size == 4 and seen.all((_, count) => count >= 20)
 }
 
 fn culprits_of(review: Review, wording: Str) -> List<Culprit> {
