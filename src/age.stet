@@ -4,7 +4,7 @@ part proofs/age
 import time { Date }
 import ./calendar
 import ./drops { Stay, days_in_casks }
-import ./trail { Lot, Trail, came_from, holds }
+import ./trail { Lot, Source, Trail, came_from, holds }
 
 // The age in whole years that a label may state, which is none if the trail has a gap.
 pub fn stated_age(trail: Trail) -> Int? {
@@ -45,12 +45,29 @@ pub fn youngest_days(trail: Trail) -> Int {
 // The first day on which all the spirit would be this old, if it waited in the containers that the
 // bottling draws from. This is none if it's old enough already, or if no date would do.
 pub fn old_enough_on(trail: Trail, years: Int) -> Date? {
+  claim if trail.has_gap() { result is none }
+  claim if not trail.has_gap() and is_too_young(trail, years) {
+    every day: Date {
+      is_old_enough_on(trail, years, day) == (result is some(on) and on <= day)
+    }
+  }
+
   if trail.has_gap() { return none }
 
   ages = youngest_ages(trail)
   bottle = trail.lots[trail.bottle()]
+  proof some_source_is_too_young(trail, ages, years)
+  prove every day: Date {
+    is_old_enough_on(trail, years, day) == are_of_age(trail, ages, bottle.sources, years, day)
+  } by {
+    sources_set_the_age(trail, ages, years, day)
+  }
+
   var latest: Date? = none
-  for source in bottle.sources {
+  for done, source in bottle.sources {
+    // `latest` is when the sources so far are all of age, unless they are by the bottling.
+    invariant is_first_day(trail, ages, bottle.sources[..done], years, latest)
+
     lot = trail.lots[source.lot]
     if calendar.whole_years(ages[source.lot] + lot.days_added(bottle.since)) >= years { continue }
 

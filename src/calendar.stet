@@ -23,6 +23,9 @@ pub fn whole_years(days: Int) -> Int { days / days_per_year }
 // began. This is none if that's after the calendar's last day, 9999-12-31.
 pub fn comes_of_age(since: Date, days: Int, years: Int) -> Date? {
   require 0 <= days and whole_years(days) < years
+  claim every until: Date {
+    (days + days_of_age(since, until) >= 365 * years) == (result is some(on) and on <= until)
+  }
 
   years_left = years - whole_years(days)
   if years_left > years_in_calendar { return none }
@@ -61,6 +64,8 @@ fn day_number(date: Date) -> Int {
 // The date that has this number, and isn't 29 February.
 fn date_numbered(number: Int) -> Date? {
   require number >= 1
+  claim (result is none) == (number > 365 * 10_000)
+  claim if result is some(date) { day_number(date) == number and not is_leap_day(date) }
 
   year = (number - 1) / days_per_year
   day_of_year = number - days_per_year * year

@@ -33,6 +33,12 @@ pub spec fn days_in_casks(drop: [Stay]) -> Int {
   days_in_casks(drop[..drop.size - 1]) + stay.days_until(next)
 }
 
+// A bottled drop's age if it had stayed where it was drawn from, and been bottled on another day.
+pub spec fn days_if_bottled_on(drop: [Stay], date: Date) -> Int {
+  [.., stay, bottled] = drop else return 0
+  days_in_casks(drop[..drop.size - 1]) + stay.days_until(Stay { ..bottled, since: date })
+}
+
 pub spec fn has_gap(drop: [Stay]) -> Bool {
   any stay in drop { stay.has_gap }
 }

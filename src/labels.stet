@@ -171,6 +171,7 @@ fn refuse(
   proved require is_trail_of(traced, bottle) and bottle.left_out.is_empty()
   proved require not conditions.is_supported(traced, required)
   claim promises.is_right_refusal(result, bottle, required, definitions)
+  claim result.old_enough_on is none
 
   explanation = refusal.explain(traced, required)
   left: ProofOnly<Bottle> = proof_only(Bottle { ..bottle, left_out: explanation.culprits })

@@ -490,7 +490,7 @@ pub fn Ledger.gains_on(self, traced: Trail) -> List<Gain> {
 
 // The positions of a lot, its sources, their sources and so on.
 fn upstream(lots: [Lot], last: Size) -> List<Size> {
-  proved require last < lots.size and lots[last].vessel is :tank
+  proved require last < lots.size and lots[last].could_be_a_bottle()
   proved require every at, lot in lots {
     every source in lot.sources { source.lot < at }
   }

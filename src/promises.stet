@@ -1,4 +1,5 @@
 // What a review has to say, given the records. Books.review is proved to keep to this.
+import time { Date }
 import ./conditions { Condition }
 import ./drops { Stay }
 import ./history { History }
@@ -29,6 +30,12 @@ pub spec fn Bottle.supports(self, required: [Condition]) -> Bool {
     every other: [Stay] {
       if @has(drop) and @has(other) { drops.support(drop, other, required) }
     }
+  }
+}
+
+pub spec fn Bottle.is_old_enough_on(self, years: Int, date: Date) -> Bool {
+  not @has_gap() and every drop: [Stay] {
+    if @has(drop) { drops.days_if_bottled_on(drop, date) >= 365 * years }
   }
 }
 
@@ -83,7 +90,18 @@ pub spec fn claims_on(bottling: Bottling) -> [Claim] {
 pub spec fn is_right_verdict(verdict: Verdict, bottle: Bottle, definitions: Definitions) -> Bool {
   required = conditions_of(verdict.about, definitions) else return false
   refused = verdict.refusal else return bottle.supports(required)
-  not bottle.supports(required) and is_right_refusal(refused, bottle, required, definitions)
+  not bottle.supports(required)
+    and is_right_refusal(refused, bottle, required, definitions)
+    and is_right_date(refused.old_enough_on, verdict.about, bottle)
+}
+
+// Only an age gets a date. The bottle would be old enough from that day on and never before it, and
+// there's none only if no day would do.
+pub spec fn is_right_date(date: Date?, about: Claim, bottle: Bottle) -> Bool {
+  :age(years) = about else return date is none
+  every day: Date {
+    bottle.is_old_enough_on(years, day) == (date is some(on) and on <= day)
+  }
 }
 
 pub spec fn conditions_of(about: Claim, definitions: Definitions) -> List<Condition>? {

@@ -85,6 +85,8 @@ pub spec fn Lot.draws_on(self, at: Int) -> Bool {
   any source in @sources { source.lot == at }
 }
 
+pub spec fn Lot.could_be_a_bottle(self) -> Bool { @vessel is :tank and @new_make is none }
+
 pub spec fn are_in_order(lots: [Lot]) -> Bool {
   every later in 0..lots.size {
     every earlier in 0..later { lots[earlier].step < lots[later].step }
@@ -128,7 +130,7 @@ pub type Trail { pub readonly lots: List<Lot> }
   where lots.size > 0 and every at, lot in lots {
     every source in lot.sources { source.lot < at }
   }
-  claim are_in_order(@lots) and @lots[@lots.size - 1].vessel is :tank
+  claim are_in_order(@lots) and @lots[@lots.size - 1].could_be_a_bottle()
   claim every at in 0..@lots.size - 1 { is_drawn_on(@lots, at) }
 
 // Makes a trail of the lots at these rising positions, without what they drew from any others.

@@ -1,4 +1,5 @@
-// Shows that the least age at each lot is the least over all the drops in it.
+// Shows that the least age at each lot is the least over all the drops in it, and that a bottle is
+// old enough on a day just when the lots that it draws on are.
 part of age
 
 spec fn is_youngest(trail: Trail, ages: [Int], at: Int) -> Bool {
@@ -46,6 +47,82 @@ proof fn some_drop_is_as_young(trail: Trail, ages: [Int], at: Int) {
       if holds(trail.lots, source.lot, drop) and ages[source.lot] == days_in_casks(drop) {
         holds(trail.lots, at, drop + [lot.stay()])
           and ages[at] == days_in_casks(drop + [lot.stay()])
+      }
+    }
+  }
+}
+
+spec fn is_too_young(trail: Trail, years: Int) -> Bool {
+  any drop: [Stay] { trail.has(drop) and days_in_casks(drop) < 365 * years }
+}
+
+spec fn is_old_enough_on(trail: Trail, years: Int, day: Date) -> Bool {
+  every drop: [Stay] {
+    if trail.has(drop) { drops.days_if_bottled_on(drop, day) >= 365 * years }
+  }
+}
+
+// The age of the youngest spirit in a lot, if it stays there until some day.
+spec fn age_on(trail: Trail, ages: [Int], at: Int, day: Date) -> Int {
+  lot = trail.lots.get(at) else return 0
+  (ages.get(at) else 0) + lot.days_added(day)
+}
+
+spec fn are_of_age(trail: Trail, ages: [Int], sources: [Source], years: Int, day: Date) -> Bool {
+  every source in sources { age_on(trail, ages, source.lot, day) >= 365 * years }
+}
+
+spec fn is_first_day(
+  trail: Trail,
+  ages: [Int],
+  sources: [Source],
+  years: Int,
+  first: Date?,
+) -> Bool {
+  bottled = trail.lots[trail.lots.size - 1].since
+  on = first else return are_of_age(trail, ages, sources, years, bottled)
+  bottled < on and every day: Date { are_of_age(trail, ages, sources, years, day) == (on <= day) }
+}
+
+proof fn some_source_is_too_young(trail: Trail, ages: [Int], years: Int) {
+  require ages.size == trail.lots.size and every i in 0..ages.size { is_youngest(trail, ages, i) }
+  require not trail.has_gap()
+
+  spec bottle = trail.lots[trail.lots.size - 1]
+  claim if is_too_young(trail, years) {
+    not are_of_age(trail, ages, bottle.sources, years, bottle.since)
+  }
+
+  prove every drop: [Stay] {
+    if trail.has(drop) { ages[ages.size - 1] <= days_in_casks(drop) }
+  } by {
+    no_drop_is_younger(trail, ages, ages.size - 1, drop)
+  }
+}
+
+// Whatever day it's bottled on, the youngest drop is the youngest of one of the bottle's sources.
+proof fn sources_set_the_age(trail: Trail, ages: [Int], years: Int, day: Date) {
+  require ages.size == trail.lots.size and every i in 0..ages.size { is_youngest(trail, ages, i) }
+  require not trail.has_gap()
+
+  spec last = trail.lots.size - 1
+  spec sources = trail.lots[last].sources
+  claim is_old_enough_on(trail, years, day) == are_of_age(trail, ages, sources, years, day)
+
+  if sources.first_where(it => age_on(trail, ages, it.lot, day) < 365 * years) is some(source) {
+    some_drop_is_as_young(trail, ages, source.lot)
+    prove every drop: [Stay] {
+      if holds(trail.lots, source.lot, drop) and ages[source.lot] == days_in_casks(drop) {
+        trail.has(drop + [trail.lots[last].stay()])
+          and drops.days_if_bottled_on(drop + [trail.lots[last].stay()], day) < 365 * years
+      }
+    }
+  } else {
+    prove every drop: [Stay] {
+      if trail.has(drop) { drops.days_if_bottled_on(drop, day) >= 365 * years }
+    } by {
+      if came_from(trail.lots, last, drop) is some(from) {
+        no_drop_is_younger(trail, ages, from, drop[..drop.size - 1])
       }
     }
   }

@@ -17,7 +17,7 @@ pub spec fn lead_to_a_bottle(all: [Lot], positions: [Size]) -> Bool {
   positions.size > 0
     and are_rising(positions)
     and every at in positions { at < all.size }
-    and all[positions[positions.size - 1]].vessel is :tank
+    and all[positions[positions.size - 1]].could_be_a_bottle()
     and every from in 0..positions.size - 1 {
       any into in from + 1..positions.size { all[positions[into]].draws_on(positions[from]) }
     }
