@@ -1,4 +1,4 @@
-// Six harms that can't happen. history.stet and drops.stet restate the rules, and could share a
+// Eight harms that can't happen. history.stet and drops.stet restate the rules, and could share a
 // mistake with the code, so these say what a buyer relies on, and are proved from those rules.
 part proofs/harm
 
@@ -40,6 +40,55 @@ pub proof fn no_age_is_accepted_early(
   if verdict.about is :age(years) and verdict.refusal is none {
     prove drops.support(drop, drop, [:aged(years)])
   }
+}
+
+// The clerk is never told to wait for a day that isn't later than the bottling's.
+pub proof fn no_date_has_passed(
+  supplied: Records,
+  past: History,
+  bottling: Bottling,
+  review: Review,
+  verdict: Verdict,
+) {
+  require past.is_of(supplied) and records.has_no_repeats(supplied.movements)
+  require supplied.movements.has(:bottling(bottling))
+  require promises.is_right_review(review, past, bottling, supplied.definitions)
+  require review.verdicts.has(verdict)
+  claim if verdict.refusal?.old_enough_on is some(on) { review.date < on }
+
+  prove every order: [Int] {
+    is_bottled_on_its_date(history.steps_in_order(supplied, order), bottling)
+  } by {
+    steps_keep_its_date(supplied, order, bottling)
+  }
+
+  spec bottle = Bottle { past, name: bottling.name }
+  prove every drop: [Stay] {
+    if bottle.has(drop) { drop.last()?.since == review.date }
+  }
+
+  prove every drop: [Stay] {
+    if bottle.has(drop) {
+      drops.days_if_bottled_on(drop, review.date) == drops.days_in_casks(drop)
+    }
+  }
+
+  if verdict.about is :age(years) and verdict.refusal is not none {
+    prove not bottle.is_old_enough_on(years, review.date)
+  }
+}
+
+// Nor is she told that waiting will mend spirit that's too young, if it's drawn from a tank.
+pub proof fn no_wait_in_a_tank_counts(
+  bottle: Bottle,
+  verdict: Verdict,
+  definitions: Definitions,
+  drop: [Stay],
+) {
+  require promises.is_right_verdict(verdict, bottle, definitions)
+  require bottle.has(drop) and drop.size > 1 and drop[drop.size - 2].vessel is :tank
+  require verdict.about is :age(years) and drops.days_in_casks(drop) < 365 * years
+  claim verdict.refusal is some(refused) and refused.old_enough_on is none
 }
 
 // Whatever its label says, a bottling never passes if any of its spirit has a gap.

@@ -343,7 +343,9 @@ pub spec fn History.stay(self, at: Int, before: Int) -> Stay? {
 pub spec fn History.bottling(self, name: Str, before: Int) -> Int? {
   decreases before
   claim if result is some(at) {
-    0 <= at < before <= @steps.size and @steps[at].action is :bottle(_)
+    0 <= at < before <= @steps.size
+      and @steps[at].action is :bottle(_)
+      and @steps[at].container == name
   }
 
   step = try @steps.get(before - 1)

@@ -1,5 +1,5 @@
-// Shows that a history's dates never go back, that each arrival adds something, and that its gains
-// come out of allowances.
+// Shows that a history's dates never go back, that a bottling keeps its own, that each arrival adds
+// something, and that its gains come out of allowances.
 part of harm
 
 spec fn are_by_date(steps: [Step]) -> Bool {
@@ -49,6 +49,22 @@ proof fn is_no_older_than_its_fill(past: History, drop: [Stay]) {
   if drop.size > 1 {
     is_no_older_than_its_fill(past, drop[..drop.size - 1])
     calendar.splitting_adds_no_days(filled, drop[drop.size - 2].since, today)
+  }
+}
+
+spec fn is_bottled_on_its_date(steps: [Step], bottling: Bottling) -> Bool {
+  every step in steps {
+    if step.action is :bottle(_) and step.container == bottling.name { step.date == bottling.date }
+  }
+}
+
+proof fn steps_keep_its_date(supplied: Records, order: [Int], bottling: Bottling) {
+  require records.has_no_repeats(supplied.movements) and supplied.movements.has(:bottling(bottling))
+  claim is_bottled_on_its_date(history.steps_in_order(supplied, order), bottling)
+
+  if order.last() is some(last) and supplied.movements.get(last) is some(movement) {
+    steps_keep_its_date(supplied, order[..order.size - 1], bottling)
+    prove is_bottled_on_its_date(history.steps_of(supplied, movement), bottling)
   }
 }
 
