@@ -1,6 +1,6 @@
 #!/bin/sh
 # Runs the built program on a large warehouse, on a solera with far too many routes to list, and on
-# bottlings with a great many gaps and gains.
+# bottlings with a great many young casks, gaps and gains.
 set -eu
 
 # Prints the records. The awk program in $1 lists the movements, among $2 casks named C0, C1 and so on.
@@ -54,6 +54,7 @@ records '
 expect_refusals warehouse.json
 expect_count 2000 'gives spirit aged only 5 years and 0 days'
 expect_count 2000 'Without it: 20 years old'
+expect_count 2000 'Old enough on 2027-01-01'
 
 # Two casks trade spirit 200,000 times, and both are married with a drop from a young one.
 records '
@@ -64,6 +65,18 @@ records '
 expect_refusals solera.json
 expect_count 1 'C2 (since 2009-01-01) gives spirit aged only 11 years and 0 days'
 expect_count 1 'Without it: 20 years old'
+expect_count 1 'Old enough on 2021-01-01'
+
+# One bottling draws on 200,000 casks that are all too young, and the youngest is in the middle.
+records '
+  for (c = 0; c < casks; c++) fill(c == casks / 2 ? 2019 : 2010 + c % 9, c, 1)
+  printf ",{\"type\":\"bottling\",\"date\":\"2020-01-01\",\"name\":\"young\",\"label\":{\"age\":12},\"draws\":["
+  for (c = 0; c < casks; c++) print (c ? "," : "") draw(c, 1)
+  print "]}"' 200000 > young.json
+expect_refusals young.json
+expect_count 200000 'gives spirit aged only'
+expect_count 1 'Old enough on '
+expect_count 1 'Old enough on 2031-01-01'
 
 # 100,000 casks each have a fill of no origin and an overdraw, and all go into one bottling.
 records '
@@ -72,6 +85,7 @@ records '
   bottle(2020, "gaps", draw(0, 2 * casks))' 100000 > gaps.json
 expect_refusals gaps.json
 expect_count 200000 '  GAP: '
+expect_count 0 'Old enough on '
 expect_count 1 'GAP: C0 (since 2000-01-01): by 2020-01-01, more was drawn than was put in'
 
 # 100,000 casks are each regauged twice, and all go into one vat. One in ten gains too much. The vat
