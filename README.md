@@ -88,6 +88,23 @@ passed, with their total. So does the library's `Review.gains`. They change no v
 
       GAIN: V (since 2023-01-01): 0.10 litres, within tolerance
 
+## When it will be old enough
+When a label's `age` is refused, the refusal ends with the first day on which the whole bottle, with the
+named casks left in, would be that old. The library has it as `Refusal.old_enough_on`.
+
+      REFUSED: 12 years old
+        B1 (since 2010-05-01) gives spirit aged only 11 years and 304 days
+        Without it: no spirit is left
+        Old enough on 2022-05-01
+
+The date supposes that the spirit waits in the containers that the bottling draws from. Movements after
+the bottling play no part in the count, so a later top-up can spoil the date, even one that's in the
+records already. Check the bottling again with its new date.
+
+There's no line if the bottling has a gap, or if the date would be after 9999-12-31. Nor is there one if
+any spirit that's too young is drawn from a tank, as in Batch 7 above, since it gets no older there.
+A defined claim never gets the line, even if it's refused for `aged` or for a short finish.
+
 ## Limits
 - An unrecorded addition can still hide within the allowance, or within a loss that nobody gauged.
 - A draw doesn't lower the allowance, so a vat that's nearly drained keeps what it had when it was full.
@@ -128,13 +145,18 @@ These hold for any records that `Books.new` takes, and every review that `Books.
   twice. The spirit that avoids them all supports the refused claim, if any is left.
 - What's offered, for the whole bottle or without the named casks, is the age of the youngest of that
   spirit and just the claims that it supports. With a gap, nothing is offered.
+- A refused age has the first day on which all the spirit would be old enough, if it waited where it was
+  drawn from. It has no date just when there's a gap or no day up to 9999-12-31 would do, and no other
+  refusal has one.
+- That date is always later than the bottling's, and there's none if any spirit that's too young is
+  drawn from a tank.
 
 The proofs compare the code with three files that only claims use. [src/history.stet](src/history.stet)
 says what the records mean, [src/drops.stet](src/drops.stet) what each condition asks, and
 [src/promises.stet](src/promises.stet) what a review owes. They restate the rules, so
-[src/harm.stet](src/harm.stet) also proves six things that a mistake in them could break: the
-anniversary, the top-up, the regauge, the limit on gains, that no gain goes unseen, and that a bottling
-with a gap never passes.
+[src/harm.stet](src/harm.stet) also proves eight things that a mistake in them could break: the
+anniversary, the top-up, the regauge, the limit on gains, that no gain goes unseen, that a bottling with
+a gap never passes, that a date to wait for is after the bottling, and that no wait in a tank counts.
 
 ## What's only tested
 The proofs start once the JSON has been read, and stop before the report is worded. They don't show
@@ -145,10 +167,12 @@ that valid records are taken, or that a review never panics. Nor can they see wh
   distillery is kept where only one is allowed are compared with a slow model that follows every drop
   through random histories. So are all the verdicts and offers.
 - **The order of the gaps, and the report's GAP and GAIN lines,** are compared with that model too.
+- **That a bottling is accepted once it's put off to its date,** and not on the day before, is tried on
+  random histories that end with it. The dates are compared with the model's too.
 - **The days in a stay,** which the code and the claims count with the same function. It's proved to
   end a year on its anniversary, and never earlier for a stay that began on 29 February. The model
   counts the days its own way.
 - **Reading the file** and its labels, refusing mistakes, the report's wording and the exit codes have
   example tests.
-- **Size.** A script runs 200,000 casks, a solera of 200,000 movements, a bottling with 200,000 gaps and
-  one with 300,000 regauges behind it, which take a second or two each.
+- **Size.** A script runs 200,000 casks, a solera of 200,000 movements, a bottling of 200,000 young
+  casks, one with 200,000 gaps and one with 300,000 regauges behind it, which take a second or two each.
