@@ -56,7 +56,6 @@ pub fn old_enough_on(trail: Trail, years: Int) -> Date? {
 
   ages = youngest_ages(trail)
   bottle = trail.lots[trail.bottle()]
-  proof some_source_is_too_young(trail, ages, years)
   prove every day: Date {
     is_old_enough_on(trail, years, day) == are_of_age(trail, ages, bottle.sources, years, day)
   } by {

@@ -84,22 +84,6 @@ spec fn is_first_day(
   bottled < on and every day: Date { are_of_age(trail, ages, sources, years, day) == (on <= day) }
 }
 
-proof fn some_source_is_too_young(trail: Trail, ages: [Int], years: Int) {
-  require ages.size == trail.lots.size and every i in 0..ages.size { is_youngest(trail, ages, i) }
-  require not trail.has_gap()
-
-  spec bottle = trail.lots[trail.lots.size - 1]
-  claim if is_too_young(trail, years) {
-    not are_of_age(trail, ages, bottle.sources, years, bottle.since)
-  }
-
-  prove every drop: [Stay] {
-    if trail.has(drop) { ages[ages.size - 1] <= days_in_casks(drop) }
-  } by {
-    no_drop_is_younger(trail, ages, ages.size - 1, drop)
-  }
-}
-
 // Whatever day it's bottled on, the youngest drop is the youngest of one of the bottle's sources.
 proof fn sources_set_the_age(trail: Trail, ages: [Int], years: Int, day: Date) {
   require ages.size == trail.lots.size and every i in 0..ages.size { is_youngest(trail, ages, i) }
