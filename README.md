@@ -120,58 +120,76 @@ A defined claim never gets the line, even if it's refused for `aged` or for a sh
   1 to 2 s and 2,000 take 30 to 45 s. Naming just one of those takes 0.2 s.
 
 ## What's proved
-These hold for any records that `Books.new` takes, and every review that `Books.review` returns.
+These hold for any records that `Books.new` takes, and every review that `Books.review` returns. A
+filling is what a container holds from when it's filled until it's next emptied.
 
+Wherever a rule counts days, 29 February isn't one, and spirit can lose a further day if it's moved or
+topped up on that date. So an age or a finish can be reached later than the calendar says. The count
+of days itself is only partly proved, as the next section says.
+
+**Tracing**
 - Every spirit that the records put in the bottle is followed, however small its share, and no other.
   Each has the origin, containers, dates and gaps that the records give it.
+- Spirit stays in its container through top-ups, regauges and draws. It's gone only once a draw
+  `empties` the container or takes all that the books show, or a regauge finds 0.
+- A regauge above 0 leaves every spirit in its container, at the same age, even if the books showed
+  nothing left.
+
+**Verdicts**
+- Each claim on the label gets a verdict. It's accepted if no spirit in the bottle has a gap, and all of
+  it is as old as the label's `age` or meets every condition in the claim's definition. Otherwise it's
+  refused.
+- So an accepted age never exceeds that of the youngest spirit, and only days in casks count toward it.
+  If any of the spirit was filled less than 12 years before the bottling, "12 years old" is refused,
+  and likewise for any age.
+- A review passes if it has no refused claim and no spirit in the bottle has a gap, and never otherwise.
 - No definition names a cask type that isn't listed.
+
+**Gaps and gains**
 - A review lists every gap that reaches the bottle, and no other. Each is listed once, with its
-  container and date.
-- A review lists every filling that gave the bottle any spirit and had gains, all of which passed, and
-  no other. Each has its container, its first day and its total, in the order that they began.
+  container and date. Of a filling's gains that don't fit, only the first is listed.
+- A review's gains are the fillings that gave the bottle any spirit and had gains, all of which passed.
+  Each has its container, its first day and its total, and they're in the order that they began.
 - Every filling that reached the bottle and had a gain is in the review, among its gains or its gaps.
 - The gains that pass in a filling never add up to more than its tolerance of the litres recorded
   going in.
-- A review passes just when it has no refused claim and no spirit in the bottle has a gap.
-- Each claim on the label gets a verdict. It's accepted if no spirit in the bottle has a gap and all of
-  it meets every condition in the table above, and is otherwise refused.
-- So a stated age never exceeds that of the youngest spirit, and only days in casks count toward it.
-  No age is accepted before that anniversary of the day that any of the spirit was filled.
-- Topping up a container, regauging it or drawing some off never hides the spirit that was in it, until
-  a draw `empties` it or takes all that the books show, or a regauge finds 0.
-- A regauge above 0 leaves every spirit in its container, at the same age, even if the books showed
-  nothing left.
-- A refusal names at least one cask or tank. Each gave the bottle some spirit, and no filling is named
-  twice. The spirit that avoids them all supports the refused claim, if any is left.
-- What's offered, for the whole bottle or without the named casks, is the age of the youngest of that
-  spirit and just the claims that it supports. With a gap, nothing is offered.
-- A refused age has the first day on which all the spirit would be old enough, if it waited where it was
-  drawn from. It has no date just when there's a gap or no day up to 9999-12-31 would do, and no other
-  refusal has one.
-- That date is always later than the bottling's, and there's none if any spirit that's too young is
-  drawn from a tank.
+
+**Refusals and offers**
+- A refusal names at least one place that the bottle's spirit has been in, and no filling twice. The
+  spirit that avoids them all supports the refused claim, if any is left. That they're the casks or
+  tanks to blame is only tested.
+- An offer, for the whole bottle or for what's left without the named casks, has the age of the
+  youngest of that spirit, and every defined claim that it supports and no other. Nothing is offered if
+  that spirit has a gap.
+- When a label's `age` is refused, the refusal has the first day on which all the spirit would be old
+  enough, if it waited where it was drawn from. The date is missing only if there's a gap, or if no day
+  up to 9999-12-31 would do. No other refusal has a date.
+- That date is always later than the bottling's. There's none if any spirit that's too young is drawn
+  from a tank.
 
 The proofs compare the code with three files that only claims use. [src/history.stet](src/history.stet)
 says what the records mean, [src/drops.stet](src/drops.stet) what each condition asks, and
-[src/promises.stet](src/promises.stet) what a review owes. They restate the rules, so
-[src/harm.stet](src/harm.stet) also proves eight things that a mistake in them could break: the
-anniversary, the top-up, the regauge, the limit on gains, that no gain goes unseen, that a bottling with
-a gap never passes, that a date to wait for is after the bottling, and that no wait in a tank counts.
+[src/promises.stet](src/promises.stet) what a review owes. Those files restate the rules, and could share
+a mistake with the code. So [src/harm.stet](src/harm.stet) also proves eight things that such a mistake
+could break. For example, no age is accepted before its anniversary, and no bottling with a gap passes.
 
 ## What's only tested
 The proofs start once the JSON has been read, and stop before the report is worded. They don't show
 that valid records are taken, or that a review never panics. Nor can they see what nobody recorded.
 
-- **That a named cask is to blame.** Naming more casks than needed would keep the proofs true. That,
-  the reason that's given for each, the containers that their spirit went into, and which cask or
-  distillery is kept where only one is allowed are compared with a slow model that follows every drop
-  through random histories. So are all the verdicts and offers.
+- **That a named cask is to blame.** The proofs would still hold if a refusal named innocent casks, or
+  just the bottling itself. So refusals are compared with a slow model that follows every drop through
+  random histories. It checks which casks are named, the reason for each, the containers that their
+  spirit went into, and which cask or distillery is kept where only one is allowed. It checks all the
+  verdicts and offers too. The age in a reason is that of some spirit from the cask, which may not be
+  its youngest.
 - **The order of the gaps, and the report's GAP and GAIN lines,** are compared with that model too.
 - **That a bottling is accepted once it's put off to its date,** and not on the day before, is tried on
   random histories that end with it. The dates are compared with the model's too.
-- **The days in a stay,** which the code and the claims count with the same function. It's proved to
-  end a year on its anniversary, and never earlier for a stay that began on 29 February. The model
-  counts the days its own way.
+- **The number of days between two dates,** since the code and the claims count them with the same
+  function. It's proved that an unbroken stay in a cask reaches each whole year on its anniversary, or
+  no sooner if it began on 29 February. Other counts, such as the 180 days of a finish, are compared
+  with the model, which counts its own way.
 - **Reading the file** and its labels, refusing mistakes, the report's wording and the exit codes have
   example tests.
 - **Size.** A script runs 200,000 casks, a solera of 200,000 movements, a bottling of 200,000 young
