@@ -44,3 +44,49 @@ Each of these was seen, keeps to README.md and NOTES.md, and could still hurt. T
    and then 200 of Speyside, and B2 has 50 of the same Islay. `one_distillery` keeps the Speyside and
    names both, though B2 alone would pass.
 9. **A vat that's never emptied is slow.** Checking 2,000 bottlings from one took 20 s.
+
+## 2027-01-07, at 6a8a9bd
+**No bug found.** This second review looked where the first didn't.
+
+### What was tried
+- Whole reports, against a throwaway model that follows every drop with exact fractions. In about 24,000
+  random histories with 47,000 bottlings, every verdict, named cask, reason, kept cask or distillery,
+  offer, date, GAP line, GAIN line and exit code matched. Where several reasons were true, any would do.
+- About 9,000 altered files, in which each value and field of the demo was replaced, removed or repeated
+  in turn. None panicked, and nothing malformed was taken. Nor did JSON that's nested a million deep
+  panic. The line numbers in ten errors were right where given, with Windows line endings.
+- About 25 more histories by hand, with ties, repeated entries and the years 0 and 9999. Names and paths
+  with dashes, odd bytes or line separators, and a full disk.
+- Other shapes at 100,000 each: refills between draws, fillings of one cask, distilleries, a chain of
+  tanks, and a late gap in a long filling. Each took under 2 s. Twenty years of daily fills through one
+  receiver, with 5,000 bottlings, took 0.2 s, or 8 s if the receiver was never emptied.
+- The library from another project: 300 records written as JSON and read back, and reviews from tasks.
+
+### For the owner to decide
+These are new, and the nine above still stand. Each was seen, and keeps to README.md and NOTES.md. The
+worst is first.
+
+10. **A cask that was refilled without `empties` passes as a single cask.** Fill B1 with 100 litres of
+    Speyside in 2000, bottle 99 in 2012, and refill it the next day with 100 of Irish new make. In 2025
+    `one_cask` accepts the mixture, since it counts as a top-up. Should it ask for just one fill?
+11. **`one_last_cask` needs no time in that cask.** Blend casks from two distilleries into a butt, and
+    bottle it on the same day. It's accepted.
+12. **A top-up on the day of a bottling is missed if it's listed after it.** A 20-year cask with 50 litres
+    of new make added that day passes as 20 years old, with no warning. With the two lines swapped, it's
+    refused. A file that's sorted by anything but the time of day could have either order.
+13. **Gains compound, since each move earns a new allowance.** With a tolerance of 2, pass 100 litres
+    between two tanks, and draw 2% more each time. Five moves make 110.40 litres, and 36 make 203.74, all
+    in one day. They pass as 20 years old and single cask, with exit code 0. Each gain has its GAIN line,
+    but nothing adds them up.
+14. **A fill that's entered twice is believed.** Two identical lines for 100 litres let 190 be bottled
+    from the barrel as 20 years old and single cask, with no GAP or GAIN. The spare litres could hide a
+    top-up of any age.
+15. **A refusal can leave out the tank where the fault began.** Leave 0.01 litres of Irish new make on
+    the books of T1, and pass 20-year Speyside through it into S1. The refusals say that S1 "gives malt
+    spirit from" Ireland and "spirit aged only 1 year and 0 days", as it's that spirit's first cask. T1
+    and the amount appear nowhere, so the clerk has no lead to what may be just a missing `empties`.
+16. **A placeholder for a distillery isn't a gap.** List "unknown" with a blank region and country, and
+    two casks of it pass `one_distillery`, with exit code 0. Should a blank be refused?
+17. **One day counts as a first wood, and no days can spoil a finish.** A day in bourbon and then 20
+    years in sherry is "sherry finished". A true five-year finish is refused if the spirit goes through
+    a bourbon cask on the day of bottling.
