@@ -94,6 +94,7 @@ fn write_records(
     distilleries: Map.of_pairs([
       ("Ardle", Distillery { region: "Speyside", country: "Scotland" }),
       ("Bow", Distillery { region: "Islay", country: "Scotland" }),
+      ("Cork", Distillery { region: "Munster", country: "Ireland" }),
     ]),
     movements: copy movements,
   }
@@ -757,6 +758,78 @@ test "there's no date after 9999-12-31" with scenarios {
           B2 (since 9988-01-01) gives spirit aged only 11 years and 334 days
           Without it: no spirit is left
         The records support: 11 years old
+
+      """
+    expect run_command("in") == CommandResult { exit_code: 1, stdout }
+  })
+}
+
+test "a cask that was topped up with other spirit isn't a single cask" with scenarios {
+  with_tool(() => {
+    write_records(
+      [("B1", "bourbon barrel")],
+      [("single cask", :one_cask), ("one last cask", :one_last_cask)],
+      [
+        fill("2000-01-01", "B1"),
+        bottle("2012-01-01", [part_of("B1", 99)], "First", Label { claims: ["single cask"] }),
+        fill("2012-01-02", "B1", 100, "Cork"),
+        fill("2013-06-01", "B1", 5),
+        bottle("2025-01-02", [all_of("B1", 80)], "Second", Label {
+          claims: ["single cask", "one last cask"],
+        }),
+      ],
+    )
+    stdout = """
+      First, bottled 2012-01-01
+        accepted: single cask
+        The records support: 12 years old; single cask; one last cask
+
+      Second, bottled 2025-01-02
+        REFUSED: single cask
+          B1 (since 2012-01-02) was topped up with other spirit
+          Without it: no spirit is left
+        accepted: one last cask
+        The records support: 11 years old; one last cask
+
+      """
+    expect run_command("in") == CommandResult { exit_code: 1, stdout }
+  })
+}
+
+test "a single cask may have two fills in a day and its own spirit back, but no refill between draws"
+    with scenarios {
+  with_tool(() => {
+    write_records(
+      [("B1", "bourbon barrel"), ("B2", "bourbon barrel"), ("V", "steel vat"), ("W", "steel vat")],
+      [("single cask", :one_cask)],
+      [
+        fill("2010-05-01", "B1", 60),
+        fill("2010-05-01", "B1", 40),
+        transfer("2015-01-01", part_of("B1", 10), "V"),
+        transfer("2015-01-01", all_of("V", 10), "B1"),
+        bottle("2022-05-01", [all_of("B1", 80)], "Its own spirit", Label {
+          age: 12,
+          claims: ["single cask"],
+        }),
+        fill("2010-05-01", "B2"),
+        transfer("2021-01-01", part_of("B2", 40), "W"),
+        fill("2021-02-01", "B2", 40),
+        bottle("2022-05-01", [all_of("W", 40), all_of("B2", 80)], "Between draws", Label {
+          claims: ["single cask"],
+        }),
+      ],
+    )
+    stdout = """
+      Its own spirit, bottled 2022-05-01
+        accepted: 12 years old
+        accepted: single cask
+        The records support: 12 years old; single cask
+
+      Between draws, bottled 2022-05-01
+        REFUSED: single cask
+          B2 (since 2021-02-01) was refilled after some of this bottling was drawn from it
+          Without it: 10 years old; single cask
+        The records support: 1 year old
 
       """
     expect run_command("in") == CommandResult { exit_code: 1, stdout }
