@@ -69,6 +69,18 @@ pub spec fn days_of_finish(drop: [Stay], types: [Text]) -> Int {
   days_of_finish(drop[..drop.size - 1], types) + stay.days_until(next)
 }
 
+// Its first stay in a cask.
+pub spec fn first_cask(drop: [Stay]) -> Stay? {
+  claim match result {
+    some(first) => first.vessel is :cask(_) and drop.has(first)
+    none => every stay in drop { stay.vessel is :tank }
+  }
+
+  stay = try drop.last()
+  if first_cask(drop[..drop.size - 1]) is some(first) { return first }
+  if stay.vessel is :cask(_) { stay } else { none }
+}
+
 // The step that began the last stay in a cask that it has left. A refill begins another.
 pub spec fn last_cask(drop: [Stay]) -> Int? {
   claim if result is some(step) { passes(drop, step) } else { days_in_casks(drop) == 0 }
@@ -88,7 +100,10 @@ pub spec fn meet(drop: [Stay], other: [Stay], condition: Condition) -> Bool {
       has_first_wood(drop, rule.types) and days_of_finish(drop, rule.types) >= rule.days
     :one_distillery =>
       origin_of(drop) is some(origin) and origin_of(other)?.distillery == origin.distillery
-    :one_cask => has_aged and last_cask(drop) == last_cask(other) and share_a_filling(drop, other)
+    :one_cask => has_aged
+      and last_cask(drop) == last_cask(other)
+      and share_a_filling(drop, other)
+      and first_cask(drop)?.since == first_cask(other)?.since
     :one_last_cask => has_aged and last_cask(drop) == last_cask(other)
   }
 }

@@ -1,4 +1,4 @@
-// Eight harms that can't happen. history.stet and drops.stet restate the rules, and could share a
+// Nine harms that can't happen. history.stet and drops.stet restate the rules, and could share a
 // mistake with the code, so these say what a buyer relies on, and are proved from those rules.
 part proofs/harm
 
@@ -28,18 +28,38 @@ pub proof fn no_age_is_accepted_early(
     (bottled.year, bottled.month, bottled.day) >= (filled.year + years, filled.month, filled.day)
   }
 
-  prove every order: [Int] {
-    if history.is_in_order(supplied.movements, order) {
-      are_by_date(history.steps_in_order(supplied, order))
-    }
-  } by {
-    steps_are_by_date(supplied, order)
-  }
-
+  history_is_by_date(supplied, bottle.past)
   is_no_older_than_its_fill(bottle.past, drop)
   if verdict.about is :age(years) and verdict.refusal is none {
     prove drops.support(drop, drop, [:aged(years)])
   }
+}
+
+// A single cask never has spirit that was added on a later day. Whenever any of the bottle's spirit
+// went into a cask, all the rest had gone into that same filling by the end of the day.
+pub proof fn no_single_cask_has_later_spirit(
+  supplied: Records,
+  bottle: Bottle,
+  verdict: Verdict,
+  drop: [Stay],
+  other: [Stay],
+) {
+  require bottle.past.is_of(supplied)
+    and promises.is_right_verdict(verdict, bottle, supplied.definitions)
+  require verdict.refusal is none
+    and promises.conditions_of(verdict.about, supplied.definitions) is some(required)
+    and required.has(:one_cask)
+  require bottle.has(drop) and bottle.has(other)
+
+  claim every stay in drop {
+    if stay.vessel is :cask(_) {
+      any its in other { its.filling == stay.filling and its.since <= stay.since }
+    }
+  }
+
+  history_is_by_date(supplied, bottle.past)
+  first_cask_is_earliest(bottle.past, drop)
+  prove drops.meet(drop, other, :one_cask)
 }
 
 // The clerk is never told to wait for a day that isn't later than the bottling's.

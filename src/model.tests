@@ -315,6 +315,7 @@ fn Model.meets(self, condition: Condition, drops: [Drop]) -> Bool {
     :one_distillery => drops.all(drop => drop.origin?.distillery == drops[0].origin?.distillery)
     :one_cask => have_aged
       and stays.all(stay => stay.arrival.filling == stays[0].arrival.filling)
+      and drops.all(drop => drop.entry().on == drops[0].entry().on)
       and @left_together(drops)
     :one_last_cask => have_aged and @left_together(drops)
   }

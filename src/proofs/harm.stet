@@ -10,6 +10,19 @@ spec fn are_by_date(steps: [Step]) -> Bool {
   }
 }
 
+proof fn history_is_by_date(supplied: Records, past: History) {
+  require past.is_of(supplied)
+  claim are_by_date(past.steps)
+
+  prove every order: [Int] {
+    if history.is_in_order(supplied.movements, order) {
+      are_by_date(history.steps_in_order(supplied, order))
+    }
+  } by {
+    steps_are_by_date(supplied, order)
+  }
+}
+
 proof fn steps_are_by_date(supplied: Records, order: [Int]) {
   require every at in order { 0 <= at < supplied.movements.size }
   require every at in 1..order.size {
@@ -50,6 +63,16 @@ proof fn is_no_older_than_its_fill(past: History, drop: [Stay]) {
     is_no_older_than_its_fill(past, drop[..drop.size - 1])
     calendar.splitting_adds_no_days(filled, drop[drop.size - 2].since, today)
   }
+}
+
+proof fn first_cask_is_earliest(past: History, drop: [Stay]) {
+  require are_by_date(past.steps) and past.is_drop(drop)
+  claim if drops.first_cask(drop) is some(first) {
+    first.since <= drop[drop.size - 1].since
+      and every stay in drop { stay.vessel is :tank or first.since <= stay.since }
+  }
+
+  if drop.size > 1 { first_cask_is_earliest(past, drop[..drop.size - 1]) }
 }
 
 spec fn is_bottled_on_its_date(steps: [Step], bottling: Bottling) -> Bool {
