@@ -6,7 +6,8 @@ import time { Date }
 import ./calendar
 import ./conditions { Condition, FinishRule, OriginRule }
 import ./drops { Stay }
-import ./trail { Gap, Litres, Lot, Origin, Trail, came_from, holds }
+import ./entries { entries_of }
+import ./trail { Gap, Litres, Lot, Origin, Trail, came_from, holds, is_on_its_way }
 import ./wood { Finish, LastDraw }
 
 pub data Fault { lot: Size, reason: Reason }
@@ -25,10 +26,6 @@ pub type Reason =
 // Whether a drop is in the bottle, and goes through none of these faults.
 pub spec fn avoids(trail: Trail, drop: [Stay], faults: [Fault]) -> Bool {
   trail.has(drop) and every fault in faults { not is_on_its_way(trail, drop, fault.lot) }
-}
-
-pub spec fn is_on_its_way(trail: Trail, drop: [Stay], at: Int) -> Bool {
-  trail.lots.get(at) is some(lot) and drops.passes(drop, lot.step)
 }
 
 pub spec fn is_mended(trail: Trail, faults: [Fault], condition: Condition) -> Bool {
@@ -95,52 +92,11 @@ pub fn never_aged(trail: Trail) -> List<Fault> {
   too_young(trail, days => days == 0)
 }
 
-data Entry { lot: Size, origin: Origin }
-
-// The first cask that each chosen new make went into, since a clerk leaves out casks and not the
-// receiver that filled them. For new make that was never in a cask, it's the tank that it went
-// into.
-fn entries(trail: Trail, is_chosen: pure fn(Origin) -> Bool) -> List<Entry> {
-  claim every drop: [Stay] {
-    if trail.has(drop) and drops.origin_of(drop) is some(origin) and is_chosen(origin) {
-      has_entered(trail, drop, result)
-    }
-  }
-
-  is_past = wood.past_casks(trail)
-  starts = trail.lots.map(lot => lot.new_make is some(made) and is_chosen(made.origin))
-  var uncasked = List<Origin?>(), found = List<Entry>()
-  for at, lot in trail.lots {
-    // Chosen spirit is passed on from tank to tank until it has an entry.
-    invariant uncasked.size == at
-      and every done in 0..at { is_entered(trail, starts, is_past, uncasked, found, done) }
-
-    var chosen = lot.sources.filter_map(source => uncasked[source.lot]).first()
-    if starts[at] and lot.new_make is some(made) {
-      chosen = made.origin
-      if is_past[at] { found.push(Entry { lot: at, origin: made.origin }) }
-    }
-
-    if lot.is_cask() and chosen is some(origin) { found.push(Entry { lot: at, origin }) }
-    uncasked.push(if lot.is_cask() { none } else { chosen })
-  }
-
-  prove every drop: [Stay] {
-    if trail.has(drop) and drops.origin_of(drop) is some(origin) and is_chosen(origin) {
-      has_entered(trail, drop, found)
-    }
-  } by {
-    drop_has_entered(trail, starts, is_past, uncasked, found, trail.lots.size - 1, drop)
-  }
-
-  found
-}
-
 fn wrong_origins(trail: Trail, rule: OriginRule) -> List<Fault> {
   claim if has_no_gap(trail) { is_mended(trail, result, :origin(rule)) }
 
   proof trail.has_only_its_lots()
-  entries(trail, origin => not rule.allows(origin))
+  entries_of(trail, origin => not rule.allows(origin))
     .map(entry => Fault { lot: entry.lot, reason: :wrong_origin(entry.origin) })
 }
 
@@ -155,7 +111,7 @@ fn too_young(trail: Trail, is_too_few: pure fn(Int) -> Bool) -> List<Fault> {
 
   proof trail.has_only_its_lots()
   ahead = least_days_ahead(trail)
-  entries(trail, _ => true)
+  entries_of(trail, _ => true)
     .filter(entry => is_too_few(ahead[entry.lot]))
     .map(entry => Fault { lot: entry.lot, reason: :too_young(ahead[entry.lot]) })
 }
@@ -270,7 +226,7 @@ fn other_distilleries(trail: Trail) -> List<Fault> {
 
   proof trail.has_only_its_lots()
   kept = main_distillery(trail)
-  entries(trail, origin => origin.distillery != kept).map(entry => Fault {
+  entries_of(trail, origin => origin.distillery != kept).map(entry => Fault {
     lot: entry.lot,
     reason: :other_distillery(entry.origin.distillery, kept),
   })
@@ -359,7 +315,7 @@ fn cask_lots(trail: Trail) -> List<Size> {
 
 // The fillings that were some spirit's first cask. No other could be a single cask by itself.
 fn first_fillings(trail: Trail) -> Set<Size> {
-  Set.of(entries(trail, _ => true).map(entry => trail.lots[entry.lot].filling))
+  Set.of(entries_of(trail, _ => true).map(entry => trail.lots[entry.lot].filling))
 }
 
 // Roughly how much of each litre that went into a lot gets to the bottle through lots that are

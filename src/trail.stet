@@ -305,6 +305,10 @@ fn positions_of(is_chosen: [Bool]) -> List<Size> {
 // Whether this drop is in the bottle.
 pub spec fn Trail.has(self, drop: [Stay]) -> Bool { holds(@lots, @lots.size - 1, drop) }
 
+pub spec fn is_on_its_way(trail: Trail, drop: [Stay], at: Int) -> Bool {
+  trail.lots.get(at) is some(lot) and drops.passes(drop, lot.step)
+}
+
 // Whether this drop is in a lot, having begun in one where spirit starts, and gone from each lot to
 // one that draws on it.
 pub spec fn holds(lots: [Lot], at: Int, drop: [Stay]) -> Bool {
