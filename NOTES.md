@@ -23,6 +23,7 @@
 12. A regauge above 0 leaves every spirit in its container, at the same age.
 13. An "Old enough on" date is always later than the bottling's.
 14. That line changes no verdict, named cask, offer or exit code.
+15. All of a single cask's spirit first went into it on one day.
 
 ## Other rules
 - The clerk says which types qualify for aging. A container keeps its type, so one that changes is
@@ -63,7 +64,9 @@
 - A filling whose gains add up to more litres than can be counted, about 92 million billion, is a mistake.
 - A bottling with no claims passes if it has no gap, since that's how the clerk asks what she could claim.
 - Time in a tank doesn't break a finish, and a tank's material plays no part in a claim about wood.
-- A cask that was topped up can still be a single cask, if all the draws came afterward.
+- A single cask is named as topped up from the first later day's new make, even if that came through a
+  tank. If some of the bottling had been drawn by then, and wasn't poured back, it's named as refilled.
+  A top-up from another cask is laid to that cask.
 - An unlisted container, type, distillery or claim, an unknown field, a repeated name and a draw from
   a container into itself are mistakes, and stop the whole check. Names are compared exactly.
 - So is an unlisted type in `finished_in` or `matured_in`, even if no label uses that definition. The

@@ -63,7 +63,7 @@ a single cask. One of 0 empties the container, and any other keeps all the spiri
 | `{"matured_in": ["sherry butt"]}` | It has aged, and only in these types of cask |
 | `{"finished_in": {"types": ["sherry butt"], "days": 180}}` | It aged in another type, and then ended with at least that long in these |
 | `"one_last_cask"` | It has aged, and left the same last cask, with no refill between the draws |
-| `"one_cask"` | The same, and it was never in another cask, or another filling of that one |
+| `"one_cask"` | The same, and it was never in another cask, or another filling of that one. It all first went into that cask on one day, though it may have been drawn and poured back since |
 
 A type in `matured_in` or `finished_in` has to be in `container_types`, or the whole check stops.
 
@@ -142,6 +142,7 @@ of days itself is only partly proved, as the next section says.
 - So an accepted age never exceeds that of the youngest spirit, and only days in casks count toward it.
   If any of the spirit was filled less than 12 years before the bottling, "12 years old" is refused,
   and likewise for any age.
+- All of an accepted single cask's spirit first went into that filling on one day.
 - A review passes if it has no refused claim and no spirit in the bottle has a gap, and never otherwise.
 - No definition names a cask type that isn't listed.
 
@@ -170,7 +171,7 @@ of days itself is only partly proved, as the next section says.
 The proofs compare the code with three files that only claims use. [src/history.stet](src/history.stet)
 says what the records mean, [src/drops.stet](src/drops.stet) what each condition asks, and
 [src/promises.stet](src/promises.stet) what a review owes. Those files restate the rules, and could share
-a mistake with the code. So [src/harm.stet](src/harm.stet) also proves eight things that such a mistake
+a mistake with the code. So [src/harm.stet](src/harm.stet) also proves nine things that such a mistake
 could break. For example, no age is accepted before its anniversary, and no bottling with a gap passes.
 
 ## What's only tested

@@ -3,6 +3,7 @@ import json { Json }
 import ./age
 import ./calendar
 import ./drops { Stay }
+import ./entries
 import ./trail { Origin, Spirit, Trail }
 import ./wood
 
@@ -17,7 +18,7 @@ pub type Condition =
   | matured_in(Names)        // it has aged, and only in these types of cask
   | finished_in(FinishRule)  // it aged in some other type, and ended with a time in these
   | one_distillery
-  | one_cask       // as the next, and it was in no other cask or filling
+  | one_cask       // as the next, and it was in no other cask or filling, and went in on one day
   | one_last_cask  // it has aged, and left one last cask with no refill between draws
 
 pub type OriginRule = distillery(Names) | region(Names) | country(Names) | spirit(Spirit)
@@ -89,7 +90,10 @@ fn meets(trail: Trail, condition: Condition) -> Bool {
     :matured_in(types) => has_aged(trail) and is_all_in(trail, types)
     :finished_in(rule) => has_finish(trail, rule)
     :one_distillery => is_one_distillery(trail)
-    :one_cask => has_aged(trail) and is_one_filling(trail) and is_one_last_lot(trail)
+    :one_cask => has_aged(trail)
+      and is_one_filling(trail)
+      and is_one_last_lot(trail)
+      and is_casked_on_one_day(trail)
     :one_last_cask => has_aged(trail) and is_one_last_lot(trail)
   }
 }
@@ -148,6 +152,22 @@ fn is_one_filling(trail: Trail) -> Bool {
   proof trail.has_all_its_lots()
   first = trail.lots.first_where(lot => lot.is_cask()) else return true
   trail.lots.all(lot => not lot.is_cask() or lot.filling == first.filling)
+}
+
+// Spirit that's poured back has been in a cask before, so it isn't counted again.
+fn is_casked_on_one_day(trail: Trail) -> Bool {
+  claim if not trail.has_gap() and has_all_aged(trail, 1) {
+    result == every drop: [Stay] {
+      every other: [Stay] {
+        if trail.has(drop) and trail.has(other) {
+          drops.first_cask(drop)?.since == drops.first_cask(other)?.since
+        }
+      }
+    }
+  }
+
+  casks = entries.first_casks(trail)
+  casks.all(at => trail.lots[at].since == trail.lots[casks[0]].since)
 }
 
 // Draws from before and after a refill differ, even if nobody recorded that the cask was emptied.

@@ -73,7 +73,7 @@ pub spec fn days_of_finish(drop: [Stay], types: [Text]) -> Int {
 pub spec fn first_cask(drop: [Stay]) -> Stay? {
   claim match result {
     some(first) => first.vessel is :cask(_) and drop.has(first)
-    none => every stay in drop { stay.vessel is :tank }
+    none => days_in_casks(drop) == 0 and every stay in drop { stay.vessel is :tank }
   }
 
   stay = try drop.last()

@@ -11,6 +11,7 @@ pub data Entry { lot: Size, origin: Origin }
 // receiver that filled them. For new make that was never in a cask, it's the tank that it went
 // into.
 pub fn entries_of(trail: Trail, is_chosen: pure fn(Origin) -> Bool) -> List<Entry> {
+  claim every entry in result { has_uncasked_spirit(trail, entry.lot) }
   claim every drop: [Stay] {
     if trail.has(drop) and drops.origin_of(drop) is some(origin) and is_chosen(origin) {
       has_entered(trail, drop, result)
@@ -24,6 +25,7 @@ pub fn entries_of(trail: Trail, is_chosen: pure fn(Origin) -> Bool) -> List<Entr
     // Chosen spirit is passed on from tank to tank until it has an entry.
     invariant uncasked.size == at
       and every done in 0..at { is_entered(trail, starts, is_past, uncasked, found, done) }
+    invariant every entry in found { entry.lot < at }
 
     var chosen = lot.sources.filter_map(source => uncasked[source.lot]).first()
     if starts[at] and lot.new_make is some(made) {
@@ -35,6 +37,10 @@ pub fn entries_of(trail: Trail, is_chosen: pure fn(Origin) -> Bool) -> List<Entr
     uncasked.push(if lot.is_cask() { none } else { chosen })
   }
 
+  prove every entry in found { has_uncasked_spirit(trail, entry.lot) } by {
+    some_drop_is_uncasked(trail, starts, is_past, uncasked, found, entry.lot)
+  }
+
   prove every drop: [Stay] {
     if trail.has(drop) and drops.origin_of(drop) is some(origin) and is_chosen(origin) {
       has_entered(trail, drop, found)
@@ -44,4 +50,36 @@ pub fn entries_of(trail: Trail, is_chosen: pure fn(Origin) -> Bool) -> List<Entr
   }
 
   found
+}
+
+// The positions of the lots in which any of the bottle's spirit first went into a cask, in order.
+pub fn first_casks(trail: Trail) -> List<Size> {
+  claim every at in result { is_first_cask(trail, at) }
+  claim if not trail.has_gap() { has_first_casks(trail, result) }
+
+  found = entries_of(trail, _ => true)
+  casks = found.map(entry => entry.lot).filter(at => trail.lots[at].is_cask())
+  proof trail.has_only_its_lots()
+  prove every at in casks { is_first_cask(trail, at) } by { uncasked_spirit_is_bottled(trail, at) }
+  casks
+}
+
+// Whether some of a lot's spirit had been in no cask before it.
+pub spec fn has_uncasked_spirit(trail: Trail, at: Int) -> Bool {
+  any drop: [Stay] {
+    holds(trail.lots, at, drop) and drops.last_cask(drop) is none
+  }
+}
+
+pub spec fn is_first_cask(trail: Trail, at: Int) -> Bool {
+  trail.lots.get(at) is some(lot)
+    and any drop: [Stay] { trail.has(drop) and drops.first_cask(drop) == lot.stay() }
+}
+
+pub spec fn has_first_casks(trail: Trail, casks: [Size]) -> Bool {
+  every drop: [Stay] {
+    if trail.has(drop) and drops.first_cask(drop) is some(first) {
+      any at in casks { trail.lots.get(at)?.stay() == first }
+    }
+  }
 }

@@ -22,6 +22,7 @@ pub type Reason =
   | other_distillery(found: Text, kept: Text)
   | other_cask(kept: Text, since: Date)
   | refilled
+  | topped_up
 
 // Whether a drop is in the bottle, and goes through none of these faults.
 pub spec fn avoids(trail: Trail, drop: [Stay], faults: [Fault]) -> Bool {
@@ -68,8 +69,8 @@ pub fn against(trail: Trail, condition: Condition) -> List<Fault> {
     :matured_in(types) => wrong_wood(trail, types)
     :finished_in(rule) => unfinished(trail, rule)
     :one_distillery => other_distilleries(trail)
-    :one_cask => other_casks(trail, cask_lots(trail), first_fillings(trail))
-    :one_last_cask => other_casks(trail, wood.last_draws(trail).map(draw => draw.lot), Set())
+    :one_cask => other_casks(trail, cask_lots(trail), entries.first_casks(trail))
+    :one_last_cask => other_casks(trail, wood.last_draws(trail).map(draw => draw.lot), [])
   }
 }
 
@@ -246,32 +247,41 @@ fn main_distillery(trail: Trail) -> Text {
 }
 
 // Keeps one last cask. If that was refilled between draws, only the draws from before can be kept.
-fn other_casks(trail: Trail, suspects: [Size], preferred: Set<Size>) -> List<Fault> {
+// If it has some of `first_casks`, which is for a single cask, those have to be of one day.
+fn other_casks(trail: Trail, suspects: [Size], first_casks: [Size]) -> List<Fault> {
   claim if conditions.has_all_aged(trail, 1) and has_last_casks(trail, suspects) {
     is_mended(trail, result, :one_last_cask)
   }
 
-  claim if conditions.has_all_aged(trail, 1) and has_casks(trail, suspects) {
+  claim if conditions.has_all_aged(trail, 1)
+      and has_casks(trail, suspects)
+      and entries.has_first_casks(trail, first_casks) {
     is_mended(trail, result, :one_cask)
   }
 
+  // Only a filling that was some spirit's first cask could be a single cask by itself.
+  preferred = Set.of(first_casks.map(at => trail.lots[at].filling))
   draws = wood.last_draws(trail)
   filling = main_filling(trail, draws, preferred)
   kept = trail.lots.first_where(lot => lot.filling == filling) else panic("it came from a lot")
   first_drawn = draws.map(draw => draw.lot).filter(at => trail.lots[at].filling == filling).min()
     else panic("the filling came from a draw")
 
+  filled = first_casks.filter(at => trail.lots[at].filling == filling and at <= first_drawn)
+  top_up = filled.first_where(at => trail.lots[at].since != trail.lots[filled[0]].since)
+
   faults = suspects.filter_map(at => {
     if trail.lots[at].filling != filling {
       return Fault { lot: at, reason: :other_cask(kept.container, kept.since) }
     }
 
+    if top_up is some(first) and at >= first { return Fault { lot: at, reason: :topped_up } }
     if at > first_drawn { Fault { lot: at, reason: :refilled } } else { none }
   })
 
   proof trail.has_only_its_lots()
   prove every at in suspects {
-    (trail.lots[at].filling == filling and at <= first_drawn)
+    (trail.lots[at].filling == filling and at <= first_drawn and at < (top_up else at + 1))
       or any fault in faults { fault.lot == at }
   }
 
@@ -286,6 +296,16 @@ fn other_casks(trail: Trail, suspects: [Size], preferred: Set<Size>) -> List<Fau
   prove every drop: [Stay] {
     if has_casks(trail, suspects) and avoids(trail, drop, faults) {
       every stay in drop { stay.vessel is :tank or stay.filling == filling }
+    }
+  }
+
+  prove every drop: [Stay] {
+    if has_casks(trail, suspects)
+        and entries.has_first_casks(trail, first_casks)
+        and avoids(trail, drop, faults)
+        and drops.last_cask(drop) is not none
+        and drops.first_cask(drop) is some(first) {
+      top_up is none and filled.size > 0 and first.since == trail.lots[filled[0]].since
     }
   }
 
@@ -311,11 +331,6 @@ fn cask_lots(trail: Trail) -> List<Size> {
   claim has_casks(trail, result)
 
   List.filled_by(trail.lots.size, at => Size(at)).filter(at => trail.lots[at].is_cask())
-}
-
-// The fillings that were some spirit's first cask. No other could be a single cask by itself.
-fn first_fillings(trail: Trail) -> Set<Size> {
-  Set.of(entries_of(trail, _ => true).map(entry => trail.lots[entry.lot].filling))
 }
 
 // Roughly how much of each litre that went into a lot gets to the bottle through lots that are

@@ -76,3 +76,41 @@ test "a refill between two draws is at fault for a single cask" {
     bottle("2020-01-01", [all_of("B1"), all_of("T1", 80)]),
   ]) == [("B1", :refilled)]
 }
+
+fn single_cask_faults(movements: [Movement]) -> List<(Text, Date, Reason)> {
+  traced = trail_of(movements)
+  against(traced, :one_cask).map(fault => {
+    (traced.lots[fault.lot].container, traced.lots[fault.lot].since, fault.reason)
+  })
+}
+
+test "a single cask goes by the day that new make went into it, and not into its receiver" {
+  on = each("2000-01-02", "2000-01-03")
+  faults = single_cask_faults([
+    fill("2000-01-01", "T1"),
+    fill("2000-01-02", "B1"),
+    transfer(on, all_of("T1"), "B1"),
+    bottle("2020-01-01", [all_of("B1")]),
+  ])
+  expect faults == if on == "2000-01-02" { [] } else { [("B1", date(on), :topped_up)] }
+}
+
+test "spirit that's poured back is a top-up only if it brings new make with it" {
+  expect single_cask_faults([
+    fill("2000-01-01", "B1"),
+    transfer("2001-01-01", part_of("B1", 10), "T1"),
+    transfer("2002-01-01", part_of("T1", 5), "B1"),
+    fill("2003-01-01", "T1", 0.01),
+    transfer("2004-01-01", all_of("T1", 5), "B1"),
+    bottle("2020-01-01", [all_of("B1")]),
+  ]) == [("B1", date("2004-01-01"), :topped_up)]
+}
+
+test "a top-up from another cask is laid to that cask" {
+  expect single_cask_faults([
+    fill("2000-01-01", "B1"),
+    fill("2001-01-01", "B2"),
+    transfer("2010-01-01", all_of("B2"), "B1"),
+    bottle("2020-01-01", [all_of("B1")]),
+  ]) == [("B2", date("2001-01-01"), :other_cask("B1", date("2000-01-01")))]
+}

@@ -446,6 +446,9 @@ fn Model.is_fair(
         and stay.arrival.filling == named.filling
         and not stay.is_past(named)
     })
+    :topped_up => required.has(:one_cask)
+      and not entered.is_empty()
+      and drops.any(drop => drop.entry().filling == named.filling and drop.entry().on < named.on)
   }
 }
 
@@ -726,6 +729,19 @@ fn expect_main_cask(culprits: [Culprit], drops: [Drop], prefers_first_casks: Boo
   expect kept.size == 1 and is_most(amounts, kept[0])
 }
 
+// A single cask is named from its first top-up, unless that came after a draw for the bottling.
+fn expect_first_top_up(culprits: [Culprit], drops: [Drop]) {
+  others = culprits.filter(it => it.reason is :other_cask(_, _)).map(it => it.filling)
+  draws = drops.filter_map(drop => drop.in_wood().last())
+  first_draw = draws.filter(it => not others.has(it.arrival.filling)).min_by(it => it.left_at_step)
+    else panic("one cask is kept")
+
+  entries = drops.map(drop => drop.entry()).filter(it => first_draw.is_past(it))
+  top_ups = entries.filter(entry => entries.any(it => it.on < entry.on))
+  expect culprits.first_where(it => it.reason == :topped_up)?.step
+    == top_ups.map(entry => entry.step).min()
+}
+
 // The other conditions always ask for some wood, so that they leave out spirit that never aged.
 fn compare_whats_kept(seed: u64, length: Int, is_gauged: Bool = false) {
   var rng = random.new(seed)
@@ -747,6 +763,7 @@ fn compare_whats_kept(seed: u64, length: Int, is_gauged: Bool = false) {
 
     expect_main_distillery(culprits_of(review, "one distillery"), left)
     expect_main_cask(culprits_of(review, "one cask"), left, prefers_first_casks: true)
+    expect_first_top_up(culprits_of(review, "one cask"), left)
     expect_main_cask(culprits_of(review, "one last cask"), left, prefers_first_casks: false)
   }
 }

@@ -70,6 +70,7 @@ fn reason_text(reason: Reason) -> Text {
     :other_distillery(found, kept) => "gives spirit from {found}, and not from {kept}"
     :other_cask(kept, since) => "is another cask than {kept} (since {since})"
     :refilled => "was refilled after some of this bottling was drawn from it"
+    :topped_up => "was topped up with other spirit"
   }
 }
 
