@@ -1,6 +1,6 @@
 // These tests run the real main on a simulated machine.
 import tasks
-import server/scenarios { CommandResult, run_command, start_command, write_file }
+import server/scenarios { CommandResult, read_file, run_command, start_command, write_file }
 import ./conditions { Condition, FinishRule }
 import ./fixtures { all_of, blend, bottle, fill, part_of, regauge, transfer, unknown_fill }
 import ./records { ContainerType, Distillery, Label, Movement, Records }
@@ -833,6 +833,44 @@ test "a single cask may have two fills in a day and its own spirit back, but no 
 
       """
     expect run_command("in") == CommandResult { exit_code: 1, stdout }
+  })
+}
+
+// Lists one more distillery in the records that were written.
+fn list_distillery(name: Text, region: Text, country: Text) {
+  var supplied = records.parse(read_file("in") else panic("the records were written"))
+  supplied.distilleries[name] = Distillery { region, country }
+  write_file("in", json.encode(supplied))
+}
+
+test "a placeholder with a blank country isn't one distillery" with scenarios {
+  with_tool(() => {
+    write_records(
+      [("B1", "bourbon barrel"), ("B2", "bourbon barrel")],
+      [("one distillery", :one_distillery)],
+      [
+        fill("2000-01-01", "B1", 100, "TBC"),
+        fill("2000-01-01", "B2", 100, "TBC"),
+        bottle("2020-01-01", [all_of("B1", 80), all_of("B2", 80)], "Bought in", Label {
+          age: 20,
+          claims: ["one distillery"],
+        }),
+      ],
+    )
+    list_distillery("TBC", region: "", country: "")
+    expect run_command("in") == failure(`distillery "TBC": its country is blank`)
+  })
+}
+
+test "a blank distillery stops the check even if it's unused, but a blank region doesn't"
+    with scenarios {
+  with_tool(() => {
+    write_one_barrel([])
+    list_distillery("Ardle", region: "", country: "Scotland")
+    expect run_command("in").exit_code == 0
+
+    list_distillery(" ", region: "Speyside", country: "Scotland")
+    expect run_command("in") == failure(`distillery " ": its name is blank`)
   })
 }
 
