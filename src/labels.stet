@@ -20,6 +20,8 @@ pub type Books {
   claim are_bottlings_of(@bottlings, @supplied.movements)
   // No claim is judged by a definition that names an unlisted cask type.
   claim @supplied.names_only_listed_types()
+  // Nor by a distillery that has no name or no country.
+  claim @supplied.identifies_its_distilleries()
 
 // Fails with a records.Mistake if the records can't be meant.
 pub fn Books.new(supplied: Records) -> Books fails records.Mistake {

@@ -45,6 +45,7 @@ pub fn replay(supplied: Records) -> Ledger {
     result.history.is_of(supplied)
       and records.has_no_repeats(supplied.movements)
       and supplied.names_only_listed_types()
+      and supplied.identifies_its_distilleries()
   }
 
   supplied.validate()

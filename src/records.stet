@@ -106,6 +106,7 @@ pub Mistake is Shown {
 // Fails with the first mistake, if there is one.
 pub fn Records.validate(self) fails Mistake {
   claim if succeeds { has_no_repeats(@movements) and @names_only_listed_types() }
+  claim if succeeds { @identifies_its_distilleries() }
 
   for name, container_type in @containers {
     if container_type is some(named) and not @container_types.has(named) {
@@ -147,6 +148,11 @@ pub spec fn has_no_repeats(movements: [Movement]) -> Bool {
       }
     }
   }
+}
+
+// Whether every listed distillery has a name and a country.
+pub spec fn Records.identifies_its_distilleries(self) -> Bool {
+  every name, site in @distilleries { not name.is_blank() and not site.country.is_blank() }
 }
 
 // Whether every type that a definition names is in `container_types`.
