@@ -72,6 +72,8 @@
 - So is an unlisted type in `finished_in` or `matured_in`, even if no label uses that definition. The
   message names the definition and the type. A type may be listed with no container of it, and a
   definition's distilleries, regions and countries needn't be listed.
+- So is a listed distillery whose name or country is blank, even if it's unused. Tabs, line breaks and
+  Unicode's other spaces count as blank.
 - Blame stays where the fault began, even if that spirit has since been mixed.
 - A fault of age or origin is laid to the spirit's first cask, or to its tank if it had no cask. A fault
   in a finish or in `one_last_cask` is laid to its last cask, dated from the last top-up before the draw,

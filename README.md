@@ -35,7 +35,7 @@ They're one JSON file, like [demo/warehouse.json](demo/warehouse.json).
 |-|-|
 | `container_types` | For each type, whether it `qualifies` for aging, and any `tolerance`. One that qualifies is a cask |
 | `containers` | Each container's type, or `null` if that isn't known |
-| `distilleries` | Each one's `region` and `country` |
+| `distilleries` | Each one's `region` and `country`. A blank name or country stops the whole check |
 | `definitions` | For each claim's wording, a list of conditions |
 | `movements` | A list of the following, each with a `type` and a `date` |
 
@@ -144,7 +144,7 @@ of days itself is only partly proved, as the next section says.
   and likewise for any age.
 - All of an accepted single cask's spirit first went into that filling on one day.
 - A review passes if it has no refused claim and no spirit in the bottle has a gap, and never otherwise.
-- No definition names a cask type that isn't listed.
+- No definition names a cask type that isn't listed, and no distillery has a blank name or country.
 
 **Gaps and gains**
 - A review lists every gap that reaches the bottle, and no other. Each is listed once, with its

@@ -70,7 +70,7 @@ pub fn parse(source: [u8]) -> Records { json.decode_strict<Records>(source) }
 // that's booked to a misspelled cask would otherwise leave the real cask looking untouched.
 pub data Mistake { place: Place, problem: Problem }
 
-pub type Place = container(Text) | definition(Text) | movement(Size)
+pub type Place = container(Text) | distillery(Text) | definition(Text) | movement(Size)
 
 pub type Problem =
   | unlisted_type(Text)
@@ -80,11 +80,14 @@ pub type Problem =
   | into_itself(Text)
   | repeated_bottling(Text)
   | too_much(Text)
+  | blank_name
+  | blank_country
 
 pub Mistake is Shown {
   fn text(self) -> Text {
     place = match @place {
       :container(name) => "container {json.quote(name)}"
+      :distillery(name) => "distillery {json.quote(name)}"
       :definition(wording) => "definition {json.quote(wording)}"
       :movement(at) => "movements[{at}]"
     }
@@ -97,6 +100,8 @@ pub Mistake is Shown {
       :into_itself(name) => "{json.quote(name)} is drawn into itself"
       :repeated_bottling(name) => "another bottling is named {json.quote(name)}"
       :too_much(name) => "{json.quote(name)} would hold too many litres to count"
+      :blank_name => "its name is blank"
+      :blank_country => "its country is blank"
     }
 
     "{place}: {problem}"
@@ -111,6 +116,16 @@ pub fn Records.validate(self) fails Mistake {
   for name, container_type in @containers {
     if container_type is some(named) and not @container_types.has(named) {
       fail Mistake { place: :container(name), problem: :unlisted_type(named) }
+    }
+  }
+
+  for name, site in @distilleries {
+    if name.is_blank() {
+      fail Mistake { place: :distillery(name), problem: :blank_name }
+    }
+
+    if site.country.is_blank() {
+      fail Mistake { place: :distillery(name), problem: :blank_country }
     }
   }
 

@@ -109,6 +109,18 @@ test "the other mistakes" {
   expect mistake(mistyped) == `container "B1": "Z" isn't in container_types`
 }
 
+test "a distillery's name and country can't be blank, but its region can" {
+  text: Text = each("", " ", "   ", "\t", "\u{A0}", " x ")
+  (name, region, country, problem) = each<(Text, Text, Text, Text)>(
+    (text, "Islay", "Scotland", "distillery {json.quote(text)}: its name is blank"),
+    ("New", "Islay", text, `distillery "New": its country is blank`),
+    ("New", text, "Scotland", "none"),
+  )
+  var supplied = warehouse([])
+  supplied.distilleries[name] = Distillery { region, country }
+  expect mistake(supplied) == if text == " x " { "none" } else { problem }
+}
+
 test "a type in a definition has to be listed, wherever it stands" {
   name = each("port", "steel", "Port", "port ", "")
   types: conditions.Names = each([name], [name, "sherry"], ["sherry", name])
