@@ -874,6 +874,75 @@ test "a blank distillery stops the check even if it's unused, but a blank region
   })
 }
 
+test "spirit that's filled or moved on 29 February comes of age on its anniversary" with scenarios {
+  with_tool(() => {
+    supplied = young_records([
+      fill("2012-02-29", "B1"),
+      bottle("2022-02-28", [part_of("B1", 20)], "No leap day", Label { age: 10 }),
+      bottle("2024-02-28", [part_of("B1", 20)], "Eve", Label { age: 12 }),
+      bottle("2024-02-29", [all_of("B1", 20)], "Leap day", Label { age: 12 }),
+      fill("2010-05-01", "B2"),
+      transfer("2020-02-29", all_of("B2", 80), "S1"),
+      bottle("2022-05-01", [all_of("S1", 70)], "Re-racked", Label { age: 12 }),
+    ])
+    write_file("in", json.encode(supplied))
+    stdout = """
+      No leap day, bottled 2022-02-28
+        REFUSED: 10 years old
+          B1 (since 2012-02-29) gives spirit aged only 9 years and 364 days
+          Without it: no spirit is left
+          Old enough on 2022-03-01
+        The records support: 9 years old
+
+      Eve, bottled 2024-02-28
+        REFUSED: 12 years old
+          B1 (since 2012-02-29) gives spirit aged only 11 years and 364 days
+          Without it: no spirit is left
+          Old enough on 2024-02-29
+        The records support: 11 years old
+
+      Leap day, bottled 2024-02-29
+        accepted: 12 years old
+        The records support: 12 years old
+
+      Re-racked, bottled 2022-05-01
+        accepted: 12 years old
+        The records support: 12 years old
+
+      """
+    expect run_command("in") == CommandResult { exit_code: 1, stdout }
+  })
+}
+
+test "a finish counts 29 February as a day" with scenarios {
+  with_tool(() => {
+    label = Label { claims: ["sherry finished"] }
+    write_records(
+      [("B1", "bourbon barrel"), ("S1", "sherry butt")],
+      [("sherry finished", :finished_in(FinishRule { types: ["sherry butt"], days: 180 }))],
+      [
+        fill("2010-01-01", "B1"),
+        transfer("2023-09-03", all_of("B1", 80), "S1"),
+        bottle("2024-02-29", [part_of("S1", 30)], "Short", label),
+        bottle("2024-03-01", [all_of("S1", 45)], "Long enough", label),
+      ],
+    )
+    stdout = """
+      Short, bottled 2024-02-29
+        REFUSED: sherry finished
+          S1 (since 2023-09-03) gives spirit finished for only 179 days
+          Without it: no spirit is left
+        The records support: 14 years old
+
+      Long enough, bottled 2024-03-01
+        accepted: sherry finished
+        The records support: 14 years old; sherry finished
+
+      """
+    expect run_command("in") == CommandResult { exit_code: 1, stdout }
+  })
+}
+
 test "a name can't add a line to the report" with scenarios {
   with_tool(() => {
     write_file("in", demo.replace("Batch 7", `Batch\n  accepted: 50 years old`))
