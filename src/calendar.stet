@@ -32,8 +32,7 @@ pub fn comes_of_age(since: Date, days: Int, years: Int) -> Date? {
   date_numbered(day_number(since) + days_per_year * years_left - days % days_per_year)
 }
 
-// A year of age is never reached before the anniversary. It's always reached on that day, unless
-// the stay began on 29 February.
+// A year of age is reached on the anniversary, and never before it.
 pub proof fn years_end_on_anniversaries(since: Date, until: Date, years: Int) {
   require years >= 1
 
@@ -42,14 +41,13 @@ pub proof fn years_end_on_anniversaries(since: Date, until: Date, years: Int) {
     or (until.year == since.year + years
       and (until.month > since.month or (until.month == since.month and until.day >= since.day)))
 
-  claim if is_reached { is_due }
-  claim if is_due and not (since.month == 2 and since.day == 29) { is_reached }
+  claim is_reached == is_due
 }
 
-pub proof fn splitting_adds_no_days(since: Date, middle: Date, until: Date) {
+pub proof fn splitting_changes_nothing(since: Date, middle: Date, until: Date) {
   require since.day_number() <= middle.day_number() <= until.day_number()
 
-  claim days_of_age(since, middle) + days_of_age(middle, until) <= days_of_age(since, until)
+  claim days_of_age(since, middle) + days_of_age(middle, until) == days_of_age(since, until)
 }
 
 fn is_leap_day(date: Date) -> Bool { date.month == 2 and date.day == 29 }

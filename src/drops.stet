@@ -25,6 +25,11 @@ pub spec fn Stay.days_until(self, next: Stay) -> Int {
   if @vessel is :cask(_) { calendar.days_of_age(@since, next.since) } else { 0 }
 }
 
+// A finish goes by the calendar.
+pub spec fn Stay.nights_until(self, next: Stay) -> Int {
+  if @vessel is :cask(_) { max(time.days_between(@since, next.since), 0) } else { 0 }
+}
+
 // A drop's age as its last stay begins.
 pub spec fn days_in_casks(drop: [Stay]) -> Int {
   claim result >= 0
@@ -56,7 +61,7 @@ pub spec fn Stay.is_other_wood(self, types: [Text]) -> Bool {
 // Whether it spent a day or more in a cask that isn't of these types.
 pub spec fn has_first_wood(drop: [Stay], types: [Text]) -> Bool {
   [.., stay, next] = drop else return false
-  (stay.is_other_wood(types) and stay.days_until(next) > 0)
+  (stay.is_other_wood(types) and stay.nights_until(next) > 0)
     or has_first_wood(drop[..drop.size - 1], types)
 }
 
@@ -66,7 +71,7 @@ pub spec fn days_of_finish(drop: [Stay], types: [Text]) -> Int {
 
   [.., stay, next] = drop else return 0
   if stay.is_other_wood(types) { return 0 }
-  days_of_finish(drop[..drop.size - 1], types) + stay.days_until(next)
+  days_of_finish(drop[..drop.size - 1], types) + stay.nights_until(next)
 }
 
 // Its first stay in a cask.

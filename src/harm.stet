@@ -1,4 +1,4 @@
-// Nine harms that can't happen. history.stet and drops.stet restate the rules, and could share a
+// Ten harms that can't happen. history.stet and drops.stet restate the rules, and could share a
 // mistake with the code, so these say what a buyer relies on, and are proved from those rules.
 part proofs/harm
 
@@ -33,6 +33,43 @@ pub proof fn no_age_is_accepted_early(
   if verdict.about is :age(years) and verdict.refusal is none {
     prove drops.support(drop, drop, [:aged(years)])
   }
+}
+
+// Nor is it refused from that anniversary on, if there's no gap and the spirit spent every night in
+// casks. In a year with no 29 February, the first day that isn't before that date is 1 March.
+pub proof fn no_age_is_refused_late(supplied: Records, bottle: Bottle, verdict: Verdict) {
+  require bottle.past.is_of(supplied)
+    and promises.is_right_verdict(verdict, bottle, supplied.definitions)
+  require not bottle.has_gap()
+  require verdict.about is :age(years) and every drop: [Stay] {
+    if bottle.has(drop) {
+      spends_every_night_in_casks(drop) and has_had_anniversary(drop, years)
+    }
+  }
+
+  claim verdict.refusal is none
+
+  history_is_by_date(supplied, bottle.past)
+  if verdict.about is :age(years) {
+    prove every drop: [Stay] {
+      if bottle.has(drop) { drops.days_in_casks(drop) >= 365 * years }
+    } by {
+      is_as_old_as_its_fill(bottle.past, drop)
+      calendar.years_end_on_anniversaries(drop[0].since, drop[drop.size - 1].since, years)
+    }
+  }
+}
+
+pub spec fn spends_every_night_in_casks(drop: [Stay]) -> Bool {
+  every at in 1..drop.size {
+    drop[at - 1].vessel is :cask(_) or drop[at - 1].since == drop[at].since
+  }
+}
+
+pub spec fn has_had_anniversary(drop: [Stay], years: Int) -> Bool {
+  filled = drop.first()?.since else return false
+  bottled = drop.last()?.since else return false
+  (bottled.year, bottled.month, bottled.day) >= (filled.year + years, filled.month, filled.day)
 }
 
 // A single cask never has spirit that was added on a later day. Whenever any of the bottle's spirit

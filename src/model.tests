@@ -31,7 +31,7 @@ table Site | label: Str | region: Str | country: Str {
 // Steps count the draws, arrivals and regauges, as a Culprit's do. Amounts are in hundredths of a
 // litre, but while a drop is held, its amount is its share of the container.
 data Arrival { container: Container, filling: Int, on: Date, step: Int, gap: Gap? }
-data Stay { arrival: Arrival, days: Int = 0, left_at_step: Int = 0 }
+data Stay { arrival: Arrival, nights: Int = 0, half_days: Int = 0, left_at_step: Int = 0 }
 data Drop { origin: Origin?, amount: F64 = 0.0, stays: List<Stay> = [] }
 data Held { filling: Int, amount: Int = 0, allowance: Int = 0, drops: List<Drop> = [] }
 
@@ -128,7 +128,8 @@ fn Model.draw(edit self, container: Container, amount: Int, empties: Bool) -> Li
     drop.amount *= F64(amount)
     edit stay = drop.stays[drop.stays.size - 1]
     stay.left_at_step = @step
-    stay.days = @days_of(stay, @today)
+    stay.nights = time.days_between(stay.arrival.on, @today)
+    stay.half_days = half_days_between(stay.arrival.on, @today)
   }
 
   if empties { _ = @held.swap_remove(container) }
@@ -136,19 +137,16 @@ fn Model.draw(edit self, container: Container, amount: Int, empties: Bool) -> Li
   drops
 }
 
-// 29 February isn't a day of age, and a top-up on that day costs another. Movements after the
-// stay's draw play no part.
-fn Model.days_of(self, stay: Stay, until: Date) -> Int {
-  arrival = stay.arrival
-  var days = time.days_between(arrival.on, until)
-  for year in arrival.on.year..=until.year {
+// For age, the night before 29 February and the night after it each count as half a day.
+fn half_days_between(since: Date, until: Date) -> Int {
+  var half_days = 2 * time.days_between(since, until)
+  for year in since.year..=until.year {
     leap_day = Date.of(year, 2, 29) else continue
-    if arrival.on <= leap_day <= until { days -= 1 }
-    is_topped_up = @arrivals.any(it => stay.is_past(it) and it.on == leap_day)
-    if is_topped_up and arrival.on < leap_day < until { days -= 1 }
+    if since < leap_day <= until { half_days -= 1 }
+    if since <= leap_day < until { half_days -= 1 }
   }
 
-  max(days, 0)
+  half_days
 }
 
 // The waits are near the limits that the definitions set, and some end on a leap day.
@@ -275,16 +273,18 @@ fn Stay.wood(self) -> Str { @arrival.container.wood }
 
 fn Drop.in_wood(self) -> List<Stay> { @stays.filter(stay => stay.wood() != "steel") }
 
-fn Drop.days(self) -> Int { @in_wood().sum(stay => stay.days) }
+fn Drop.half_days(self) -> Int { @in_wood().sum(stay => stay.half_days) }
+
+fn Drop.days(self) -> Int { @half_days() / 2 }
 
 fn Drop.has_first_wood(self, types: [Text]) -> Bool {
-  @in_wood().any(stay => not types.has(stay.wood()) and stay.days > 0)
+  @in_wood().any(stay => not types.has(stay.wood()) and stay.nights > 0)
 }
 
 fn Drop.days_of_finish(self, types: [Text]) -> Int {
   stays = @in_wood()
   last_other = stays.find_last_where(stay => not types.has(stay.wood())) else -1
-  stays[last_other + 1..].sum(stay => stay.days)
+  stays[last_other + 1..].sum(stay => stay.nights)
 }
 
 fn Drop.is_from(self, rule: OriginRule) -> Bool {
@@ -361,7 +361,7 @@ fn Model.old_enough_on(self, about: Claim, drops: [Drop], bottled: Date) -> Date
   loop {
     ages = young.map(drop => {
       stay = drop.stays[drop.stays.size - 1]
-      drop.days() - stay.days + @days_of(stay, on)
+      (drop.half_days() - stay.half_days + half_days_between(stay.arrival.on, on)) / 2
     })
 
     short = years * 365 - (try ages.min())

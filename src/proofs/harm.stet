@@ -61,8 +61,15 @@ proof fn is_no_older_than_its_fill(past: History, drop: [Stay]) {
 
   if drop.size > 1 {
     is_no_older_than_its_fill(past, drop[..drop.size - 1])
-    calendar.splitting_adds_no_days(filled, drop[drop.size - 2].since, today)
+    calendar.splitting_changes_nothing(filled, drop[drop.size - 2].since, today)
   }
+}
+
+proof fn is_as_old_as_its_fill(past: History, drop: [Stay]) {
+  require are_by_date(past.steps) and past.is_drop(drop) and spends_every_night_in_casks(drop)
+  claim drops.days_in_casks(drop) >= calendar.days_of_age(drop[0].since, drop[drop.size - 1].since)
+
+  if drop.size > 1 { is_as_old_as_its_fill(past, drop[..drop.size - 1]) }
 }
 
 proof fn first_cask_is_earliest(past: History, drop: [Stay]) {
