@@ -24,6 +24,7 @@
 13. An "Old enough on" date is always later than the bottling's.
 14. That line changes no verdict, named cask, offer or exit code.
 15. All of a single cask's spirit first went into it on one day.
+16. Spirit that spends every night in casks comes of age on its anniversary, and no spirit does sooner.
 
 ## Other rules
 - The clerk says which types qualify for aging. A container keeps its type, so one that changes is
@@ -37,9 +38,8 @@
 - A loss isn't a gap, however large. A draw that `empties` a container writes off the rest, and so does
   a regauge of 0. A regauge of 0 in an unused or emptied container does nothing.
 - Checking thousands of bottlings from a vat that's never emptied may be slow.
-- A year is 365 days of age, and 29 February isn't one. Spirit that's filled, moved or topped up on
-  that day comes of age a day late. "Old enough on" allows for that, even if the bottling is on that
-  same day, and is never 29 February itself.
+- Spirit whose only night in a cask was next to 29 February has half a day of age, which rounds down,
+  so it "never aged". That night is still a day of a first wood or a finish.
 - A refused `age` ends with the first day on which all the spirit in the bottle would be old enough, if
   it waited in the containers that the bottling draws from. A tank doesn't stop that line if all the
   spirit that's drawn from it is old enough already.

@@ -67,6 +67,11 @@ a single cask. One of 0 empties the container, and any other keeps all the spiri
 
 A type in `matured_in` or `finished_in` has to be in `container_types`, or the whole check stops.
 
+A year is 365 days of age. The night before 29 February and the night after it each count as half a day,
+and all of a spirit's time in casks is added up before it's rounded down. So spirit that's filled on
+29 February comes of age on that date, or on 1 March in a year without one. A finish's `days` are
+calendar days, including 29 February.
+
 These are gaps, which refuse every claim of a bottling that has any of the spirit: a container with no
 type, a fill with no `distillery` or `spirit`, a draw or a regauge that finds spirit where none was
 recorded, and a gain that's more than the allowance. Such a bottling doesn't pass even with no claims.
@@ -123,10 +128,6 @@ A defined claim never gets the line, even if it's refused for `aged` or for a sh
 These hold for any records that `Books.new` takes, and every review that `Books.review` returns. A
 filling is what a container holds from when it's filled until it's next emptied.
 
-Wherever a rule counts days, 29 February isn't one, and spirit can lose a further day if it's moved or
-topped up on that date. So an age or a finish can be reached later than the calendar says. The count
-of days itself is only partly proved, as the next section says.
-
 **Tracing**
 - Every spirit that the records put in the bottle is followed, however small its share, and no other.
   Each has the origin, containers, dates and gaps that the records give it.
@@ -142,6 +143,10 @@ of days itself is only partly proved, as the next section says.
 - So an accepted age never exceeds that of the youngest spirit, and only days in casks count toward it.
   If any of the spirit was filled less than 12 years before the bottling, "12 years old" is refused,
   and likewise for any age.
+- If there's no gap and all the spirit spent every night in casks, an age is accepted from the
+  anniversary of the last fill on, however the spirit was moved.
+- A night in a cask is a day of age, or half a day if it's next to 29 February. Every night in the
+  right wood is a whole day of a finish.
 - All of an accepted single cask's spirit first went into that filling on one day.
 - A review passes if it has no refused claim and no spirit in the bottle has a gap, and never otherwise.
 - No definition names a cask type that isn't listed, and no distillery has a blank name or country.
@@ -171,7 +176,7 @@ of days itself is only partly proved, as the next section says.
 The proofs compare the code with three files that only claims use. [src/history.stet](src/history.stet)
 says what the records mean, [src/drops.stet](src/drops.stet) what each condition asks, and
 [src/promises.stet](src/promises.stet) what a review owes. Those files restate the rules, and could share
-a mistake with the code. So [src/harm.stet](src/harm.stet) also proves nine things that such a mistake
+a mistake with the code. So [src/harm.stet](src/harm.stet) also proves ten things that such a mistake
 could break. For example, no age is accepted before its anniversary, and no bottling with a gap passes.
 
 ## What's only tested
@@ -187,10 +192,6 @@ that valid records are taken, or that a review never panics. Nor can they see wh
 - **The order of the gaps, and the report's GAP and GAIN lines,** are compared with that model too.
 - **That a bottling is accepted once it's put off to its date,** and not on the day before, is tried on
   random histories that end with it. The dates are compared with the model's too.
-- **The number of days between two dates,** since the code and the claims count them with the same
-  function. It's proved that an unbroken stay in a cask reaches each whole year on its anniversary, or
-  no sooner if it began on 29 February. Other counts, such as the 180 days of a finish, are compared
-  with the model, which counts its own way.
 - **Reading the file** and its labels, refusing mistakes, the report's wording and the exit codes have
   example tests.
 - **Size.** A script runs 200,000 casks, a solera of 200,000 movements, a bottling of 200,000 young

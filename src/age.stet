@@ -3,7 +3,7 @@ part proofs/age
 
 import time { Date }
 import ./calendar
-import ./drops { Stay, days_in_casks }
+import ./drops { Stay, days_in_casks, half_days_in_casks }
 import ./trail { Lot, Source, Trail, came_from, holds }
 
 // The age in whole years that a label may state, which is none if the trail has a gap.
@@ -33,13 +33,13 @@ pub fn youngest_days(trail: Trail) -> Int {
 
   ages = youngest_ages(trail)
   prove every drop: [Stay] {
-    if trail.has(drop) { ages[trail.bottle()] <= days_in_casks(drop) }
+    if trail.has(drop) { ages[trail.bottle()] <= half_days_in_casks(drop) }
   } by {
     no_drop_is_younger(trail, ages, trail.bottle(), drop)
   }
 
   proof some_drop_is_as_young(trail, ages, trail.bottle())
-  ages[trail.bottle()]
+  calendar.whole_days(ages[trail.bottle()])
 }
 
 // The first day on which all the spirit would be this old, if it waited in the containers that the
@@ -68,12 +68,12 @@ pub fn old_enough_on(trail: Trail, years: Int) -> Date? {
     invariant is_first_day(trail, ages, bottle.sources[..done], years, latest)
 
     lot = trail.lots[source.lot]
-    if calendar.whole_years(ages[source.lot] + lot.days_added(bottle.since)) >= years { continue }
+    days = calendar.whole_days(ages[source.lot] + lot.half_days_added(bottle.since))
+    if calendar.whole_years(days) >= years { continue }
 
     // Spirit gets no older in a tank, however long it waits.
     if not lot.is_cask() { return none }
 
-    // This counts from the lot's first day, since one that began on 29 February starts a day late.
     on = try calendar.comes_of_age(lot.since, ages[source.lot], years)
     latest = max(on, latest else on)
   }
@@ -81,7 +81,7 @@ pub fn old_enough_on(trail: Trail, years: Int) -> Date? {
   latest
 }
 
-// For each lot, the age of its youngest spirit on its first day.
+// For each lot, the age of its youngest spirit on its first day, in half days.
 fn youngest_ages(trail: Trail) -> List<Int> {
   claim result.size == trail.lots.size
   claim every at in 0..result.size { is_youngest(trail, result, at) }
@@ -104,6 +104,6 @@ fn youngest_on_entry(trail: Trail, ages: [Int], at: Size) -> Int {
   lot = trail.lots[at]
   if lot.new_make is not none or lot.gaps.size > 0 { return 0 }
   arriving =
-    lot.sources.map(source => ages[source.lot] + trail.lots[source.lot].days_added(lot.since))
+    lot.sources.map(source => ages[source.lot] + trail.lots[source.lot].half_days_added(lot.since))
   arriving.min() else panic("a lot that has no new make and no gap has a source")
 }

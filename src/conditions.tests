@@ -108,6 +108,17 @@ test "spirit that never aged supports no claim about wood" {
   ])
 }
 
+test "a leap night is a day of a first wood or a finish, but half a day of age" {
+  movements = [
+    fill("2020-02-28", "B1"),
+    transfer("2020-02-29", part_of("B1", 50), "S1"),
+    bottle("2020-03-01", [all_of("S1", 50)]),
+  ]
+  expect holds(:finished_in(FinishRule { types: ["sherry"], days: 1 }), movements)
+  expect holds(:one_last_cask, movements)
+  expect not holds(:one_last_cask, [movements[0], bottle("2020-02-29", [all_of("B1")])])
+}
+
 test "a gap supports nothing" (condition: Condition) {
   expect not holds(condition, racked([("2000-01-01", "B1"), ("2020-01-01", "X")]))
 }

@@ -21,8 +21,8 @@ pub spec data Stay {
 // Spirit enters the records by a fill, and anything could have entered at a gap.
 pub spec fn Stay.is_start(self) -> Bool { @new_make is not none or @has_gap }
 
-pub spec fn Stay.days_until(self, next: Stay) -> Int {
-  if @vessel is :cask(_) { calendar.days_of_age(@since, next.since) } else { 0 }
+pub spec fn Stay.half_days_until(self, next: Stay) -> Int {
+  if @vessel is :cask(_) { calendar.half_days_of_age(@since, next.since) } else { 0 }
 }
 
 // A finish goes by the calendar.
@@ -31,17 +31,21 @@ pub spec fn Stay.nights_until(self, next: Stay) -> Int {
 }
 
 // A drop's age as its last stay begins.
-pub spec fn days_in_casks(drop: [Stay]) -> Int {
+pub spec fn half_days_in_casks(drop: [Stay]) -> Int {
   claim result >= 0
 
   [.., stay, next] = drop else return 0
-  days_in_casks(drop[..drop.size - 1]) + stay.days_until(next)
+  half_days_in_casks(drop[..drop.size - 1]) + stay.half_days_until(next)
 }
+
+// Only the sum is rounded down.
+pub spec fn days_in_casks(drop: [Stay]) -> Int { half_days_in_casks(drop) / 2 }
 
 // A bottled drop's age if it had stayed where it was drawn from, and been bottled on another day.
 pub spec fn days_if_bottled_on(drop: [Stay], date: Date) -> Int {
   [.., stay, bottled] = drop else return 0
-  days_in_casks(drop[..drop.size - 1]) + stay.days_until(Stay { ..bottled, since: date })
+  waited = stay.half_days_until(Stay { ..bottled, since: date })
+  (half_days_in_casks(drop[..drop.size - 1]) + waited) / 2
 }
 
 pub spec fn has_gap(drop: [Stay]) -> Bool {
@@ -78,7 +82,7 @@ pub spec fn days_of_finish(drop: [Stay], types: [Text]) -> Int {
 pub spec fn first_cask(drop: [Stay]) -> Stay? {
   claim match result {
     some(first) => first.vessel is :cask(_) and drop.has(first)
-    none => days_in_casks(drop) == 0 and every stay in drop { stay.vessel is :tank }
+    none => half_days_in_casks(drop) == 0 and every stay in drop { stay.vessel is :tank }
   }
 
   stay = try drop.last()
@@ -88,7 +92,7 @@ pub spec fn first_cask(drop: [Stay]) -> Stay? {
 
 // The step that began the last stay in a cask that it has left. A refill begins another.
 pub spec fn last_cask(drop: [Stay]) -> Int? {
-  claim if result is some(step) { passes(drop, step) } else { days_in_casks(drop) == 0 }
+  claim if result is some(step) { passes(drop, step) } else { half_days_in_casks(drop) == 0 }
 
   [.., stay, _] = drop else return none
   if stay.vessel is :cask(_) { stay.step } else { last_cask(drop[..drop.size - 1]) }

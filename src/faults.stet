@@ -111,19 +111,19 @@ fn too_young(trail: Trail, is_too_few: pure fn(Int) -> Bool) -> List<Fault> {
   }
 
   proof trail.has_only_its_lots()
-  ahead = least_days_ahead(trail)
+  ahead = least_half_days_ahead(trail).map(calendar.whole_days)
   entries_of(trail, _ => true)
     .filter(entry => is_too_few(ahead[entry.lot]))
     .map(entry => Fault { lot: entry.lot, reason: :too_young(ahead[entry.lot]) })
 }
 
 // The least age that any spirit gains between each lot's first day and the bottle.
-fn least_days_ahead(trail: Trail) -> List<Int> {
-  claim result.size == trail.lots.size and every days in result { days >= 0 }
+fn least_half_days_ahead(trail: Trail) -> List<Int> {
+  claim result.size == trail.lots.size and every half_days in result { half_days >= 0 }
   claim every drop: [Stay] {
     every at in 0..result.size {
       if trail.has(drop) and is_on_its_way(trail, drop, at) {
-        result[at] <= drops.days_in_casks(drop)
+        result[at] <= drops.half_days_in_casks(drop)
       }
     }
   }
@@ -132,23 +132,23 @@ fn least_days_ahead(trail: Trail) -> List<Int> {
   ahead[trail.bottle()] = 0
   for at, lot in reverse trail.lots {
     // No draw by a later lot offers a quicker way to the bottle.
-    invariant are_days_ahead(trail, ahead, at)
+    invariant are_half_days_ahead(trail, ahead, at)
 
     for done, source in lot.sources {
-      invariant are_days_ahead(trail, ahead, at + 1)
+      invariant are_half_days_ahead(trail, ahead, at + 1)
       invariant every earlier in 0..done {
         is_no_more_than_via(trail, ahead, lot.sources[earlier].lot, at)
       }
 
-      days = trail.lots[source.lot].days_added(lot.since) + ahead[at]
-      ahead[source.lot] = min(ahead[source.lot], days)
+      half_days = trail.lots[source.lot].half_days_added(lot.since) + ahead[at]
+      ahead[source.lot] = min(ahead[source.lot], half_days)
     }
   }
 
   prove every drop: [Stay] {
     every at in 0..ahead.size {
       if trail.has(drop) and is_on_its_way(trail, drop, at) {
-        ahead[at] <= drops.days_in_casks(drop)
+        ahead[at] <= drops.half_days_in_casks(drop)
       }
     }
   } by {

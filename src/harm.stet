@@ -29,7 +29,7 @@ pub proof fn no_age_is_accepted_early(
   }
 
   history_is_by_date(supplied, bottle.past)
-  is_no_older_than_its_fill(bottle.past, drop)
+  ages_from_its_fill(bottle.past, drop)
   if verdict.about is :age(years) and verdict.refusal is none {
     prove drops.support(drop, drop, [:aged(years)])
   }
@@ -54,7 +54,7 @@ pub proof fn no_age_is_refused_late(supplied: Records, bottle: Bottle, verdict: 
     prove every drop: [Stay] {
       if bottle.has(drop) { drops.days_in_casks(drop) >= 365 * years }
     } by {
-      is_as_old_as_its_fill(bottle.past, drop)
+      ages_from_its_fill(bottle.past, drop)
       calendar.years_end_on_anniversaries(drop[0].since, drop[drop.size - 1].since, years)
     }
   }

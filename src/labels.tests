@@ -164,7 +164,7 @@ test "a tank whose spirit is old enough doesn't keep a cask from getting its dat
   expect old_enough_on(12, movements, "2020-01-01", ["T1", "B2"]) == date("2027-06-01")
 }
 
-test "spirit that's filled, moved or topped up on a bottling's 29 February waits a day more" {
+test "spirit that's filled, moved or topped up on a bottling's 29 February loses no day" {
   leap_day = "2024-02-29"
   expect old_enough_on(1, [fill(leap_day, "B1")], leap_day, ["B1"]) == date("2025-03-01")
 
@@ -176,8 +176,8 @@ test "spirit that's filled, moved or topped up on a bottling's 29 February waits
   moved = fills + [transfer(leap_day, all_of("B2"), "S1")]
   topped_up = fills + [transfer(leap_day, all_of("B3"), "B1")]
   expect old_enough_on(12, moved, leap_day, ["B1"]) == date("2024-03-01")
-  expect old_enough_on(12, moved, leap_day, ["B1", "S1"]) == date("2024-03-02")
-  expect old_enough_on(12, topped_up, leap_day, ["B1"]) == date("2024-03-02")
+  expect old_enough_on(12, moved, leap_day, ["B1", "S1"]) == date("2024-03-01")
+  expect old_enough_on(12, topped_up, leap_day, ["B1"]) == date("2024-03-01")
 }
 
 test "a movement after the bottling doesn't change when it would be old enough" {

@@ -118,11 +118,11 @@ pub spec fn are_distinct(gaps: [DatedGap]) -> Bool {
 pub fn Lot.distillery(self) -> Str? { @new_make?.origin.distillery }
 
 // The age that this lot adds to spirit that stays in it until a date.
-pub fn Lot.days_added(self, until: Date) -> Int {
+pub fn Lot.half_days_added(self, until: Date) -> Int {
   claim result >= 0
   claim if @vessel is :tank { result == 0 }
 
-  if @is_cask() { calendar.days_of_age(@since, until) } else { 0 }
+  if @is_cask() { calendar.half_days_of_age(@since, until) } else { 0 }
 }
 
 // Each lot comes after its sources, and the last is the bottling itself.

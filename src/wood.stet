@@ -91,7 +91,7 @@ pub spec fn until_last_draw(drop: [Stay]) -> [Stay] {
 
 // What all of a lot's spirit has had of a finish in some types of cask.
 pub data Finish {
-  days: Int = 0,                 // in those types, since it was last in a cask of any other
+  days: Int = 0,                 // by the calendar, in those types since it was last in any other
   is_second_wood: Bool = false,  // whether it aged in another type first
 }
 
@@ -99,7 +99,7 @@ pub fn Finish.lasted(self, days: Int) -> Bool { @is_second_wood and @days >= day
 
 // The finish of spirit that stays in a lot until a date.
 pub fn Finish.after(self, lot: Lot, until: Date, types: [Text]) -> Finish {
-  days = lot.days_added(until)
+  days = max(time.days_between(lot.since, until), 0)
   match lot.vessel {
     :tank => self
     :cask(cask_type) if types.has(cask_type) => Finish { ..self, days: @days + days }

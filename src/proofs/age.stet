@@ -14,14 +14,14 @@ spec fn is_youngest(trail: Trail, ages: [Int], at: Int) -> Bool {
 
 spec fn on_arrival(trail: Trail, ages: [Int], from: Int, into: Lot) -> Int {
   lot = trail.lots.get(from) else return 0
-  (ages.get(from) else 0) + lot.days_added(into.since)
+  (ages.get(from) else 0) + lot.half_days_added(into.since)
 }
 
 proof fn no_drop_is_younger(trail: Trail, ages: [Int], at: Int, drop: [Stay]) {
   require ages.size == trail.lots.size and every i in 0..ages.size { is_youngest(trail, ages, i) }
   decreases drop.size
 
-  claim if holds(trail.lots, at, drop) { ages[at] <= days_in_casks(drop) }
+  claim if holds(trail.lots, at, drop) { ages[at] <= half_days_in_casks(drop) }
 
   if came_from(trail.lots, at, drop) is some(from) {
     no_drop_is_younger(trail, ages, from, drop[..drop.size - 1])
@@ -34,19 +34,19 @@ proof fn some_drop_is_as_young(trail: Trail, ages: [Int], at: Int) {
   decreases at
 
   claim any drop: [Stay] {
-    holds(trail.lots, at, drop) and ages[at] == days_in_casks(drop)
+    holds(trail.lots, at, drop) and ages[at] == half_days_in_casks(drop)
   }
 
   lot = trail.lots[at]
   if lot.stay().is_start() {
-    prove holds(trail.lots, at, [lot.stay()]) and days_in_casks([lot.stay()]) == 0
+    prove holds(trail.lots, at, [lot.stay()]) and half_days_in_casks([lot.stay()]) == 0
   } else if lot.sources.first_where(it => ages[at] == on_arrival(trail, ages, it.lot, lot))
       is some(source) {
     some_drop_is_as_young(trail, ages, source.lot)
     prove every drop: [Stay] {
-      if holds(trail.lots, source.lot, drop) and ages[source.lot] == days_in_casks(drop) {
+      if holds(trail.lots, source.lot, drop) and ages[source.lot] == half_days_in_casks(drop) {
         holds(trail.lots, at, drop + [lot.stay()])
-          and ages[at] == days_in_casks(drop + [lot.stay()])
+          and ages[at] == half_days_in_casks(drop + [lot.stay()])
       }
     }
   }
@@ -62,14 +62,14 @@ spec fn is_old_enough_on(trail: Trail, years: Int, day: Date) -> Bool {
   }
 }
 
-// The age of the youngest spirit in a lot, if it stays there until some day.
+// The half days of age of the youngest spirit in a lot, if it stays there until some day.
 spec fn age_on(trail: Trail, ages: [Int], at: Int, day: Date) -> Int {
   lot = trail.lots.get(at) else return 0
-  (ages.get(at) else 0) + lot.days_added(day)
+  (ages.get(at) else 0) + lot.half_days_added(day)
 }
 
 spec fn are_of_age(trail: Trail, ages: [Int], sources: [Source], years: Int, day: Date) -> Bool {
-  every source in sources { age_on(trail, ages, source.lot, day) >= 365 * years }
+  every source in sources { age_on(trail, ages, source.lot, day) >= 2 * 365 * years }
 }
 
 spec fn is_first_day(
@@ -93,10 +93,10 @@ proof fn sources_set_the_age(trail: Trail, ages: [Int], years: Int, day: Date) {
   spec sources = trail.lots[last].sources
   claim is_old_enough_on(trail, years, day) == are_of_age(trail, ages, sources, years, day)
 
-  if sources.first_where(it => age_on(trail, ages, it.lot, day) < 365 * years) is some(source) {
+  if sources.first_where(it => age_on(trail, ages, it.lot, day) < 2 * 365 * years) is some(source) {
     some_drop_is_as_young(trail, ages, source.lot)
     prove every drop: [Stay] {
-      if holds(trail.lots, source.lot, drop) and ages[source.lot] == days_in_casks(drop) {
+      if holds(trail.lots, source.lot, drop) and ages[source.lot] == half_days_in_casks(drop) {
         trail.has(drop + [trail.lots[last].stay()])
           and drops.days_if_bottled_on(drop + [trail.lots[last].stay()], day) < 365 * years
       }

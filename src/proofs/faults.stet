@@ -1,10 +1,10 @@
 // Shows that a drop which breaks a condition goes through one of its faults.
 part of faults
 
-spec fn are_days_ahead(trail: Trail, ahead: [Int], first: Int) -> Bool {
+spec fn are_half_days_ahead(trail: Trail, ahead: [Int], first: Int) -> Bool {
   ahead.size == trail.lots.size
     and ahead[ahead.size - 1] == 0
-    and every days in ahead { days >= 0 }
+    and every half_days in ahead { half_days >= 0 }
     and every into in max(first, 0)..ahead.size {
       every source in trail.lots[into].sources {
         is_no_more_than_via(trail, ahead, source.lot, into)
@@ -14,16 +14,17 @@ spec fn are_days_ahead(trail: Trail, ahead: [Int], first: Int) -> Bool {
 
 spec fn is_no_more_than_via(trail: Trail, ahead: [Int], from: Int, into: Int) -> Bool {
   0 <= from < into < ahead.size == trail.lots.size
-    and ahead[from] <= trail.lots[from].stay().days_until(trail.lots[into].stay()) + ahead[into]
+    and ahead[from]
+      <= trail.lots[from].stay().half_days_until(trail.lots[into].stay()) + ahead[into]
 }
 
 proof fn drop_gains_no_less(trail: Trail, ahead: [Int], at: Int, drop: [Stay]) {
-  require are_days_ahead(trail, ahead, 0) and holds(trail.lots, at, drop)
+  require are_half_days_ahead(trail, ahead, 0) and holds(trail.lots, at, drop)
   decreases at
 
   claim every earlier in 0..ahead.size {
     if is_on_its_way(trail, drop, earlier) {
-      ahead[earlier] <= drops.days_in_casks(drop) + ahead[at]
+      ahead[earlier] <= drops.half_days_in_casks(drop) + ahead[at]
     }
   }
 

@@ -51,25 +51,21 @@ spec fn day_of(supplied: Records, at: Int) -> Int {
   }
 }
 
-proof fn is_no_older_than_its_fill(past: History, drop: [Stay]) {
+proof fn ages_from_its_fill(past: History, drop: [Stay]) {
   require are_by_date(past.steps) and past.is_drop(drop)
 
   spec filled = drop[0].since
   spec today = drop[drop.size - 1].since
   claim filled.day_number() <= today.day_number()
-  claim drops.days_in_casks(drop) <= calendar.days_of_age(filled, today)
+  claim drops.half_days_in_casks(drop) <= calendar.half_days_of_age(filled, today)
+  claim if spends_every_night_in_casks(drop) {
+    drops.half_days_in_casks(drop) == calendar.half_days_of_age(filled, today)
+  }
 
   if drop.size > 1 {
-    is_no_older_than_its_fill(past, drop[..drop.size - 1])
+    ages_from_its_fill(past, drop[..drop.size - 1])
     calendar.splitting_changes_nothing(filled, drop[drop.size - 2].since, today)
   }
-}
-
-proof fn is_as_old_as_its_fill(past: History, drop: [Stay]) {
-  require are_by_date(past.steps) and past.is_drop(drop) and spends_every_night_in_casks(drop)
-  claim drops.days_in_casks(drop) >= calendar.days_of_age(drop[0].since, drop[drop.size - 1].since)
-
-  if drop.size > 1 { is_as_old_as_its_fill(past, drop[..drop.size - 1]) }
 }
 
 proof fn first_cask_is_earliest(past: History, drop: [Stay]) {

@@ -90,7 +90,7 @@ spec fn days_on_arrival(trail: Trail, types: [Text], least: [Finish], from: Int,
   if stay.is_other_wood(types) {
     0
   } else {
-    (least.get(from)?.days else 0) + stay.days_until(into.stay())
+    (least.get(from)?.days else 0) + stay.nights_until(into.stay())
   }
 }
 
@@ -103,7 +103,7 @@ spec fn is_second_on_arrival(
 ) -> Bool {
   stay = trail.lots.get(from)?.stay() else return false
   least.get(from)?.is_second_wood == true
-    or (stay.is_other_wood(types) and stay.days_until(into.stay()) > 0)
+    or (stay.is_other_wood(types) and stay.nights_until(into.stay()) > 0)
 }
 
 spec fn are_least(trail: Trail, types: [Text], least: [Finish]) -> Bool {
