@@ -537,6 +537,12 @@ fn Model.compare(self, review: Review, drops: [Drop]) {
       expect @is_fair(culprit.reason, arrivals[at], @conditions_of(verdict.about), drops, rest)
     }
 
+    if verdict.about is :age(_) and review.gaps.is_empty() {
+      shown =
+        refused.culprits.filter_map(it => if it.reason is :too_young(days) { days } else { none })
+      expect shown.min() == drops.map(drop => drop.days()).min()
+    }
+
     // Where one drop can break a claim by itself, no cask is named without such a drop.
     if not @conditions_of(verdict.about).all(is_about_each_drop) { continue }
     for arrival in arrivals {
@@ -779,4 +785,48 @@ test "what's kept goes by the books after a regauge or a gain too" {
   for seed in 0..2000 {
     compare_whats_kept(u64(seed), 10 + seed % 20, is_gauged: true)
   }
+}
+
+// `laid` is the spirit that's laid to the culprit's filling, and wasn't left out already.
+fn expect_exact_blame(culprit: Culprit, laid: [Drop]) {
+  if culprit.reason is :too_young(days) { expect days == laid.map(drop => drop.days()).min() }
+}
+
+// Each claim adds one condition to some others, so what those name is what's left out already.
+// Returns the culprits of the added conditions.
+fn compare_blame(seed: u64, length: Int) -> List<Culprit> {
+  var rng = random.new(seed)
+  conditions = random_definitions(edit rng).values().flat_map(it => it).filter(is_about_each_drop)
+  var others: List<Condition> = [:origin(:country(["Scotland", "Ireland"]))]
+  for _ in 0..rng.below(3) { others.push(conditions[rng.below(conditions.size)]) }
+
+  var model = Model { definitions: Map() }
+  model.definitions["others"] = others
+  model.definitions["aged"] = others + [:aged(1 + rng.below(12))]
+  model.definitions["Connacht"] = others + [:origin(:region(["Connacht"]))]
+  model.definitions["one distillery"] = others + [:one_distillery]
+  books = model.play(edit rng, length)
+
+  var added = List<Culprit>()
+  for at, drops in model.bottled {
+    review = books.review("{at}") else panic("it was bottled")
+    earlier = culprits_of(review, "others")
+    named = earlier.map(culprit => model.arrival_of(culprit))
+    left = drops.filter(drop => not named.any(arrival => drop.went_through(arrival)))
+    for wording in ["aged", "Connacht", "one distillery"] {
+      for culprit in culprits_of(review, wording).filter(it => not earlier.has(it)) {
+        expect_exact_blame(culprit, left.filter(drop => drop.entry().filling == culprit.filling))
+        added.push(culprit)
+      }
+    }
+  }
+
+  added
+}
+
+test "a cask is blamed for just the spirit that's laid to it, and wasn't left out already" {
+  set_time_limit(120s)
+  var count = 0
+  for seed in 0..3000 { count += compare_blame(u64(seed), 10 + seed % 20).size }
+  expect count >= 1000
 }

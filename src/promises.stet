@@ -93,6 +93,25 @@ pub spec fn is_right_verdict(verdict: Verdict, bottle: Bottle, definitions: Defi
   not bottle.supports(required)
     and is_right_refusal(refused, bottle, required, definitions)
     and is_right_date(refused.old_enough_on, verdict.about, bottle)
+    and if verdict.about is :age(_) and not bottle.has_gap() {
+      shows_the_youngest(refused.culprits, bottle)
+    }
+}
+
+// Each cask is named with the age of some spirit in the bottle, and no spirit is younger than the
+// least of those.
+pub spec fn shows_the_youngest(culprits: [Culprit], bottle: Bottle) -> Bool {
+  every culprit in culprits {
+    culprit.reason is :too_young(days)
+      and any drop: [Stay] { bottle.has(drop) and drops.days_in_casks(drop) == days }
+  }
+    and every drop: [Stay] {
+      if bottle.has(drop) {
+        any culprit in culprits {
+          culprit.reason is :too_young(days) and days <= drops.days_in_casks(drop)
+        }
+      }
+    }
 }
 
 // Only an age gets a date. The bottle would be old enough from that day on and never before it, and
