@@ -25,6 +25,7 @@
 14. That line changes no verdict, named cask, offer or exit code.
 15. All of a single cask's spirit first went into it on one day.
 16. Spirit that spends every night in casks comes of age on its anniversary, and no spirit does sooner.
+17. Unless there's a gap, a refused age shows the age of the bottle's youngest spirit.
 
 ## Other rules
 - The clerk says which types qualify for aging. A container keeps its type, so one that changes is
@@ -78,6 +79,8 @@
 - A fault of age or origin is laid to the spirit's first cask, or to its tank if it had no cask. A fault
   in a finish or in `one_last_cask` is laid to its last cask, dated from the last top-up before the draw,
   even if the spirit at fault went in earlier.
+- A cask that's too young is named from its first such spirit, but shows the age of the youngest whose
+  first cask was that filling. Spirit that's already left out for a gap or another condition doesn't count.
 - Where only one cask or distillery is allowed, one is kept and the others are named. It's the one that
   gave the most, by the books, of the spirit that the claim's other conditions leave, even if keeping it
   leaves nothing. Spirit counts for its last cask. For `one_cask`, a cask that took new make is kept

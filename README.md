@@ -164,6 +164,8 @@ filling is what a container holds from when it's filled until it's next emptied.
 - A refusal names at least one place that the bottle's spirit has been in, and no filling twice. The
   spirit that avoids them all supports the refused claim, if any is left. That they're the casks or
   tanks to blame is only tested.
+- When a label's `age` is refused and there's no gap, every age that's shown is that of some spirit in
+  the bottle, and one of them is the youngest's.
 - An offer, for the whole bottle or for what's left without the named casks, has the age of the
   youngest of that spirit, and every defined claim that it supports and no other. Nothing is offered if
   that spirit has a gap.
@@ -187,8 +189,8 @@ that valid records are taken, or that a review never panics. Nor can they see wh
   just the bottling itself. So refusals are compared with a slow model that follows every drop through
   random histories. It checks which casks are named, the reason for each, the containers that their
   spirit went into, and which cask or distillery is kept where only one is allowed. It checks all the
-  verdicts and offers too. The age in a reason is that of some spirit from the cask, which may not be
-  its youngest.
+  verdicts and offers too. It checks that each cask's age is that of the youngest spirit that's laid
+  to it.
 - **The order of the gaps, and the report's GAP and GAIN lines,** are compared with that model too.
 - **That a bottling is accepted once it's put off to its date,** and not on the day before, is tried on
   random histories that end with it. The dates are compared with the model's too.

@@ -39,14 +39,37 @@ pub spec fn is_mended(trail: Trail, faults: [Fault], condition: Condition) -> Bo
   }
 }
 
+// Whether a reason gives the age of some spirit in the bottle.
+pub spec fn is_a_true_age(trail: Trail, reason: Reason) -> Bool {
+  reason is :too_young(days)
+    and any drop: [Stay] { trail.has(drop) and drops.days_in_casks(drop) == days }
+}
+
+pub spec fn is_no_older(reason: Reason, days: Int) -> Bool {
+  reason is :too_young(shown) and shown <= days
+}
+
+// Whether the faults all give true ages, and none of the spirit that's too young is younger than
+// all.
+pub spec fn give_ages(trail: Trail, faults: [Fault], years: Int) -> Bool {
+  every fault in faults { is_a_true_age(trail, fault.reason) } and every drop: [Stay] {
+    if trail.has(drop) and drops.days_in_casks(drop) < 365 * years {
+      any fault in faults { is_no_older(fault.reason, drops.days_in_casks(drop)) }
+    }
+  }
+}
+
 pub fn gaps(trail: Trail) -> List<Fault> {
+  claim if has_no_gap(trail) { result.is_empty() }
   claim every drop: [Stay] {
     if avoids(trail, drop, result) { not drops.has_gap(drop) }
   }
 
   proof trail.has_only_its_lots()
+  proof trail.has_all_its_lots()
   var faults = List<Fault>()
   for at, lot in trail.lots {
+    invariant if has_no_gap(trail) { faults.is_empty() }
     invariant every done in 0..at {
       if trail.lots[done].gaps.size > 0 {
         any fault in faults { fault.lot == done }
@@ -62,6 +85,7 @@ pub fn gaps(trail: Trail) -> List<Fault> {
 // The trail has to be free of gaps, and for a condition on wood, of spirit that never aged.
 pub fn against(trail: Trail, condition: Condition) -> List<Fault> {
   claim if is_ready_for(trail, condition) { is_mended(trail, result, condition) }
+  claim if has_no_gap(trail) and condition is :aged(years) { give_ages(trail, result, years) }
 
   match condition {
     :aged(years) => too_young(trail, days => calendar.whole_years(days) < years)
@@ -110,11 +134,34 @@ fn too_young(trail: Trail, is_too_few: pure fn(Int) -> Bool) -> List<Fault> {
     }
   }
 
+  claim every fault in result { is_a_true_age(trail, fault.reason) }
+  claim every drop: [Stay] {
+    if has_no_gap(trail) and trail.has(drop) {
+      any days: Int {
+        0 <= days <= drops.days_in_casks(drop)
+          and (not is_too_few(days) or any fault in result { is_no_older(fault.reason, days) })
+      }
+    }
+  }
+
   proof trail.has_only_its_lots()
   ahead = least_half_days_ahead(trail).map(calendar.whole_days)
-  entries_of(trail, _ => true)
+  found = entries_of(trail, _ => true)
+  faults = found
     .filter(entry => is_too_few(ahead[entry.lot]))
     .map(entry => Fault { lot: entry.lot, reason: :too_young(ahead[entry.lot]) })
+  prove every entry in found {
+    not is_too_few(ahead[entry.lot])
+      or any fault in faults { is_no_older(fault.reason, ahead[entry.lot]) }
+  }
+
+  prove every drop: [Stay] {
+    if has_no_gap(trail) and trail.has(drop) {
+      any entry in found { 0 <= ahead[entry.lot] <= drops.days_in_casks(drop) }
+    }
+  }
+
+  faults
 }
 
 // The least age that any spirit gains between each lot's first day and the bottle.
@@ -128,16 +175,33 @@ fn least_half_days_ahead(trail: Trail) -> List<Int> {
     }
   }
 
+  claim every at in 0..result.size {
+    if entries.has_uncasked_spirit(trail, at) {
+      any drop: [Stay] {
+        trail.has(drop) and drops.half_days_in_casks(drop) == result[at]
+      }
+    }
+  }
+
   var ahead = List.filled(trail.lots.size, Int.max_value())
   ahead[trail.bottle()] = 0
   for at, lot in reverse trail.lots {
     // No draw by a later lot offers a quicker way to the bottle.
     invariant are_half_days_ahead(trail, ahead, at)
+    invariant every from in 0..trail.lots.size - 1 {
+      has_a_way(trail, ahead, from, at) or is_untouched(trail, ahead, from, at)
+    }
 
     for done, source in lot.sources {
       invariant are_half_days_ahead(trail, ahead, at + 1)
       invariant every earlier in 0..done {
         is_no_more_than_via(trail, ahead, lot.sources[earlier].lot, at)
+      }
+
+      invariant every from in 0..trail.lots.size - 1 {
+        has_a_way(trail, ahead, from, at)
+          or (is_untouched(trail, ahead, from, at + 1)
+            and every earlier in 0..done { lot.sources[earlier].lot != from })
       }
 
       half_days = trail.lots[source.lot].half_days_added(lot.since) + ahead[at]
@@ -153,6 +217,19 @@ fn least_half_days_ahead(trail: Trail) -> List<Int> {
     }
   } by {
     if trail.has(drop) { drop_gains_no_less(trail, ahead, trail.lots.size - 1, drop) }
+  }
+
+  prove every at in 0..ahead.size {
+    every drop: [Stay] {
+      if holds(trail.lots, at, drop) {
+        any longer: [Stay] {
+          trail.has(longer)
+            and drops.half_days_in_casks(longer) == drops.half_days_in_casks(drop) + ahead[at]
+        }
+      }
+    }
+  } by {
+    some_drop_gains_no_more(trail, ahead, at, drop)
   }
 
   ahead

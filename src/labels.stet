@@ -174,6 +174,9 @@ fn refuse(
   proved require not conditions.is_supported(traced, required)
   claim promises.is_right_refusal(result, bottle, required, definitions)
   claim result.old_enough_on is none
+  claim if required is [:aged(_)] and not bottle.has_gap() {
+    promises.shows_the_youngest(result.culprits, bottle)
+  }
 
   explanation = refusal.explain(traced, required)
   left: ProofOnly<Bottle> = proof_only(Bottle { ..bottle, left_out: explanation.culprits })

@@ -409,14 +409,15 @@ fn Model.is_fair(
   rest: [Drop],
 ) -> Bool {
   entered = drops.filter(drop => drop.entry() == named)
+  laid = drops.filter(drop => drop.entry().filling == named.filling)
   left_last = drops.filter(drop => drop.in_wood().last() is some(stay) and stay.is_past(named))
   finishes = required.filter_map(it => if it is :finished_in(rule) { rule } else { none })
   asks_for_one_cask = required.has(:one_cask) or required.has(:one_last_cask)
   match reason {
     :gap(gap) => @has_gap_at(named, gap)
-    :too_young(days) => entered.any(drop => {
-      drop.days() == days
-        and required.any(it => not @meets(it, [drop]) and (days == 0 or it is :aged(_)))
+    :too_young(days) => laid.any(drop => drop.days() == days) and entered.any(drop => {
+      drop.days() >= days
+        and required.any(it => not @meets(it, [drop]) and (drop.days() == 0 or it is :aged(_)))
     })
     :wrong_origin(origin) => entered.any(drop => {
       drop.origin == origin and required.any(it => it is :origin(rule) and not drop.is_from(rule))

@@ -59,6 +59,8 @@ pub fn explain(traced: Trail, required: [Condition]) -> Explanation {
 
   claim if result.rest is some(rest) { conditions.is_supported(rest, required) }
 
+  claim if is_refused_for_age(traced, required) { shows_the_youngest(traced, result.culprits) }
+
   var search = Search { rest: traced }
   if search.rest is some(rest) { search.leave_out(proof_only(traced), faults.gaps(rest)) }
   prove search.is_ready_for([])
@@ -75,9 +77,25 @@ pub fn explain(traced: Trail, required: [Condition]) -> Explanation {
   for done, condition in turns {
     invariant search.is_sound(traced) and search.is_ready_for(required)
     invariant every earlier in 0..done { search.meets(turns[earlier]) }
+    invariant if is_refused_for_age(traced, required) {
+      if done == 0 {
+        search.named.is_empty()
+      } else {
+        shows_the_youngest(traced, search.named.values())
+      }
+    }
 
     if search.rest is some(rest) {
-      search.leave_out(proof_only(traced), faults.against(rest, condition))
+      found = faults.against(rest, condition)
+      prove if is_refused_for_age(traced, required) {
+        every drop: [Stay] {
+          if traced.has(drop) {
+            any fault in found { faults.is_no_older(fault.reason, drops.days_in_casks(drop)) }
+          }
+        }
+      }
+
+      search.leave_out(proof_only(traced), found)
     }
   }
 
@@ -90,6 +108,24 @@ pub spec fn is_on(traced: Trail, culprit: Culprit) -> Bool {
   any drop: [Stay] {
     traced.has(drop) and any stay in drop { culprit.begins(stay) }
   }
+}
+
+// Whether an age is all that's asked for, and is refused with no gap.
+pub spec fn is_refused_for_age(traced: Trail, required: [Condition]) -> Bool {
+  required is [:aged(_)]
+    and faults.has_no_gap(traced)
+    and not conditions.is_supported(traced, required)
+}
+
+pub spec fn shows_the_youngest(traced: Trail, culprits: [Culprit]) -> Bool {
+  every culprit in culprits { faults.is_a_true_age(traced, culprit.reason) }
+    and every drop: [Stay] {
+      if traced.has(drop) {
+        any culprit in culprits {
+          faults.is_no_older(culprit.reason, drops.days_in_casks(drop))
+        }
+      }
+    }
 }
 
 table needs_a_cask(condition: Condition) -> Bool {
@@ -116,9 +152,12 @@ fn Search.leave_out(edit self, traced: ProofOnly<Trail>, take found: List<Fault>
     }
   }
 
+  claim if old @named.is_empty() and old @rest is not none { shows(@named, old found) }
+
   rest = @rest.take() else return
   found.sort_by(fault => fault.lot)
-  name_casks(edit @named, rest, found)
+  shown = reasons_shown(rest, found)
+  name_casks(edit @named, rest, found, shown)
   is_left_out = rest.lots.map(lot => is_named(@named, lot))
   @rest = rest.without(is_left_out)
 
@@ -129,15 +168,37 @@ fn Search.leave_out(edit self, traced: ProofOnly<Trail>, take found: List<Fault>
   }
 }
 
+// For each filling, the reason of its first fault. An age is that of its youngest spirit, though.
+fn reasons_shown(rest: Trail, found: [Fault]) -> Map<Size, Reason> {
+  claim are_shown_for(rest, found, result)
+
+  var shown = Map<Size, Reason>()
+  for done, fault in found {
+    invariant are_shown_for(rest, found[..done], shown)
+
+    edit reason = shown.get_or_insert(rest.lots[fault.lot].filling, fault.reason)
+    if fault.reason is :too_young(days) and reason is :too_young(least) and days < least {
+      reason = fault.reason
+    }
+  }
+
+  shown
+}
+
 // If a cask was named already, it was for a later lot, so this fault takes that one's place.
-fn name_casks(edit named: Map<Size, Culprit>, rest: Trail, found: [Fault]) {
-  claim adds_lots_of(named, old named, rest)
+fn name_casks(
+  edit named: Map<Size, Culprit>,
+  rest: Trail,
+  found: [Fault],
+  shown: Map<Size, Reason>,
+) {
+  claim adds_lots_of(named, old named, rest, shown)
   claim every fault in found {
     fault.lot < rest.lots.size and covers(named, rest.lots[fault.lot].stay())
   }
 
   for done, fault in found {
-    invariant adds_lots_of(named, old named, rest)
+    invariant adds_lots_of(named, old named, rest, shown)
     invariant every earlier in found[..done] {
       earlier.lot < rest.lots.size and covers(named, rest.lots[earlier.lot].stay())
     }
@@ -147,7 +208,7 @@ fn name_casks(edit named: Map<Size, Culprit>, rest: Trail, found: [Fault]) {
     named[lot.filling] = Culprit {
       container: lot.container,
       since: lot.since,
-      reason: fault.reason,
+      reason: shown[lot.filling],
       step: lot.step,
       filling: lot.filling,
     }
