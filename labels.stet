@@ -60,6 +60,7 @@ pub type Claim = books.Claim
 pub type Offer = books.Offer
 pub type Refusal = books.Refusal
 pub type Culprit = refusal.Culprit
+pub type BlamedFill = refusal.BlamedFill
 pub type Reason = faults.Reason
 pub type DatedGap = trail.DatedGap
 pub type Gap = trail.Gap

@@ -7,7 +7,7 @@ import ./faults { Reason }
 import ./fixtures { blend, bottle, regauge, transfer, warehouse }
 import ./labels { Books, Claim, Offer, Review, Verdict }
 import ./records { Amount, Contents, Definitions, Draw, Fill, Label, Movement, Tolerance }
-import ./refusal { Culprit }
+import ./refusal { BlamedFill, Culprit }
 import ./report
 import ./trail { Gap, Origin, Spirit }
 
@@ -536,6 +536,7 @@ fn Model.compare(self, review: Review, drops: [Drop]) {
     expect Set.of(arrivals.map(arrival => arrival.filling)).size == arrivals.size
     for at, culprit in refused.culprits {
       expect @is_fair(culprit.reason, arrivals[at], @conditions_of(verdict.about), drops, rest)
+      expect culprit.fill is none or drops.any(drop => drop.is_shown_by(culprit.reason))
     }
 
     if verdict.about is :age(_) and review.gaps.is_empty() {
@@ -788,20 +789,40 @@ test "what's kept goes by the books after a regauge or a gain too" {
   }
 }
 
-// `laid` is the spirit that's laid to the culprit's filling, and wasn't left out already.
-fn expect_exact_blame(culprit: Culprit, laid: [Drop]) {
-  if culprit.reason is :too_young(days) { expect days == laid.map(drop => drop.days()).min() }
+// Whether a reason gives this drop's age, origin or distillery.
+fn Drop.is_shown_by(self, reason: Reason) -> Bool {
+  match reason {
+    :too_young(days) => @days() == days
+    :wrong_origin(origin) => @origin == origin
+    :other_distillery(found, _) => @origin?.distillery == found
+    else => false
+  }
 }
 
-// Each claim adds one condition to some others, so what those name is what's left out already.
+// `left` is the spirit that wasn't left out already.
+fn expect_exact_blame(culprit: Culprit, left: [Drop]) {
+  laid = left.filter(drop => drop.entry().filling == culprit.filling)
+  if culprit.reason is :too_young(days) { expect days == laid.map(drop => drop.days()).min() }
+
+  fills = laid.filter(drop => drop.is_shown_by(culprit.reason)).map(drop => drop.stays[0].arrival)
+  first = fills.min_by(fill => fill.step) else panic("some spirit is to blame")
+  is_named = first.container.label == culprit.container and first.on == culprit.since
+  expect culprit.fill
+    == if is_named { none } else { BlamedFill { into: first.container.label, date: first.on } }
+}
+
+// Each claim adds one condition to another claim, so what that one names is left out already.
 // Returns the culprits of the added conditions.
 fn compare_blame(seed: u64, length: Int) -> List<Culprit> {
   var rng = random.new(seed)
   conditions = random_definitions(edit rng).values().flat_map(it => it).filter(is_about_each_drop)
-  var others: List<Condition> = [:origin(:country(["Scotland", "Ireland"]))]
+  anywhere: List<Condition> = [:origin(:country(["Scotland", "Ireland"]))]
+  var others = copy anywhere
   for _ in 0..rng.below(3) { others.push(conditions[rng.below(conditions.size)]) }
 
   var model = Model { definitions: Map() }
+  model.definitions["anywhere"] = anywhere
+  model.definitions["any wood"] = anywhere + [:matured_in(["bourbon", "sherry", "port"])]
   model.definitions["others"] = others
   model.definitions["aged"] = others + [:aged(1 + rng.below(12))]
   model.definitions["Connacht"] = others + [:origin(:region(["Connacht"]))]
@@ -811,12 +832,12 @@ fn compare_blame(seed: u64, length: Int) -> List<Culprit> {
   var added = List<Culprit>()
   for at, drops in model.bottled {
     review = books.review("{at}") else panic("it was bottled")
-    earlier = culprits_of(review, "others")
-    named = earlier.map(culprit => model.arrival_of(culprit))
-    left = drops.filter(drop => not named.any(arrival => drop.went_through(arrival)))
-    for wording in ["aged", "Connacht", "one distillery"] {
+    for wording in ["any wood", "aged", "Connacht", "one distillery"] {
+      earlier = culprits_of(review, if wording == "any wood" { "anywhere" } else { "others" })
+      named = earlier.map(culprit => model.arrival_of(culprit))
+      left = drops.filter(drop => not named.any(arrival => drop.went_through(arrival)))
       for culprit in culprits_of(review, wording).filter(it => not earlier.has(it)) {
-        expect_exact_blame(culprit, left.filter(drop => drop.entry().filling == culprit.filling))
+        expect_exact_blame(culprit, left)
         added.push(culprit)
       }
     }
@@ -825,9 +846,20 @@ fn compare_blame(seed: u64, length: Int) -> List<Culprit> {
   added
 }
 
-test "a cask is blamed for just the spirit that's laid to it, and wasn't left out already" {
+test "a cask's reason and fill are those of the spirit that's laid to it, and not left out already" {
   set_time_limit(120s)
-  var count = 0
-  for seed in 0..3000 { count += compare_blame(u64(seed), 10 + seed % 20).size }
-  expect count >= 1000
+  var seen = Map<Text, Int>()
+  for seed in 0..3000 {
+    for culprit in compare_blame(u64(seed), 10 + seed % 20) {
+      fill = culprit.fill else continue
+      seen.increment(match culprit.reason {
+        :too_young(0) => "never aged"
+        :too_young(_) => if fill.into == culprit.container { "top-up" } else { "age" }
+        :wrong_origin(_) => "origin"
+        else => "distillery"
+      })
+    }
+  }
+
+  expect seen.size == 5 and seen.all((_, count) => count >= 20)
 }

@@ -14,7 +14,12 @@ pub data Culprit {
   reason: Reason,
   step: Size,     // its first lot's, since a container may be filled twice in a day
   filling: Size,  // that lot's too
+  fill: BlamedFill? = none,
 }
+
+// Where spirit that's blamed for its age, origin or distillery came from. A culprit has none if
+// it's the culprit's own container and date.
+pub data BlamedFill { into: Text, date: Date }
 
 internal spec fn Culprit.begins(self, stay: Stay) -> Bool {
   stay.container == @container
