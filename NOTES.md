@@ -81,6 +81,9 @@
   even if the spirit at fault went in earlier.
 - A cask that's too young is named from its first such spirit, but shows the age of the youngest whose
   first cask was that filling. Spirit that's already left out for a gap or another condition doesn't count.
+- The fill that's given for blamed spirit is the first of any that's laid to the filling and wasn't left
+  out already, even if it went in after the date that's named. Ages are compared in whole days, as shown,
+  and an origin includes the kind of spirit. Spirit that "never aged" is blamed for its age.
 - Where only one cask or distillery is allowed, one is kept and the others are named. It's the one that
   gave the most, by the books, of the spirit that the claim's other conditions leave, even if keeping it
   leaves nothing. Spirit counts for its last cask. For `one_cask`, a cask that took new make is kept

@@ -93,6 +93,16 @@ passed, with their total. So does the library's `Review.gains`. They change no v
 
       GAIN: V (since 2023-01-01): 0.10 litres, within tolerance
 
+## The fill at fault
+A cask that's named for its age shows the youngest spirit whose first cask it was. Under a line that
+blames spirit for its age, origin or distillery, the report gives the fill that the spirit came from, or
+the first if several fit. It's left out if its container and date are those just named. The library has
+it as `Culprit.fill`.
+
+      REFUSED: Speyside
+        S1 (since 2020-01-01) gives malt spirit from Cork, Munster, Ireland
+          That spirit came from the fill into V on 2019-01-01
+
 ## When it will be old enough
 When a label's `age` is refused, the refusal ends with the first day on which the whole bottle, with the
 named casks left in, would be that old. The library has it as `Refusal.old_enough_on`.
@@ -190,7 +200,7 @@ that valid records are taken, or that a review never panics. Nor can they see wh
   random histories. It checks which casks are named, the reason for each, the containers that their
   spirit went into, and which cask or distillery is kept where only one is allowed. It checks all the
   verdicts and offers too. It checks that each cask's age is that of the youngest spirit that's laid
-  to it.
+  to it, and which fill is given for blamed spirit.
 - **The order of the gaps, and the report's GAP and GAIN lines,** are compared with that model too.
 - **That a bottling is accepted once it's put off to its date,** and not on the day before, is tried on
   random histories that end with it. The dates are compared with the model's too.

@@ -22,6 +22,22 @@ test "a caller can read when a refused age would be reached" {
   expect review.verdicts[0].refusal?.old_enough_on == date("2029-06-02")
 }
 
+test "a caller can read which fill a refusal leads to" {
+  var supplied = labels.parse(warehouse)
+  supplied.movements.push(:fill(Fill {
+    date: date("2020-01-01"),
+    into: "B103",
+    litres: 1,
+    distillery: "Glen Ardle",
+    spirit: :malt,
+  }))
+
+  review = Books(supplied).review("Batch 7") else panic("the demo has it")
+  refusal = review.verdicts[0].refusal else panic("its age is refused")
+  expect refusal.culprits.map(culprit => culprit.fill)
+    == [labels.BlamedFill { into: "B103", date: date("2020-01-01") }]
+}
+
 test "a caller can build records without JSON, and tell what's wrong with them" {
   fill = Fill {
     date: date("2000-01-01"),

@@ -5,6 +5,7 @@ import time { Date }
 import ./conditions { Condition }
 import ./drops { Stay }
 import ./faults { Fault, Reason }
+import ./fills
 import ./trail { Lot, Trail }
 
 // A container's contents from a date until it was next emptied.
@@ -162,7 +163,7 @@ fn Search.leave_out(edit self, traced: ProofOnly<Trail>, take found: List<Fault>
   rest = @rest.take() else return
   found.sort_by(fault => fault.lot)
   shown = reasons_shown(rest, found)
-  name_casks(edit @named, rest, found, shown)
+  name_casks(edit @named, rest, found, shown, fills.behind(rest, found, shown))
   is_left_out = rest.lots.map(lot => is_named(@named, lot))
   @rest = rest.without(is_left_out)
 
@@ -196,6 +197,7 @@ fn name_casks(
   rest: Trail,
   found: [Fault],
   shown: Map<Size, Reason>,
+  first_fills: Map<Size, Size>,
 ) {
   claim adds_lots_of(named, old named, rest, shown)
   claim every fault in found {
@@ -216,8 +218,18 @@ fn name_casks(
       reason: shown[lot.filling],
       step: lot.step,
       filling: lot.filling,
+      fill: if first_fills.get(lot.filling) is some(at) {
+        blamed_fill(rest.lots[at], lot)
+      } else {
+        none
+      },
     }
   }
+}
+
+fn blamed_fill(filled: Lot, named: Lot) -> BlamedFill? {
+  if filled.container == named.container and filled.since == named.since { return none }
+  BlamedFill { into: filled.container, date: filled.since }
 }
 
 // A cask can't be left out in part, so its later top-ups go with the first lot that's at fault.

@@ -197,3 +197,33 @@ test "spirit is followed into a tank that an earlier fault already took out" {
   )
   expect explanation.names() == ["X", "B1"] and explanation.went_into.keys() == ["T1"]
 }
+
+fn fills_blamed(condition: Condition, movements: [records.Movement]) -> List<BlamedFill?> {
+  traced = trail_of(movements + [bottle("2021-01-01", [all_of("B1")])])
+  explain(traced, [condition]).culprits.map(culprit => culprit.fill)
+}
+
+test "the fill that's blamed is the first with the origin shown, even if it went in later" {
+  expect fills_blamed(:origin(:region(["Speyside"])), [
+    fill("2000-01-01", "T1", 10, "Corrib", :grain),
+    fill("2001-01-01", "T1", 10, "Corrib"),
+    fill("2002-01-01", "T1", 10, "Brack"),
+    fill("2003-01-01", "B1", 100, "Corrib"),
+    transfer("2004-01-01", all_of("T1", 30), "B1"),
+  ]) == [BlamedFill { into: "T1", date: date("2001-01-01") }]
+}
+
+test "fills that are half a day apart both have the age shown, so the first is blamed" {
+  expect fills_blamed(:aged(12), [
+    fill("2020-02-28", "B1"),
+    fill("2020-02-29", "B1"),
+    fill("2020-03-01", "B1"),
+  ]) == [BlamedFill { into: "B1", date: date("2020-02-29") }]
+}
+
+test "no fill is blamed that has the named cask's own name and date" {
+  expect fills_blamed(:origin(:region(["Speyside"])), [
+    fill("2000-01-01", "B1"),
+    fill("2000-01-01", "B1", 1, "Brack"),
+  ]) == [none]
+}

@@ -43,9 +43,13 @@ fn offer_text(offer: Offer) -> Text {
 }
 
 fn refusal_lines(refusal: Refusal) -> List<Text> {
-  var lines = refusal.culprits.map(culprit => {
-    "    {culprit.container} (since {culprit.since}) {reason_text(culprit.reason)}"
-  })
+  var lines = List<Text>()
+  for culprit in refusal.culprits {
+    lines.push("    {culprit.container} (since {culprit.since}) {reason_text(culprit.reason)}")
+    if culprit.fill is some(fill) {
+      lines.push("      That spirit came from the fill into {fill.into} on {fill.date}")
+    }
+  }
 
   them = if refusal.culprits.size == 1 { "it" } else { "them" }
   if not refusal.went_into.is_empty() {

@@ -40,9 +40,11 @@ test "the report gives each fault of age and origin" {
 
 test "a cask that's too young is named from its first fault, with the age of its youngest spirit" {
   fills = [fill("2018-01-01", "B1"), fill("2019-12-01", "B1", 1), fill("2019-01-01", "B2")]
-  expect refusal_of("single malt", fills, ["B1", "B2"]).filter(line => line.starts_with("B")) == [
+  expect refusal_of("single malt", fills, ["B1", "B2"]) == [
     "B1 (since 2018-01-01) gives spirit aged only 31 days",
+    "That spirit came from the fill into B1 on 2019-12-01",
     "B2 (since 2019-01-01) gives spirit aged only 1 year and 0 days",
+    "Without them: no spirit is left",
   ]
 }
 
