@@ -133,6 +133,9 @@ A defined claim never gets the line, even if it's refused for `aged` or for a sh
 - Each bottling is traced by itself, so checking all that came from a vat that's never emptied takes
   time that grows with the square of their number. Measured by hand with 20 casks in each, 500 take
   1 to 2 s and 2,000 take 30 to 45 s. Naming just one of those takes 0.2 s.
+- The fills at fault are searched for once for each origin that a refusal shows. Measured by hand, a
+  bottling of 100,000 casks that were all filled through one tank that's never emptied takes 2 s with
+  10 such origins, 7 s with 100, and over 40 s with 1,000.
 
 ## What's proved
 These hold for any records that `Books.new` takes, and every review that `Books.review` returns. A
@@ -207,4 +210,5 @@ that valid records are taken, or that a review never panics. Nor can they see wh
 - **Reading the file** and its labels, refusing mistakes, the report's wording and the exit codes have
   example tests.
 - **Size.** A script runs 200,000 casks, a solera of 200,000 movements, a bottling of 200,000 young
-  casks, one with 200,000 gaps and one with 300,000 regauges behind it, which take a second or two each.
+  casks, one of 100,000 that were filled through one tank, one with 200,000 top-ups, one with 200,000
+  gaps and one with 300,000 regauges behind it, which take a second or two each.

@@ -1,10 +1,10 @@
 #!/bin/sh
 # Runs the built program on a large warehouse, on a solera with far too many routes to list, and on
-# bottlings with a great many young casks, gaps and gains.
+# bottlings with a great many young casks, top-ups, gaps and gains.
 set -eu
 
 # Prints the records. The awk program in $1 lists the movements, among $2 casks named C0, C1 and so on.
-# They have the tolerance in $3, if there is one.
+# They have the tolerance in $3, if there is one. There's also a tank, CT.
 records() {
   awk -v casks="$2" -v tolerance="${3:+,\"tolerance\":$3}" '
     function move(type, year, rest) {
@@ -23,9 +23,9 @@ records() {
       move("bottling", year, "\"name\":\"" name "\",\"draws\":[" draws "],\"label\":{\"age\":12,\"claims\":[\"single cask\"]}")
     }
     BEGIN {
-      print "{\"container_types\":{\"oak\":{\"qualifies\":true" tolerance "}},\"definitions\":{\"single cask\":[\"one_cask\"]},"
-      print "\"distilleries\":{\"A\":{\"region\":\"Islay\",\"country\":\"Scotland\"}},\"containers\":{"
-      for (c = 0; c < casks; c++) printf "%s\"C%d\":\"oak\"\n", (c ? "," : ""), c
+      print "{\"container_types\":{\"oak\":{\"qualifies\":true" tolerance "},\"steel\":{\"qualifies\":false}},\"definitions\":{\"single cask\":[\"one_cask\"]},"
+      print "\"distilleries\":{\"A\":{\"region\":\"Islay\",\"country\":\"Scotland\"}},\"containers\":{\"CT\":\"steel\""
+      for (c = 0; c < casks; c++) printf ",\"C%d\":\"oak\"\n", c
       print "},\"movements\":["
       '"$1"'
       print "]}"
@@ -77,6 +77,26 @@ expect_refusals young.json
 expect_count 200000 'gives spirit aged only'
 expect_count 1 'Old enough on '
 expect_count 1 'Old enough on 2031-01-01'
+
+# 100,000 casks are filled through a tank that's never emptied, so each has some of its first fill.
+records '
+  fill(2009, "T", 1)
+  for (c = 0; c < casks; c++) { fill(2010, "T", 1); blend(2010, draw("T", 1), c) }
+  printf ",{\"type\":\"bottling\",\"date\":\"2020-01-01\",\"name\":\"heel\",\"label\":{\"age\":12},\"draws\":["
+  for (c = 0; c < casks; c++) print (c ? "," : "") draw(c, 1)
+  print "]}"' 100000 > heel.json
+expect_refusals heel.json
+expect_count 100000 'That spirit came from the fill into CT on 2009-01-01'
+
+# One cask is topped up 200,000 times.
+records '
+  fill(2010, 0, 1)
+  for (i = 0; i < 200000; i++) fill(2011 + i % 9, 0, 1)
+  bottle(2020, "top-ups", draw(0, 1))' 1 > top-ups.json
+expect_refusals top-ups.json
+expect_count 1 'C0 (since 2010-01-01) gives spirit aged only 1 year and 0 days'
+expect_count 1 'That spirit came from the fill into C0 on 2019-01-01'
+expect_count 1 'C0 (since 2011-01-01) was topped up with other spirit'
 
 # 100,000 casks each have a fill of no origin and an overdraw, and all go into one bottling.
 records '
