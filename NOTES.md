@@ -1,11 +1,7 @@
 # Notes
 
 ## Open questions about the spec
-- **What should "Old enough on" say when the young spirit is in a tank?** The ticket has the spirit wait
-  in the containers that the bottling draws from, and lists only two cases with no line. But waiting in
-  a tank adds no age (rule 2), so the label would be refused again on that date. The rule wins: there's
-  no line if any spirit that's too young is drawn from a tank, as in the demo's Batch 7. Should the
-  report say instead that it has to go back into a cask, and for how long?
+None.
 
 ## Rules that must always hold
 1. The stated age never exceeds that of the youngest spirit in the bottle, however small its share.
@@ -42,8 +38,8 @@
 - Spirit whose only night in a cask was next to 29 February has half a day of age, which rounds down,
   so it "never aged". That night is still a day of a first wood or a finish.
 - A refused `age` ends with the first day on which all the spirit in the bottle would be old enough, if
-  it waited in the containers that the bottling draws from. A tank doesn't stop that line if all the
-  spirit that's drawn from it is old enough already.
+  it waited in the containers that the bottling draws from. Young spirit in a tank gets no date. A
+  tank doesn't stop that line if all the spirit that's drawn from it is old enough already.
 - Movements happen in order of date, and those on one day in the order that they're listed.
 - A future date is believed, so that no answer depends on the day of the run. Such a bottling is aged
   to its date, and takes its spirit from the books like any other, so two alternative plans can't draw

@@ -126,6 +126,13 @@ A defined claim never gets the line, even if it's refused for `aged` or for a sh
 - A loss isn't a gap, however large. A draw of 1 litre that `empties` a vat of 100 writes off the rest.
 - You say which types qualify, since the program doesn't know the law on oak, size or place. A container
   keeps its type, so list a first-fill cask under a new name when it becomes a refill.
+- One day's movements happen in the order listed, so a top-up that's listed after a bottling of the same
+  day isn't in the bottle.
+- A fill that's entered twice is believed. So is a placeholder that isn't blank, such as a distillery
+  named "TBC" in a country named "TBC".
+- Each move earns a new allowance, so gains can compound. Each filling has its GAIN line, but nothing
+  adds them up.
+- `one_last_cask` needs no time in that cask, and a day counts as a first wood.
 - A future date is believed, so 2072 typed for 2027 adds 45 years.
 - A refusal names the cask where the fault began, even if its spirit can't be taken back out.
 - Where only one cask or distillery is allowed, the one that gave the most is kept. That can leave no
