@@ -151,13 +151,16 @@ fn too_young(trail: Trail, is_too_few: pure fn(Int) -> Bool) -> List<Fault> {
     .filter(entry => is_too_few(ahead[entry.lot]))
     .map(entry => Fault { lot: entry.lot, reason: :too_young(ahead[entry.lot]) })
   prove every entry in found {
-    not is_too_few(ahead[entry.lot])
-      or any fault in faults { is_no_older(fault.reason, ahead[entry.lot]) }
+    not is_too_few(ahead[entry.lot]) or any fault in faults {
+      fault.lot == entry.lot and is_no_older(fault.reason, ahead[entry.lot])
+    }
   }
 
   prove every drop: [Stay] {
     if has_no_gap(trail) and trail.has(drop) {
-      any entry in found { 0 <= ahead[entry.lot] <= drops.days_in_casks(drop) }
+      any entry in found {
+        is_on_its_way(trail, drop, entry.lot) and 0 <= ahead[entry.lot] <= drops.days_in_casks(drop)
+      }
     }
   }
 
