@@ -51,9 +51,9 @@ pub spec fn is_no_older(reason: Reason, days: Int) -> Bool {
 
 // Whether the faults all give true ages, and none of the spirit that's too young is younger than
 // all.
-pub spec fn give_ages(trail: Trail, faults: [Fault], years: Int) -> Bool {
+pub spec fn give_ages(trail: Trail, faults: [Fault], least_days: Int) -> Bool {
   every fault in faults { is_a_true_age(trail, fault.reason) } and every drop: [Stay] {
-    if trail.has(drop) and drops.days_in_casks(drop) < 365 * years {
+    if trail.has(drop) and drops.days_in_casks(drop) < least_days {
       any fault in faults { is_no_older(fault.reason, drops.days_in_casks(drop)) }
     }
   }
@@ -85,10 +85,10 @@ pub fn gaps(trail: Trail) -> List<Fault> {
 // The trail has to be free of gaps, and for a condition on wood, of spirit that never aged.
 pub fn against(trail: Trail, condition: Condition) -> List<Fault> {
   claim if is_ready_for(trail, condition) { is_mended(trail, result, condition) }
-  claim if has_no_gap(trail) and condition is :aged(years) { give_ages(trail, result, years) }
+  claim if has_no_gap(trail) and condition is :aged(years) { give_ages(trail, result, 365 * years) }
 
   match condition {
-    :aged(years) => too_young(trail, days => calendar.whole_years(days) < years)
+    :aged(years) => too_young(trail, i128(years) * calendar.days_per_year)
     :origin(rule) => wrong_origins(trail, rule)
     :matured_in(types) => wrong_wood(trail, types)
     :finished_in(rule) => unfinished(trail, rule)
@@ -114,7 +114,7 @@ pub fn never_aged(trail: Trail) -> List<Fault> {
     if has_no_gap(trail) and avoids(trail, drop, result) { drops.days_in_casks(drop) > 0 }
   }
 
-  too_young(trail, days => days == 0)
+  too_young(trail, 1)
 }
 
 fn wrong_origins(trail: Trail, rule: OriginRule) -> List<Fault> {
@@ -125,46 +125,19 @@ fn wrong_origins(trail: Trail, rule: OriginRule) -> List<Fault> {
     .map(entry => Fault { lot: entry.lot, reason: :wrong_origin(entry.origin) })
 }
 
-fn too_young(trail: Trail, is_too_few: pure fn(Int) -> Bool) -> List<Fault> {
+// A label may ask for more days than an Int can count.
+fn too_young(trail: Trail, least_days: i128) -> List<Fault> {
   claim every drop: [Stay] {
-    if has_no_gap(trail) and avoids(trail, drop, result) {
-      any days: Int {
-        0 <= days <= drops.days_in_casks(drop) and not is_too_few(days)
-      }
-    }
+    if has_no_gap(trail) and avoids(trail, drop, result) { drops.days_in_casks(drop) >= least_days }
   }
 
-  claim every fault in result { is_a_true_age(trail, fault.reason) }
-  claim every drop: [Stay] {
-    if has_no_gap(trail) and trail.has(drop) {
-      any days: Int {
-        0 <= days <= drops.days_in_casks(drop)
-          and (not is_too_few(days) or any fault in result { is_no_older(fault.reason, days) })
-      }
-    }
-  }
+  claim if has_no_gap(trail) { give_ages(trail, result, least_days) }
 
   proof trail.has_only_its_lots()
   ahead = least_half_days_ahead(trail).map(calendar.whole_days)
-  found = entries_of(trail, _ => true)
-  faults = found
-    .filter(entry => is_too_few(ahead[entry.lot]))
+  entries_of(trail, _ => true)
+    .filter(entry => ahead[entry.lot] < least_days)
     .map(entry => Fault { lot: entry.lot, reason: :too_young(ahead[entry.lot]) })
-  prove every entry in found {
-    not is_too_few(ahead[entry.lot]) or any fault in faults {
-      fault.lot == entry.lot and is_no_older(fault.reason, ahead[entry.lot])
-    }
-  }
-
-  prove every drop: [Stay] {
-    if has_no_gap(trail) and trail.has(drop) {
-      any entry in found {
-        is_on_its_way(trail, drop, entry.lot) and 0 <= ahead[entry.lot] <= drops.days_in_casks(drop)
-      }
-    }
-  }
-
-  faults
 }
 
 // The least age that any spirit gains between each lot's first day and the bottle.
