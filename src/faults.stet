@@ -69,7 +69,6 @@ pub fn gaps(trail: Trail) -> List<Fault> {
   proof trail.has_all_its_lots()
   var faults = List<Fault>()
   for at, lot in trail.lots {
-    invariant if has_no_gap(trail) { faults.is_empty() }
     invariant every done in 0..at {
       if trail.lots[done].gaps.size > 0 {
         any fault in faults { fault.lot == done }
@@ -164,6 +163,8 @@ fn least_half_days_ahead(trail: Trail) -> List<Int> {
   for at, lot in reverse trail.lots {
     // No draw by a later lot offers a quicker way to the bottle.
     invariant are_half_days_ahead(trail, ahead, at)
+
+    // And some draw offers that very way, unless none has been seen yet.
     invariant every from in 0..trail.lots.size - 1 {
       has_a_way(trail, ahead, from, at) or is_untouched(trail, ahead, from, at)
     }
