@@ -301,7 +301,8 @@ fn main_distillery(trail: Trail) -> Text {
 }
 
 // Keeps one last cask. If that was refilled between draws, only the draws from before can be kept.
-// If it has some of `first_casks`, which is for a single cask, those have to be of one day.
+// For a single cask, `first_casks` has the lots that took new make. Any of the kept cask's that's
+// from a later day than its first is a top-up.
 fn other_casks(trail: Trail, suspects: [Size], first_casks: [Size]) -> List<Fault> {
   claim if conditions.has_all_aged(trail, 1) and has_last_casks(trail, suspects) {
     is_mended(trail, result, :one_last_cask)
