@@ -7,11 +7,13 @@ import ./records { ContainerType, Distillery, Label, Movement, Records }
 
 const demo: Str = embed "../demo/warehouse.json"
 
-fn with_tool(scene: fn()) {
+// Runs a scene on a machine that has the command, and the demo in a file named "in".
+pub fn with_tool(scene: fn()) {
   scenarios.run(main, autostart: false, files: [("in", demo)], scene)
 }
 
-fn failure(message: Str) -> CommandResult {
+// How the command ends when the check can't be made.
+pub fn failure(message: Str) -> CommandResult {
   CommandResult { exit_code: 2, stderr: "label-check: {message}\n" }
 }
 
@@ -101,56 +103,6 @@ fn write_records(
 
   for (wording, condition) in definitions { supplied.definitions[wording] = [condition] }
   write_file("in", json.encode(supplied))
-}
-
-test "a misspelled type can't get a finish accepted" with scenarios {
-  with_tool(() => {
-    rule = FinishRule { types: ["sherry butt", "sherry hogshed"], days: 180 }
-    write_records(
-      [("H", "sherry hogshead"), ("S", "sherry butt")],
-      [("sherry finished", :finished_in(rule))],
-      [
-        fill("2010-01-01", "H"),
-        transfer("2020-01-01", all_of("H", 80), "S"),
-        bottle("2022-01-01", [all_of("S", 78)], "X", Label { claims: ["sherry finished"] }),
-      ],
-    )
-    expect run_command("in")
-      == failure(`definition "sherry finished": "sherry hogshed" isn't in container_types`)
-  })
-}
-
-fn write_one_barrel(definitions: [(Text, Condition)]) {
-  write_records([("A", "bourbon barrel")], definitions, [
-    fill("2010-01-01", "A"),
-    bottle("2022-01-01", [all_of("A", 80)], "X", Label { age: 12 }),
-  ])
-}
-
-test "a misspelled type stops the check even if no label uses its definition" with scenarios {
-  with_tool(() => {
-    write_one_barrel([("sherry matured", :matured_in(["shery butt"]))])
-    expect run_command("in")
-      == failure(`definition "sherry matured": "shery butt" isn't in container_types`)
-  })
-}
-
-test "a definition may name a type with no container, or an unlisted origin" with scenarios {
-  with_tool(() => {
-    write_one_barrel([
-      ("sherry matured", :matured_in(["sherry butt"])),
-      ("Highland", :origin(:region(["Highland"]))),
-      ("Irish", :origin(:country(["Ireland"]))),
-      ("ours", :origin(:distillery(["Ardle", "Brack"]))),
-    ])
-    stdout = """
-      X, bottled 2022-01-01
-        accepted: 12 years old
-        The records support: 12 years old; ours
-
-      """
-    expect run_command("in") == CommandResult { stdout }
-  })
 }
 
 test "a gap is named in the report" with scenarios {
@@ -510,36 +462,6 @@ test "a vat that's never emptied can't save up its allowance, and a top-up doesn
   })
 }
 
-test "a tolerance above 2 stops the check" with scenarios {
-  with_tool(() => {
-    source = gauged_records(
-      ["B1"],
-      [
-        fill("2010-05-01", "B1", 100),
-        bottle("2023-01-09", [all_of("B1", 80)], "Batch", Label { age: 12 }),
-      ],
-    )
-    write_file("in", source.replace("0.50", "2.01"))
-    expect run_command("in")
-      == failure(`line 1: "container_types.steel vat.tolerance": must be a percentage from 0 to 2`)
-  })
-}
-
-test "a regauge of an unlisted container stops the check" with scenarios {
-  with_tool(() => {
-    source = gauged_records(
-      ["B1"],
-      [
-        fill("2010-05-01", "B1", 100),
-        bottle("2023-01-09", [all_of("B1", 80)], "Batch", Label { age: 12 }),
-        regauge("2020-06-01", "b1", 90),
-      ],
-    )
-    write_file("in", source)
-    expect run_command("in") == failure(`movements[2]: "b1" isn't in containers`)
-  })
-}
-
 // Records with no definitions, in which a barrel has a tolerance of 0.5%.
 fn young_records(movements: [Movement]) -> Records {
   var supplied = Records {
@@ -833,44 +755,6 @@ test "a single cask may have two fills in a day and its own spirit back, but no 
 
       """
     expect run_command("in") == CommandResult { exit_code: 1, stdout }
-  })
-}
-
-// Lists one more distillery in the records that were written.
-fn list_distillery(name: Text, region: Text, country: Text) {
-  var supplied = records.parse(read_file("in") else panic("the records were written"))
-  supplied.distilleries[name] = Distillery { region, country }
-  write_file("in", json.encode(supplied))
-}
-
-test "a placeholder with a blank country isn't one distillery" with scenarios {
-  with_tool(() => {
-    write_records(
-      [("B1", "bourbon barrel"), ("B2", "bourbon barrel")],
-      [("one distillery", :one_distillery)],
-      [
-        fill("2000-01-01", "B1", 100, "TBC"),
-        fill("2000-01-01", "B2", 100, "TBC"),
-        bottle("2020-01-01", [all_of("B1", 80), all_of("B2", 80)], "Bought in", Label {
-          age: 20,
-          claims: ["one distillery"],
-        }),
-      ],
-    )
-    list_distillery("TBC", region: "", country: "")
-    expect run_command("in") == failure(`distillery "TBC": its country is blank`)
-  })
-}
-
-test "a blank distillery stops the check even if it's unused, but a blank region doesn't"
-    with scenarios {
-  with_tool(() => {
-    write_one_barrel([])
-    list_distillery("Ardle", region: "", country: "Scotland")
-    expect run_command("in").exit_code == 0
-
-    list_distillery(" ", region: "Speyside", country: "Scotland")
-    expect run_command("in") == failure(`distillery " ": its name is blank`)
   })
 }
 
