@@ -5,7 +5,7 @@ import ./conditions { Condition, FinishRule }
 import ./fixtures { all_of, blend, bottle, fill, part_of, regauge, transfer, unknown_fill }
 import ./records { ContainerType, Distillery, Label, Movement, Records }
 
-const demo: Str = embed "../demo/warehouse.json"
+pub const demo: Str = embed "../demo/warehouse.json"
 
 // Runs a scene on a machine that has the command, and the demo in a file named "in".
 pub fn with_tool(scene: fn()) {
@@ -103,104 +103,6 @@ fn write_records(
 
   for (wording, condition) in definitions { supplied.definitions[wording] = [condition] }
   write_file("in", json.encode(supplied))
-}
-
-test "a gap is named in the report" with scenarios {
-  with_tool(() => {
-    write_file("in", demo.replace(`"litres": 220`, `"litres": 320`))
-    expect run_command("in 'Cask 202'").stdout.lines()[1..4] == [
-      "  REFUSED: 18 years old",
-      "    S202 (since 2008-06-02) has a gap in its records: by 2027-01-12, more was drawn than was put in",
-      "    Without it: no spirit is left",
-    ]
-  })
-}
-
-const speyside: (Text, Condition) = ("Speyside", :origin(:region(["Speyside"])))
-
-test "a gap is listed even if its cask is blamed for something else" with scenarios {
-  with_tool(() => {
-    draws = [part_of("A", 50), part_of("B", 80), part_of("V", 20)]
-    write_records(
-      [("A", "bourbon barrel"), ("B", "sherry butt"), ("V", "steel vat")],
-      [speyside],
-      [
-        fill("2010-01-01", "B"),
-        fill("2018-01-01", "A", 100, "Bow"),
-        transfer("2018-06-01", part_of("A", 20), "V"),
-        unknown_fill("2019-01-01", "A", 10),
-        bottle("2024-01-01", draws, "X", Label { claims: ["Speyside"] }),
-      ],
-    )
-    stdout = """
-      X, bottled 2024-01-01
-        REFUSED: Speyside
-          A (since 2018-01-01) gives malt spirit from Bow, Islay, Scotland
-          Spirit from it went into V
-          Without it: 14 years old; Speyside
-        GAP: A (since 2019-01-01): a fill's distillery or spirit isn't recorded
-        The records support: no claim
-
-      """
-    expect run_command("in") == CommandResult { exit_code: 1, stdout }
-  })
-}
-
-test "with no label, a gap is listed for just the bottling that it reached" with scenarios {
-  with_tool(() => {
-    write_records(
-      [("A", "bourbon barrel")],
-      [speyside],
-      [
-        fill("2010-01-01", "A"),
-        bottle("2022-01-01", [part_of("A", 30)], "Early"),
-        unknown_fill("2022-06-01", "A", 5),
-        bottle("2023-01-01", [all_of("A", 40)], "Late"),
-      ],
-    )
-    early = """
-      Early, bottled 2022-01-01
-        The records support: 12 years old; Speyside
-
-      """
-    late = """
-      Late, bottled 2023-01-01
-        GAP: A (since 2022-06-01): a fill's distillery or spirit isn't recorded
-        The records support: no claim
-
-      """
-    expect run_command("in") == CommandResult { exit_code: 1, stdout: "{early}\n{late}" }
-    expect run_command("in Early") == CommandResult { stdout: early }
-  })
-}
-
-test "gaps of every kind are listed in order, and each once" with scenarios {
-  with_tool(() => {
-    write_records(
-      [("U", none), ("V", "steel vat"), ("N", "sherry butt")],
-      [speyside],
-      [
-        unknown_fill("2010-01-01", "U", 10),
-        unknown_fill("2011-01-01", "U", 10),
-        unknown_fill("2011-01-01", "U", 5),
-        transfer("2012-01-01", all_of("U", 26), "V"),
-        transfer("2012-01-01", all_of("N", 4), "V"),
-        bottle("2022-01-01", [all_of("V", 31)], "X"),
-      ],
-    )
-    stdout = """
-      X, bottled 2022-01-01
-        GAP: U (since 2010-01-01): a fill's distillery or spirit isn't recorded
-        GAP: U (since 2010-01-01): by 2012-01-01, more was drawn than was put in
-        GAP: U (since 2010-01-01): its type isn't recorded
-        GAP: U (since 2011-01-01): a fill's distillery or spirit isn't recorded
-        GAP: N (since 2012-01-01): spirit was drawn when none was recorded in it
-        GAP: V (since 2012-01-01): by 2022-01-01, more was drawn than was put in
-        The records support: no claim
-
-      """
-    expect run_command("in") == CommandResult { exit_code: 1, stdout }
-  })
 }
 
 // Records in which a vat has a tolerance of 0.5%. A name that starts with B is a barrel's, one with
@@ -869,7 +771,7 @@ test "a refusal leads to the fill that was left on a vat's books" with scenarios
         ("S1", "sherry butt"),
         ("V", "steel vat"),
       ],
-      [speyside, ("one distillery", :one_distillery)],
+      [("Speyside", :origin(:region(["Speyside"]))), ("one distillery", :one_distillery)],
       [
         fill("2000-01-01", "B1"),
         fill("2019-01-01", "V", 50, "Cork"),
