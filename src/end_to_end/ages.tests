@@ -1,6 +1,7 @@
 // A label's age, and the day on which a refused one would be reached.
 import server/scenarios { CommandResult }
 import ../fixtures { all_of, bottle, fill, part_of, transfer, unknown_fill }
+import ../main { failure }
 import ../records { Label }
 import ./setting { Setting, check, sherry_finished }
 
@@ -33,6 +34,31 @@ test "a refused age says when the spirit would be old enough" with scenarios {
 
     """
   expect check(source) == CommandResult { exit_code: 1, stdout }
+}
+
+test "a top-up on a bottling's day is in the bottle only if it's listed first" with scenarios {
+  setting = Setting { barrels: ["B1"] }
+  source = setting.records([
+    bottle("2020-01-01", [part_of("B1", 30)], "Before", Label { age: 20 }),
+    fill("2020-01-01", "B1", 1),
+    bottle("2020-01-01", [part_of("B1", 30)], "After", Label { age: 20 }),
+    fill("2000-01-01", "B1"),
+  ])
+  stdout = """
+    After, bottled 2020-01-01
+      REFUSED: 20 years old
+        B1 (since 2020-01-01) gives spirit that never aged
+        Without it: no spirit is left
+        Old enough on 2040-01-01
+      The records support: no claim
+
+    Before, bottled 2020-01-01
+      accepted: 20 years old
+      The records support: 20 years old
+
+    """
+  expect check(source, "After Before") == CommandResult { exit_code: 1, stdout }
+  expect check(source, "Before 'Batch 9'") == failure(`no bottling is named "Batch 9"`)
 }
 
 test "the youngest spirit sets the one date, however many casks are named" with scenarios {
@@ -77,6 +103,36 @@ test "days in a tank put the date back" with scenarios {
         Without it: no spirit is left
         Old enough on 2022-05-11
       The records support: 11 years old
+
+    """
+  expect check(source) == CommandResult { exit_code: 1, stdout }
+}
+
+test "spirit that's drawn from a tank stops the date only if it's too young" with scenarios {
+  setting = Setting { barrels: ["B1", "B2", "B3"], vats: ["V", "W"] }
+  source = setting.records([
+    fill("2008-01-02", "B1"),
+    fill("2008-01-01", "B2"),
+    fill("2015-06-01", "B3"),
+    transfer("2020-01-01", all_of("B1", 80), "V"),
+    transfer("2020-01-01", all_of("B2", 80), "W"),
+    bottle("2020-06-01", [all_of("V", 80)], "Young vat", Label { age: 12 }),
+    bottle("2020-06-01", [all_of("W", 80), all_of("B3", 90)], "Old vat", Label { age: 12 }),
+  ])
+  stdout = """
+    Young vat, bottled 2020-06-01
+      REFUSED: 12 years old
+        B1 (since 2008-01-02) gives spirit aged only 11 years and 364 days
+        Spirit from it went into V
+        Without it: no spirit is left
+      The records support: 11 years old
+
+    Old vat, bottled 2020-06-01
+      REFUSED: 12 years old
+        B3 (since 2015-06-01) gives spirit aged only 5 years and 0 days
+        Without it: 12 years old
+        Old enough on 2027-06-01
+      The records support: 5 years old
 
     """
   expect check(source) == CommandResult { exit_code: 1, stdout }

@@ -1,7 +1,7 @@
 // Tolerances, gains and regauges.
 import server/scenarios { CommandResult }
-import ../fixtures { all_of, blend, bottle, fill, part_of, regauge, transfer }
-import ../records { Label }
+import ../fixtures { all_of, blend, bottle, date, fill, part_of, regauge, transfer }
+import ../records { Fill, Label }
 import ./setting { Setting, check, sherry_finished, single_cask }
 
 test "a gain within tolerance is listed for just the bottlings that its filling reached"
@@ -231,6 +231,28 @@ test "spirit that's gauged from nothing is a gap, which is listed before the gai
       GAP: V (since 2022-12-01): spirit was gauged when none was recorded in it
       GAIN: W (since 2023-01-02): 0.40 litres, within tolerance
       GAIN: T (since 2023-01-02): 0.05 litres, within tolerance
+      The records support: no claim
+
+    """
+  expect check(source) == CommandResult { exit_code: 1, stdout }
+}
+
+test "a filling whose fill has no origin can have both a gap and a gain" with scenarios {
+  setting = Setting { vats: ["V"], vat_tolerance: 0.5 }
+  source = setting.records([
+    :fill(Fill {
+      date: date("2020-01-01"),
+      into: "V",
+      litres: 300_000,
+      distillery: "Ardle",
+      spirit: none,
+    }),
+    bottle("2020-02-01", [all_of("V", 301_234.5)], "Bulk"),
+  ])
+  stdout = """
+    Bulk, bottled 2020-02-01
+      GAP: V (since 2020-01-01): a fill's distillery or spirit isn't recorded
+      GAIN: V (since 2020-01-01): 1,234.50 litres, within tolerance
       The records support: no claim
 
     """
