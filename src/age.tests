@@ -28,14 +28,15 @@ fn mixed(since: Str, from: [Size], vessel: Vessel = :tank) -> Lot {
   }
 }
 
-fn trail_of(lots: [Lot]) -> Trail {
+// These tests make their lots by hand, so that they don't depend on the ledger.
+fn trail_from_lots(lots: [Lot]) -> Trail {
   positions = List.filled_by(lots.size, at => Size(at))
   trail.of_lots(positions.map(at => Lot { ..lots[at], step: at, filling: at }), positions)
 }
 
 test "the youngest spirit sets the age" {
   lots = [filled("1990-01-01"), filled("2012-01-02"), mixed("2020-01-01", [0, 1])]
-  expect stated_age(trail_of(lots)) == 7
+  expect stated_age(trail_from_lots(lots)) == 7
 }
 
 test "stays in casks add up, and a stay in a tank adds nothing" {
@@ -45,10 +46,10 @@ test "stays in casks add up, and a stay in a tank adds nothing" {
     mixed("2015-01-01", [1], :cask("butt")),
     mixed("2017-01-11", [2]),
   ]
-  expect youngest_days(trail_of(lots)) == 7 * 365 + 10
+  expect youngest_days(trail_from_lots(lots)) == 7 * 365 + 10
 }
 
 test "a gap leaves no age to state" {
   lots = [Lot { ..filled("2000-01-01"), gaps: [:no_origin] }, mixed("2020-01-01", [0])]
-  expect stated_age(trail_of(lots)) is none
+  expect stated_age(trail_from_lots(lots)) is none
 }

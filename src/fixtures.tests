@@ -1,5 +1,6 @@
 // Helpers that several modules' tests share.
 import time { Date }
+import ./labels { Books, Review }
 import ./ledger
 import ./records {
   Amount, Blend, Bottling, Contents, Draw, Fill, Label, Movement, Records, Regauge, Transfer,
@@ -86,4 +87,9 @@ pub fn regauge(on: Str, container: Str, litres: Contents) -> Movement {
 // The trail of the bottling that's named "batch".
 pub fn trail_of(movements: [Movement]) -> Trail {
   ledger.replay(warehouse(movements)).trace("batch") else panic("a test has a batch")
+}
+
+// The review of that bottling.
+pub fn review_of(movements: [Movement]) -> Review {
+  Books(warehouse(movements)).review("batch") else panic("a test has a batch")
 }

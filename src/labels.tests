@@ -1,11 +1,7 @@
 import ./fixtures {
-  all_of, bottle, date, fill, part_of, regauge, transfer, unknown_fill, warehouse,
+  all_of, bottle, date, fill, part_of, regauge, review_of, transfer, unknown_fill, warehouse,
 }
 import ./records { Label, Movement }
-
-fn review_of(movements: [Movement]) -> Review {
-  Books(warehouse(movements)).review("batch") else panic("a test has a batch")
-}
 
 test "each claim on a label is judged by itself" {
   label = Label { age: 12, claims: ["single cask", "Speyside"] }

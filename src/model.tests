@@ -4,7 +4,7 @@ import random
 import time { Date }
 import ./conditions { Condition, FinishRule, OriginRule }
 import ./faults { Reason }
-import ./fixtures { blend, bottle, regauge, transfer, warehouse }
+import ./fixtures { blend, bottle, regauge, review_of, transfer, warehouse }
 import ./labels { Books, Claim, Offer, Review, Verdict }
 import ./records { Amount, Contents, Definitions, Draw, Fill, Label, Movement, Tolerance }
 import ./refusal { BlamedFill, Culprit }
@@ -665,8 +665,7 @@ fn Model.age_verdict_on(self, date: Date) -> Verdict {
   var movements = copy @movements
   :bottling(bottling) = movements.pop() else panic("the history ends with a bottling")
   movements.push(bottle("{date}", bottling.draws, label: Label { age: bottling.label.age }))
-  review = Books(warehouse(movements)).review("batch") else panic("it was bottled")
-  review.verdicts[0]
+  review_of(movements).verdicts[0]
 }
 
 test "a bottling that's put off is accepted on its date and not before, or never if it has none" {

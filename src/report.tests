@@ -1,12 +1,11 @@
-import ./fixtures { all_of, blend, bottle, date, fill, part_of, transfer, warehouse }
-import ./labels { Books }
+import ./fixtures { all_of, blend, bottle, date, fill, part_of, review_of, transfer }
 import ./records { Fill, Label, Movement }
 
 // The lines that follow the refusal of a claim, when these casks are bottled on 2020-01-01.
 fn refusal_of(wording: Str, movements: [Movement], casks: [Str]) -> List<Text> {
   draws = casks.map(cask => all_of(cask, 10))
   batch = bottle("2020-01-01", draws, label: Label { claims: [wording] })
-  review = Books(warehouse(movements + [batch])).review("batch") else panic("it was bottled")
+  review = review_of(movements + [batch])
   lines = text(review).lines().map(line => Text(line.trim()))
   expect lines[1] == "REFUSED: {wording}"
   lines[2..lines.size - 1 - review.gaps.size]
@@ -97,8 +96,7 @@ test "the report gives each kind of gap" {
 
 test "a gain's litres have commas and two places" {
   movements = [fill("2000-01-01", "V1", 300_000), bottle("2020-01-01", [all_of("V1", 301_234.5)])]
-  review = Books(warehouse(movements)).review("batch") else panic("it was bottled")
-  expect text(review).lines()[1]
+  expect text(review_of(movements)).lines()[1]
     == "  GAIN: V1 (since 2000-01-01): 1,234.50 litres, within tolerance"
 }
 
