@@ -160,7 +160,8 @@ fn Replay.put_in(edit self, supplied: Records, container: Str, date: Date, inflo
     }
   }
 
-  stock.raise_allowance(stock.litres - held, tolerance_of(supplied, container))
+  listing = listing_of(supplied, container)
+  stock.raise_allowance(stock.litres - held, listing.tolerance)
   prove stock.litres >= held
   prove @history.holding(container, @step + 1) == history.Holding {
     ..@history.found(@step),
@@ -169,13 +170,11 @@ fn Replay.put_in(edit self, supplied: Records, container: Str, date: Date, inflo
     allowance: stock.allowance.units,
   }
 
-  known_vessel = vessel_of(supplied, container)
-  if known_vessel is none { gaps.push(:no_type) }
-  vessel = known_vessel else :tank
+  if listing.vessel is none { gaps.push(:no_type) }
   stock.lots.push(@lots.size)
   @lots.push(Lot {
     container,
-    vessel,
+    vessel: listing.vessel else :tank,
     step: @step,
     filling: stock.filling,
     filling_since: stock.since,
@@ -310,7 +309,7 @@ fn Replay.measure(
   edit stock = @stocks.get_or_insert(container, Stock { filling: @step, since: date })
   prove stock.is_like(@history.found(@step), @lots)
   if stock.lots.is_empty() {
-    known_vessel = vessel_of(supplied, container)
+    known_vessel = listing_of(supplied, container).vessel
     gap: Gap = if reading is :regauge(_) { :gauged_with_no_fill } else { :no_fill }
     stock = Stock { filling: @step, since: date, lots: [@lots.size], shortfall: gap }
     @lots.push(Lot {
@@ -401,23 +400,18 @@ fn new_make_of(supplied: Records, fill: Fill) -> NewMake? {
   NewMake { origin, litres: fill.litres }
 }
 
-// This is none if the container's type isn't recorded.
-fn vessel_of(supplied: Records, container: Str) -> Vessel? {
-  claim result == history.vessel_of(supplied, container)
+// What a container's type says of it. `vessel` is none if its type isn't recorded.
+data Listing { vessel: Vessel?, tolerance: Tolerance }
+
+fn listing_of(supplied: Records, container: Str) -> Listing {
+  claim result.vessel == history.vessel_of(supplied, container)
+  claim result.tolerance.units == history.tolerance_of(supplied, container)
 
   listed = supplied.containers.get(container) else panic("`validate` found every container")
-  name = try listed
+  name = listed else return Listing { vessel: none, tolerance: 0 }
   container_type = supplied.container_types.get(name) else panic("`validate` found every type")
-  if container_type.qualifies { :cask(name) } else { :tank }
-}
-
-fn tolerance_of(supplied: Records, container: Str) -> Tolerance {
-  claim result.units == history.tolerance_of(supplied, container)
-
-  listed = supplied.containers.get(container) else panic("`validate` found every container")
-  name = listed else return 0
-  container_type = supplied.container_types.get(name) else panic("`validate` found every type")
-  container_type.tolerance
+  vessel: Vessel = if container_type.qualifies { :cask(name) } else { :tank }
+  Listing { vessel, tolerance: container_type.tolerance }
 }
 
 // Every lot that contributed to a bottling, or none if no bottling has this name.
