@@ -171,6 +171,10 @@ fn Replay.put_in(edit self, supplied: Records, container: Str, date: Date, inflo
   }
 
   if listing.vessel is none { gaps.push(:no_type) }
+
+  // These two are the hard parts of `is_begun`, and its proof is slow without them.
+  prove are_sources(@history, @lots, @lots.size, sources, @step)
+  prove every gap: Gap { gaps.has(gap) == @history.has_gap(@step, gap, @step + 1) }
   stock.lots.push(@lots.size)
   @lots.push(Lot {
     container,
@@ -186,12 +190,7 @@ fn Replay.put_in(edit self, supplied: Records, container: Str, date: Date, inflo
   })
 
   @step += 1
-  prove is_stock(@history, @lots, @stocks.get(container), @history.holding(container, @step), @step)
-  prove if @lots.size > old @lots.size { is_begun(@history, @lots, old @lots.size, @step - 1) }
-  proof still_agrees(@history, @lots, old @lots, @step - 1)
-  proof still_has_shortfalls(@history, @stocks, old @stocks, @step - 1)
-  proof still_has_stocks(@history, @lots, old @lots, @stocks, old @stocks, @step - 1)
-  proof keeps_gains(@history, @gains, @step - 1)
+  proof @is_still_sound(old self)
 }
 
 fn Stock.add(edit self, container: Str, litres: Litres) {
@@ -262,19 +261,9 @@ fn Replay.regauge(edit self, supplied: Records, regauge: Regauge) {
   if regauge.litres > 0 {
     _ = @measure(supplied, regauge.container, regauge.date, :regauge(regauge.litres))
   } else {
-    prove is_stock(
-      @history,
-      @lots,
-      @stocks.get(regauge.container),
-      @history.holding(regauge.container, @step),
-      @step,
-    )
     _ = @stocks.swap_remove(regauge.container)
     @step += 1
-    proof still_agrees(@history, @lots, @lots, @step - 1)
-    proof still_has_shortfalls(@history, @stocks, old @stocks, @step - 1)
-    proof still_has_stocks(@history, @lots, @lots, @stocks, old @stocks, @step - 1)
-    proof keeps_gains(@history, @gains, @step - 1)
+    proof @is_still_sound(old self)
   }
 }
 
@@ -361,14 +350,9 @@ fn Replay.measure(
   )
   prove stock.has_shortfall(@history, container, @step + 1)
   prove is_gain(@history, @gains.get(stock.filling), stock.filling, @step + 1)
-  proof still_has_gains(@history, @gains, old @gains, @step)
   if reading is :draw(_, true) { _ = @stocks.swap_remove(container) }
   @step += 1
-  prove is_stock(@history, @lots, @stocks.get(container), @history.holding(container, @step), @step)
-  proof still_agrees(@history, @lots, old @lots, @step - 1)
-  proof still_has_shortfalls(@history, @stocks, old @stocks, @step - 1)
-  proof still_has_stocks(@history, @lots, old @lots, @stocks, old @stocks, @step - 1)
-  proof still_finds_bottlings(@history, @lots, old @lots, @bottlings, @step - 1)
+  proof @is_still_sound(old self)
   lot
 }
 

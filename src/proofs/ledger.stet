@@ -203,6 +203,42 @@ spec fn is_begun(past: History, lots: [Lot], new: Int, at: Int) -> Bool {
     and are_sources(past, lots, new, lot.sources, at)
 }
 
+// Any step but a bottling changes just one container's stock, and the lots and gains of one
+// filling. So a replay stays sound if those are right.
+proof fn Replay.is_still_sound(self, was: Replay) {
+  spec past = was.history
+  spec at = was.step
+  spec container = past.steps[at].container
+  spec filling = past.found(at).filling
+
+  require was.is_sound() and at < past.steps.size and past.steps[at].action is not :bottle(_)
+  require @step == at + 1 and identical(@history, past) and identical(@bottlings, was.bottlings)
+  require are_marked(past, @lots, was.lots, at)
+  require @lots.size == was.lots.size
+    or (@lots.size == was.lots.size + 1 and is_begun(past, @lots, was.lots.size, at))
+  require every other: Text {
+    if other != container { @stocks.get(other) == was.stocks.get(other) }
+  }
+
+  require is_stock(past, @lots, @stocks.get(container), past.holding(container, at + 1), at + 1)
+  require if @stocks.get(container) is some(stock) { stock.has_shortfall(past, container, at + 1) }
+  require every other: Size {
+    if other == filling {
+      is_gain(past, @gains.get(other), other, at + 1)
+    } else {
+      @gains.get(other) == was.gains.get(other)
+    }
+  }
+
+  claim @is_sound()
+
+  still_agrees(past, @lots, was.lots, at)
+  still_finds_bottlings(past, @lots, was.lots, @bottlings, at)
+  still_has_stocks(past, @lots, was.lots, @stocks, was.stocks, at)
+  still_has_shortfalls(past, @stocks, was.stocks, at)
+  still_has_gains(past, @gains, was.gains, at)
+}
+
 proof fn still_agrees(past: History, lots: [Lot], was: [Lot], at: Int) {
   require agrees(past, was, at) and are_marked(past, lots, was, at)
   require lots.size == was.size
