@@ -136,7 +136,7 @@ fn Replay.put_in(edit self, supplied: Records, container: Str, date: Date, inflo
   claim if succeeds { @is_sound() and @step == old @step + 1 }
   claim identical(@history, old @history)
 
-  proof shortfall_after(@history, @step, @history.found(@step).filling)
+  proof @begins_step_in(container)
   edit stock = @stocks.get_or_insert(container, Stock { filling: @step, since: date })
   if stock.litres == 0 and stock.shortfall is none { stock = Stock { filling: @step, since: date } }
   prove stock.is_like(@history.found(@step), @lots)
@@ -276,6 +276,14 @@ fn Reading.litres(self) -> Amount {
   }
 }
 
+// What the books show after a reading, given what they showed before.
+fn Reading.leaves(self, shown: Litres) -> Litres {
+  match self {
+    :draw(litres, _) => if litres > shown { 0 } else { shown - litres }
+    :regauge(litres) => litres
+  }
+}
+
 // Sets a reading against the books, and returns the position of the lot that was measured.
 fn Replay.measure(
   edit self,
@@ -294,66 +302,70 @@ fn Replay.measure(
   claim if succeeds { @lots.get(result)?.step == @history.found(old @step).latest }
   claim identical(@history, old @history)
 
-  proof shortfall_after(@history, @step, @history.found(@step).filling)
+  proof @begins_step_in(container)
   edit stock = @stocks.get_or_insert(container, Stock { filling: @step, since: date })
-  prove stock.is_like(@history.found(@step), @lots)
   if stock.lots.is_empty() {
-    known_vessel = listing_of(supplied, container).vessel
-    gap: Gap = if reading is :regauge(_) { :gauged_with_no_fill } else { :no_fill }
-    stock = Stock { filling: @step, since: date, lots: [@lots.size], shortfall: gap }
-    @lots.push(Lot {
-      container,
-      vessel: known_vessel else :tank,
-      step: @step,
-      filling: @step,
-      filling_since: date,
-      since: date,
-      gaps: if known_vessel is none { [gap, :no_type] } else { [gap] },
-    })
+    stock.start_from_nothing(edit @lots, container, listing_of(supplied, container), reading)
   }
 
-  prove (stock.shortfall is not none)
-    == (@history.is_short(stock.filling, @step) or stock.filling == @step)
-  if reading is :regauge(_) { stock.is_regauged = true }
-  gain = max(reading.litres() - stock.litres, 0)
-  prove gain.units == @history.gain(@step)
-  prove (gain > stock.allowance) == @history.falls_short(@step)
-  proof gains_after(@history, @gains, @step, stock.filling)
-  if gain <= stock.allowance {
-    stock.allowance -= gain
-    if gain > 0 and stock.shortfall is none { add_gain(edit @gains, container, stock, gain) }
-  } else if stock.shortfall is none {
-    // The extra spirit could have gone in at any time, so earlier draws may have had some too.
-    gap: Gap = if stock.is_regauged { :overgauged(date) } else { :overdrawn(date) }
-    prove @history.gap_left_by(@step) == gap and begins_shortfall(@history, @step, stock.filling)
-    stock.shortfall = gap
-    mark_gaps(edit @lots, stock.lots, gap)
-    _ = @gains.swap_remove(stock.filling)
+  prove stock.is_measured_by(@history, @lots, @step)
+  match stock.judge(reading, date) {
+    :nothing_new => {}
+    :gain(litres) => add_gain(edit @gains, container, stock, litres)
+    :shortfall(gap) => {
+      // The extra spirit could have gone in at any time, so earlier draws may have had some too.
+      mark_gaps(edit @lots, stock.lots, gap)
+      _ = @gains.swap_remove(stock.filling)
+    }
   }
 
-  prove are_marked(@history, @lots, old @lots, @step)
-  stock.litres = match reading {
-    :draw(litres, _) => if litres > stock.litres { 0 } else { stock.litres - litres }
-    :regauge(litres) => litres
-  }
-
+  stock.litres = reading.leaves(stock.litres)
   lot = stock.lots[stock.lots.size - 1]
-  prove stock.is_like(
-    history.Holding {
-      ..@history.found(@step),
-      amount: stock.litres.units,
-      allowance: stock.allowance.units,
-      is_short: stock.shortfall is not none,
-      is_regauged: stock.is_regauged,
-    },
-    @lots,
-  )
-  prove stock.has_shortfall(@history, container, @step + 1)
-  prove is_gain(@history, @gains.get(stock.filling), stock.filling, @step + 1)
   if reading is :draw(_, true) { _ = @stocks.swap_remove(container) }
   @step += 1
   proof @is_still_sound(old self)
   lot
+}
+
+// Spirit was found in an empty container, so this new filling begins with a lot that's a gap.
+fn Stock.start_from_nothing(
+  edit self,
+  edit lots: List<Lot>,
+  container: Str,
+  take listing: Listing,
+  reading: Reading,
+) {
+  gap: Gap = if reading is :regauge(_) { :gauged_with_no_fill } else { :no_fill }
+  gaps: List<Gap> = if listing.vessel is none { [gap, :no_type] } else { [gap] }
+  @shortfall = gap
+  @lots.push(lots.size)
+  lots.push(Lot {
+    container,
+    vessel: listing.vessel else :tank,
+    step: @filling,
+    filling: @filling,
+    filling_since: @since,
+    since: @since,
+    gaps,
+  })
+}
+
+// What a reading adds to its filling's record. Once a filling has a shortfall, nothing more does.
+type Finding = nothing_new | gain(Litres) | shortfall(Gap)
+
+// A gain that fits comes off the allowance, and the first that doesn't is the filling's shortfall.
+// How that's worded depends on whether the filling has been regauged, counting this reading.
+fn Stock.judge(edit self, reading: Reading, date: Date) -> Finding {
+  if reading is :regauge(_) { @is_regauged = true }
+  gain = max(reading.litres() - @litres, 0)
+  fits = gain <= @allowance
+  if fits { @allowance -= gain }
+
+  if gain == 0 or @shortfall is not none { return :nothing_new }
+  if fits { return :gain(gain) }
+  gap: Gap = if @is_regauged { :overgauged(date) } else { :overdrawn(date) }
+  @shortfall = gap
+  :shortfall(gap)
 }
 
 fn add_gain(edit gains: Map<Size, Gain>, container: Str, stock: Stock, litres: Litres) {

@@ -129,6 +129,15 @@ spec fn Stock.is_like(self, held: history.Holding, lots: [Lot]) -> Bool {
     }
 }
 
+// Whether this is the stock that a reading is set against. If the container was empty, it has just
+// begun with a shortfall, which the history doesn't show until after the step.
+spec fn Stock.is_measured_by(self, past: History, lots: [Lot], at: Int) -> Bool {
+  held = past.found(at)
+  @lots.size > 0
+    and @is_like(history.Holding { ..held, is_short: held.is_short or held.filling == at }, lots)
+    and held.is_short == past.is_short(held.filling, at)
+}
+
 spec fn Replay.were_just_drawn(self, sources: [Source]) -> Bool {
   sources.size <= @step and every at, source in sources {
     source.lot < @lots.size
@@ -175,8 +184,19 @@ spec fn begins_shortfall(past: History, at: Int, filling: Int) -> Bool {
   past.falls_short(at) and past.found(at).filling == filling and not past.is_short(filling, at)
 }
 
-proof fn shortfall_after(past: History, at: Int, filling: Int) {
-  require 0 <= at < past.steps.size
+// What's known of a container and its filling as a step begins, and how that step changes them.
+proof fn Replay.begins_step_in(self, container: Text) {
+  spec past = @history
+  spec at = @step
+  spec filling = past.found(at).filling
+
+  require @is_sound() and past.steps.get(at)?.container == container
+
+  claim is_stock(past, @lots, @stocks.get(container), past.holding(container, at), at)
+  claim if @stocks.get(container) is some(stock) { stock.has_shortfall(past, container, at) }
+  claim is_gain(past, @gains.get(filling), filling, at)
+
+  claim if filling == at { past.shortfall(filling, at) is none }
   claim past.shortfall(filling, at + 1)
     == if begins_shortfall(past, at, filling) {
       past.gap_left_by(at)
@@ -184,7 +204,9 @@ proof fn shortfall_after(past: History, at: Int, filling: Int) {
       past.shortfall(filling, at)
     }
 
-  claim if filling == at { past.shortfall(filling, at) is none }
+  claim past.is_short(filling, at + 1) == (past.is_short(filling, at) or past.falls_short(at))
+  claim past.gains_passed(filling, at + 1)
+    == past.gains_passed(filling, at) + if past.falls_short(at) { 0 } else { past.gain(at) }
 }
 
 // Whether the lots from before a step are unchanged, but for the gap that it leaves in them.
@@ -297,15 +319,6 @@ proof fn still_finds_bottlings(
   require finds_bottlings(past, was, bottlings, at) and are_marked(past, lots, was, at)
   require past.steps.get(at) is some(step) and step.action is not :bottle(_)
   claim finds_bottlings(past, lots, bottlings, at + 1)
-}
-
-proof fn gains_after(past: History, gains: Map<Size, Gain>, at: Int, filling: Size) {
-  require has_gains(past, gains, at) and 0 <= at < past.steps.size
-  require filling == past.found(at).filling
-  claim is_gain(past, gains.get(filling), filling, at)
-  claim past.is_short(filling, at + 1) == (past.is_short(filling, at) or past.falls_short(at))
-  claim past.gains_passed(filling, at + 1)
-    == past.gains_passed(filling, at) + if past.falls_short(at) { 0 } else { past.gain(at) }
 }
 
 proof fn still_has_stocks(
