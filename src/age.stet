@@ -102,8 +102,8 @@ fn youngest_on_entry(trail: Trail, ages: [Int], at: Size) -> Int {
   require at < trail.lots.size and ages.size == at
 
   lot = trail.lots[at]
-  if lot.new_make is not none or lot.gaps.size > 0 { return 0 }
+  if lot.is_start() { return 0 }
   arriving =
     lot.sources.map(source => ages[source.lot] + trail.lots[source.lot].half_days_added(lot.since))
-  arriving.min() else panic("a lot that has no new make and no gap has a source")
+  arriving.min() else panic("a lot where no spirit starts has a source")
 }

@@ -93,6 +93,14 @@ pub spec fn are_in_order(lots: [Lot]) -> Bool {
   }
 }
 
+// Whether spirit starts in this lot. It enters the records by a fill, and anything could have
+// entered at a gap. Any other lot has a source.
+pub fn Lot.is_start(self) -> Bool {
+  claim result == @stay().is_start()
+
+  @new_make is not none or @gaps.size > 0
+}
+
 pub fn Lot.is_cask(self) -> Bool { @vessel is :cask(_) }
 
 pub fn Lot.is_tank_or_one_of(self, cask_types: [Text]) -> Bool {
@@ -240,8 +248,7 @@ fn Trail.spirit_left(self, is_left_out: [Bool]) -> List<Bool> {
 
   var has_spirit = List<Bool>()
   for at, lot in @lots {
-    is_start = lot.new_make is not none or lot.gaps.size > 0
-    is_fed = is_start or lot.sources.any(source => has_spirit[source.lot])
+    is_fed = lot.is_start() or lot.sources.any(source => has_spirit[source.lot])
     has_spirit.push(is_fed and not is_left_out[at])
   }
 

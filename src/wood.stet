@@ -132,11 +132,11 @@ fn finish_on_entry(trail: Trail, types: [Text], least: [Finish], at: Size) -> Fi
   require at < trail.lots.size and least.size == at
 
   lot = trail.lots[at]
-  if lot.new_make is not none or lot.gaps.size > 0 { return Finish {} }
+  if lot.is_start() { return Finish {} }
   arriving =
     lot.sources.map(source => least[source.lot].after(trail.lots[source.lot], lot.since, types))
   days = arriving.map(finish => finish.days).min()
-    else panic("a lot that has no new make and no gap has a source")
+    else panic("a lot where no spirit starts has a source")
   Finish { days, is_second_wood: arriving.all(finish => finish.is_second_wood) }
 }
 

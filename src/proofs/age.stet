@@ -5,16 +5,17 @@ part of age
 spec fn is_youngest(trail: Trail, ages: [Int], at: Int) -> Bool {
   lot = trail.lots.get(at) else return false
   age = ages.get(at) else return false
-  if lot.new_make is not none or lot.gaps.size > 0 { return age == 0 }
+  if lot.stay().is_start() { return age == 0 }
 
   age >= 0
-    and every source in lot.sources { age <= on_arrival(trail, ages, source.lot, lot) }
-    and any source in lot.sources { age == on_arrival(trail, ages, source.lot, lot) }
+    and every source in lot.sources { age <= age_on(trail, ages, source.lot, lot.since) }
+    and any source in lot.sources { age == age_on(trail, ages, source.lot, lot.since) }
 }
 
-spec fn on_arrival(trail: Trail, ages: [Int], from: Int, into: Lot) -> Int {
-  lot = trail.lots.get(from) else return 0
-  (ages.get(from) else 0) + lot.half_days_added(into.since)
+// The half days of age of the youngest spirit in a lot, if it stays there until some day.
+spec fn age_on(trail: Trail, ages: [Int], at: Int, day: Date) -> Int {
+  lot = trail.lots.get(at) else return 0
+  (ages.get(at) else 0) + lot.half_days_added(day)
 }
 
 proof fn no_drop_is_younger(trail: Trail, ages: [Int], at: Int, drop: [Stay]) {
@@ -40,7 +41,7 @@ proof fn some_drop_is_as_young(trail: Trail, ages: [Int], at: Int) {
   lot = trail.lots[at]
   if lot.stay().is_start() {
     prove holds(trail.lots, at, [lot.stay()]) and half_days_in_casks([lot.stay()]) == 0
-  } else if lot.sources.first_where(it => ages[at] == on_arrival(trail, ages, it.lot, lot))
+  } else if lot.sources.first_where(it => ages[at] == age_on(trail, ages, it.lot, lot.since))
       is some(source) {
     some_drop_is_as_young(trail, ages, source.lot)
     prove every drop: [Stay] {
@@ -60,12 +61,6 @@ spec fn is_old_enough_on(trail: Trail, years: Int, day: Date) -> Bool {
   every drop: [Stay] {
     if trail.has(drop) { drops.days_if_bottled_on(drop, day) >= 365 * years }
   }
-}
-
-// The half days of age of the youngest spirit in a lot, if it stays there until some day.
-spec fn age_on(trail: Trail, ages: [Int], at: Int, day: Date) -> Int {
-  lot = trail.lots.get(at) else return 0
-  (ages.get(at) else 0) + lot.half_days_added(day)
 }
 
 spec fn are_of_age(trail: Trail, ages: [Int], sources: [Source], years: Int, day: Date) -> Bool {
