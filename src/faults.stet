@@ -60,7 +60,7 @@ pub spec fn give_ages(trail: Trail, faults: [Fault], least_days: Int) -> Bool {
 }
 
 pub fn gaps(trail: Trail) -> List<Fault> {
-  claim if has_no_gap(trail) { result.is_empty() }
+  claim if not trail.has_gap() { result.is_empty() }
   claim every drop: [Stay] {
     if avoids(trail, drop, result) { not drops.has_gap(drop) }
   }
@@ -84,7 +84,9 @@ pub fn gaps(trail: Trail) -> List<Fault> {
 // The trail has to be free of gaps, and for a condition on wood, of spirit that never aged.
 pub fn against(trail: Trail, condition: Condition) -> List<Fault> {
   claim if is_ready_for(trail, condition) { is_mended(trail, result, condition) }
-  claim if has_no_gap(trail) and condition is :aged(years) { give_ages(trail, result, 365 * years) }
+  claim if not trail.has_gap() and condition is :aged(years) {
+    give_ages(trail, result, 365 * years)
+  }
 
   match condition {
     :aged(years) => too_young(trail, i128(years) * calendar.days_per_year)
@@ -98,26 +100,20 @@ pub fn against(trail: Trail, condition: Condition) -> List<Fault> {
 }
 
 pub spec fn is_ready_for(trail: Trail, condition: Condition) -> Bool {
-  has_no_gap(trail)
+  not trail.has_gap()
     and (condition is :aged(_) | :origin(_) | :one_distillery or conditions.has_all_aged(trail, 1))
-}
-
-pub spec fn has_no_gap(trail: Trail) -> Bool {
-  every drop: [Stay] {
-    if trail.has(drop) { not drops.has_gap(drop) }
-  }
 }
 
 pub fn never_aged(trail: Trail) -> List<Fault> {
   claim every drop: [Stay] {
-    if has_no_gap(trail) and avoids(trail, drop, result) { drops.days_in_casks(drop) > 0 }
+    if not trail.has_gap() and avoids(trail, drop, result) { drops.days_in_casks(drop) > 0 }
   }
 
   too_young(trail, 1)
 }
 
 fn wrong_origins(trail: Trail, rule: OriginRule) -> List<Fault> {
-  claim if has_no_gap(trail) { is_mended(trail, result, :origin(rule)) }
+  claim if not trail.has_gap() { is_mended(trail, result, :origin(rule)) }
 
   proof trail.has_only_its_lots()
   entries_of(trail, origin => not rule.allows(origin))
@@ -127,10 +123,12 @@ fn wrong_origins(trail: Trail, rule: OriginRule) -> List<Fault> {
 // A label may ask for more days than an Int can count.
 fn too_young(trail: Trail, least_days: i128) -> List<Fault> {
   claim every drop: [Stay] {
-    if has_no_gap(trail) and avoids(trail, drop, result) { drops.days_in_casks(drop) >= least_days }
+    if not trail.has_gap() and avoids(trail, drop, result) {
+      drops.days_in_casks(drop) >= least_days
+    }
   }
 
-  claim if has_no_gap(trail) { give_ages(trail, result, least_days) }
+  claim if not trail.has_gap() { give_ages(trail, result, least_days) }
 
   proof trail.has_only_its_lots()
   ahead = least_half_days_ahead(trail).map(calendar.whole_days)
@@ -277,7 +275,7 @@ fn finish_fault(trail: Trail, draw: LastDraw, rule: FinishRule, least: Finish) -
 }
 
 fn other_distilleries(trail: Trail) -> List<Fault> {
-  claim if has_no_gap(trail) { is_mended(trail, result, :one_distillery) }
+  claim if not trail.has_gap() { is_mended(trail, result, :one_distillery) }
 
   proof trail.has_only_its_lots()
   kept = main_distillery(trail)

@@ -118,9 +118,7 @@ pub spec fn is_on(traced: Trail, culprit: Culprit) -> Bool {
 
 // Whether an age is all that's asked for, and is refused with no gap.
 pub spec fn is_refused_for_age(traced: Trail, required: [Condition]) -> Bool {
-  required is [:aged(_)]
-    and faults.has_no_gap(traced)
-    and not conditions.is_supported(traced, required)
+  required is [:aged(_)] and not traced.has_gap() and not conditions.is_supported(traced, required)
 }
 
 pub spec fn shows_the_youngest(traced: Trail, culprits: [Culprit]) -> Bool {
