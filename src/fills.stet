@@ -1,6 +1,7 @@
 // Finds the fill behind spirit that's blamed for its age, origin or distillery.
 import ./faults { Fault, Reason }
 import ./trail { Lot, Origin, Trail }
+import ./upstream
 
 // What a reason says of the new make that it blames.
 type Kind = any_make | origin(Origin) | distillery(Text)
@@ -60,8 +61,13 @@ fn fills_by_kind(trail: Trail) -> Map<Kind, List<Size>> {
 // For each of these casks, and each tank on the way to them, the first of these fills whose spirit
 // got there without having been in a cask.
 fn first_fills(trail: Trail, casks: [Size], fills: [Size]) -> Map<Size, Size> {
+  // There's a search for each kind, so it doesn't go back past the first of the fills.
+  earliest = trail.lots[fills[0]].step
+  on_the_way =
+    upstream.lots_behind(trail.lots, casks, lot => lot.step >= earliest and not lot.is_cask())
+
   var first = Map.of(fills, at => (at, at))
-  for at in with_their_tanks(trail, casks, from: fills[0]) {
+  for at in on_the_way {
     for source in trail.lots[at].sources {
       if not trail.lots[source.lot].is_cask() and first.get(source.lot) is some(fill) {
         first[at] = min(fill, first.get(at) else fill)
@@ -70,21 +76,4 @@ fn first_fills(trail: Trail, casks: [Size], fills: [Size]) -> Map<Size, Size> {
   }
 
   first
-}
-
-// These casks and the tanks whose spirit gets to them through tanks alone, in order. There's a
-// search for each kind, so it leaves out the lots before `from`, and doesn't go over the whole
-// trail.
-fn with_their_tanks(trail: Trail, casks: [Size], from: Size) -> List<Size> {
-  var found = Set.of(casks), waiting = copy casks
-  while waiting.pop() is some(at) {
-    for source in trail.lots[at].sources {
-      if source.lot >= from and not trail.lots[source.lot].is_cask() and not found.has(source.lot) {
-        found.add(source.lot)
-        waiting.push(source.lot)
-      }
-    }
-  }
-
-  found.keys().sorted()
 }

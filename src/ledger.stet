@@ -7,6 +7,7 @@ import ./drops { Stay }
 import ./history { History }
 import ./records { Amount, Bottling, Draw, Fill, Mistake, Movement, Records, Regauge, Tolerance }
 import ./trail { DatedGap, Gain, Gap, Litres, Lot, NewMake, Origin, Source, Trail, Vessel }
+import ./upstream
 
 pub type Ledger {
   lots: List<Lot>,
@@ -427,7 +428,7 @@ pub fn Ledger.trace(self, bottling: Str) -> Trail? {
   }
 
   last = try @bottlings.get(bottling)
-  positions = upstream(@lots, last)
+  positions = upstream.lots_behind(@lots, [last], _ => true)
   traced = trail.of_lots(@lots, positions)
   proof cut_agrees(@history, traced.lots, @lots, positions)
   prove every drop: [Stay] { traced.has(drop) == @history.is_bottled(bottling, drop) } by {
@@ -477,45 +478,6 @@ pub fn Ledger.gains_on(self, traced: Trail) -> List<Gain> {
   }
 
   gains
-}
-
-// The positions of a lot, its sources, their sources and so on.
-fn upstream(lots: [Lot], last: Size) -> List<Size> {
-  proved require last < lots.size and lots[last].could_be_a_bottle()
-  proved require every at, lot in lots {
-    every source in lot.sources { source.lot < at }
-  }
-
-  claim trail.lead_to_a_bottle(lots, result) and result.last() == last
-  claim every at in result {
-    every source in lots[at].sources { result.has(source.lot) }
-  }
-
-  var found = Set.of([last]), waiting: List<Size> = [last]
-  while waiting.pop() is some(at) {
-    invariant found.has(last) and are_upstream(lots, last, found)
-    invariant every at in waiting { found.has(at) }
-    invariant every at in found {
-      waiting.has(at) or every source in lots[at].sources { found.has(source.lot) }
-    }
-
-    for done, source in lots[at].sources {
-      invariant found.has(last) and found.has(at) and are_upstream(lots, last, found)
-      invariant every other in waiting { found.has(other) }
-      invariant every other in found {
-        other == at or waiting.has(other) or every its in lots[other].sources { found.has(its.lot) }
-      }
-
-      invariant every earlier in 0..done { found.has(lots[at].sources[earlier].lot) }
-
-      if not found.has(source.lot) {
-        found.add(source.lot)
-        waiting.push(source.lot)
-      }
-    }
-  }
-
-  sorted_keys(found)
 }
 
 fn sorted_keys(found: Set<Size>) -> List<Size> {

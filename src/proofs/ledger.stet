@@ -356,13 +356,6 @@ proof fn steps_of_next(supplied: Records, order: [Int], done: Int) {
   if done < order.size - 1 { steps_of_next(supplied, order[..order.size - 1], done) }
 }
 
-spec fn are_upstream(lots: [Lot], last: Int, found: Set<Size>) -> Bool {
-  last < lots.size and every at in found {
-    at == last
-      or (at < last and any into in at + 1..=last { found.has(into) and lots[into].draws_on(at) })
-  }
-}
-
 // Lots that are cut out along with all of their sources still agree with the history.
 proof fn cut_agrees(past: History, lots: [Lot], all: [Lot], positions: [Size]) {
   require agrees(past, all, past.steps.size)
