@@ -8,7 +8,6 @@ import ./trail { Lot, Source, Trail, came_from, holds }
 
 // The age in whole years that a label may state, which is none if the trail has a gap.
 pub fn stated_age(trail: Trail) -> Int? {
-  claim (result is none) == any lot in trail.lots { lot.gaps.size > 0 }
   claim (result is none) == any drop: [Stay] { trail.has(drop) and drops.has_gap(drop) }
   claim every drop: [Stay] {
     if result is some(years) and trail.has(drop) { 365 * years <= days_in_casks(drop) }

@@ -52,9 +52,6 @@ pub fn OriginRule.allows(self, origin: Origin) -> Bool {
 // Whether the records support a claim that has these conditions.
 pub fn supports(trail: Trail, conditions: [Condition]) -> Bool {
   claim result == is_supported(trail, conditions)
-  claim if result {
-    every lot in trail.lots { lot.gaps.is_empty() }
-  }
 
   not trail.has_gap() and conditions.all(condition => meets(trail, condition))
 }

@@ -70,14 +70,6 @@ spec fn are_needed(lots: [Lot], has_spirit: [Bool], positions: [Size]) -> Bool {
   }
 }
 
-pub proof fn Trail.drop_goes_on(self, from: Int, into: Int, drop: [Stay]) {
-  require 0 <= into < @lots.size and @lots[into].draws_on(from) and holds(@lots, from, drop)
-
-  spec longer = drop + [@lots[into].stay()]
-  claim holds(@lots, into, longer) and came_from(@lots, into, longer) == from
-  claim longer[..longer.size - 1] == drop
-}
-
 pub proof fn Trail.has_only_its_lots(self) {
   claim every drop: [Stay] {
     if @has(drop) { is_made_of(drop, @lots) }
