@@ -25,14 +25,14 @@ pub type Reason =
   | topped_up
 
 // Whether a drop is in the bottle, and goes through none of these faults.
-pub spec fn avoids(trail: Trail, drop: [Stay], faults: [Fault]) -> Bool {
+pub spec fn avoids_faults(trail: Trail, drop: [Stay], faults: [Fault]) -> Bool {
   trail.has(drop) and every fault in faults { not is_on_its_way(trail, drop, fault.lot) }
 }
 
 pub spec fn is_mended(trail: Trail, faults: [Fault], condition: Condition) -> Bool {
   every drop: [Stay] {
     every other: [Stay] {
-      if avoids(trail, drop, faults) and avoids(trail, other, faults) {
+      if avoids_faults(trail, drop, faults) and avoids_faults(trail, other, faults) {
         drops.meet(drop, other, condition)
       }
     }
@@ -62,7 +62,7 @@ pub spec fn give_ages(trail: Trail, faults: [Fault], least_days: Int) -> Bool {
 pub fn gaps(trail: Trail) -> List<Fault> {
   claim if not trail.has_gap() { result.is_empty() }
   claim every drop: [Stay] {
-    if avoids(trail, drop, result) { not drops.has_gap(drop) }
+    if avoids_faults(trail, drop, result) { not drops.has_gap(drop) }
   }
 
   proof trail.has_only_its_lots()
@@ -106,7 +106,7 @@ pub spec fn is_ready_for(trail: Trail, condition: Condition) -> Bool {
 
 pub fn never_aged(trail: Trail) -> List<Fault> {
   claim every drop: [Stay] {
-    if not trail.has_gap() and avoids(trail, drop, result) { drops.days_in_casks(drop) > 0 }
+    if not trail.has_gap() and avoids_faults(trail, drop, result) { drops.days_in_casks(drop) > 0 }
   }
 
   too_young(trail, 1)
@@ -123,7 +123,7 @@ fn wrong_origins(trail: Trail, rule: OriginRule) -> List<Fault> {
 // A label may ask for more days than an Int can count.
 fn too_young(trail: Trail, least_days: i128) -> List<Fault> {
   claim every drop: [Stay] {
-    if not trail.has_gap() and avoids(trail, drop, result) {
+    if not trail.has_gap() and avoids_faults(trail, drop, result) {
       drops.days_in_casks(drop) >= least_days
     }
   }
@@ -164,7 +164,7 @@ fn least_half_days_ahead(trail: Trail) -> List<Int> {
 
     // And some draw offers that very way, unless none has been seen yet.
     invariant every from in 0..trail.lots.size - 1 {
-      has_a_way(trail, ahead, from, at) or is_untouched(trail, ahead, from, at)
+      has_a_way(trail, ahead, from, at) or has_no_way_yet(trail, ahead, from, at)
     }
 
     for done, source in lot.sources {
@@ -175,7 +175,7 @@ fn least_half_days_ahead(trail: Trail) -> List<Int> {
 
       invariant every from in 0..trail.lots.size - 1 {
         has_a_way(trail, ahead, from, at)
-          or (is_untouched(trail, ahead, from, at + 1)
+          or (has_no_way_yet(trail, ahead, from, at + 1)
             and every earlier in 0..done { lot.sources[earlier].lot != from })
       }
 
@@ -212,7 +212,7 @@ fn least_half_days_ahead(trail: Trail) -> List<Int> {
 
 fn wrong_wood(trail: Trail, types: [Text]) -> List<Fault> {
   claim every drop: [Stay] {
-    if avoids(trail, drop, result) {
+    if avoids_faults(trail, drop, result) {
       every stay in drop { not stay.is_other_wood(types) }
     }
   }
@@ -340,14 +340,14 @@ fn other_casks(trail: Trail, suspects: [Size], first_casks: [Size]) -> List<Faul
 
   prove every drop: [Stay] {
     if has_last_casks(trail, suspects)
-        and avoids(trail, drop, faults)
+        and avoids_faults(trail, drop, faults)
         and drops.last_cask(drop) is some(step) {
       step == trail.lots[first_drawn].step
     }
   }
 
   prove every drop: [Stay] {
-    if has_casks(trail, suspects) and avoids(trail, drop, faults) {
+    if has_casks(trail, suspects) and avoids_faults(trail, drop, faults) {
       every stay in drop { stay.vessel is :tank or stay.filling == filling }
     }
   }
@@ -355,7 +355,7 @@ fn other_casks(trail: Trail, suspects: [Size], first_casks: [Size]) -> List<Faul
   prove every drop: [Stay] {
     if has_casks(trail, suspects)
         and entries.has_first_casks(trail, first_casks)
-        and avoids(trail, drop, faults)
+        and avoids_faults(trail, drop, faults)
         and drops.last_cask(drop) is not none
         and drops.first_cask(drop) is some(first) {
       top_up is none and filled.size > 0 and first.since == trail.lots[filled[0]].since

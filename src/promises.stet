@@ -12,7 +12,7 @@ import ./trail { DatedGap, Gain }
 pub spec data Bottle { past: History, name: Text, left_out: List<Culprit> = [] }
 
 pub spec fn Bottle.has(self, drop: [Stay]) -> Bool {
-  @past.is_bottled(@name, drop) and refusal.avoids(drop, @left_out)
+  @past.is_bottled(@name, drop) and refusal.avoids_culprits(drop, @left_out)
 }
 
 pub spec fn Bottle.has_gap(self) -> Bool {

@@ -30,7 +30,7 @@ internal spec fn Culprit.begins(self, stay: Stay) -> Bool {
 }
 
 // Whether a drop was in none of these casks at any time that they're named for.
-pub spec fn avoids(drop: [Stay], culprits: [Culprit]) -> Bool {
+pub spec fn avoids_culprits(drop: [Stay], culprits: [Culprit]) -> Bool {
   every culprit in culprits {
     every stay in drop {
       not (stay.filling == culprit.filling and stay.step >= culprit.step)
@@ -60,7 +60,7 @@ pub fn explain(traced: Trail, required: [Condition]) -> Explanation {
   // What's left is just the spirit that avoids them, and it supports the claim.
   claim every drop: [Stay] {
     (result.rest is some(rest) and rest.has(drop))
-      == (traced.has(drop) and avoids(drop, result.culprits))
+      == (traced.has(drop) and avoids_culprits(drop, result.culprits))
   }
 
   claim if result.rest is some(rest) { conditions.is_supported(rest, required) }
@@ -106,7 +106,10 @@ pub fn explain(traced: Trail, required: [Condition]) -> Explanation {
   }
 
   culprits = search.named.values()
-  prove every drop: [Stay] { avoids(drop, culprits) == avoids_named(drop, search.named) }
+  prove every drop: [Stay] {
+    avoids_culprits(drop, culprits) == avoids_named(drop, search.named)
+  }
+
   Explanation { culprits, went_into: containers_reached(traced, search.named), rest: search.rest }
 }
 
@@ -152,7 +155,7 @@ fn Search.leave_out(edit self, traced: ProofOnly<Trail>, take found: List<Fault>
   claim @is_sound(traced)
   claim every drop: [Stay] {
     if @has(drop) {
-      old @rest is some(rest) and faults.avoids(rest, drop, old found)
+      old @rest is some(rest) and faults.avoids_faults(rest, drop, old found)
     }
   }
 

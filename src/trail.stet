@@ -212,12 +212,13 @@ pub fn Trail.gaps(self) -> List<DatedGap> {
 pub fn Trail.without(self, is_left_out: [Bool]) -> Trail? {
   require is_left_out.size == @lots.size
   claim every drop: [Stay] {
-    (result is some(rest) and rest.has(drop)) == (@has(drop) and avoids(drop, @lots, is_left_out))
+    (result is some(rest) and rest.has(drop))
+      == (@has(drop) and avoids_lots(drop, @lots, is_left_out))
   }
 
   has_spirit = @spirit_left(is_left_out)
   prove every drop: [Stay] {
-    if @has(drop) and avoids(drop, @lots, is_left_out) { has_spirit[@lots.size - 1] }
+    if @has(drop) and avoids_lots(drop, @lots, is_left_out) { has_spirit[@lots.size - 1] }
   } by {
     drop_is_left(@lots, is_left_out, has_spirit, @lots.size - 1, drop)
   }
@@ -227,7 +228,7 @@ pub fn Trail.without(self, is_left_out: [Bool]) -> Trail? {
   positions = @needed(has_spirit)
   rest = of_lots(@lots, positions)
   prove every drop: [Stay] {
-    rest.has(drop) == (@has(drop) and avoids(drop, @lots, is_left_out))
+    rest.has(drop) == (@has(drop) and avoids_lots(drop, @lots, is_left_out))
   } by {
     cut_keeps_drops(rest.lots, @lots, is_left_out, has_spirit, positions, positions.size - 1, drop)
   }
@@ -235,7 +236,7 @@ pub fn Trail.without(self, is_left_out: [Bool]) -> Trail? {
   rest
 }
 
-pub spec fn avoids(drop: [Stay], lots: [Lot], is_left_out: [Bool]) -> Bool {
+pub spec fn avoids_lots(drop: [Stay], lots: [Lot], is_left_out: [Bool]) -> Bool {
   every at, lot in lots {
     if is_left_out.get(at) == true { not drops.passes(drop, lot.step) }
   }

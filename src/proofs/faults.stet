@@ -33,7 +33,7 @@ proof fn drop_gains_no_less(trail: Trail, ahead: [Int], at: Int, drop: [Stay]) {
   }
 }
 
-// Whether a lot's days ahead are those of a draw from it, by a lot from `first` on.
+// Whether a lot's half days ahead are those of a draw from it, by a lot from `first` on.
 spec fn has_a_way(trail: Trail, ahead: [Int], from: Int, first: Int) -> Bool {
   any into in max(first, 0)..trail.lots.size { is_via(trail, ahead, from, into) }
 }
@@ -45,7 +45,8 @@ spec fn is_via(trail: Trail, ahead: [Int], from: Int, into: Int) -> Bool {
       == trail.lots[from].stay().half_days_until(trail.lots[into].stay()) + ahead[into]
 }
 
-spec fn is_untouched(trail: Trail, ahead: [Int], from: Int, first: Int) -> Bool {
+// Whether no lot from `first` on draws on a lot, so that it still has its starting value.
+spec fn has_no_way_yet(trail: Trail, ahead: [Int], from: Int, first: Int) -> Bool {
   ahead.get(from) == Int.max_value()
     and every into in max(first, 0)..trail.lots.size { not trail.lots[into].draws_on(from) }
 }

@@ -140,7 +140,7 @@ proof fn Trail.drop_is_bottled(self, at: Int, drop: [Stay]) {
 proof fn drop_is_left(lots: [Lot], is_left_out: [Bool], has_spirit: [Bool], at: Int, drop: [Stay]) {
   require has_spirit.size == lots.size and is_spirit_left(lots, is_left_out, has_spirit)
   decreases drop.size
-  claim if holds(lots, at, drop) and avoids(drop, lots, is_left_out) { has_spirit[at] }
+  claim if holds(lots, at, drop) and avoids_lots(drop, lots, is_left_out) { has_spirit[at] }
 
   if came_from(lots, at, drop) is some(from) {
     drop_is_left(lots, is_left_out, has_spirit, from, drop[..drop.size - 1])
@@ -160,11 +160,12 @@ proof fn cut_keeps_drops(
   require is_spirit_left(all, is_left_out, has_spirit) and are_needed(all, has_spirit, positions)
   require 0 <= at < cut.size
   decreases at
-  claim holds(cut, at, drop) == (holds(all, positions[at], drop) and avoids(drop, all, is_left_out))
+  claim holds(cut, at, drop)
+    == (holds(all, positions[at], drop) and avoids_lots(drop, all, is_left_out))
 
   if drop.size > 1 and drop.last() == cut[at].stay() {
     earlier = drop[..drop.size - 1]
-    prove avoids(drop, all, is_left_out) == avoids(earlier, all, is_left_out)
+    prove avoids_lots(drop, all, is_left_out) == avoids_lots(earlier, all, is_left_out)
     if came_from(cut, at, drop) is some(from) {
       cut_keeps_drops(cut, all, is_left_out, has_spirit, positions, from, earlier)
     } else if came_from(all, positions[at], drop) is some(from) {
