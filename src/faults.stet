@@ -8,7 +8,8 @@ import ./calendar
 import ./conditions { Condition, FinishRule, OriginRule }
 import ./drops { Stay }
 import ./entries { entries_of }
-import ./trail { Gap, Litres, Lot, Origin, Trail, is_on_its_way }
+import ./shares
+import ./trail { Gap, Origin, Trail, is_on_its_way }
 import ./wood { Finish, LastDraw }
 
 pub data Fault { lot: Size, reason: Reason }
@@ -206,24 +207,11 @@ fn other_distilleries(trail: Trail) -> List<Fault> {
   claim if not trail.has_gap() { is_mended(trail, result, :one_distillery) }
 
   proof trail.has_only_its_lots()
-  kept = main_distillery(trail)
+  kept = shares.main_distillery(trail)
   entries_of(trail, origin => origin.distillery != kept).map(entry => Fault {
     lot: entry.lot,
     reason: :other_distillery(entry.origin.distillery, kept),
   })
-}
-
-// The distillery that gave the most of what's on the trail.
-fn main_distillery(trail: Trail) -> Text {
-  per_litre = bottled_per_litre(trail, _ => true)
-  var shares = Map<Text, F64>()
-  for at, lot in trail.lots {
-    made = lot.new_make else continue
-    shares.get_or_insert(made.origin.distillery, 0.0) += per_litre[at] * as_float(made.litres)
-  }
-
-  shares.entry_list().max_by(entry => entry.value)?.key
-    else panic("a trail with no gap has new make")
 }
 
 // Keeps one last cask. If that was refilled between draws, only the draws from before can be kept.
@@ -243,7 +231,7 @@ fn other_casks(trail: Trail, suspects: [Size], first_casks: [Size]) -> List<Faul
   // Only a filling that was some spirit's first cask could be a single cask by itself.
   preferred = Set.of(first_casks.map(at => trail.lots[at].filling))
   draws = wood.last_draws(trail)
-  filling = main_filling(trail, draws, preferred)
+  filling = shares.main_filling(trail, draws, preferred)
   kept = trail.lots.first_where(lot => lot.filling == filling) else panic("it came from a lot")
   first_drawn = draws.map(draw => draw.lot).filter(at => trail.lots[at].filling == filling).min()
     else panic("the filling came from a draw")
@@ -293,54 +281,8 @@ fn other_casks(trail: Trail, suspects: [Size], first_casks: [Size]) -> List<Faul
   faults
 }
 
-// The last cask that gave the most of what's on the trail, from among the preferred fillings if
-// there are any.
-fn main_filling(trail: Trail, draws: [LastDraw], preferred: Set<Size>) -> Size {
-  per_litre = bottled_per_litre(trail, lot => not lot.is_cask())
-  left = left_per_litre(trail)
-  var shares = Map<Size, F64>()
-  for draw in draws {
-    share = left[draw.lot] * as_float(draw.litres) * per_litre[draw.into]
-    shares.get_or_insert(trail.lots[draw.lot].filling, 0.0) += share
-  }
-
-  shares.entry_list().max_by(entry => (preferred.has(entry.key), entry.value))?.key
-    else panic("spirit that aged has a last cask")
-}
-
 fn cask_lots(trail: Trail) -> List<Size> {
   claim has_casks(trail, result)
 
   List.filled_by(trail.lots.size, at => Size(at)).filter(at => trail.lots[at].is_cask())
 }
-
-// Roughly how much of each litre that went into a lot gets to the bottle through lots that are
-// open. This only chooses what to keep after a refusal, and never decides a claim.
-fn bottled_per_litre(trail: Trail, is_open: fn(Lot) -> Bool) -> List<F64> {
-  var per_litre = List.filled(trail.lots.size, 0.0)
-  per_litre[trail.bottle()] = 1.0
-  for at, lot in reverse trail.lots {
-    for source in lot.sources {
-      from = trail.lots[source.lot]
-      if is_open(from) {
-        per_litre[source.lot] += per_litre[at] * as_float(source.litres) / as_float(from.litres)
-      }
-    }
-  }
-
-  per_litre
-}
-
-// For each lot before the bottle, roughly how much of each litre in it hasn't been left out.
-fn left_per_litre(trail: Trail) -> List<F64> {
-  var left = List<F64>()
-  for lot in trail.lots[..trail.bottle()] {
-    var litres = if lot.new_make is some(made) { as_float(made.litres) } else { 0.0 }
-    for source in lot.sources { litres += left[source.lot] * as_float(source.litres) }
-    left.push(litres / as_float(lot.litres))
-  }
-
-  left
-}
-
-fn as_float(litres: Litres) -> F64 { F64(litres.units) / 100.0 }
