@@ -96,8 +96,8 @@ pub fn against(trail: Trail, condition: Condition) -> List<Fault> {
     :matured_in(types) => wrong_wood(trail, types)
     :finished_in(rule) => unfinished(trail, rule)
     :one_distillery => other_distilleries(trail)
-    :one_cask => other_casks(trail, cask_lots(trail), entries.first_casks(trail))
-    :one_last_cask => other_casks(trail, wood.last_draws(trail).map(draw => draw.lot), [])
+    :one_cask => other_casks(trail)
+    :one_last_cask => other_last_casks(trail)
   }
 }
 
@@ -214,75 +214,122 @@ fn other_distilleries(trail: Trail) -> List<Fault> {
   })
 }
 
-// Keeps one last cask. If that was refilled between draws, only the draws from before can be kept.
-// For a single cask, `first_casks` has the lots that took new make. Any of the kept cask's that's
-// from a later day than its first is a top-up.
-fn other_casks(trail: Trail, suspects: [Size], first_casks: [Size]) -> List<Fault> {
-  claim if conditions.has_all_aged(trail, 1) and has_last_casks(trail, suspects) {
-    is_mended(trail, result, :one_last_cask)
+// Where only one cask is allowed, this is the filling that's kept. Its lots from `cut_at` on are at
+// fault all the same.
+data KeptCask { filling: Size, container: Text, since: Date, cut_at: Size, cut_for: Reason }
+
+// Keeps the last cask that gave the most. If that was refilled between draws, only the draws from
+// before can be kept.
+fn keep_a_cask(trail: Trail, draws: [LastDraw], preferred: Set<Size>) -> KeptCask {
+  claim every draw in draws {
+    if trail.lots.get(draw.lot)?.filling == result.filling { draw.lot >= result.cut_at - 1 }
   }
 
-  claim if conditions.has_all_aged(trail, 1)
-      and has_casks(trail, suspects)
-      and entries.has_first_casks(trail, first_casks) {
-    is_mended(trail, result, :one_cask)
-  }
-
-  // Only a filling that was some spirit's first cask could be a single cask by itself.
-  preferred = Set.of(first_casks.map(at => trail.lots[at].filling))
-  draws = wood.last_draws(trail)
   filling = shares.main_filling(trail, draws, preferred)
-  kept = trail.lots.first_where(lot => lot.filling == filling) else panic("it came from a lot")
+  first = trail.lots.first_where(lot => lot.filling == filling) else panic("it came from a lot")
   first_drawn = draws.map(draw => draw.lot).filter(at => trail.lots[at].filling == filling).min()
     else panic("the filling came from a draw")
+  KeptCask {
+    filling,
+    container: first.container,
+    since: first.since,
+    cut_at: first_drawn + 1,
+    cut_for: :refilled,
+  }
+}
 
-  filled = first_casks.filter(at => trail.lots[at].filling == filling and at <= first_drawn)
-  top_up = filled.first_where(at => trail.lots[at].since != trail.lots[filled[0]].since)
+// A fault for each of these lots of casks that isn't kept.
+fn KeptCask.faults_among(self, trail: Trail, suspects: [Size]) -> List<Fault> {
+  claim every at in suspects {
+    @keeps(trail, at) or any fault in result { fault.lot == at }
+  }
 
-  faults = suspects.filter_map(at => {
-    if trail.lots[at].filling != filling {
-      return Fault { lot: at, reason: :other_cask(kept.container, kept.since) }
+  suspects.filter_map(at => {
+    if trail.lots[at].filling != @filling {
+      return Fault { lot: at, reason: :other_cask(@container, @since) }
     }
 
-    if top_up is some(first) and at >= first { return Fault { lot: at, reason: :topped_up } }
-    if at > first_drawn { Fault { lot: at, reason: :refilled } } else { none }
+    if at >= @cut_at { Fault { lot: at, reason: @cut_for } } else { none }
   })
+}
+
+fn other_last_casks(trail: Trail) -> List<Fault> {
+  claim if conditions.has_all_aged(trail, 1) { is_mended(trail, result, :one_last_cask) }
+
+  draws = wood.last_draws(trail)
+  kept = keep_a_cask(trail, draws, preferred: Set())
+  faults = kept.faults_among(trail, draws.map(draw => draw.lot))
 
   proof trail.has_only_its_lots()
-  prove every at in suspects {
-    (trail.lots[at].filling == filling and at <= first_drawn and at < (top_up else at + 1))
-      or any fault in faults { fault.lot == at }
-  }
-
   prove every drop: [Stay] {
-    if has_last_casks(trail, suspects)
-        and avoids_faults(trail, drop, faults)
-        and drops.last_cask(drop) is some(step) {
-      step == trail.lots[first_drawn].step
-    }
-  }
-
-  prove every drop: [Stay] {
-    if has_casks(trail, suspects) and avoids_faults(trail, drop, faults) {
-      every stay in drop { stay.vessel is :tank or stay.filling == filling }
-    }
-  }
-
-  prove every drop: [Stay] {
-    if has_casks(trail, suspects)
-        and entries.has_first_casks(trail, first_casks)
-        and avoids_faults(trail, drop, faults)
-        and drops.last_cask(drop) is not none
-        and drops.first_cask(drop) is some(first) {
-      top_up is none and filled.size > 0 and first.since == trail.lots[filled[0]].since
+    if avoids_faults(trail, drop, faults) and drops.last_cask(drop) is some(step) {
+      step == trail.lots[kept.cut_at - 1].step
     }
   }
 
   faults
 }
 
+// For a single cask, every other cask on the trail is at fault, and so is a top-up of the kept one.
+fn other_casks(trail: Trail) -> List<Fault> {
+  claim if is_ready_for(trail, :one_cask) { is_mended(trail, result, :one_cask) }
+
+  // Only a filling that was some spirit's first cask could be a single cask by itself.
+  first_casks = entries.first_casks(trail)
+  preferred = Set.of(first_casks.map(at => trail.lots[at].filling))
+  var kept = keep_a_cask(trail, wood.last_draws(trail), preferred)
+  spec first_drawn = kept.cut_at - 1
+  if kept.first_top_up(trail, first_casks) is some(at) {
+    kept.cut_at = at
+    kept.cut_for = :topped_up
+  }
+
+  faults = kept.faults_among(trail, cask_lots(trail))
+
+  proof trail.has_only_its_lots()
+  prove every drop: [Stay] {
+    if avoids_faults(trail, drop, faults) and drops.last_cask(drop) is some(step) {
+      step == trail.lots[first_drawn].step and kept.cut_at == first_drawn + 1
+    }
+  }
+
+  prove every drop: [Stay] {
+    if avoids_faults(trail, drop, faults) {
+      every stay in drop { stay.vessel is :tank or stay.filling == kept.filling }
+    }
+  }
+
+  prove every drop: [Stay] {
+    if not trail.has_gap()
+        and avoids_faults(trail, drop, faults)
+        and drops.first_cask(drop) is some(first) {
+      any at in first_casks {
+        kept.keeps(trail, at) and trail.lots[at].since == first.since
+      }
+    }
+  }
+
+  faults
+}
+
+// Of the kept lots that took new make, the first that did so on a later day than another.
+fn KeptCask.first_top_up(self, trail: Trail, first_casks: [Size]) -> Size? {
+  claim if result is some(at) { at < @cut_at }
+  claim if result is none {
+    every a in first_casks {
+      every b in first_casks {
+        if @keeps(trail, a) and @keeps(trail, b) { trail.lots[a].since == trail.lots[b].since }
+      }
+    }
+  }
+
+  filled = first_casks.filter(at => trail.lots[at].filling == @filling and at < @cut_at)
+  first_day = trail.lots[try filled.first()].since
+  filled.first_where(at => trail.lots[at].since != first_day)
+}
+
 fn cask_lots(trail: Trail) -> List<Size> {
-  claim has_casks(trail, result)
+  claim every at, lot in trail.lots { lot.vessel is :tank or result.has(at) }
 
   List.filled_by(trail.lots.size, at => Size(at)).filter(at => trail.lots[at].is_cask())
 }

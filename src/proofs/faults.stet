@@ -9,12 +9,6 @@ spec fn gives_a_finish(trail: Trail, draw: LastDraw, rule: FinishRule) -> Bool {
   }
 }
 
-spec fn has_casks(trail: Trail, suspects: [Size]) -> Bool {
-  every at, lot in trail.lots { lot.vessel is :tank or suspects.has(at) }
-}
-
-spec fn has_last_casks(trail: Trail, suspects: [Size]) -> Bool {
-  every at in 0..trail.lots.size {
-    if wood.is_last_cask(trail, at) { suspects.has(at) }
-  }
+spec fn KeptCask.keeps(self, trail: Trail, at: Int) -> Bool {
+  trail.lots.get(at)?.filling == @filling and at < @cut_at
 }
