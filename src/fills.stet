@@ -1,43 +1,39 @@
 // Finds the fill behind spirit that's blamed for its age, origin or distillery.
-import ./faults { Fault, Reason }
-import ./trail { Lot, Origin, Trail }
+import ./blame { Blame }
+import ./faults { Reason }
+import ./trail { Origin, Trail }
 import ./upstream
 
 // What a reason says of the new make that it blames.
 type Kind = any_make | origin(Origin) | distillery(Text)
 
-// For each filling of a cask that has such a fault, the position of the first fill whose spirit is
-// laid to it and fits the reason that's shown. A tank is only ever named for its own fill.
-pub fn behind(trail: Trail, found: [Fault], shown: Map<Size, Reason>) -> Map<Size, Size> {
-  var blamed = Map<Kind, List<Size>>()
-  for fault in found {
-    lot = trail.lots[fault.lot]
-    if lot.is_cask() and kind_blamed(fault.reason, shown[lot.filling]) is some(kind) {
-      blamed.get_or_insert(kind, []).push(fault.lot)
+// For each blame, the position of the first fill whose spirit is laid to its filling and fits its
+// reason. There's none for other faults, or for a tank, which is only ever named for its own fill.
+pub fn behind(trail: Trail, blames: [Blame]) -> List<Size?> {
+  var blames_by_kind = Map<Kind, List<Size>>()
+  for at, blame in blames {
+    if trail.lots[blame.first_lot].is_cask() and kind_blamed(blame.reason) is some(kind) {
+      blames_by_kind.get_or_insert(kind, []).push(at)
     }
   }
 
-  var by_filling = Map<Size, Size>()
-  if blamed.is_empty() { return by_filling }
+  var found = List<Size?>.filled(blames.size, none)
+  if blames_by_kind.is_empty() { return found }
 
   for kind, fills in fills_by_kind(trail) {
-    casks = blamed.get(kind) else continue
-    first = first_fills(trail, casks, fills)
-    for at in casks {
-      fill = first.get(at) else continue
-      edit earliest = by_filling.get_or_insert(trail.lots[at].filling, fill)
-      earliest = min(earliest, fill)
+    of_kind = blames_by_kind.get(kind) else continue
+    first = first_fills(trail, of_kind.flat_map(at => blames[at].lots), fills)
+    for at in of_kind {
+      found[at] = blames[at].lots.filter_map(lot => first.get(lot)).min()
     }
   }
 
-  by_filling
+  found
 }
 
-// All the new make that enters a lot ages alike, so it has the age shown if the lot's fault does.
-// But it may be of several origins, and its fault gives just one.
-fn kind_blamed(reason: Reason, shown: Reason) -> Kind? {
-  match shown {
-    :too_young(_) => if reason == shown { :any_make } else { none }
+fn kind_blamed(reason: Reason) -> Kind? {
+  match reason {
+    :too_young(_) => :any_make
     :wrong_origin(origin) => :origin(origin)
     :other_distillery(found, _) => :distillery(found)
     :gap(_) | :wrong_wood(_) | :no_first_wood | :short_finish(_) => none

@@ -2,6 +2,7 @@
 part proofs/refusal
 
 import time { Date }
+import ./blame { Blame }
 import ./conditions { Condition }
 import ./drops { Stay }
 import ./faults { Fault, Reason }
@@ -162,69 +163,69 @@ fn Search.leave_out(edit self, traced: ProofOnly<Trail>, take found: List<Fault>
   claim if old @named.is_empty() and old @rest is not none { shows(@named, old found) }
 
   rest = @rest.take() else return
-  found.sort_by(fault => fault.lot)
-  shown = reasons_shown(rest, found)
-  name_casks(edit @named, rest, found, shown, fills.behind(rest, found, shown))
+  proof rest.has_all_its_lots()
+  prove every lot in rest.lots { not covers(@named, lot.stay()) }
+  name_casks(edit @named, rest, found)
   is_left_out = rest.lots.map(lot => is_named(@named, lot))
   @rest = rest.without(is_left_out)
 
   proof rest.has_only_its_lots()
-  proof rest.has_all_its_lots()
   prove every drop: [Stay] {
     @has(drop) == (rest.has(drop) and avoids_named(drop, @named))
   }
 }
 
-// For each filling, the reason of its first fault. An age is that of its youngest spirit, though.
-fn reasons_shown(rest: Trail, found: [Fault]) -> Map<Size, Reason> {
-  claim are_shown_for(rest, found, result)
-
-  var shown = Map<Size, Reason>()
-  for done, fault in found {
-    invariant are_shown_for(rest, found[..done], shown)
-
-    edit reason = shown.get_or_insert(rest.lots[fault.lot].filling, fault.reason)
-    if fault.reason is :too_young(days) and reason is :too_young(least) and days < least {
-      reason = fault.reason
-    }
-  }
-
-  shown
-}
-
-// If a cask was named already, it was for a later lot, so this fault takes that one's place.
-fn name_casks(
-  edit named: Map<Size, Culprit>,
-  rest: Trail,
-  found: [Fault],
-  shown: Map<Size, Reason>,
-  first_fills: Map<Size, Size>,
-) {
-  claim adds_lots_of(named, old named, rest, shown)
-  claim every fault in found {
+// If a filling was named already, that was from a later lot, so the new culprit takes its place.
+fn name_casks(edit named: Map<Size, Culprit>, rest: Trail, take found: List<Fault>) {
+  proved require every lot in rest.lots { not covers(named, lot.stay()) }
+  claim adds_lots_of(named, old named, rest)
+  claim every fault in old found {
     fault.lot < rest.lots.size and covers(named, rest.lots[fault.lot].stay())
   }
 
-  for done, fault in found {
-    invariant adds_lots_of(named, old named, rest, shown)
-    invariant every earlier in found[..done] {
-      earlier.lot < rest.lots.size and covers(named, rest.lots[earlier.lot].stay())
-    }
+  claim if (old named).is_empty() { shows(named, old found) }
 
-    lot = rest.lots[fault.lot]
-    if is_named(named, lot) { continue }
-    named[lot.filling] = Culprit {
-      container: lot.container,
-      since: lot.since,
-      reason: shown[lot.filling],
-      step: lot.step,
-      filling: lot.filling,
-      fill: if first_fills.get(lot.filling) is some(at) {
-        blamed_fill(rest.lots[at], lot)
-      } else {
-        none
-      },
+  culprits = culprits_of(rest, found)
+  spec all = culprits
+  for done, culprit in take culprits {
+    invariant adds_lots_of(named, old named, rest)
+    invariant every earlier in all[..done] { named.get(earlier.filling) == earlier }
+    invariant every filling, it in named { (old named).get(filling) == it or all.has(it) }
+
+    named[culprit.filling] = culprit
+  }
+}
+
+// A culprit for each filling that has any of these faults.
+fn culprits_of(rest: Trail, take found: List<Fault>) -> List<Culprit> {
+  claim are_distinct(result)
+  claim every culprit in result {
+    any lot in rest.lots { culprit.begins(lot.stay()) }
+      and any fault in old found { fault.reason == culprit.reason }
+  }
+
+  claim every fault in old found {
+    rest.lots.get(fault.lot) is some(lot) and any culprit in result {
+      culprit.filling == lot.filling
+        and culprit.step <= lot.step
+        and blame.stands_for(culprit.reason, fault.reason)
     }
+  }
+
+  blames = blame.by_filling(rest, found)
+  first_fills = fills.behind(rest, blames)
+  List.filled_by(blames.size, at => culprit_of(rest, blames[at], first_fills[at]))
+}
+
+fn culprit_of(rest: Trail, blamed: Blame, first_fill: Size?) -> Culprit {
+  lot = rest.lots[blamed.first_lot]
+  Culprit {
+    container: lot.container,
+    since: lot.since,
+    reason: blamed.reason,
+    step: lot.step,
+    filling: lot.filling,
+    fill: if first_fill is some(at) { blamed_fill(rest.lots[at], lot) } else { none },
   }
 }
 

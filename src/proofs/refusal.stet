@@ -38,36 +38,12 @@ spec fn avoids_named(drop: [Stay], named: Map<Size, Culprit>) -> Bool {
   every stay in drop { not covers(named, stay) }
 }
 
-// Whether all that was named still is, and anything new begins with a lot on the trail, and has
-// the reason that's shown for its filling.
-spec fn adds_lots_of(
-  named: Map<Size, Culprit>,
-  was: Map<Size, Culprit>,
-  rest: Trail,
-  shown: Map<Size, Reason>,
-) -> Bool {
+// Whether all that was named still is, and anything new begins with a lot on the trail.
+spec fn adds_lots_of(named: Map<Size, Culprit>, was: Map<Size, Culprit>, rest: Trail) -> Bool {
   every filling, culprit in was { named.get(filling) is some(now) and now.step <= culprit.step }
     and every filling, culprit in named {
       was.get(filling) == culprit
-        or (culprit.filling == filling
-          and shown.get(filling) == culprit.reason
-          and any lot in rest.lots { culprit.begins(lot.stay()) })
-    }
-}
-
-// Whether one reason can be shown for another, which it can unless it's a greater age.
-spec fn stands_for(shown: Reason, reason: Reason) -> Bool {
-  if shown is :too_young(least) and reason is :too_young(days) { least <= days }
-}
-
-spec fn are_shown_for(rest: Trail, found: [Fault], shown: Map<Size, Reason>) -> Bool {
-  every _, reason in shown {
-    any fault in found { fault.reason == reason }
-  }
-    and every fault in found {
-      rest.lots.get(fault.lot) is some(lot)
-        and shown.get(lot.filling) is some(reason)
-        and stands_for(reason, fault.reason)
+        or (culprit.filling == filling and any lot in rest.lots { culprit.begins(lot.stay()) })
     }
 }
 
@@ -76,6 +52,6 @@ spec fn shows(named: Map<Size, Culprit>, found: [Fault]) -> Bool {
     any fault in found { fault.reason == culprit.reason }
   }
     and every fault in found {
-      any _, culprit in named { stands_for(culprit.reason, fault.reason) }
+      any _, culprit in named { blame.stands_for(culprit.reason, fault.reason) }
     }
 }
