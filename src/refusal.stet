@@ -51,7 +51,9 @@ pub data Explanation {
   rest: Trail?,          // the bottling without them, or none if nothing is left
 }
 
-// Leaves out what breaks each condition in turn, so a cask is named only for its first fault.
+// Leaves out the gaps, and then what breaks each condition in the spirit that's left. A filling is
+// named once, but not always for its earliest fault, since that's only found if some of its spirit
+// reached the bottle without going through what's named already.
 pub fn explain(traced: Trail, required: [Condition]) -> Explanation {
   // A refusal names a cask, and each that's named gave the bottle some spirit, and is named once.
   claim conditions.is_supported(traced, required) or result.culprits.size > 0
@@ -68,42 +70,16 @@ pub fn explain(traced: Trail, required: [Condition]) -> Explanation {
 
   claim if is_refused_for_age(traced, required) { shows_the_youngest(traced, result.culprits) }
 
-  var search = Search { rest: traced }
-  if search.rest is some(rest) { search.leave_out(proof_only(traced), faults.gaps(rest)) }
-  prove search.is_ready_for([])
-  if required.any(needs_a_cask) and search.rest is some(rest) {
-    search.leave_out(proof_only(traced), faults.never_aged(rest))
-  }
-
-  prove search.is_ready_for(required)
+  var search = Search(traced, required)
 
   // What to keep is chosen last, so that it isn't something that another condition rules out.
   turns = required.sorted_by(turn)
   prove every condition in turns { required.has(condition) }
   prove every condition in required { turns.has(condition) }
   for done, condition in turns {
-    invariant search.is_sound(traced) and search.is_ready_for(required)
-    invariant every earlier in 0..done { search.meets(turns[earlier]) }
-    invariant if is_refused_for_age(traced, required) {
-      if done == 0 {
-        search.named.is_empty()
-      } else {
-        shows_the_youngest(traced, search.named.values())
-      }
-    }
+    invariant search.has_mended(traced, required, turns[..done])
 
-    if search.rest is some(rest) {
-      found = faults.against(rest, condition)
-      prove if is_refused_for_age(traced, required) {
-        every drop: [Stay] {
-          if traced.has(drop) {
-            any fault in found { faults.is_no_older(fault.reason, drops.days_in_casks(drop)) }
-          }
-        }
-      }
-
-      search.leave_out(proof_only(traced), found)
-    }
+    search.mend(proof_only(traced), condition)
   }
 
   culprits = search.named.values()
@@ -150,6 +126,45 @@ table turn(condition: Condition) -> Int {
 
 // The casks that have been named so far, by their filling, and what's left without them.
 data Search { named: Map<Size, Culprit> = Map(), rest: Trail? }
+
+// Begins by leaving out the gaps, and for a claim about wood, the spirit that never aged.
+fn Search.new(traced: Trail, required: [Condition]) -> Search {
+  claim result.has_mended(traced, required, [])
+
+  var search = Search { rest: traced }
+  search.leave_out(proof_only(traced), faults.gaps(traced))
+  prove search.is_ready_for([])
+  if required.any(needs_a_cask) and search.rest is some(rest) {
+    search.leave_out(proof_only(traced), faults.never_aged(rest))
+  }
+
+  search
+}
+
+// Leaves out what breaks a condition.
+fn Search.mend(edit self, traced: ProofOnly<Trail>, condition: Condition) {
+  proved require @is_sound(traced) and @is_ready_for([condition])
+  claim @is_sound(traced) and @meets(condition)
+  claim every drop: [Stay] {
+    if @has(drop) { (old self).has(drop) }
+  }
+
+  claim if old @named.is_empty() and is_refused_for_age(traced, [condition]) {
+    shows_the_youngest(traced, @named.values())
+  }
+
+  rest = @rest else return
+  found = faults.against(rest, condition)
+  prove if @named.is_empty() and is_refused_for_age(traced, [condition]) {
+    every drop: [Stay] {
+      if traced.has(drop) {
+        any fault in found { faults.is_no_older(fault.reason, drops.days_in_casks(drop)) }
+      }
+    }
+  }
+
+  @leave_out(traced, found)
+}
 
 fn Search.leave_out(edit self, traced: ProofOnly<Trail>, take found: List<Fault>) {
   proved require @is_sound(traced)

@@ -28,6 +28,17 @@ spec fn Search.meets(self, condition: Condition) -> Bool {
   }
 }
 
+// Whether what's left meets the conditions that have had their turn. If an age is all that's wrong,
+// nothing is named before its turn, so that turn finds the youngest spirit.
+spec fn Search.has_mended(self, traced: Trail, required: [Condition], done: [Condition]) -> Bool {
+  @is_sound(traced)
+    and @is_ready_for(required)
+    and every condition in done { @meets(condition) }
+    and if is_refused_for_age(traced, required) {
+      if done.is_empty() { @named.is_empty() } else { shows_the_youngest(traced, @named.values()) }
+    }
+}
+
 spec fn covers(named: Map<Size, Culprit>, stay: Stay) -> Bool {
   Size.of(stay.filling) is some(filling)
     and named.get(filling) is some(culprit)
