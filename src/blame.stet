@@ -4,10 +4,9 @@ import ./faults { Fault, Reason }
 import ./trail { Trail }
 
 pub data Blame {
-  first_lot: Size,  // the first that's at fault, which the filling is named from
-  reason: Reason,   // that lot's, or for an age, that of the filling's youngest spirit
-  // those at fault that may have taken in the spirit that `reason` describes
-  lots: List<Size> = [],
+  first_lot: Size,        // the first that's at fault, which the filling is named from
+  reason: Reason,         // that lot's, or for an age, that of the youngest spirit
+  lots: List<Size> = [],  // those at fault that may have spirit which fits the reason
 }
 
 // One for each filling that has any of these faults, in the order of their first lots.
@@ -25,23 +24,25 @@ pub fn by_filling(trail: Trail, take found: List<Fault>) -> List<Blame> {
   }
 
   found.sort_by(fault => fault.lot)
-  var blames = Map<Size, Blame>()
+  var blames = List<Blame>(), positions = Map<Size, Size>()
   for done, fault in found {
-    invariant every filling, blame in blames {
-      trail.lots.get(blame.first_lot)?.filling == filling and is_among(blame, found[..done])
-    }
-
+    invariant are_indexed(trail, blames, positions)
+    invariant every blame in blames { is_among(blame, found[..done]) }
     invariant every earlier in found[..done] {
       trail.lots.get(earlier.lot) is some(lot)
-        and blames.get(lot.filling) is some(blame)
-        and covers(trail, blame, earlier)
+        and positions.get(lot.filling) is some(at)
+        and covers(trail, blames[at], earlier)
     }
 
-    filling = trail.lots[fault.lot].filling
-    blames.get_or_insert(filling, Blame { first_lot: fault.lot, reason: fault.reason }).add(fault)
+    at = positions.get_or_insert(trail.lots[fault.lot].filling, blames.size)
+    if at == blames.size {
+      blames.push(Blame { first_lot: fault.lot, reason: fault.reason })
+    }
+
+    blames[at].add(fault)
   }
 
-  blames.values()
+  blames
 }
 
 // All the new make that enters a lot ages alike, so only a lot with the least age has the youngest
@@ -57,6 +58,16 @@ fn Blame.add(edit self, fault: Fault) {
   }
 
   @lots.push(fault.lot)
+}
+
+// Whether `positions` finds each blame by its filling, and has nothing else.
+spec fn are_indexed(trail: Trail, blames: [Blame], positions: Map<Size, Size>) -> Bool {
+  every at, blame in blames {
+    trail.lots.get(blame.first_lot) is some(lot) and positions.get(lot.filling) == at
+  }
+    and every filling, at in positions {
+      blames.get(at) is some(blame) and trail.lots.get(blame.first_lot)?.filling == filling
+    }
 }
 
 // Whether its first lot and its reason are each some fault's.
