@@ -177,6 +177,7 @@ fn Search.leave_out(edit self, traced: ProofOnly<Trail>, take found: List<Fault>
 
   claim if old @named.is_empty() and old @rest is not none { shows(@named, old found) }
 
+  if found.is_empty() { return }
   rest = @rest.take() else return
   proof rest.has_all_its_lots()
   prove every lot in rest.lots { not covers(@named, lot.stay()) }
