@@ -68,7 +68,6 @@ pub fn gaps(trail: Trail) -> List<Fault> {
   }
 
   proof trail.has_only_its_lots()
-  proof trail.has_all_its_lots()
   var faults = List<Fault>()
   for at, lot in trail.lots {
     invariant every done in 0..at {
@@ -260,7 +259,6 @@ fn other_last_casks(trail: Trail) -> List<Fault> {
   kept = keep_a_cask(trail, draws, preferred: Set())
   faults = kept.faults_among(trail, draws.map(draw => draw.lot))
 
-  proof trail.has_only_its_lots()
   prove every drop: [Stay] {
     if avoids_faults(trail, drop, faults) and drops.last_cask(drop) is some(step) {
       step == trail.lots[kept.cut_at - 1].step

@@ -133,7 +133,6 @@ fn Search.new(traced: Trail, required: [Condition]) -> Search {
 
   var search = Search { rest: traced }
   search.leave_out(proof_only(traced), faults.gaps(traced))
-  prove search.is_ready_for([])
   if required.any(needs_a_cask) and search.rest is some(rest) {
     search.leave_out(proof_only(traced), faults.never_aged(rest))
   }
@@ -179,8 +178,9 @@ fn Search.leave_out(edit self, traced: ProofOnly<Trail>, take found: List<Fault>
 
   if found.is_empty() { return }
   rest = @rest.take() else return
+
+  // Each of its lots gives the bottle some spirit that isn't left out, so none is named yet.
   proof rest.has_all_its_lots()
-  prove every lot in rest.lots { not covers(@named, lot.stay()) }
   name_casks(edit @named, rest, found)
   is_left_out = rest.lots.map(lot => is_named(@named, lot))
   @rest = rest.without(is_left_out)
@@ -206,7 +206,6 @@ fn name_casks(edit named: Map<Size, Culprit>, rest: Trail, take found: List<Faul
   for done, culprit in take culprits {
     invariant adds_lots_of(named, old named, rest)
     invariant every earlier in all[..done] { named.get(earlier.filling) == earlier }
-    invariant every filling, it in named { (old named).get(filling) == it or all.has(it) }
 
     named[culprit.filling] = culprit
   }

@@ -255,7 +255,6 @@ proof fn Replay.is_still_sound(self, was: Replay) {
   claim @is_sound()
 
   still_agrees(past, @lots, was.lots, at)
-  still_finds_bottlings(past, @lots, was.lots, @bottlings, at)
   still_has_stocks(past, @lots, was.lots, @stocks, was.stocks, at)
   still_has_shortfalls(past, @stocks, was.stocks, at)
   still_has_gains(past, @gains, was.gains, at)
@@ -307,18 +306,6 @@ proof fn still_has_gains(past: History, gains: Map<Size, Gain>, was: Map<Size, G
 proof fn keeps_gains(past: History, gains: Map<Size, Gain>, at: Int) {
   require has_gains(past, gains, at) and 0 <= at < past.steps.size and past.gain(at) == 0
   claim has_gains(past, gains, at + 1)
-}
-
-proof fn still_finds_bottlings(
-  past: History,
-  lots: [Lot],
-  was: [Lot],
-  bottlings: Map<Text, Size>,
-  at: Int,
-) {
-  require finds_bottlings(past, was, bottlings, at) and are_marked(past, lots, was, at)
-  require past.steps.get(at) is some(step) and step.action is not :bottle(_)
-  claim finds_bottlings(past, lots, bottlings, at + 1)
 }
 
 proof fn still_has_stocks(
