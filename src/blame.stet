@@ -13,7 +13,7 @@ pub data Blame {
 pub fn by_filling(trail: Trail, take found: List<Fault>) -> List<Blame> {
   claim every blame in result { is_among(blame, old found) }
   claim every fault in old found {
-    any blame in result { covers(trail, blame, fault) }
+    any blame in result { answers_for(trail, blame, fault) }
   }
 
   claim every later in 0..result.size {
@@ -31,7 +31,7 @@ pub fn by_filling(trail: Trail, take found: List<Fault>) -> List<Blame> {
     invariant every earlier in found[..done] {
       trail.lots.get(earlier.lot) is some(lot)
         and positions.get(lot.filling) is some(at)
-        and covers(trail, blames[at], earlier)
+        and answers_for(trail, blames[at], earlier)
     }
 
     at = positions.get_or_insert(trail.lots[fault.lot].filling, blames.size)
@@ -77,7 +77,7 @@ pub spec fn is_among(blame: Blame, found: [Fault]) -> Bool {
 }
 
 // Whether a fault is in the blamed filling, no earlier than it's named from.
-pub spec fn covers(trail: Trail, blame: Blame, fault: Fault) -> Bool {
+pub spec fn answers_for(trail: Trail, blame: Blame, fault: Fault) -> Bool {
   blame.first_lot <= fault.lot < trail.lots.size
     and trail.lots[blame.first_lot].filling == trail.lots[fault.lot].filling
     and stands_for(blame.reason, fault.reason)
