@@ -1,11 +1,16 @@
 # Whisky label claims
 
-A library, and a small command, that trace a bottling back through casks, transfers and blends. They
-accept or refuse each claim on its label, name the casks responsible for a refusal, and show what could
-be claimed without them.
+This program checks what a whisky label says against the warehouse's records. It's for the excise clerk
+at a distillery, who has to be sure before bottling that a label such as "12 years old, single cask" is
+true. She supplies the fills, transfers and blends, the types of cask, and a definition of each claim.
 
-## Running it
-`stet build` writes the command to tmp/main.
+The program traces a bottling back to every spirit that went into it, however small its share. It
+accepts or refuses each claim on the label, names the casks responsible for a refusal, and shows what
+could be claimed without them. It's a Stet library, with a small command that drives it.
+
+## Checking a bottling
+Run `stet build`, which writes the command to tmp/main. Then give it a file of records and the name of a
+bottling. This example uses the records in [demo/warehouse.json](demo/warehouse.json).
 
     $ tmp/main demo/warehouse.json "Batch 7"
     Batch 7, bottled 2027-01-11
@@ -20,26 +25,50 @@ be claimed without them.
         Without it: 13 years old; single malt Scotch; Speyside; sherry finished
       The records support: 9 years old; single malt Scotch; Speyside
 
-With no names, it checks every bottling. It exits with 0 if they all pass, 1 if any has a refused claim
-or a gap, 2 if the check couldn't be made, and 3 if output was lost. A pipe whose reader has gone
-ends it with 141. To ask what could be claimed, give a bottling no label.
+Here, 2.5 litres from barrel B103 went into the vat, and they cost the batch both its age and its finish.
+
+You can name several bottlings, and if you name none, the command checks them all. To ask what could be
+claimed, give a bottling no label.
+
+| Exit code | What it means |
+|-|-|
+| 0 | Every bottling passed, since none has a refused claim or a gap in its records. |
+| 1 | A bottling has a refused claim or a gap. |
+| 2 | The check couldn't be made, for example because the records have a mistake. |
+| 3 | Some of the output was lost. |
+| 141 | The output went to a pipe whose reader had gone. |
 
 To use the library in another Stet project, run `stet add DIR scope/labels` there, and import
 `scope/labels`. [labels.stet](labels.stet) lists what it offers. Start with `Books`, as
 [demo/ages.stet](demo/ages.stet) does.
 
-## The records
-They're one JSON file, like [demo/warehouse.json](demo/warehouse.json).
+## Words used here
+- A **cask** is any container whose type qualifies for aging, and a **tank** is any other.
+- A **fill** puts **new make**, which is spirit that hasn't aged yet, into a container.
+- A **filling** is what a container holds from when it's filled until it's next emptied. Anything that
+  goes in during that time is a **top-up**, and is part of the same filling.
+- A **draw** takes some of all the spirit that's in a container.
+- **The books** are the litres that the records so far leave in each container. They know nothing of
+  evaporation until a **regauge** measures what's really there.
+- A **gain** is the amount by which a draw or a regauge exceeds the books.
+- A **gap** is a place where the records don't account for some spirit.
+
+## Writing the records
+The records are one JSON file, with these fields.
 
 | Field | What it holds |
 |-|-|
-| `container_types` | For each type, whether it `qualifies` for aging, and any `tolerance`. One that qualifies is a cask |
-| `containers` | Each container's type, or `null` if that isn't known |
-| `distilleries` | Each one's `region` and `country`. A blank name or country stops the whole check |
-| `definitions` | For each claim's wording, a list of conditions |
-| `movements` | A list of the following, each with a `type` and a `date` |
+| `container_types` | It says whether each type `qualifies` for aging, and gives any `tolerance`. |
+| `containers` | It gives each container's type, or `null` if that isn't known. |
+| `distilleries` | It gives each one's `region` and `country`. |
+| `definitions` | It gives a list of conditions for each claim's wording. |
+| `movements` | It lists what happened to the spirit. |
 
-| Movement | Its fields |
+### Movements
+Each movement has a `type` and a `date`. They happen in order of date, and those on one day happen in
+the order that they're listed.
+
+| Type | Its other fields |
 |-|-|
 | `fill` | `into`, `litres`, `distillery`, and `spirit`, which is `malt` or `grain` |
 | `transfer` | `from`, `into`, `litres`, `empties` |
@@ -54,71 +83,107 @@ as left, which includes what evaporated, counts as part of the next spirit to go
 A regauge sets the books to its litres. It moves no spirit, so it doesn't interrupt an age, a finish or
 a single cask. One of 0 empties the container, and any other keeps all the spirit that was there.
 
+### Claims
+A label's `age` needs no definition. Any other claim is accepted if all of its conditions are met.
+
 | Condition | What has to be true of every spirit in the bottle |
 |-|-|
-| `{"aged": 3}` | It spent at least that many years in casks |
-| `{"origin": {"region": ["Islay"]}}` | It's from one of these. `distillery` and `country` work the same way |
-| `{"origin": {"spirit": "malt"}}` | It's that kind of spirit |
-| `"one_distillery"` | It's from the same distillery |
-| `{"matured_in": ["sherry butt"]}` | It has aged, and only in these types of cask |
-| `{"finished_in": {"types": ["sherry butt"], "days": 180}}` | It aged in another type, and then ended with at least that long in these |
-| `"one_last_cask"` | It has aged, and left the same last cask, with no refill between the draws |
-| `"one_cask"` | The same, and it was never in another cask, or another filling of that one. It all first went into that cask on one day, though it may have been drawn and poured back since |
+| `{"aged": 3}` | It spent at least that many years in casks. |
+| `{"origin": {"region": ["Islay"]}}` | It's from one of these. `distillery` and `country` work the same way. |
+| `{"origin": {"spirit": "malt"}}` | It's that kind of spirit. |
+| `"one_distillery"` | It's from the same distillery. |
+| `{"matured_in": ["sherry butt"]}` | It has aged, and only in these types of cask. |
+| `{"finished_in": {"types": ["sherry butt"], "days": 180}}` | It aged in another type, and then ended with at least that long in these. |
+| `"one_last_cask"` | It has aged, and left the same last cask, with no refill between the draws. |
+| `"one_cask"` | It meets `one_last_cask`, and was never in another cask, or another filling of that one. It all first went into that cask on one day, though it may have been drawn and poured back since. |
 
-A type in `matured_in` or `finished_in` has to be in `container_types`, or the whole check stops.
+Only time in casks adds age, and a year is 365 days of it. The night before 29 February and the night
+after it each count as half a day, and all of a spirit's time in casks is added up before it's rounded
+down. So spirit that's filled on 29 February comes of age on that date, or on 1 March in a year without
+one. A finish's `days` are calendar days, including 29 February.
 
-A year is 365 days of age. The night before 29 February and the night after it each count as half a day,
-and all of a spirit's time in casks is added up before it's rounded down. So spirit that's filled on
-29 February comes of age on that date, or on 1 March in a year without one. A finish's `days` are
-calendar days, including 29 February.
+### Gains and gaps
+Gauges disagree a little, so a container type can have a `tolerance`. That's a percentage from 0 to 2,
+such as `0.5`, and it's 0 if it's left out.
 
-These are gaps, which refuse every claim of a bottling that has any of the spirit: a container with no
-type, a fill with no `distillery` or `spirit`, a draw or a regauge that finds spirit where none was
-recorded, and a gain that's more than the allowance. Such a bottling doesn't pass even with no claims.
-Its report lists each gap after the verdicts, and so does the library's `Review.gaps`:
+Each filling has an allowance for gains, which starts at 0. Whatever goes in raises it by the tolerance
+of those litres, but not above the tolerance of what the books then show. Both are rounded down to 0.01.
+A gain that fits comes off the allowance and passes. A loss gives no allowance back.
 
-      GAP: A (since 2019-01-01): a fill's distillery or spirit isn't recorded
+A gap refuses every claim of a bottling that has any of the spirit, and such a bottling doesn't pass
+even with no claims. There's a gap wherever:
+- a container has no type
+- a fill has no `distillery` or no `spirit`
+- a draw or a regauge finds spirit in a container that's unused or was emptied
+- a gain is more than the allowance. This gap is in the whole filling, including what was drawn earlier.
 
-## Gauging error
-A gain is the amount by which a draw or a regauge exceeds the books. A container type's `tolerance` is a
-percentage from 0 to 2, such as `0.5`. It's 0 if it's left out, and then any gain is a gap.
+### Mistakes
+A mistake stops the whole check, with a message that says where it is. The records have a mistake if:
+- they use a container, type, distillery or claim that they don't list
+- `matured_in` or `finished_in` names a type that isn't in `container_types`
+- a listed distillery has a blank name or country
+- they have an unknown field, a repeated name, or a draw from a container into itself.
 
-Each filling of a container has an allowance, which starts at 0. Whatever goes in raises it by the
-tolerance of those litres, but not above the tolerance of what the books then show. Both are rounded down
-to 0.01. A gain that fits comes off the allowance and passes, and any other puts a gap in the whole
-filling. A loss gives no allowance back.
+## Reading a report
+A report begins with the bottling's name and date. The rest comes in the order below, and the library's
+`Review` holds the same things.
 
-After its gaps, a report lists each filling that gave the bottle any spirit and had gains, all of which
-passed, with their total. So does the library's `Review.gains`. They change no verdict or exit code.
+**Each claim gets a verdict,** which is `accepted` or `REFUSED`. The label's age comes first. Under a
+refusal come these lines:
 
-      GAIN: V (since 2023-01-01): 0.10 litres, within tolerance
+1. Each cask that's responsible is named with its reason, and with the date from which its filling is at
+   fault. A tank can be named too. A cask that's named for its age shows the youngest spirit whose first
+   cask it was. These are the library's `Refusal.culprits`.
 
-## The fill at fault
-A cask that's named for its age shows the youngest spirit whose first cask it was. Under a line that
-blames spirit for its age, origin or distillery, the report gives the fill that the spirit came from, or
-the first if several fit. It's left out if its container and date are those just named. The library has
-it as `Culprit.fill`.
+       S1 (since 2020-01-01) gives malt spirit from Cork, Munster, Ireland
 
-      REFUSED: Speyside
-        S1 (since 2020-01-01) gives malt spirit from Cork, Munster, Ireland
-          That spirit came from the fill into V on 2019-01-01
+2. Under a line that blames spirit for its age, origin or distillery, the report gives the fill that the
+   spirit came from, or the first if several fit. It's left out if its container and date are those
+   just named. This is `Culprit.fill`.
 
-## When it will be old enough
-When a label's `age` is refused, the refusal ends with the first day on which the whole bottle, with the
-named casks left in, would be that old. The library has it as `Refusal.old_enough_on`.
+       That spirit came from the fill into V on 2019-01-01
 
-      REFUSED: 12 years old
-        B1 (since 2010-05-01) gives spirit aged only 11 years and 304 days
-        Without it: no spirit is left
-        Old enough on 2022-05-01
+3. If the named casks' spirit passed through other containers on its way to the bottle, they're listed.
+   This is `Refusal.went_into`.
 
-The date supposes that the spirit waits in the containers that the bottling draws from. Movements after
-the bottling play no part in the count, so a later top-up can spoil the date, even one that's in the
-records already. Check the bottling again with its new date.
+       Spirit from it went into VAT1
 
-There's no line if the bottling has a gap, or if the date would be after 9999-12-31. Nor is there one if
-any spirit that's too young is drawn from a tank, as in Batch 7 above, since it gets no older there.
-A defined claim never gets the line, even if it's refused for `aged` or for a short finish.
+4. The report then offers all that could be claimed without the named casks, or says that no spirit is
+   left. This is `Refusal.without_them`.
+
+       Without it: 13 years old; single malt Scotch; Speyside; sherry finished
+
+5. A refusal of the label's `age` ends with the first day on which the whole bottle, with the named casks
+   left in, would be that old. This is `Refusal.old_enough_on`.
+
+       Old enough on 2022-05-01
+
+   The date supposes that the spirit waits in the containers that the bottling draws from. Movements
+   after the bottling play no part in the count, so a later top-up can spoil the date, even one that's in
+   the records already. Check the bottling again with its new date.
+
+   There's no such line if the bottling has a gap, or if the date would be after 9999-12-31. Nor is there
+   one if any spirit that's too young is drawn from a tank, as in Batch 7 above, since it gets no older
+   there. A tank whose spirit is all old enough doesn't stop the line. A defined claim never gets it,
+   even if it's refused for `aged` or for a short finish.
+
+**Each gap that reached the bottle is listed** after the verdicts, whatever the label says. These are
+`Review.gaps`.
+
+    GAP: A (since 2019-01-01): a fill's distillery or spirit isn't recorded
+
+**The gains that passed come next.** There's a line for each filling that gave the bottle any spirit and
+had gains, all of which passed, with their total. They change no verdict or exit code. These are
+`Review.gains`.
+
+    GAIN: V (since 2023-01-01): 0.10 litres, within tolerance
+
+**The last line offers all that could be claimed for the whole bottle,** whether or not it's on the
+label. This is `Review.supported`.
+
+    The records support: 9 years old; single malt Scotch; Speyside
+
+[NOTES.md](NOTES.md) has the finer points, such as which of a cask's faults is shown.
 
 ## Limits
 - An unrecorded addition can still hide within the allowance, or within a loss that nobody gauged.
@@ -133,7 +198,9 @@ A defined claim never gets the line, even if it's refused for `aged` or for a sh
 - Each move earns a new allowance, so gains can compound. Each filling has its GAIN line, but nothing
   adds them up.
 - `one_last_cask` needs no time in that cask, and a day counts as a first wood.
-- A future date is believed, so 2072 typed for 2027 adds 45 years.
+- A future date is believed, so that no answer depends on the day of the run, and 2072 typed for 2027
+  adds 45 years. A planned bottling takes its spirit from the books like any other, so two alternative
+  plans can't draw the same litres.
 - A refusal names the cask where the fault began, even if its spirit can't be taken back out.
 - Where only one cask or distillery is allowed, the one that gave the most is kept. That can leave no
   spirit, where another choice would have left some.
@@ -145,8 +212,7 @@ A defined claim never gets the line, even if it's refused for `aged` or for a sh
   10 such origins, 7 s with 100, and over 40 s with 1,000.
 
 ## What's proved
-These hold for any records that `Books.new` takes, and every review that `Books.review` returns. A
-filling is what a container holds from when it's filled until it's next emptied.
+These hold for any records that `Books.new` takes, and every review that `Books.review` returns.
 
 **Tracing**
 - Every spirit that the records put in the bottle is followed, however small its share, and no other.
@@ -205,17 +271,20 @@ could break. For example, no age is accepted before its anniversary, and no bott
 The proofs start once the JSON has been read, and stop before the report is worded. They don't show
 that valid records are taken, or that a review never panics. Nor can they see what nobody recorded.
 
-- **That a named cask is to blame.** The proofs would still hold if a refusal named innocent casks, or
-  just the bottling itself. So refusals are compared with a slow model that follows every drop through
-  random histories. It checks which casks are named, the reason for each, the containers that their
-  spirit went into, and which cask or distillery is kept where only one is allowed. It checks all the
-  verdicts and offers too. It checks that each cask's age is that of the youngest spirit that's laid
-  to it, and which fill is given for blamed spirit.
+- **That a named cask is to blame** is tested against a slow model, which follows every drop through
+  random histories. The proofs would still hold if a refusal named innocent casks, or just the bottling
+  itself. The model checks which casks are named, the reason for each, the containers that their spirit
+  went into, and which cask or distillery is kept where only one is allowed. It checks that each cask's
+  age is that of the youngest spirit whose first cask it was, and which fill is given for blamed spirit.
+  It checks all the verdicts and offers too.
 - **The order of the gaps, and the report's GAP and GAIN lines,** are compared with that model too.
 - **That a bottling is accepted once it's put off to its date,** and not on the day before, is tried on
   random histories that end with it. The dates are compared with the model's too.
 - **Reading the file** and its labels, refusing mistakes, the report's wording and the exit codes have
   example tests.
-- **Size.** A script runs 200,000 casks, a solera of 200,000 movements, a bottling of 200,000 young
-  casks, one of 100,000 that were filled through one tank, one with 200,000 top-ups, one with 200,000
-  gaps and one with 300,000 regauges behind it, which take a second or two each.
+- **That large records can be checked** is tried by a script. It runs 200,000 casks, a solera of 200,000
+  movements, a bottling of 200,000 young casks, one of 100,000 that were filled through one tank, one
+  with 200,000 top-ups, one with 200,000 gaps and one with 300,000 regauges behind it, which take a
+  second or two each.
+
+Run `stet prove` to check the proofs, and `stet test --scripts` to run the tests.
