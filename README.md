@@ -119,8 +119,8 @@ even with no claims. There's a gap wherever:
 
 ### Mistakes
 A mistake stops the whole check, with a message that says where it is. The records have a mistake if:
-- they use a container, type, distillery or claim that they don't list
-- `matured_in` or `finished_in` names a type that isn't in `container_types`
+- a movement names a container, distillery or claim that isn't listed
+- a container, `matured_in` or `finished_in` names a type that isn't in `container_types`
 - a listed distillery has a blank name or country
 - they have an unknown field, a repeated name, or a draw from a container into itself.
 
